@@ -1,0 +1,173 @@
+// Reads the rail specification, which says what the board's design allows. README.md has its
+// format.
+must not panic
+
+import ./brownout
+import ./search { Millivolts }
+import ./slope { MillivoltsPerMs }
+
+pub data Rail {
+  name: Text,
+  ramp_from: Millivolts,
+  threshold: Millivolts,
+  min_slope: MillivoltsPerMs,
+  max_slope: MillivoltsPerMs,
+  max_step_slope: MillivoltsPerMs?,
+  brownout: brownout.Limit,
+} where ramp_from < threshold
+
+// Two rails, by their positions, of which `earlier` has to cross its threshold first.
+pub data Order { earlier: Size, later: Size }
+
+pub type Design { pub readonly rails: List<Rail>, pub readonly orders: List<Order> }
+  claim every order in @orders { order.earlier < @rails.size and order.later < @rails.size }
+
+pub table Setting   | unit: Str {
+  ramp_from         | "mV"
+  threshold         | "mV"
+  min_slope         | "mV/ms"
+  max_slope         | "mV/ms"
+  max_step_slope    | "mV/ms"
+  brownout_level    | "mV"
+  brownout_duration | "us"
+}
+
+pub type Problem =
+  | no_rails
+  | unknown_line(Text)
+  | bad_rail_line
+  | repeated_rail(Text)
+  | outside_rail(Setting)
+  | bad_value(Setting)
+  | out_of_range(Setting)
+  | repeated_setting(Setting)
+  | missing_setting(Setting)
+  | ramp_goes_down
+  | no_slope_allowed
+  | short_order
+  | unknown_rail(Text)
+
+pub data Invalid { line: Int, problem: Problem }
+
+pub Invalid is Shown {
+  fn text(self) -> Text {
+    message: Text = match @problem {
+      :no_rails => "there are no rails"
+      :unknown_line(word) => "{word} isn't `rail`, `order` or the name of a setting"
+      :bad_rail_line => "expected `rail NAME`, with no space or comma in the name"
+      :repeated_rail(name) => "{name} is named twice"
+      :outside_rail(setting) => "{setting.name} has to follow a `rail` line"
+      :bad_value(setting) => "expected `{setting.name} N {setting.unit}`, with a whole number"
+      :out_of_range(setting) => "{setting.name} is out of range"
+      :repeated_setting(setting) => "this rail already has {setting.name}"
+      :missing_setting(setting) => "this rail has no {setting.name}"
+      :ramp_goes_down => "this rail's ramp_from has to be below its threshold"
+      :no_slope_allowed => "this rail's min_slope is above its max_slope"
+      :short_order => "an order needs at least two rails"
+      :unknown_rail(name) => "there's no rail named {name}"
+    }
+
+    "line {@line}: {message}"
+  }
+}
+
+// A rail whose settings are still being read.
+type Draft { line: Int, name: Text, values: Map<Setting, Int> }
+
+pub fn parse(text: Str) -> Design fails Invalid {
+  var drafts = List<Draft>(), order_lines = List<(Int, List<Str>)>()
+  for index, content in text.trim_prefix("\u{feff}").lines() {
+    line = index + 1
+    words = content.cut('#').0.words().list()
+    keyword = words.first() else continue
+    if keyword == "order" {
+      order_lines.push((line, copy words[1..]))
+    } else if keyword == "rail" {
+      [_, name] = words else fail Invalid { line, problem: :bad_rail_line }
+      if name.has(',') { fail Invalid { line, problem: :bad_rail_line } }
+      if drafts.any(draft => draft.name == name) {
+        fail Invalid { line, problem: :repeated_rail(name) }
+      }
+
+      drafts.push(Draft { line, name, values: Map() })
+    } else {
+      setting = Setting.from_name(keyword)
+        else fail Invalid { line, problem: :unknown_line(keyword) }
+      edit draft = drafts.last() else fail Invalid { line, problem: :outside_rail(setting) }
+      draft.set(setting, words[1..]) catch problem { fail Invalid { line, problem } }
+    }
+  }
+
+  if drafts.is_empty() { fail Invalid { line: 1, problem: :no_rails } }
+  rails =
+    drafts.map(draft => draft.finish() catch problem { fail Invalid { line: draft.line, problem } })
+
+  // Orders come last, so that one may name a rail that's further down.
+  var orders = List<Order>()
+  for (line, names) in order_lines {
+    orders.append(parse_order(names, rails) catch problem { fail Invalid { line, problem } })
+  }
+
+  Design { rails, orders }
+}
+
+fn Draft.set(edit self, setting: Setting, words: [Str]) fails Problem {
+  [digits, unit] = words else fail :bad_value(setting)
+  value = digits.to_int() else fail :bad_value(setting)
+  if unit != setting.unit { fail :bad_value(setting) }
+  if @values.has(setting) { fail :repeated_setting(setting) }
+  @values[setting] = value
+}
+
+fn Draft.voltage(self, setting: Setting) -> Millivolts fails Problem {
+  value = @values.get(setting) else fail :missing_setting(setting)
+  i32.of(value) else fail :out_of_range(setting)
+}
+
+// A slope or a duration, which can't be negative.
+fn Draft.amount(self, setting: Setting) -> Int fails Problem {
+  claim if succeeds { result >= 0 }
+
+  value = @values.get(setting) else fail :missing_setting(setting)
+  if value < 0 { fail :out_of_range(setting) }
+  value
+}
+
+fn Draft.finish(self) -> Rail fails Problem {
+  (ramp_from, threshold) = (@voltage(:ramp_from), @voltage(:threshold))
+  if ramp_from >= threshold { fail :ramp_goes_down }
+  (min_slope, max_slope) = (@amount(:min_slope), @amount(:max_slope))
+  if min_slope > max_slope { fail :no_slope_allowed }
+
+  Rail {
+    name: @name,
+    ramp_from,
+    threshold,
+    min_slope,
+    max_slope,
+    max_step_slope: if @values.has(:max_step_slope) { @amount(:max_step_slope) } else { none },
+    brownout: brownout.Limit {
+      level: @voltage(:brownout_level),
+      min_duration: @amount(:brownout_duration),
+    },
+  }
+}
+
+// Turns `order A B C` into A before B, and B before C.
+fn parse_order(names: [Str], rails: [Rail]) -> List<Order> fails Problem {
+  if names.size < 2 { fail :short_order }
+  for index, name in names {
+    if names[..index].has(name) { fail :repeated_rail(name) }
+  }
+
+  var orders = List<Order>()
+  for i in 1..names.size {
+    orders.push(Order { earlier: position(names[i - 1], rails), later: position(names[i], rails) })
+  }
+
+  orders
+}
+
+fn position(name: Str, rails: [Rail]) -> Size fails Problem {
+  rails.find_where(rail => rail.name == name) else fail :unknown_rail(name)
+}
