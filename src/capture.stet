@@ -1,0 +1,118 @@
+// Reads the capture of one power-on: a CSV file with a column of times, and one for each rail.
+must not panic
+
+import ./search { Millivolts }
+import ./slope { Microseconds }
+
+const byte_order_mark = "\u{feff}"
+
+pub spec fn is_increasing(times: [Microseconds]) -> Bool {
+  every j in 0..times.size {
+    every i in 0..j { times[i] < times[j] }
+  }
+}
+
+// `rails` has each rail's samples, in the order that their names were asked for.
+pub type Capture {
+  pub readonly times: List<Microseconds>,
+  pub readonly rails: List<List<Millivolts>>,
+}
+  claim is_increasing(@times)
+  claim every samples in @rails { samples.size == @times.size }
+
+pub type Problem =
+  | bad_header
+  | missing_rail(Text)
+  | repeated_rail(Text)
+  | wrong_width(expected: Int, found: Int)
+  | bad_time
+  | bad_voltage(Text)
+  | time_not_later
+  | no_samples
+
+pub data Damaged { line: Int, problem: Problem }
+
+pub Damaged is Shown {
+  fn text(self) -> Text {
+    message: Text = match @problem {
+      :bad_header => "the first column has to be named time_us"
+      :missing_rail(name) => "there's no column for {name}"
+      :repeated_rail(name) => "there's more than one column for {name}"
+      :wrong_width(expected, found) => "expected {expected} cells, but found {found}"
+      :bad_time => "the time has to be a whole number of microseconds that fits in 64 bits"
+      :bad_voltage(name) => "{name} has to be a whole number of millivolts that fits in 32 bits"
+      :time_not_later => "the time isn't later than the one before"
+      :no_samples => "there are no samples"
+    }
+
+    "line {@line}: {message}"
+  }
+}
+
+// Where a rail's cell is in each row.
+type Column { name: Text, position: Size }
+
+// Reads the named rails. The cells of any other column may hold anything but a comma.
+pub fn parse(bytes: [u8], names: [Text]) -> Capture fails Damaged {
+  claim if succeeds { result.rails.size == names.size and result.times.size > 0 }
+
+  lines = (bytes.strip_prefix(byte_order_mark) else bytes).lines()
+  header = cells_of(lines.first() else "".bytes)
+  columns = find_columns(header, names) catch problem { fail Damaged { line: 1, problem } }
+
+  var capture = Capture { times: [], rails: List.filled(names.size, List<Millivolts>()) }
+  for index in 1..lines.size {
+    if lines[index].trim().is_empty() { continue }
+    capture.add_line(lines[index], header.size, columns) catch problem {
+      fail Damaged { line: index + 1, problem }
+    }
+  }
+
+  if capture.times.is_empty() { fail Damaged { line: 1, problem: :no_samples } }
+  capture
+}
+
+fn cells_of(line: [u8]) -> List<[u8]> { line.split(',').map(cell => cell.trim()) }
+
+fn find_columns(header: [[u8]], names: [Text]) -> List<Column> fails Problem {
+  claim if succeeds { result.size == names.size }
+  claim if succeeds {
+    every column in result { column.position < header.size }
+  }
+
+  if header.is_empty() or header[0] != "time_us".bytes { fail :bad_header }
+  headings = header[1..]
+  var columns = List<Column>()
+  for name in names {
+    at = headings.find(name.bytes) else fail :missing_rail(name)
+    if headings[at + 1..].has(name.bytes) { fail :repeated_rail(name) }
+    columns.push(Column { name, position: at + 1 })
+  }
+
+  columns
+}
+
+fn Capture.add_line(edit self, line: [u8], width: Size, columns: [Column]) fails Problem {
+  proved require columns.size == @rails.size and width > 0
+  proved require every column in columns { column.position < width }
+
+  cells = cells_of(line)
+  if cells.size != width { fail :wrong_width(width, cells.size) }
+  time = cells[0].to_int() else fail :bad_time
+  voltages = columns.map(column => {
+    parse_voltage(cells[column.position]) else fail Problem.bad_voltage(column.name)
+  })
+
+  @add_row(time, voltages)
+}
+
+fn parse_voltage(cell: [u8]) -> Millivolts? { i32.of(try cell.to_int()) }
+
+fn Capture.add_row(edit self, time: Microseconds, voltages: [Millivolts]) fails Problem {
+  require voltages.size == @rails.size
+  claim @rails.size == old @rails.size
+
+  if @times.last() is some(previous) and time <= previous { fail :time_not_later }
+  @times.push(time)
+  for rail, voltage in voltages { @rails[rail].push(voltage) }
+}

@@ -1,0 +1,54 @@
+const two_rails: List<Text> = ["A", "B"]
+
+// Returns the times, A's samples and B's, or else why the text was refused.
+fn outcome(text: Str) -> Text {
+  capture = parse(text, two_rails) catch e { return e.text() }
+  "{capture.times} {capture.rails[0]} {capture.rails[1]}"
+}
+
+test "columns are found by name, and other columns are ignored" {
+  expect outcome("time_us,B,note,A\n-5,1,n/a,2\n0,-3,,4\n") == "[-5, 0] [2, 4] [1, -3]"
+}
+
+test "a spreadsheet's habits are accepted" {
+  text = "\u{feff}time_us, A, B\r\n0, +1, 2\r\n\r\n 7 ,3,4"
+  expect outcome(text) == "[0, 7] [1, 3] [2, 4]"
+}
+
+test "a wrong header is refused" {
+  expect outcome("") == "line 1: the first column has to be named time_us"
+  expect outcome("time_ms,A,B\n0,0,0") == "line 1: the first column has to be named time_us"
+  expect outcome("time_us,A\n0,0") == "line 1: there's no column for B"
+  expect outcome("time_us,A,B,A\n0,0,0,0") == "line 1: there's more than one column for A"
+  expect outcome("time_us,A,B\n\n") == "line 1: there are no samples"
+}
+
+test "a wrong row is refused with its line number" {
+  bad_time = "the time has to be a whole number of microseconds that fits in 64 bits"
+  bad_voltage = "B has to be a whole number of millivolts that fits in 32 bits"
+  rows = [
+    ("6,1", "expected 3 cells, but found 2"),
+    ("6,1,2,", "expected 3 cells, but found 4"),
+    ("6.5,1,2", bad_time),
+    ("9223372036854775808,1,2", bad_time),
+    ("6,1,", bad_voltage),
+    ("6,1,-", bad_voltage),
+    ("6,1,3.3", bad_voltage),
+    ("6,1,2147483648", bad_voltage),
+    ("5,1,2", "the time isn't later than the one before"),
+    ("4,1,2", "the time isn't later than the one before"),
+  ]
+
+  for (row, message) in rows {
+    expect outcome("time_us,A,B\n5,0,0\n\n{row}\n99,0,0\n100,0,0\n") == "line 4: {message}"
+  }
+}
+
+test "what's written reads back" (first: (Int, i32, i32), rest: List<(Int, i32, i32)>) {
+  var rows = ([first] + rest).sorted_by(row => row.0)
+  rows.dedup_by(row => row.0)
+  text = "time_us,A,B\n" + rows.map(row => "{row.0},{row.1},{row.2}\n").join("")
+  capture = parse(text, two_rails)
+  expect capture.times == rows.map(row => row.0)
+  expect capture.rails == [rows.map(row => row.1), rows.map(row => row.2)]
+}
