@@ -1,0 +1,79 @@
+// Checks how fast a rail comes up. Its ramp runs from the foot, which is the last sample at or
+// below `ramp_from` before the crossing, to the crossing.
+must not panic
+
+import ./capture { is_increasing }
+import ./design { Rail }
+import ./search { Millivolts }
+import ./slope { Microseconds, MillivoltsPerMs, Point, Span, is_slower, is_steeper }
+
+pub type Fault =
+  | start_missed(first: Point)  // The rail had no foot, so its slope is unknown.
+  | too_slow(Span)
+  | too_steep(Span)
+  | steep_step(Span, limit: MillivoltsPerMs)
+
+spec fn point_at(times: [Microseconds], samples: [Millivolts], i: Int) -> Point {
+  require 0 <= i < samples.size, times.size == samples.size
+
+  Point { time: times[i], voltage: samples[i] }
+}
+
+// The rule: the ramp was captured, and its mean slope and each of its steps are within the limits.
+pub spec fn is_allowed(
+  times: [Microseconds],
+  samples: [Millivolts],
+  rail: Rail,
+  crossing: Int,
+) -> Bool {
+  if times.size != samples.size or not (0 <= crossing < samples.size) { return false }
+  foot = samples[..crossing].find_last_where(sample => sample <= rail.ramp_from) else return false
+  (from, to) = (point_at(times, samples, foot), point_at(times, samples, crossing))
+  if is_slower(from, to, rail.min_slope) or is_steeper(from, to, rail.max_slope) { return false }
+  limit = rail.max_step_slope else return true
+  every i in foot..crossing {
+    not is_steeper(point_at(times, samples, i), point_at(times, samples, i + 1), limit)
+  }
+}
+
+pub fn check(
+  times: [Microseconds],
+  samples: [Millivolts],
+  rail: Rail,
+  crossing: Size,
+) -> List<Fault> {
+  require times.size == samples.size, crossing < samples.size
+  proved require is_increasing(times)
+  claim result.is_empty() == is_allowed(times, samples, rail, crossing)
+
+  foot = samples[..crossing].find_last_where(sample => sample <= rail.ramp_from)
+    else return [:start_missed(Point { time: times[0], voltage: samples[0] })]
+
+  var faults = List<Fault>()
+  whole = span(times, samples, foot, crossing)
+  if whole.is_slower_than(rail.min_slope) { faults.push(:too_slow(whole)) }
+  if whole.is_steeper_than(rail.max_slope) { faults.push(:too_steep(whole)) }
+
+  // Only the first steep step is reported, since a fast ramp may consist of thousands.
+  if rail.max_step_slope is some(limit) {
+    for i in foot..crossing {
+      step = span(times, samples, i, i + 1)
+      if step.is_steeper_than(limit) {
+        faults.push(:steep_step(step, limit))
+        break
+      }
+    }
+  }
+
+  faults
+}
+
+fn span(times: [Microseconds], samples: [Millivolts], from: Size, to: Size) -> Span {
+  require times.size == samples.size, from < to < samples.size
+  proved require is_increasing(times)
+
+  Span {
+    from: Point { time: times[from], voltage: samples[from] },
+    to: Point { time: times[to], voltage: samples[to] },
+  }
+}
