@@ -13,6 +13,14 @@ pub type Fault =
   | too_steep(Span)
   | steep_step(Span, limit: MillivoltsPerMs)
 
+// Returns when the stretch that's at fault begins.
+pub fn Fault.time(self) -> Microseconds {
+  match self {
+    :start_missed(first) => first.time
+    :too_slow(stretch) | :too_steep(stretch) | :steep_step(stretch, _) => stretch.from.time
+  }
+}
+
 spec fn point_at(times: [Microseconds], samples: [Millivolts], i: Int) -> Point {
   require 0 <= i < samples.size, times.size == samples.size
 

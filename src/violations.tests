@@ -1,0 +1,43 @@
+const settings = """
+  ramp_from 100 mV
+  threshold 900 mV
+  min_slope 0 mV/ms
+  max_slope 100000 mV/ms
+  brownout_level 800 mV
+  brownout_duration 20 us
+  """
+
+// Checks two rails, of which A has to come up before B. Their samples are 10 us apart.
+fn violations_of(a: [Int], b: [Int]) -> List<Violation> {
+  board = design.parse("rail A\n{settings}\nrail B\n{settings}\norder A B")
+  rows = List.filled_by(a.size, i => "{i * 10},{a[i]},{b[i]}\n").join("")
+  find(board, capture.parse("time_us,A,B\n{rows}", ["A", "B"]))
+}
+
+test "a good power-on has no violations" {
+  expect violations_of([0, 900, 900], [0, 899, 900]).is_empty()
+}
+
+test "a rail that crosses before the one it should follow, or with it, is out of order" {
+  expect violations_of([0, 0, 900], [0, 950, 950])
+    == [Violation { rail: 1, time: 10, kind: :out_of_order(950, 0, 20) }]
+  expect violations_of([0, 900, 900], [0, 950, 950])
+    == [Violation { rail: 1, time: 10, kind: :out_of_order(950, 0, 10) }]
+}
+
+test "a rail that never comes up is reported, and so is one that didn't wait for it" {
+  expect violations_of([0, 850, 840], [0, 0, 900]) == [
+    Violation { rail: 0, time: 10, kind: :never_up(850) },
+    Violation { rail: 1, time: 20, kind: :out_of_order(900, 0, none) },
+  ]
+
+  expect violations_of([0, 900, 900], [0, 0, 850])
+    == [Violation { rail: 1, time: 20, kind: :never_up(850) }]
+}
+
+test "violations are listed by time, with what was measured" {
+  expect violations_of([0, 900, 900, 900, 700, 600, 650], [0, 0, 900, 500, 799, 800, 900]) == [
+    Violation { rail: 1, time: 30, kind: :brownout(20, 500, true) },
+    Violation { rail: 0, time: 40, kind: :brownout(20, 600, false) },
+  ]
+}
