@@ -1,0 +1,56 @@
+// Words violations, and the summary of a run.
+import printf
+import ./design { Design, Rail }
+import ./ramp
+import ./slope { Span }
+import ./violations { Violation }
+
+// Returns one line, with its line ending, that's safe to print whatever the names hold.
+pub fn line(design: Design, file_name: Str, violation: Violation) -> Text {
+  rail = design.rails[violation.rail]
+  detail: Text = match violation.kind {
+    :never_up(highest) => "no crossing: peaks at {highest} mV, threshold {rail.threshold} mV"
+    :bad_ramp(fault) => describe_ramp(rail, fault)
+    :out_of_order(voltage, earlier_rail, earlier_time) => {
+      other = design.rails[earlier_rail].name
+      when: Text = if earlier_time is some(time) { "crosses at {time} us" } else { "never crosses" }
+      "out of order: crosses with {voltage} mV, but must follow {other}, which {when}"
+    }
+    :brownout(duration, lowest, has_recovered) => {
+      (level, limit) = (rail.brownout.level, rail.brownout.min_duration)
+      ending = if has_recovered { "" } else { " until the capture ends" }
+      "brownout: below {level} mV for {duration} us{ending}, lowest {lowest} mV, limit {limit} us"
+    }
+  }
+
+  printf.replace_control_chars("{file_name}: {rail.name} at {violation.time} us: {detail}") + "\n"
+}
+
+fn describe_ramp(rail: Rail, fault: ramp.Fault) -> Text {
+  match fault {
+    :start_missed(first) =>
+      "ramp not captured: starts at {first.voltage} mV, ramp_from {rail.ramp_from} mV"
+    :too_slow(span) =>
+      "ramp too slow: {describe_slope(span, span.slope_rounded_down())}, min {rail.min_slope} mV/ms"
+    :too_steep(span) =>
+      "ramp too steep: {describe_slope(span, span.slope_rounded_up())}, max {rail.max_slope} mV/ms"
+    :steep_step(span, limit) =>
+      "step too steep: {describe_slope(span, span.slope_rounded_up())}, max {limit} mV/ms"
+  }
+}
+
+fn describe_slope(span: Span, slope: i128) -> Text {
+  "{slope} mV/ms ({span.from.voltage} to {span.to.voltage} mV in {span.duration()} us)"
+}
+
+// How many of a run's captures ended in each way.
+pub data Tally { passed: Int = 0, failed: Int = 0, unreadable: Int = 0 }
+
+pub fn Tally.summary(self) -> Text {
+  total = (@passed + @failed + @unreadable).with_noun("capture", "captures")
+  "{total}: {@passed} passed, {@failed} failed, {@unreadable} unreadable"
+}
+
+pub fn Tally.exit_code(self) -> u8 {
+  if @unreadable > 0 { 2 } else if @failed > 0 { 1 } else { 0 }
+}
