@@ -1,0 +1,127 @@
+// A slow, plain model of the whole report, written from README.md and NOTES.md. It calls none of
+// the program's code, and is compared with it from the input's text to the printed lines.
+import ./capture
+
+// Small ranges make ties, turns and values at a limit common.
+type Level = Int where -1 <= it <= 6
+type Gap = Int where 1 <= it <= 3
+type SlopeLimit = Int where 0 <= it <= 8
+
+data Limits {
+  ramp_from: Level,
+  rise: Gap,
+  min_slope: SlopeLimit,
+  slope_range: SlopeLimit,
+  step_slope: SlopeLimit?,
+  brownout_level: Level,
+  brownout_duration: SlopeLimit,
+}
+
+data Row { gap: Gap, a: Level, b: Level }
+
+fn Limits.threshold(self) -> Int { @ramp_from + @rise }
+fn Limits.slowest(self) -> Int { @min_slope * 250 }
+fn Limits.steepest(self) -> Int { (@min_slope + @slope_range) * 250 }
+
+fn Limits.written(self, name: Str) -> Text {
+  step: Text = if @step_slope is some(n) { "max_step_slope {n * 500} mV/ms" } else { "" }
+  """
+    rail {name}
+    ramp_from {@ramp_from} mV
+    threshold {@threshold()} mV
+    min_slope {@slowest()} mV/ms
+    max_slope {@steepest()} mV/ms
+    brownout_level {@brownout_level} mV
+    brownout_duration {@brownout_duration} us
+    {step}
+
+    """
+}
+
+fn ramp_lines(times: [Int], volts: [Int], limits: Limits) -> List<Text> {
+  crossing = volts.find_where(v => v >= limits.threshold()) else {
+    peak = volts.max() else panic("a capture has samples")
+    time = times[volts.find(peak) else panic("the peak is a sample")]
+    return ["{time} us: no crossing: peaks at {peak} mV, threshold {limits.threshold()} mV"]
+  }
+
+  var foot = crossing
+  while foot >= 0 and volts[foot] > limits.ramp_from { foot -= 1 }
+  if foot < 0 {
+    start = "starts at {volts[0]} mV, ramp_from {limits.ramp_from} mV"
+    return ["{times[0]} us: ramp not captured: {start}"]
+  }
+
+  var lines = List<Text>()
+  (down, up, measured) = measure(times, volts, foot, crossing)
+  if down < limits.slowest() {
+    lines.push("{times[foot]} us: ramp too slow: {down} {measured}, min {limits.slowest()} mV/ms")
+  }
+
+  if up > limits.steepest() {
+    lines.push("{times[foot]} us: ramp too steep: {up} {measured}, max {limits.steepest()} mV/ms")
+  }
+
+  step_limit = (limits.step_slope else return lines) * 500
+  for i in foot..crossing {
+    (_, slope, step) = measure(times, volts, i, i + 1)
+    if slope > step_limit {
+      return lines + ["{times[i]} us: step too steep: {slope} {step}, max {step_limit} mV/ms"]
+    }
+  }
+
+  lines
+}
+
+// Returns a slope rounded down and up, and the words that follow it.
+fn measure(times: [Int], volts: [Int], from: Int, to: Int) -> (Int, Int, Text) {
+  (rise, time) = ((volts[to] - volts[from]) * 1000, times[to] - times[from])
+  words = "mV/ms ({volts[from]} to {volts[to]} mV in {time} us)"
+  (rise.floor_div(time), -(-rise).floor_div(time), words)
+}
+
+fn brownout_lines(times: [Int], volts: [Int], limits: Limits) -> List<Text> {
+  (level, limit) = (limits.brownout_level, limits.brownout_duration)
+  var lines = List<Text>()
+  for start in 0..volts.size {
+    if volts[start] >= level or (start > 0 and volts[start - 1] < level) { continue }
+    length = volts[start..].find_where(v => v >= level)
+    if start == 0 and length is not none { continue }
+    duration = times[if length is some(n) { start + n } else { times.size - 1 }] - times[start]
+    if duration < limit { continue }
+    lowest =
+      volts[start..].first_items(length else volts.size).min() else panic("a sag has samples")
+    ending = if length is none { " until the capture ends" } else { "" }
+    sag = "below {level} mV for {duration} us{ending}, lowest {lowest} mV, limit {limit} us"
+    lines.push("{times[start]} us: brownout: {sag}")
+  }
+
+  lines
+}
+
+// A has to cross before B.
+fn order_lines(times: [Int], a: [Int], b: [Int], for_a: Limits, for_b: Limits) -> List<Text> {
+  at = b.find_where(v => v >= for_b.threshold()) else return []
+  if a[..at].any(v => v >= for_a.threshold()) { return [] }
+  late = a.find_where(v => v >= for_a.threshold())
+  when: Text = if late is some(i) { "crosses at {times[i]} us" } else { "never crosses" }
+  ["{times[at]} us: out of order: crosses with {b[at]} mV, but must follow A, which {when}"]
+}
+
+test "the report matches the model" (for_a: Limits, for_b: Limits, first: Row, rest: List<Row>) {
+  rows = [first] + rest
+  times = List.filled_by(rows.size, i => rows[..i + 1].sum(row => row.gap) - 5)
+  (a, b) = (rows.map(row => Int(row.a)), rows.map(row => Int(row.b)))
+
+  of_a = ramp_lines(times, a, for_a) + brownout_lines(times, a, for_a)
+  of_b = ramp_lines(times, b, for_b)
+    + brownout_lines(times, b, for_b)
+    + order_lines(times, a, b, for_a, for_b)
+  expected = of_a.map(words => "f: A at {words}\n") + of_b.map(words => "f: B at {words}\n")
+
+  board = design.parse(for_a.written("A") + for_b.written("B") + "order A B")
+  text = "time_us,B,A\n" + List.filled_by(rows.size, i => "{times[i]},{b[i]},{a[i]}\n").join("")
+  found = violations.find(board, capture.parse(text, ["A", "B"]))
+  expect found.is_sorted_by(violation => violation.time)
+  expect found.map(violation => line(board, "f", violation)).sorted() == expected.sorted()
+}
