@@ -3,6 +3,7 @@ import cli
 import cores
 import io
 import system
+import ./bench
 import ./design { Design }
 import ./inputs { Unreadable }
 import ./report { Tally }
@@ -14,6 +15,7 @@ const batch_size = 256
 // Checks recorded rail voltages for ramp slope, crossing order and brownouts.
 type Command =
   | check(rails: cli.File, folder: cli.File)  // list the violations in a folder of captures
+  | time(rails: cli.File, folder: cli.File)   // time the linear scan against bisection on them
 
 Command is cli.Cli
 
@@ -55,12 +57,29 @@ fn check(rails: cli.File, folder: cli.File) -> u8 {
   tally.exit_code()
 }
 
+fn time_searches(rails: cli.File, folder: cli.File) -> u8 {
+  design = inputs.read_design(rails.path(), rails.text())
+  names = inputs.list_captures(folder.path(), folder.text())
+  path = folder.path()
+
+  by_capture = cores.map(names, name => {
+    capture = inputs.read_capture(path, name, design)
+    List.filled_by(design.rails.size, r => bench.Trace(capture.rails[r], design.rails[r].threshold))
+  })
+
+  var traces = List<bench.Trace>()
+  for of_capture in take by_capture { traces.append(of_capture) }
+  io.write_stdout(bench.run(traces))
+  0
+}
+
 fn complain(message: Str) { Log.line("railcheck: {system.unquoted_line(message)}") }
 
 fn main() -> u8 {
   command = cli.read<Command>("railcheck") catch e { return cli.report(e) }
   match command {
     :check(rails, folder) => check(rails, folder)
+    :time(rails, folder) => time_searches(rails, folder)
   } catch failure {
     match failure {
       Unreadable(e) => complain(e.message)

@@ -89,8 +89,9 @@ test "a run with no captures or no usable specification is refused" with scenari
       ("typo run", "typo: line 1: rial isn't `rail`, `order` or the name of a setting"),
     ]
 
+    command = each("check", "time")
     for (operands, message) in refusals {
-      expect run_command("check {operands}")
+      expect run_command("{command} {operands}")
         == CommandResult { exit_code: 2, stderr: "railcheck: {message}\n" }
     }
   })
@@ -109,5 +110,20 @@ test "a reader that goes away ends the tool with 141" with scenarios {
     process = start_command("check rails run")
     process.close_output()
     expect process.wait_for_exit(1m) == 141
+  })
+}
+
+test "timing covers every rail of every capture, and stops at a damaged one" with scenarios {
+  with_tool(() => {
+    write_file("run/a.csv", csv(good_rows))
+    write_file("run/b.csv", csv("0,0,0 1,5,0 2,4,0"))
+    timed = run_command("time rails run")
+    expect timed.exit_code == 0 and timed.stderr == ""
+    expect timed.stdout.lines()[0]
+      == "A call finds the crossings of 4 rail traces, in 12 samples and 5 segments."
+
+    write_file("run/c.csv", csv(""))
+    expect run_command("time rails run")
+      == CommandResult { exit_code: 2, stderr: "railcheck: c.csv: line 1: there are no samples\n" }
   })
 }

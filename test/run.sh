@@ -29,3 +29,9 @@ cp "$example/run/001.csv" good
 expect_exit 0 "$PROGRAM" check "$example/board.rails" good
 expect_exit 2 "$PROGRAM" check "$example/board.rails" missing
 expect_exit 0 "$PROGRAM" --help
+
+# Two tables, each of which compares a search with the linear scan.
+expect_exit 0 "$PROGRAM" time "$example/board.rails" "$example/run"
+[ "$(grep -c 'against linear scan' out)" = 2 ]
+grep -q '^bisection ' out
+grep -q '^split, bisect ' out
