@@ -1,6 +1,7 @@
 // Reads the capture of one power-on: a CSV file with a column of times, and one for each rail.
 must not panic
 
+import ./bare_row
 import ./search { Millivolts }
 import ./slope { Microseconds }
 
@@ -56,15 +57,28 @@ type Column { name: Text, position: Size }
 pub fn parse(bytes: [u8], names: [Text]) -> Capture fails Damaged {
   claim if succeeds { result.rails.size == names.size and result.times.size > 0 }
 
-  lines = (bytes.strip_prefix(byte_order_mark) else bytes).lines()
-  header = cells_of(lines.first() else "".bytes)
+  (first_line, after_header) = (bytes.strip_prefix(byte_order_mark) else bytes).cut('\n')
+  header = cells_of(first_line)
   columns = find_columns(header, names) catch problem { fail Damaged { line: 1, problem } }
+  rows = after_header else fail Damaged { line: 1, problem: :no_samples }
 
   var capture = Capture { times: [], rails: List.filled(names.size, List<Millivolts>()) }
-  for index in 1..lines.size {
-    if lines[index].trim().is_empty() { continue }
-    capture.add_line(lines[index], header.size, columns) catch problem {
-      fail Damaged { line: index + 1, problem }
+  var numbers = List.filled(header.size, 0), at: Size = 0, line = 1
+  while at < rows.size {
+    invariant line <= at + 1
+
+    line += 1
+    {
+      if bare_row.read(rows, at, edit numbers) is some(next) {
+        capture.add_numbers(numbers, columns)
+        at = next
+      } else {
+        end = at + rows[at..].find_or_end('\n')
+        capture.add_line(rows[at..end], header.size, columns)
+        at = end + 1
+      }
+    } catch problem {
+      fail Damaged { line, problem }
     }
   }
 
@@ -95,24 +109,32 @@ fn find_columns(header: [[u8]], names: [Text]) -> List<Column> fails Problem {
 fn Capture.add_line(edit self, line: [u8], width: Size, columns: [Column]) fails Problem {
   proved require columns.size == @rails.size and width > 0
   proved require every column in columns { column.position < width }
-
-  cells = cells_of(line)
-  if cells.size != width { fail :wrong_width(width, cells.size) }
-  time = cells[0].to_int() else fail :bad_time
-  voltages = columns.map(column => {
-    parse_voltage(cells[column.position]) else fail Problem.bad_voltage(column.name)
-  })
-
-  @add_row(time, voltages)
-}
-
-fn parse_voltage(cell: [u8]) -> Millivolts? { i32.of(try cell.to_int()) }
-
-fn Capture.add_row(edit self, time: Microseconds, voltages: [Millivolts]) fails Problem {
-  require voltages.size == @rails.size
   claim @rails.size == old @rails.size
 
-  if @times.last() is some(previous) and time <= previous { fail :time_not_later }
-  @times.push(time)
-  for rail, voltage in voltages { @rails[rail].push(voltage) }
+  if line.trim().is_empty() { return }
+  cells = cells_of(line)
+  if cells.size != width { fail :wrong_width(width, cells.size) }
+
+  var numbers = List.filled(width, 0)
+  numbers[0] = cells[0].to_int() else fail :bad_time
+  for column in columns {
+    numbers[column.position] = cells[column.position].to_int() else fail :bad_voltage(column.name)
+  }
+
+  @add_numbers(numbers, columns)
+}
+
+// Takes a number for each cell of a row.
+inline fn Capture.add_numbers(edit self, numbers: [Int], columns: [Column]) fails Problem {
+  proved require columns.size == @rails.size and numbers.size > 0
+  proved require every column in columns { column.position < numbers.size }
+  claim @rails.size == old @rails.size
+
+  for column in columns {
+    if i32.of(numbers[column.position]) is none { fail :bad_voltage(column.name) }
+  }
+
+  if @times.last() is some(previous) and numbers[0] <= previous { fail :time_not_later }
+  @times.push(numbers[0])
+  for rail, column in columns { @rails[rail].push(i32(numbers[column.position])) }
 }

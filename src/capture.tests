@@ -1,7 +1,7 @@
 const two_rails: List<Text> = ["A", "B"]
 
 // Returns the times, A's samples and B's, or else why the text was refused.
-fn outcome(text: Str) -> Text {
+fn outcome(text: [u8]) -> Text {
   capture = parse(text, two_rails) catch e { return e.text() }
   "{capture.times} {capture.rails[0]} {capture.rails[1]}"
 }
@@ -51,4 +51,42 @@ test "what's written reads back" (first: (Int, i32, i32), rest: List<(Int, i32, 
   capture = parse(text, two_rails)
   expect capture.times == rows.map(row => row.0)
   expect capture.rails == [rows.map(row => row.1), rows.map(row => row.2)]
+}
+
+// A plain reader for the rows below "time_us,B,unused,A". It returns what `outcome` does for a good
+// file, and otherwise the number of the first bad line.
+fn plain_outcome(rows: [u8]) -> Text {
+  var times = List<Int>(), a = List<i32>(), b = List<i32>()
+  for index, line in rows.lines() {
+    if line.trim().is_empty() { continue }
+    cells = line.split(',').map(cell => cell.trim().to_int())
+    refusal = "line {index + 2}"
+    [some(time), some(of_b), _, some(of_a)] = cells else return refusal
+    if times.any(earlier => earlier >= time) { return refusal }
+    times.push(time)
+    a.push(i32.of(of_a) else return refusal)
+    b.push(i32.of(of_b) else return refusal)
+  }
+
+  if times.is_empty() { "line 1" } else { "{times} {a} {b}" }
+}
+
+test "damaged rows are read as the plain reader reads them" (
+  voltages: List<(i32, i16)>,
+  damage: List<(u16, u8)>,
+  first_time: i32,
+) {
+  var rows = List<u8>()
+  for i, (a, b) in voltages + [(3300, -5), (0, 0), (12, 900)] {
+    rows.extend(
+      "{Int(first_time) * 1000 + i * 977},{b},7,{a}{if i % 3 == 0 { "\r\n" } else { "\n" }}"
+    )
+  }
+
+  for (position, choice) in damage.first_items(2) {
+    rows[position % rows.size] = "09-+, \r\n./:".get(choice % 16) else choice
+  }
+
+  text = concat(["time_us,B,unused,A\n", rows])
+  expect outcome(text).cut(':').0 == plain_outcome(rows)
 }
