@@ -48,7 +48,8 @@ pub data Tally { passed: Int = 0, failed: Int = 0, unreadable: Int = 0 }
 
 pub fn Tally.summary(self) -> Text {
   total = (@passed + @failed + @unreadable).with_noun("capture", "captures")
-  "{total}: {@passed} passed, {@failed} failed, {@unreadable} unreadable"
+  checked = "{@passed.with_commas()} passed, {@failed.with_commas()} failed"
+  "{total}: {checked}, {@unreadable.with_commas()} unreadable"
 }
 
 pub fn Tally.exit_code(self) -> u8 {

@@ -1,0 +1,46 @@
+#!/bin/sh
+# Runs both commands on a run of 5,000 noisy captures and one of two million samples, and checks that
+# exactly the faults that were planted are reported, in order.
+set -eu
+
+rails=$(dirname "$0")/../example/board.rails
+
+# Every seventh capture has a sag of exactly 50 us, and the others have one that's a sample shorter.
+mkdir run
+awk '
+  function level(time, start, duration, top) {
+    if (time <= start) return 0
+    return time >= start + duration ? top : int((time - start) * top / duration)
+  }
+  function noise() { return int(rand() * 9) - 4 }
+  function capture(name, rows, sag_start, sag,    file, i, time, core) {
+    file = "run/" name
+    print "time_us,CORE,IO" > file
+    for (i = 0; i < rows; i++) {
+      time = i * 5 - 100
+      core = time >= sag_start && time < sag_start + sag ? 700 : level(time, 0, 400, 900) + noise()
+      printf "%d,%d,%d\n", time, core, level(time, 500, 600, 3300) + noise() > file
+    }
+    close(file)
+    if (sag >= 50) {
+      printf "%s: CORE at %d us: brownout: below 760 mV for 50 us, lowest 700 mV, limit 50 us\n",
+        name, sag_start
+    }
+  }
+  BEGIN {
+    for (n = 1; n <= 5000; n++) {
+      capture(sprintf("%04d.csv", n), 400, 1200 + n % 100 * 5, n % 7 == 0 ? 50 : 45)
+    }
+    capture("long.csv", 2000000, 9999000, 50)
+  }
+' > expected
+
+code=0
+"$PROGRAM" check "$rails" run > out 2> err || code=$?
+[ "$code" = 1 ]
+diff expected out
+echo '5,001 captures: 4,286 passed, 715 failed, 0 unreadable' | diff - err
+
+"$PROGRAM" time "$rails" run > out
+grep -q '10,002 rail traces' out
+grep -q '^bisection ' out
