@@ -16,3 +16,15 @@ SPEC.md leaves these open. Each has the answer that the program gives today.
 4. Slopes are computed in integers and never overflow, and rounding never moves one across a limit.
 5. A capture never passes if a rail came up before, or without, one that has to precede it.
 6. A run never passes if one of its captures couldn't be read, or if it has none.
+
+## Other rules that a user would notice
+- Violations are listed by file name, and then by time. A ramp's is dated at the start of the ramp or step, a brownout at its first low sample, a wrong order at the early rail's crossing, and a rail that never crosses at its first highest sample.
+- Only a ramp's first step that's too steep is reported. Nothing after the crossing is checked for slope.
+- A slope that's too steep is shown rounded up, and one that's too slow rounded down, so neither looks like its limit.
+- A glitch that reaches the threshold is the rail's crossing.
+- `order A B C` compares only neighbors. Order lines that contradict each other are accepted, and every capture then fails.
+- A specification is refused if it has no rails, repeats a rail or a setting, or has `ramp_from` at or above `threshold`, `min_slope` above `max_slope`, or a negative slope or duration.
+- Voltages have to fit in 32 bits, and times in 64, with their signs.
+- A capture may have a byte order mark, CR LF endings, blank lines below its header, and spaces around cells. One with no samples, or with a time that doesn't increase, is unreadable.
+- `.csv` is matched in any case. Subfolders aren't searched, and a link that leads out of the folder is unreadable.
+- `time` stops with code 2 at a capture that it can't read, and doesn't look for violations.
