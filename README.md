@@ -48,7 +48,7 @@ For every input:
 - Bisection and the linear scan return the same index on any monotone segment, rising or falling, and bisection is only ever given such a segment.
 - The crossing that's found is the first sample at or above the threshold, in its segment and in the whole capture.
 - The brownout search returns exactly the stretches that the table above describes, each once.
-- Slopes are compared with their limits exactly, and never overflow, for any 64-bit times and 32-bit voltages. A slope that's shown is the true one, rounded up or down to a whole number.
+- Slopes are compared with their limits exactly, and never overflow, for any 64-bit times and 32-bit voltages. Rounding one up or down to a whole number is exact too.
 - Once a capture has been read, it has no violations exactly when every rail has a crossing, an allowed ramp and no brownout, and no rail comes up before, with or without one that it has to follow.
 - No specification or capture can crash the code that parses and checks it, short of running out of memory.
 

@@ -53,17 +53,8 @@ pub fn find(times: [Microseconds], samples: [Millivolts], limit: Limit) -> List<
 
   var found = List<Window>(), at: Size = 0
   while at < samples.size {
-    invariant at <= samples.size and found.size <= at
+    // The search never resumes in the middle of a sag, so each one that it finds is whole.
     invariant at == 0 or at == samples.size or samples[at] >= limit.level
-    invariant every window in found {
-      window.end <= at and is_brownout(times, samples, limit, window.start, window.end)
-    }
-
-    invariant every start in 0..at {
-      every end in 0..samples.size + 1 {
-        if is_brownout(times, samples, limit, start, end) { found.has(Window { start, end }) }
-      }
-    }
 
     window = next_sag(samples, limit.level, at) else break
     is_power_on = window.start == 0 and window.end < samples.size

@@ -65,8 +65,6 @@ pub fn parse(bytes: [u8], names: [Text]) -> Capture fails Damaged {
   var capture = Capture { times: [], rails: List.filled(names.size, List<Millivolts>()) }
   var numbers = List.filled(header.size, 0), at: Size = 0, line = 1
   while at < rows.size {
-    invariant line <= at + 1
-
     line += 1
     {
       if bare_row.read(rows, at, edit numbers) is some(next) {

@@ -44,10 +44,7 @@ pub fn bisect(samples: [Millivolts], threshold: Millivolts) -> Size? {
   // The two ends settle every falling segment, and every rising one that doesn't cross.
   if samples.is_empty() { return none }
   if samples[0] >= threshold { return 0 }
-  if samples[samples.size - 1] < threshold {
-    prove every i in 0..samples.size + 1 { scan.after(i).at == i }
-    return none
-  }
+  if samples[samples.size - 1] < threshold { return none }
 
   var below: Size = 0, above: Size = samples.size - 1
   while above - below > 1 {

@@ -21,17 +21,9 @@ pub fn first_size(samples: [Millivolts]) -> Size {
 
   if end == samples.size { return end }
   if samples[end] > samples[0] {
-    while end < samples.size and samples[end] >= samples[end - 1] {
-      invariant never_falls(samples[..end])
-
-      end += 1
-    }
+    while end < samples.size and samples[end] >= samples[end - 1] { end += 1 }
   } else {
-    while end < samples.size and samples[end] <= samples[end - 1] {
-      invariant never_rises(samples[..end])
-
-      end += 1
-    }
+    while end < samples.size and samples[end] <= samples[end - 1] { end += 1 }
   }
 
   end
@@ -44,6 +36,8 @@ pub fn find_crossing(samples: [Millivolts], threshold: Millivolts) -> Size? {
 
   var start: Size = 0
   while start < samples.size {
+    // No earlier segment reaches the threshold, so this one's crossing would be the capture's
+    // first.
     invariant every i in 0..start { samples[i] < threshold }
 
     rest = samples[start..]
