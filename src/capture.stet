@@ -51,43 +51,79 @@ pub Damaged is Shown {
 }
 
 // Where a rail's cell is in each row.
-type Column { name: Text, position: Size }
+pub data Column { name: Text, position: Size }
 
-// Reads the named rails. The cells of any other column may hold anything but a comma.
+// How many cells each row has, and which of them are the rails'.
+pub type Header { pub readonly width: Size, pub readonly columns: List<Column> }
+  claim @width > 0
+  claim every column in @columns { column.position < @width }
+
+// Finds the named rails in a capture's first line.
+pub fn Header.parse(line: [u8], names: [Text]) -> Header fails Damaged {
+  claim if succeeds { result.columns.size == names.size }
+
+  cells = cells_of(line.strip_prefix(byte_order_mark) else line)
+  columns = find_columns(cells, names) catch problem { fail Damaged { line: 1, problem } }
+  Header { width: cells.size, columns }
+}
+
+// Reads the named rails. The cells of any other column may hold anything but a comma. This is the
+// plain version of the module `reader`, for a file that's held whole.
 pub fn parse(bytes: [u8], names: [Text]) -> Capture fails Damaged {
   claim if succeeds { result.rails.size == names.size and result.times.size > 0 }
 
-  (first_line, after_header) = (bytes.strip_prefix(byte_order_mark) else bytes).cut('\n')
-  header = cells_of(first_line)
-  columns = find_columns(header, names) catch problem { fail Damaged { line: 1, problem } }
-  rows = after_header else fail Damaged { line: 1, problem: :no_samples }
+  (first_line, rows) = bytes.cut('\n')
+  header = Header.parse(first_line, names)
+  var capture = Capture.new(names.size)
+  _ = capture.add_lines(rows else [], header, 1)
+  if capture.times.is_empty() { fail Damaged { line: 1, problem: :no_samples } }
+  capture
+}
 
-  var capture = Capture { times: [], rails: List.filled(names.size, List<Millivolts>()) }
-  var numbers = List.filled(header.size, 0), at: Size = 0, line = 1
+pub fn Capture.new(rail_count: Size) -> Capture {
+  claim result.rails.size == rail_count
+
+  Capture { times: [], rails: List.filled(rail_count, List<Millivolts>()) }
+}
+
+// Drops the samples, and keeps their memory for the next capture.
+pub fn Capture.clear(edit self) {
+  claim @rails.size == old @rails.size
+
+  @times.clear()
+  for edit samples in @rails { samples.clear() }
+}
+
+// Adds the rows of whole lines, and returns the number of lines.
+pub fn Capture.add_lines(edit self, rows: [u8], header: Header, lines_before: Size) -> Size
+    fails Damaged {
+  require header.columns.size == @rails.size
+  claim @rails.size == old @rails.size
+
+  var numbers = List.filled(header.width, 0), at: Size = 0, count: Size = 0
   while at < rows.size {
-    line += 1
+    count += 1
     {
       if bare_row.read(rows, at, edit numbers) is some(next) {
-        capture.add_numbers(numbers, columns)
+        @add_numbers(numbers, header.columns)
         at = next
       } else {
         end = at + rows[at..].find_or_end('\n')
-        capture.add_line(rows[at..end], header.size, columns)
+        @add_line(rows[at..end], header.width, header.columns)
         at = end + 1
       }
     } catch problem {
-      fail Damaged { line, problem }
+      fail Damaged { line: lines_before + count, problem }
     }
   }
 
-  if capture.times.is_empty() { fail Damaged { line: 1, problem: :no_samples } }
-  capture
+  count
 }
 
 fn cells_of(line: [u8]) -> List<[u8]> { line.split(',').map(cell => cell.trim()) }
 
 fn find_columns(header: [[u8]], names: [Text]) -> List<Column> fails Problem {
-  claim if succeeds { result.size == names.size }
+  claim if succeeds { result.size == names.size and header.size > 0 }
   claim if succeeds {
     every column in result { column.position < header.size }
   }

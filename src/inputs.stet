@@ -1,7 +1,8 @@
 // Reads the rail specification and the captures from their files.
 import io
-import ./capture { Capture }
+import ./capture { Damaged }
 import ./design { Design }
+import ./reader { Reader }
 
 // The message names the file, and says what's wrong with it.
 pub data Unreadable { message: Text }
@@ -25,13 +26,26 @@ pub fn list_captures(folder: Path, shown_as: Str) -> List<Text> fails Unreadable
   names
 }
 
-pub fn read_capture(folder: Path, name: Str, design: Design) -> Capture fails Unreadable {
-  claim if succeeds {
-    result.rails.size == design.rails.size and result.times.size > 0
+// Leaves the capture in `reader.capture`.
+pub fn read_capture(folder: Path, name: Str, edit reader: Reader) fails Unreadable {
+  read_file(io.open("{folder}/{name}"), edit reader) catch failure {
+    match failure {
+      io.Error(e) => fail Unreadable { message: "{e.unquoted()}" }
+      Damaged(e) => fail Unreadable { message: "{name}: {e}" }
+    }
+  }
+}
+
+fn read_file(file: io.File, edit reader: Reader) fails io.Error | Damaged {
+  // Damage only counts once the file is known not to have changed.
+  damage: Damaged? = file.fail_if_changed(() => {
+    reader.read((at, edit into) => file.read_at(at, edit into)) catch Damaged(e) { return some(e) }
+    none
+  }) catch _ {
+    // This copes with a file that's being written, and reports any other failure again.
+    reader.read_whole(file.read_all())
+    none
   }
 
-  bytes = io.read("{folder}/{name}") catch e { fail Unreadable { message: "{e.unquoted()}" } }
-  capture.parse(bytes, design.rails.map(rail => rail.name)) catch e {
-    fail Unreadable { message: "{name}: {e}" }
-  }
+  if damage is some(e) { fail e }
 }

@@ -6,11 +6,12 @@ import system
 import ./bench
 import ./design { Design }
 import ./inputs { Unreadable }
+import ./reader { Reader }
 import ./report { Tally }
 import ./violations
 
-// Only this many captures' reports are held at once.
-const batch_size = 256
+// A core takes up to this many captures at a time, and reads them all into the same memory.
+const largest_batch = 64
 
 // Checks recorded rail voltages for ramp slope, crossing order and brownouts.
 type Command =
@@ -21,11 +22,37 @@ Command is cli.Cli
 
 type Outcome = passed | failed(report: Text) | unreadable(message: Text)
 
-fn check_capture(design: Design, folder: Path, name: Str) -> Outcome {
-  capture = inputs.read_capture(folder, name, design) catch e { return :unreadable(e.message) }
-  found = violations.find(design, capture)
-  if found.is_empty() { return :passed }
-  :failed(found.map(violation => report.line(design, name, violation)).join(""))
+// A small run has smaller batches, so that it still keeps every core busy.
+fn batches(names: [Text]) -> List<[Text]> {
+  names.chunks((names.size / (4 * cores.count())).clamp(1, largest_batch)).list()
+}
+
+fn check_batch(design: Design, folder: Path, names: [Text]) -> List<Outcome> {
+  var reader = Reader.new(design.rails.map(rail => rail.name))
+  names.map(name => {
+    inputs.read_capture(folder, name, edit reader) catch e { return :unreadable(e.message) }
+    found = violations.find(design, reader.capture)
+    if found.is_empty() { return :passed }
+    :failed(found.map(violation => report.line(design, name, violation)).join(""))
+  })
+}
+
+fn print_outcomes(edit tally: Tally, take outcomes: List<Outcome>) {
+  io.with_stdout(add => {
+    for outcome in outcomes {
+      match outcome {
+        :passed => tally.passed += 1
+        :failed(lines) => {
+          tally.failed += 1
+          add(lines)
+        }
+        :unreadable(message) => {
+          tally.unreadable += 1
+          complain(message)
+        }
+      }
+    }
+  })
 }
 
 fn check(rails: cli.File, folder: cli.File) -> u8 {
@@ -33,26 +60,13 @@ fn check(rails: cli.File, folder: cli.File) -> u8 {
   names = inputs.list_captures(folder.path(), folder.text())
   path = folder.path()
 
-  var tally = Tally {}
-  for batch in names.chunks(batch_size) {
-    outcomes = cores.map(batch, name => check_capture(design, path, name))
-    io.with_stdout(add => {
-      for outcome in outcomes {
-        match outcome {
-          :passed => tally.passed += 1
-          :failed(lines) => {
-            tally.failed += 1
-            add(lines)
-          }
-          :unreadable(message) => {
-            tally.unreadable += 1
-            complain(message)
-          }
-        }
-      }
-    })
-  }
-
+  tally = cores.fold(
+    batches(names),
+    :in_order,
+    Tally {},
+    batch => check_batch(design, path, batch),
+    print_outcomes,
+  )
   io.print_error(tally.summary())
   tally.exit_code()
 }
@@ -63,7 +77,9 @@ fn time_searches(rails: cli.File, folder: cli.File) -> u8 {
   path = folder.path()
 
   by_capture = cores.map(names, name => {
-    capture = inputs.read_capture(path, name, design)
+    var reader = Reader.new(design.rails.map(rail => rail.name))
+    inputs.read_capture(path, name, edit reader)
+    capture = reader.capture
     List.filled_by(design.rails.size, r => bench.Trace(capture.rails[r], design.rails[r].threshold))
   })
 

@@ -30,6 +30,12 @@ expect_exit 0 "$PROGRAM" check "$example/board.rails" good
 expect_exit 2 "$PROGRAM" check "$example/board.rails" missing
 expect_exit 0 "$PROGRAM" --help
 
+# A pipe is refused, and isn't waited for.
+mkdir piped
+mkfifo piped/001.csv
+expect_exit 2 timeout 20 "$PROGRAM" check "$example/board.rails" piped
+grep -q "001.csv: it's a pipe" err
+
 # Two tables, each of which compares a search with the linear scan.
 expect_exit 0 "$PROGRAM" time "$example/board.rails" "$example/run"
 [ "$(grep -c 'against linear scan' out)" = 2 ]
