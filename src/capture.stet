@@ -94,6 +94,23 @@ pub fn Capture.clear(edit self) {
   for edit samples in @rails { samples.clear() }
 }
 
+// Adds several rows. `add_samples` has to add a sample to a rail for each of them. Returns false,
+// and adds nothing, unless the times increase.
+pub inline fn Capture.add_columns(
+  edit self,
+  times: [Microseconds],
+  add_samples: fn(Size, edit List<Millivolts>),
+) -> Bool {
+  require times.size > 0
+
+  var steps_back = 0
+  for i in 1..times.size { steps_back += Int(times[i] <= times[i - 1]) }
+  if steps_back > 0 or (@times.last() is some(previous) and times[0] <= previous) { return false }
+  @times.extend(times)
+  for r, edit samples in @rails { add_samples(r, edit samples) }
+  true
+}
+
 // Adds the rows of whole lines, and returns the number of lines.
 pub fn Capture.add_lines(edit self, rows: [u8], header: Header, lines_before: Size) -> Size
     fails Damaged {

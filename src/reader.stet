@@ -2,17 +2,32 @@
 must not panic
 
 import ./capture { Capture, Damaged, Header }
+import ./decoder { Decoder, padding }
 
 // A piece this large is still in the processor's cache when it's parsed.
 const usual_piece_size = 64 * 1024
 
-pub type Reader { names: List<Text>, piece: List<u8>, pub readonly capture: Capture }
+// A row that the decoder can't read is likely to be followed by more. So this many bytes are read
+// the careful way before it's asked again.
+const careful_stretch = 4096
+
+pub type Reader {
+  names: List<Text>,
+  piece: List<u8>,
+  header: Header? = none,
+  decoder: Decoder? = none,
+  pub readonly capture: Capture,
+}
   claim @capture.rails.size == @names.size
 
 pub fn Reader.new(take names: List<Text>, piece_size: Size = usual_piece_size) -> Reader {
   require piece_size > 0
 
-  Reader { capture: Capture.new(names.size), names, piece: List.filled(piece_size, u8(0)) }
+  Reader {
+    capture: Capture.new(names.size),
+    names,
+    piece: List.filled(piece_size + padding, u8(0)),
+  }
 }
 
 // Gives the answer that `capture.parse` would. `read_at` has to fill its slice from an offset in
@@ -24,9 +39,12 @@ pub fn Reader.read<E>(edit self, read_at: fn(Int, edit [u8]) -> Int fails E) fai
   header = Header.parse(@piece[..start], @names)
   start = min(start + 1, size)
 
+  // A run's captures usually have the same columns, and so the same layouts.
+  if @header != header { (@header, @decoder) = (header, Decoder.new(header)) }
+
   var offset = 0, lines: Size = 1
   loop {
-    lines += @capture.add_lines(@piece[start..size], header, lines)
+    lines += @add_lines(header, start, size, lines)
     if is_last { break }
     offset += size
     start = 0
@@ -48,9 +66,30 @@ fn Reader.read_lines<E>(
   read_at: fn(Int, edit [u8]) -> Int fails E,
 ) -> (Size, Bool) fails E {
   loop {
-    size = read_at(offset, edit @piece)
-    if size < @piece.size { return (size, true) }
-    if @piece.find_last('\n') is some(at) { return (at + 1, false) }
-    @piece.grow_by(@piece.size, 0)
+    room = @piece.size - padding
+    size = read_at(offset, edit @piece[..room])
+    if size < room { return (size, true) }
+    if @piece[..room].find_last('\n') is some(at) { return (at + 1, false) }
+    @piece.grow_by(room, 0)
   }
+}
+
+// Adds the rows in part of the piece, and returns the number of lines.
+fn Reader.add_lines(edit self, header: Header, start: Size, end: Size, lines_before: Size) -> Size
+    fails Damaged {
+  edit fast = @decoder else return @capture.add_lines(@piece[start..end], header, lines_before)
+  var at = start, lines: Size = 0
+  while at < end {
+    progress = fast.add_block(@piece[at..], end - at, edit @capture)
+    at += progress.bytes
+    lines += progress.lines
+    if progress.is_stuck {
+      middle = min(at + careful_stretch, end)
+      stop = min(middle + @piece[middle..end].find_or_end('\n') + 1, end)
+      lines += @capture.add_lines(@piece[at..stop], header, lines_before + lines)
+      at = stop
+    }
+  }
+
+  lines
 }

@@ -1,0 +1,216 @@
+// Reads a capture's rows with vector instructions, a block at a time.
+//
+// It finds where the block's lines end, gathers each row's digits by its layout, and turns the rows
+// into columns. It stops at a row that it can't vouch for, and never decides that one is damaged.
+must not panic
+
+import masks
+import ./capture { Capture, Header }
+import ./layouts { Layout, Layouts, Pair, Window, limbs_per_row, slot_count, window, window_at }
+import ./slope { Microseconds }
+
+const block_rows = 256
+const block_bytes = 8 * 1024
+
+// The text has to go on this far from a block's start, whatever it holds. Then no load needs a
+// test.
+pub const padding = block_bytes + 3 * window
+
+type Offset = u16 where it <= block_bytes + 2 * window
+
+// The search for lines may run a window past the last row.
+const most_starts = block_rows + window + 8
+
+// Working out a layout takes longer than reading its row the careful way. So a block ends early if
+// its rows keep needing new ones.
+const most_new_layouts = 48
+
+// A row's limbs are turned into columns a group at a time, and most captures only have one group.
+const limbs_per_group = limbs_per_row / 2
+type Group = [Pair; 2 * limbs_per_group]
+type Limb = i32 where -30_300 <= it <= 30_300
+
+pub type Decoder {
+  layouts: Layouts,
+  starts: List<Offset>,
+  groups: List<Group>,  // Each row's first group, and then each row's second.
+  limbs: List<[Limb; block_rows]>,
+  times: List<Microseconds>,
+}
+  claim @starts.size == most_starts and @groups.size == 2 * block_rows
+  claim @limbs.size == limbs_per_row and @times.size == block_rows
+
+// Returns none if there are too many rails.
+pub fn Decoder.new(header: Header) -> Decoder? {
+  Decoder {
+    layouts: try Layouts.new(header),
+    starts: List.filled(most_starts, Offset(0)),
+    groups: List.filled(2 * block_rows, [Pair(0); 2 * limbs_per_group]),
+    limbs: List.filled(limbs_per_row, [Limb(0); block_rows]),
+    times: List.filled(block_rows, 0),
+  }
+}
+
+// If the decoder is stuck, what comes next has to be read the careful way.
+pub data Progress { lines: Size = 0, bytes: Size = 0, is_stuck: Bool }
+
+// Adds some of the lines that `text[..size]` starts with.
+pub fn Decoder.add_block(edit self, text: [u8], size: Size, edit to: Capture) -> Progress {
+  require padding <= text.size
+
+  found = find_lines(text, min(size, block_bytes), edit @starts)
+  rows = @gather_block(text, found)
+  if rows == 0 or not @add_gathered(rows, edit to) { return Progress { is_stuck: true } }
+  Progress { lines: rows, bytes: @starts[rows], is_stuck: rows < found }
+}
+
+// Notes where each of a block's lines starts, and the one after them. Returns how many there are.
+simd fn find_lines(text: [u8], size: Size, edit starts: [Offset]) -> Size {
+  require padding <= text.size, size <= block_bytes, starts.size == most_starts
+  claim result <= block_rows
+
+  var count: Size = 0, at: Size = 0
+  while at < size and count < block_rows {
+    var ends = masks.bitmask_x64(k => text[at + k] == '\n')
+    total = count + ends.count_ones()
+
+    // Four at a time, whether they're there or not, is quicker than a branch for each.
+    loop {
+      invariant count <= total
+
+      for k in 1..5 {
+        starts[count + k] = Offset(at + 1 + masks.first_set_bit(ends))
+        ends = masks.clear_first_set_bit(ends)
+      }
+
+      count += 4
+      if count >= total { break }
+    }
+
+    (count, at) = (total, at + window)
+  }
+
+  count = min(count, block_rows)
+  while count > 0 and starts[count] > size { count -= 1 }
+  count
+}
+
+// Gathers as many of the block's rows as it can, and returns how many that is.
+simd fn Decoder.gather_block(edit self, text: [u8], count: Size) -> Size {
+  require padding <= text.size, count <= block_rows
+  claim result <= count
+
+  var row: Size = 0, new_layouts = 0
+  loop {
+    has_two_groups = @layouts.limb_count > limbs_per_group
+    row = gather_known(text, @starts[..count + 1], row, @layouts, has_two_groups, edit @groups)
+    if row == count or new_layouts == most_new_layouts { return row }
+
+    bytes = window_at(text, @starts[row])
+    index = match @layouts.search(bytes, Int(@starts[row + 1]) - @starts[row]) {
+      :found(index) => index
+      :learned(index) => {
+        new_layouts += 1
+        index
+      }
+      :widened => {
+        row = 0  // The earlier rows may need a second group now.
+        continue
+      }
+      :unfit => return row
+    }
+
+    store_row(@layouts.known[index].gather(bytes), row, has_two_groups, edit @groups)
+    row += 1
+  }
+}
+
+// Returns the first row whose layout isn't in the first place to look.
+inline fn gather_known(
+  text: [u8],
+  starts: [Offset],
+  from: Size,
+  table: Layouts,
+  has_two_groups: Bool,
+  edit groups: [Group],
+) -> Size {
+  require padding <= text.size, 0 < starts.size <= block_rows + 1, groups.size == 2 * block_rows
+  require table.slots.size == slot_count
+
+  (slots, known) = (table.slots[..], table.known[..])
+  for row in from..starts.size - 1 {
+    start = Int(starts[row])
+    bytes = window_at(text, start)
+    index = Int(slots[layouts.first_slot(bytes, starts[row + 1] - start)])
+    if index >= known.size or not known[index].fits(bytes) { return row }
+    store_row(known[index].gather(bytes), row, has_two_groups, edit groups)
+  }
+
+  starts.size - 1
+}
+
+inline fn store_row(
+  pairs: [Pair; 2 * limbs_per_row],
+  row: Size,
+  has_two_groups: Bool,
+  edit groups: [Group],
+) {
+  require row < block_rows, groups.size == 2 * block_rows
+
+  for k in 0..16 { groups[row][k] = pairs[k] }
+  if has_two_groups {
+    for k in 0..16 { groups[block_rows + row][k] = pairs[16 + k] }
+  }
+}
+
+// Turns rows of pairs into a column for each limb, sixteen rows at a time.
+inline fn to_columns(rows: [Group], count: Size, edit columns: [[Limb; block_rows]]) {
+  require rows.size == block_rows, count <= block_rows, columns.size == limbs_per_group
+
+  for tile in 0..count.ceil_div(16) {
+    var two_rows = [[Limb(0); 16]; 8]
+    for i in 0..8 {
+      var pairs = [Pair(0); 32]
+      for k in 0..16 { pairs[k] = rows[16 * tile + 2 * i][k] }
+      for k in 0..16 { pairs[16 + k] = rows[16 * tile + 2 * i + 1][k] }
+      for k in 0..16 {
+        two_rows[i][k] = i32(pairs[2 * k]) * 100 + i32(pairs[2 * k + 1])
+      }
+    }
+
+    for limb in 0..8 {
+      for k in 0..16 {
+        columns[limb][16 * tile + k] = two_rows[k / 2][k % 2 * 8 + limb]
+      }
+    }
+  }
+}
+
+inline fn join(high: Limb, low: Limb) -> i32 { high * 10_000 + low }
+
+// Returns false, and adds nothing, unless the times increase.
+simd fn Decoder.add_gathered(edit self, count: Size, edit to: Capture) -> Bool {
+  require 0 < count <= block_rows
+
+  for group in 0..@layouts.limb_count.ceil_div(limbs_per_group) {
+    to_columns(@groups.chunk(group, block_rows), count, edit @limbs.chunk(group, limbs_per_group))
+  }
+
+  (fields, limbs) = (@layouts.fields[..], @limbs[..])
+  edit times = @times[..count]
+  for i in 0..count { times[i] = join(limbs[1][i], limbs[0][i]) }
+  if fields[0].limbs is [_, _, low, high] {
+    for i in 0..count {
+      times[i] =
+        Int(join(limbs[high][i], limbs[low][i])) * 100_000_000 + join(limbs[1][i], limbs[0][i])
+    }
+  }
+
+  to.add_columns(times, (r, edit samples) => {
+    if fields[r + 1].limbs is [low, high] {
+      for i in 0..count { samples.push(join(limbs[high][i], limbs[low][i])) }
+    } else {
+      samples.extend(limbs[r + 2][..count])
+    }
+  })
+}

@@ -1,0 +1,205 @@
+// Remembers how a capture's rows are laid out: where their digits, signs and commas are.
+//
+// A run has millions of rows, but only hundreds of layouts. Each is worked out once, and then a few
+// vector instructions can check a row against it and gather the row's digits.
+must not panic
+
+import masks
+import ./capture { Header }
+
+// Only a row that's shorter than this, with its line ending, can have a layout.
+pub const window = 64
+pub type Window = [u8; window]
+
+// A number is gathered in limbs of four digits. A row's numbers share this many.
+pub const limbs_per_row = 16
+pub type LimbIndex = Int where 0 <= it < limbs_per_row
+
+const most_layouts = 4096
+const slot_bits = 14
+pub const slot_count = 1 << slot_bits
+const free_slot: u16 = 0xffff
+const most_probes = 8
+
+type Weight = i8 where -10 <= it <= 10
+
+// What two neighboring digits are worth. Real ones are within 99, but this range needs no proof.
+pub type Pair = i16 where -300 <= it <= 300
+
+pub type Layout {
+  // A row has this layout if each byte is from `low` to `low + range`.
+  low: Window,
+  range: Window,
+
+  // Where in the row each digit of each limb is, and its weight in its pair. The weight has the
+  // number's sign, and is 0 where the number has no digit.
+  positions: [u8; 4 * limbs_per_row],
+  weights: [Weight; 4 * limbs_per_row],
+}
+
+pub inline fn window_at(text: [u8], at: Size) -> Window {
+  require at + window <= text.size
+
+  var bytes = [u8(0); window]
+  for k in 0..window { bytes[k] = text[at + k] }
+  bytes
+}
+
+pub inline fn Layout.fits(self, row: Window) -> Bool {
+  masks.bitmask_x64(k => row[k] -% @low[k] > @range[k]) == 0
+}
+
+// Returns the two halves of each limb, for a row that fits.
+pub inline fn Layout.gather(self, row: Window) -> [Pair; 2 * limbs_per_row] {
+  var digits = [u8(0); 4 * limbs_per_row], pairs = [Pair(0); 2 * limbs_per_row]
+  for k in 0..4 * limbs_per_row { digits[k] = row[@positions[k] % window] & 0x0f }
+  for k in 0..2 * limbs_per_row {
+    tens = i32(digits[2 * k]) * i32(@weights[2 * k])
+    ones = i32(digits[2 * k + 1]) * i32(@weights[2 * k + 1])
+
+    // The clamp never changes anything, but with it this loop is one instruction, vpmaddubsw.
+    pairs[k] = i16((tens + ones).clamp(-32_768, 32_767))
+  }
+
+  pairs
+}
+
+// The limbs that hold a cell's number, from the least significant. They double, once, if a number
+// needs more. Even then, a time fits in 64 bits and a voltage in 32.
+pub data Field { cell: Size, limbs: List<LimbIndex>, has_doubled: Bool = false }
+
+pub type Layouts {
+  width: Size,
+  pub readonly fields: List<Field>,  // The time's is first, and then each rail's.
+  pub readonly limb_count: Size,
+  pub readonly known: List<Layout>,
+  pub readonly slots: List<u16>,  // A hash table of positions in `known`.
+}
+  claim @slots.size == slot_count and @limb_count <= limbs_per_row and @known.size <= most_layouts
+
+// Returns none if there are too many rails.
+pub fn Layouts.new(header: Header) -> Layouts? {
+  limb_count = 2 + header.columns.size
+  if limb_count > limbs_per_row { return none }
+  var fields: List<Field> = [Field { cell: 0, limbs: [0, 1] }]
+  for r, column in header.columns { fields.push(Field { cell: column.position, limbs: [2 + r] }) }
+  slots = List.filled(slot_count, free_slot)
+  Layouts { width: header.width, fields, limb_count, known: [], slots }
+}
+
+// Where the search for a row's layout starts. The bytes after the row don't affect it.
+pub inline fn first_slot(row: Window, size: Int) -> Size {
+  claim result < slot_count
+
+  marks = masks.bitmask_x64(k => row[k] < '0') & ((u64(1) << (size & (window - 1))) - 1)
+  Size((marks *% 0x9e37_79b9_7f4a_7c15) >> (64 - slot_bits))
+}
+
+pub type Search =
+  | found(u16)
+  | learned(u16)
+  | widened  // A field has more limbs now, so search again.
+  | unfit    // The row is damaged or unusual, and has to be read the careful way.
+
+// Finds or works out the layout of the row that `bytes` starts with.
+pub simd fn Layouts.search(edit self, bytes: Window, size: Int) -> Search {
+  if not (0 < size < window) { return :unfit }
+  if @known.size == most_layouts {
+    @known.clear()
+    @slots.fill(free_slot)
+  }
+
+  first = first_slot(bytes, size)
+  for probe in 0..most_probes {
+    slot = (first + probe) % slot_count
+    layout = @known.get(@slots[slot]) else return @learn(bytes[..size], slot)
+    if layout.fits(bytes) { return :found(@slots[slot]) }
+  }
+
+  :unfit
+}
+
+fn Layouts.learn(edit self, row: [u8], slot: Size) -> Search {
+  require row.size < window, slot < slot_count, @known.size < most_layouts
+
+  var layout = Layout.of_punctuation(row)
+  var cell_ends = [u8(0); window], commas: Size = 0
+  for at, byte in row {
+    cell_ends[commas] = u8(at)
+    commas += Int(byte == ',')
+  }
+
+  if commas + 1 != @width { return :unfit }
+  for f, field in @fields {
+    start = if field.cell == 0 { 0 } else { Int(cell_ends[field.cell - 1]) + 1 }
+    number = find_number(row, start, cell_ends[field.cell]) else return :unfit
+    if number.end - number.start > 4 * field.limbs.size { return @widen(f) }
+    layout.add_number(number, field.limbs)
+  }
+
+  index = u16(@known.size)
+  @slots[slot] = index
+  @known.push(layout)
+  :learned(index)
+}
+
+// Returns the layout of rows that have this one's bytes below '0', and no others. So their commas
+// and their line ending are in the same places, which is all that a column that isn't used needs.
+inline fn Layout.of_punctuation(row: [u8]) -> Layout {
+  require row.size <= window
+
+  var layout = Layout {
+    low: [0; window],
+    range: [255; window],
+    positions: [0; 64],
+    weights: [0; 64],
+  }
+
+  for at, byte in row {
+    layout.low[at] = min(byte, '0')
+    layout.range[at] = if byte < '0' { 0 } else { 255 - '0' }
+  }
+
+  layout
+}
+
+// Where a number's digits are in its row.
+data Number { start: Size, end: Size, is_negative: Bool }
+
+// Returns none unless the cell is digits, with at most a sign and some spaces.
+fn find_number(row: [u8], cell_start: Size, cell_end: Size) -> Number? {
+  claim if result is some(number) { number.start < number.end <= row.size }
+
+  cell = (try row.slice(cell_start, cell_end)).trim_start()
+  sign = try cell.first()
+  start = cell_end - cell.size + Int(sign is '-' | '+')
+  digits = row[start..cell_end].trim_end()
+  if digits.is_empty() or not digits.all(byte => byte.is_digit()) { return none }
+  Number { start, end: start + digits.size, is_negative: sign == '-' }
+}
+
+fn Layout.add_number(edit self, number: Number, limbs: [LimbIndex]) {
+  require number.end <= window, number.end - number.start <= 4 * limbs.size
+
+  for at in number.start..number.end {
+    power = number.end - 1 - at
+    place = 4 * limbs[power / 4] + 3 - power % 4
+    weight: Weight = if power % 2 == 0 { 1 } else { 10 }
+    @range[at] = 9
+    @positions[place] = u8(at)
+    @weights[place] = if number.is_negative { -weight } else { weight }
+  }
+}
+
+// The known layouts stay right, since their weights in the new limbs are 0.
+fn Layouts.widen(edit self, f: Size) -> Search {
+  require f < @fields.size
+
+  edit field = @fields[f]
+  new_count = @limb_count + field.limbs.size
+  if field.has_doubled or new_count > limbs_per_row { return :unfit }
+  for limb in @limb_count..new_count { field.limbs.push(limb) }
+  field.has_doubled = true
+  @limb_count = new_count
+  :widened
+}
