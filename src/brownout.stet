@@ -66,7 +66,7 @@ pub fn find(times: [Microseconds], samples: [Millivolts], limit: Limit) -> List<
 }
 
 // Returns the first run of samples below the level that starts at or after `from`.
-fn next_sag(samples: [Millivolts], level: Millivolts, from: Size) -> Window? {
+simd fn next_sag(samples: [Millivolts], level: Millivolts, from: Size) -> Window? {
   require from <= samples.size
 
   var start = from

@@ -44,7 +44,7 @@ pub spec fn is_allowed(
   }
 }
 
-pub fn check(
+pub simd fn check(
   times: [Microseconds],
   samples: [Millivolts],
   rail: Rail,
@@ -63,7 +63,7 @@ pub fn check(
   if whole.is_steeper_than(rail.max_slope) { faults.push(:too_steep(whole)) }
 
   // Only the first steep step is reported, since a fast ramp may consist of thousands.
-  if rail.max_step_slope is some(limit) {
+  if rail.max_step_slope is some(limit) and not is_gentle(times, samples, foot, crossing, limit) {
     for i in foot..crossing {
       step = span(times, samples, i, i + 1)
       if step.is_steeper_than(limit) {
@@ -74,6 +74,42 @@ pub fn check(
   }
 
   faults
+}
+
+// A quick test that nearly every ramp passes: even its largest rise in its shortest time wouldn't
+// be too steep. Unlike the exact test of each step, it needs no 128-bit products.
+inline fn is_gentle(
+  times: [Microseconds],
+  samples: [Millivolts],
+  from: Size,
+  to: Size,
+  limit: MillivoltsPerMs,
+) -> Bool {
+  require times.size == samples.size, from < to < samples.size
+  proved require is_increasing(times)
+  claim if result {
+    every i in from..to {
+      not is_steeper(point_at(times, samples, i), point_at(times, samples, i + 1), limit)
+    }
+  }
+
+  var largest_rise: u32 = 0
+  for i in from..to {
+    largest_rise = max(largest_rise, u32(Int(max(samples[i], samples[i + 1])) - Int(samples[i])))
+  }
+
+  // Every step takes at least a microsecond.
+  rise_in_microvolts = Int(largest_rise) * 1000
+  if rise_in_microvolts <= limit { return true }
+  if limit == 0 { return false }
+  time_needed = u64(rise_in_microvolts.ceil_div(limit))
+  var hasty_steps = 0
+  for i in from..to {
+    // Times increase, so a u64 holds their difference exactly, where an Int could overflow.
+    hasty_steps += Int(u64.wrap(times[i + 1]) -% u64.wrap(times[i]) < time_needed)
+  }
+
+  hasty_steps == 0
 }
 
 fn span(times: [Microseconds], samples: [Millivolts], from: Size, to: Size) -> Span {

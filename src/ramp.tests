@@ -46,3 +46,10 @@ test "a rail that starts above the foot of its ramp doesn't pass" {
   expect faults([101, 500, 900]) == ["starts at 101"]
   expect faults([900]) == ["starts at 900"]
 }
+
+test "uneven steps are each judged by their own time" {
+  rail = Rail { ..core, min_slope: 0, max_step_slope: 400 }
+  expect check([0, 10, 2010], [100, 104, 904], rail, 2).is_empty()
+  expect check([0, 10, 2010], [100, 105, 904], rail, 2) is [:steep_step(_, 400)]
+  expect check([Int.min_value(), Int.max_value()], [100, 900], rail, 1).is_empty()
+}

@@ -27,3 +27,49 @@ test "the crossing is the first in the whole capture" (levels: List<Level>, thre
   samples = levels.map(level => Millivolts(level))
   expect find_crossing(samples, threshold) == samples.find_where(sample => sample >= threshold)
 }
+
+// Repeats the steps, so that even a short list of them fills several blocks.
+fn walk(steps: [Level], size: Size) -> List<Millivolts> {
+  var level: Millivolts = 0
+  List.filled_by(size, i => {
+    if not steps.is_empty() { level += steps[(i + i / 50) % steps.size] - 2 }
+    level
+  })
+}
+
+test "blocks are split where single segments are" (steps: List<Level>) {
+  samples = walk(steps, 4 * block + 1)
+  var expected = List<Int>(), end: Size = 0
+  while end < samples.size {
+    end += first_size(samples[end..])
+    if end < samples.size { expected.push(end - 1) }
+  }
+
+  var splitter = Splitter {}, found = List<Int>()
+  for at in 0..4 * block by block {
+    ends = splitter.ends(samples, at)
+    for k in 0..block {
+      if (ends >> k) & 1 == 1 { found.push(at + k) }
+    }
+  }
+
+  expect found == expected
+}
+
+test "a long capture has the same crossing in blocks" (steps: List<Level>, size: u8, pick: u8) {
+  samples = walk(steps, Int(size) + 1)
+  for threshold in [samples[pick % samples.size], (samples.max() else 0), i32.max_value()] {
+    expect find_crossing(samples, threshold) == bisect_each(samples, threshold)
+  }
+}
+
+test "a glitch is found wherever it is in a block" {
+  backgrounds: List<List<Level>> = [[2], [0, 4], [1], [3], [3, 2, 0]]
+  for background in backgrounds {
+    for at in 0..2 * block + 3 {
+      var samples = walk(background, 2 * block + 3)
+      samples[at] = 1000
+      expect find_crossing(samples, 1000) == at
+    }
+  }
+}
