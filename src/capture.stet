@@ -13,6 +13,13 @@ pub spec fn is_increasing(times: [Microseconds]) -> Bool {
   }
 }
 
+pub inline fn increases(times: [Microseconds]) -> Bool {
+  // Counting vectorizes better than a search.
+  var steps_back = 0
+  for i in 1..times.size { steps_back += Int(times[i] <= times[i - 1]) }
+  steps_back == 0
+}
+
 // `rails` has each rail's samples, in the order that their names were asked for.
 pub type Capture {
   pub readonly times: List<Microseconds>,
@@ -103,9 +110,10 @@ pub inline fn Capture.add_columns(
 ) -> Bool {
   require times.size > 0
 
-  var steps_back = 0
-  for i in 1..times.size { steps_back += Int(times[i] <= times[i - 1]) }
-  if steps_back > 0 or (@times.last() is some(previous) and times[0] <= previous) { return false }
+  if not increases(times) or (@times.last() is some(previous) and times[0] <= previous) {
+    return false
+  }
+
   @times.extend(times)
   for r, edit samples in @rails { add_samples(r, edit samples) }
   true

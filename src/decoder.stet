@@ -7,6 +7,7 @@ must not panic
 import masks
 import ./capture { Capture, Header }
 import ./layouts { Layout, Layouts, Pair, Window, limbs_per_row, slot_count, window, window_at }
+import ./search { Millivolts }
 import ./slope { Microseconds }
 
 const block_rows = 256
@@ -32,6 +33,7 @@ type Limb = i32 where -30_300 <= it <= 30_300
 
 pub type Decoder {
   layouts: Layouts,
+  floors: List<Millivolts>?,
   starts: List<Offset>,
   groups: List<Group>,  // Each row's first group, and then each row's second.
   limbs: List<[Limb; block_rows]>,
@@ -40,10 +42,11 @@ pub type Decoder {
   claim @starts.size == most_starts and @groups.size == 2 * block_rows
   claim @limbs.size == limbs_per_row and @times.size == block_rows
 
-// Returns none if there are too many rails.
-pub fn Decoder.new(header: Header) -> Decoder? {
+// Returns none if there are too many rails. `Reader` explains the floors.
+pub fn Decoder.new(header: Header, take floors: List<Millivolts>? = none) -> Decoder? {
   Decoder {
     layouts: try Layouts.new(header),
+    floors,
     starts: List.filled(most_starts, Offset(0)),
     groups: List.filled(2 * block_rows, [Pair(0); 2 * limbs_per_group]),
     limbs: List.filled(limbs_per_row, [Limb(0); block_rows]),
@@ -206,11 +209,40 @@ simd fn Decoder.add_gathered(edit self, count: Size, edit to: Capture) -> Bool {
     }
   }
 
-  to.add_columns(times, (r, edit samples) => {
-    if fields[r + 1].limbs is [low, high] {
-      for i in 0..count { samples.push(join(limbs[high][i], limbs[low][i])) }
+  var kept = count
+  if count > 2 and @is_settled(count) {
+    if not capture.increases(@times[..count]) { return false }
+    @times[1] = @times[count - 1]
+    for edit column in @limbs { column[1] = column[count - 1] }
+    kept = 2
+  }
+
+  to.add_columns(@times[..kept], (r, edit samples) => {
+    if @layouts.fields[r + 1].limbs is [low, high] {
+      for i in 0..kept { samples.push(join(@limbs[high][i], @limbs[low][i])) }
     } else {
-      samples.extend(limbs[r + 2][..count])
+      samples.extend(@limbs[r + 2][..kept])
     }
   })
+}
+
+// Whether the columns have every rail at or above its floor.
+inline fn Decoder.is_settled(self, count: Size) -> Bool {
+  require count <= block_rows
+
+  floors = @floors else return false
+
+  // The last rail is usually the last to come up.
+  for r, floor in reverse floors {
+    var lowest = Millivolts.max_value()
+    if @layouts.fields[r + 1].limbs is [low, high] {
+      for i in 0..count { lowest = min(lowest, join(@limbs[high][i], @limbs[low][i])) }
+    } else {
+      for i in 0..count { lowest = min(lowest, @limbs[r + 2][i]) }
+    }
+
+    if lowest < floor { return false }
+  }
+
+  true
 }

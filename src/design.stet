@@ -16,6 +16,10 @@ pub data Rail {
   brownout: brownout.Limit,
 } where ramp_from < threshold
 
+// A board is settled in a row that has every rail at or above its floor. By then they have all
+// crossed, and none is sagging. So a settled row that follows another can't affect any violation.
+pub fn Rail.floor(self) -> Millivolts { max(@threshold, @brownout.level) }
+
 // Two rails, by their positions, of which `earlier` has to cross its threshold first.
 pub data Order { earlier: Size, later: Size }
 

@@ -28,7 +28,8 @@ fn batches(names: [Text]) -> List<[Text]> {
 }
 
 fn check_batch(design: Design, folder: Path, names: [Text]) -> List<Outcome> {
-  var reader = Reader.new(design.rails.map(rail => rail.name))
+  var reader =
+    Reader.new(design.rails.map(rail => rail.name), design.rails.map(rail => rail.floor()))
   names.map(name => {
     inputs.read_capture(folder, name, edit reader) catch e { return :unreadable(e.message) }
     found = violations.find(design, reader.capture)

@@ -3,6 +3,7 @@ must not panic
 
 import ./capture { Capture, Damaged, Header }
 import ./decoder { Decoder, padding }
+import ./search { Millivolts }
 
 // A piece this large is still in the processor's cache when it's parsed.
 const usual_piece_size = 64 * 1024
@@ -13,6 +14,7 @@ const careful_stretch = 4096
 
 pub type Reader {
   names: List<Text>,
+  floors: List<Millivolts>?,
   piece: List<u8>,
   header: Header? = none,
   decoder: Decoder? = none,
@@ -20,18 +22,26 @@ pub type Reader {
 }
   claim @capture.rails.size == @names.size
 
-pub fn Reader.new(take names: List<Text>, piece_size: Size = usual_piece_size) -> Reader {
+// Given a floor for each rail, it may leave out a row if that row and both of its neighbors have
+// every rail at or above its floor. Such rows are still checked for damage.
+pub fn Reader.new(
+  take names: List<Text>,
+  take floors: List<Millivolts>? = none,
+  piece_size: Size = usual_piece_size,
+) -> Reader {
   require piece_size > 0
 
   Reader {
     capture: Capture.new(names.size),
     names,
+    floors,
     piece: List.filled(piece_size + padding, u8(0)),
   }
 }
 
-// Gives the answer that `capture.parse` would. `read_at` has to fill its slice from an offset in
-// the file, unless the file ends first, and return how many bytes it read.
+// Apart from the rows that it leaves out, it gives the answer that `capture.parse` would. `read_at`
+// has to fill its slice from an offset in the file, unless the file ends first, and return how many
+// bytes it read.
 pub fn Reader.read<E>(edit self, read_at: fn(Int, edit [u8]) -> Int fails E) fails Damaged | E {
   @capture.clear()
   var (size, is_last) = @read_lines(0, read_at)
@@ -40,7 +50,7 @@ pub fn Reader.read<E>(edit self, read_at: fn(Int, edit [u8]) -> Int fails E) fai
   start = min(start + 1, size)
 
   // A run's captures usually have the same columns, and so the same layouts.
-  if @header != header { (@header, @decoder) = (header, Decoder.new(header)) }
+  if @header != header { (@header, @decoder) = (header, Decoder.new(header, @floors)) }
 
   var offset = 0, lines: Size = 1
   loop {

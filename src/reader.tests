@@ -1,19 +1,22 @@
 import random
 import sim
+import ./design
+import ./violations
 
 const two_rails: List<Text> = ["A", "B"]
 
 fn shown(read: Capture) -> Text { "{read.times} {read.rails}" }
 
-fn Reader.outcome(edit self, text: [u8]) -> Text {
+fn Reader.read_text(edit self, text: [u8]) {
   @read((at, edit into) => {
     part = text[at..].first_items(into.size)
     into[..part.size].copy_from(part)
     part.size
-  }) catch e {
-    return e.text()
-  }
+  })
+}
 
+fn Reader.outcome(edit self, text: [u8]) -> Text {
+  @read_text(text) catch e { return e.text() }
   shown(@capture)
 }
 
@@ -34,7 +37,7 @@ test "a file reads the same wherever its pieces end" {
   ]
 
   piece_size = each(1..40)
-  var reader = Reader.new(two_rails, piece_size)
+  var reader = Reader.new(two_rails, piece_size: piece_size)
   for text in texts {
     expect reader.outcome(text) == plain_outcome(text, two_rails)
   }
@@ -71,9 +74,91 @@ fn any_capture(names: [Text], row_count: Int) -> List<u8> {
 
 test "generated captures read as the plain parser reads them" (size: u8) {
   names = List.filled_by(sim.one_of([1, 2, 6, 7, 14, 15]), r => "R{r}")
-  var reader = Reader.new(names, sim.one_of([100, 5000, usual_piece_size]))
+  var reader = Reader.new(names, piece_size: sim.one_of([100, 5000, usual_piece_size]))
   for _ in 0..3 {
     text = any_capture(names, Int(size) * 3)
     expect reader.outcome(text) == plain_outcome(text, names)
   }
+}
+
+// Two rails with floors of 900 and 11,000 mV. A's is its threshold, and B's its brownout level.
+fn board() -> design.Design {
+  limits = "ramp_from 100 mV\nmin_slope 0 mV/ms\nmax_slope 900000 mV/ms\nbrownout_duration 0 us"
+  design.parse("""
+    rail A
+    threshold 900 mV
+    brownout_level 800 mV
+    {limits}
+    rail B
+    threshold 9000 mV
+    brownout_level 11000 mV
+    {limits}
+    order A B
+    """) catch _ {
+    panic("the board is valid")
+  }
+}
+
+// Checks that leaving rows out changes nothing that's reported, and returns how many were kept.
+fn check_thinned(rows: [Text], piece_size: Size = usual_piece_size) -> Size {
+  (rules, text) = (board(), "time_us,A,B\n" + rows.join(""))
+  var reader = Reader.new(two_rails, rules.rails.map(rail => rail.floor()), piece_size)
+  whole = capture.parse(text, two_rails) catch e {
+    expect reader.outcome(text) == e.text()
+    return 0
+  }
+
+  reader.read_text(text)
+  expect violations.find(rules, reader.capture) == violations.find(rules, whole)
+  reader.capture.times.size
+}
+
+// A power-on, and then rows that hold.
+fn holding(count: Size, first_time: Int, a: Int = 950) -> List<Text> {
+  List.filled_by(count, i => match i {
+    0 => "{first_time},0,0\n"
+    1 => "{first_time + 3},{a},0\n"
+    else => "{first_time + 3 * i},{a + i % 5},{12_000 - i % 3}\n"
+  })
+}
+
+const first_times = [10_000, 9000, -1500, 99_998_000, 1_700_000_099_998_000]
+
+test "most of a settled board's rows are left out" {
+  expect check_thinned(holding(3000, each(first_times), each(950, 998))) < 300
+}
+
+test "one odd row among settled ones is never missed" (position: u16, style: u8) {
+  first_time = first_times[style % first_times.size]
+  var rows = holding(900, first_time)
+  at = 2 + position % 898
+  time = first_time + 3 * at
+  odd_rows = [
+    "{time},799,12000\n",
+    "{time},900,11000\n",
+    "{time},950,10999\n",
+    "{time},-95,12000\n",
+    "{time - 3},950,12000\n",
+    "{time + 3},950,12000\n",
+    "{time + 100_000_000},950,12000\n",
+    "{time},9:0,12000\n",
+    "{time},950;12000\n",
+    "{time},950,12000,",
+    "{time},95,012000\n",
+    "\n",
+  ]
+
+  rows[at] = sim.one_of(odd_rows)
+  _ = check_thinned(rows, sim.one_of([700, 6000, usual_piece_size]))
+}
+
+test "rails that rise and sag at random have the same violations" (seed: u32) {
+  var rng = random.new(seed), a = 0, b = 0
+  rows = List.filled_by(1500, i => {
+    if rng.below(150) == 0 { a = [0, 799, 800, 899, 900, 950, 950, 1000][rng.below(8)] }
+    if rng.below(150) == 0 { b = [0, 9000, 10_999, 11_000, 12_000, 19_999][rng.below(6)] }
+    "{10_000 + i},{a + rng.below(2)},{b + rng.below(2)}\n"
+  })
+
+  _ = check_thinned(rows, sim.one_of([700, usual_piece_size]))
 }
