@@ -8,6 +8,7 @@ import masks
 import ./capture { Capture, Header }
 import ./layouts { Layout, Layouts, Pair, Window, limbs_per_row, slot_count, window, window_at }
 import ./search { Millivolts }
+import ./skim
 import ./slope { Microseconds }
 
 const block_rows = 256
@@ -31,9 +32,13 @@ const limbs_per_group = limbs_per_row / 2
 type Group = [Pair; 2 * limbs_per_group]
 type Limb = i32 where -30_300 <= it <= 30_300
 
+// The layout that a settled block ended with, if its rows seemed to be alike.
+data Steady { layout: Layout, row_size: Size } where 0 < row_size < window
+
 pub type Decoder {
   layouts: Layouts,
   floors: List<Millivolts>?,
+  steady: Steady? = none,
   starts: List<Offset>,
   groups: List<Group>,  // Each row's first group, and then each row's second.
   limbs: List<[Limb; block_rows]>,
@@ -59,12 +64,49 @@ pub data Progress { lines: Size = 0, bytes: Size = 0, is_stuck: Bool }
 
 // Adds some of the lines that `text[..size]` starts with.
 pub fn Decoder.add_block(edit self, text: [u8], size: Size, edit to: Capture) -> Progress {
-  require padding <= text.size
+  require size + padding <= text.size
 
+  if @skim(text, size, edit to) is some(progress) { return progress }
   found = find_lines(text, min(size, block_bytes), edit @starts)
   rows = @gather_block(text, found)
-  if rows == 0 or not @add_gathered(rows, edit to) { return Progress { is_stuck: true } }
+  if rows == 0 { return Progress { is_stuck: true } }
+  match @add_gathered(rows, edit to) {
+    :nothing => return Progress { is_stuck: true }
+    :every_row => {}
+    :first_and_last => @note_if_steady(text, rows)
+  }
+
   Progress { lines: rows, bytes: @starts[rows], is_stuck: rows < found }
+}
+
+fn Decoder.note_if_steady(edit self, text: [u8], rows: Size) {
+  require padding <= text.size, 0 < rows <= block_rows
+
+  (start, end) = (Int(@starts[rows - 1]), Int(@starts[rows]))
+  row_size = end - start
+  if end == rows * row_size
+      and 0 < row_size < window
+      and @layouts.search(window_at(text, start), row_size) is :found(index) {
+    @steady = Steady { layout: @layouts.known[index], row_size }
+  }
+}
+
+// Adds just the first and the last of the steady rows that come next, if there are any.
+fn Decoder.skim(edit self, text: [u8], size: Size, edit to: Capture) -> Progress? {
+  require size + padding <= text.size
+
+  Steady { layout, row_size } = try @steady.take()
+  lines = skim.count_settled(text, size, layout, row_size, @layouts.fields, try @floors)
+  if lines < 2 { return none }
+  for row, start in [0, (lines - 1) * row_size] {
+    store_row(layout.gather(window_at(text, start)), row, true, edit @groups)
+  }
+
+  if @add_gathered(2, edit to) is :nothing { return none }
+
+  // If they filled the text, they probably go on in the next piece.
+  if (lines + 1) * row_size > size { @steady = Steady { layout, row_size } }
+  Progress { lines, bytes: lines * row_size, is_stuck: false }
 }
 
 // Notes where each of a block's lines starts, and the one after them. Returns how many there are.
@@ -191,8 +233,10 @@ inline fn to_columns(rows: [Group], count: Size, edit columns: [[Limb; block_row
 
 inline fn join(high: Limb, low: Limb) -> i32 { high * 10_000 + low }
 
-// Returns false, and adds nothing, unless the times increase.
-simd fn Decoder.add_gathered(edit self, count: Size, edit to: Capture) -> Bool {
+type Added = nothing | every_row | first_and_last
+
+// Adds nothing unless the times increase. Of a block that's settled, it keeps only the ends.
+simd fn Decoder.add_gathered(edit self, count: Size, edit to: Capture) -> Added {
   require 0 < count <= block_rows
 
   for group in 0..@layouts.limb_count.ceil_div(limbs_per_group) {
@@ -211,19 +255,21 @@ simd fn Decoder.add_gathered(edit self, count: Size, edit to: Capture) -> Bool {
 
   var kept = count
   if count > 2 and @is_settled(count) {
-    if not capture.increases(@times[..count]) { return false }
+    if not capture.increases(@times[..count]) { return :nothing }
     @times[1] = @times[count - 1]
     for edit column in @limbs { column[1] = column[count - 1] }
     kept = 2
   }
 
-  to.add_columns(@times[..kept], (r, edit samples) => {
+  is_added = to.add_columns(@times[..kept], (r, edit samples) => {
     if @layouts.fields[r + 1].limbs is [low, high] {
       for i in 0..kept { samples.push(join(@limbs[high][i], @limbs[low][i])) }
     } else {
       samples.extend(@limbs[r + 2][..kept])
     }
   })
+
+  if not is_added { :nothing } else if kept == count { :every_row } else { :first_and_last }
 }
 
 // Whether the columns have every rail at or above its floor.

@@ -3,7 +3,7 @@
 fn decode(header_line: Str, names: [Text], rows: Str) -> (Progress, Capture) {
   var decoder = Decoder.new(Header.parse(header_line, names)) else panic("the rails fit")
   var read = Capture.new(names.size)
-  (decoder.add_block(concat([rows, "1,1\n".repeat(padding / 4)]), rows.size, edit read), read)
+  (decoder.add_block(concat([rows, "1,1\n".repeat(padding / 4 + 1)]), rows.size, edit read), read)
 }
 
 test "a block has as many rows as fit, and nothing from past the text's end" {

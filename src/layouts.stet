@@ -45,23 +45,53 @@ pub inline fn window_at(text: [u8], at: Size) -> Window {
   bytes
 }
 
-pub inline fn Layout.fits(self, row: Window) -> Bool {
-  masks.bitmask_x64(k => row[k] -% @low[k] > @range[k]) == 0
+pub inline fn Layout.fits(self, row: Window) -> Bool { @allows(@values(row)) }
+
+// How far each byte is above the lowest that it may be. For a digit, that's its value.
+pub inline fn Layout.values(self, row: Window) -> Window {
+  var values = [u8(0); window]
+  for k in 0..window { values[k] = row[k] -% @low[k] }
+  values
+}
+
+pub inline fn Layout.allows(self, values: Window) -> Bool {
+  masks.bitmask_x64(k => values[k] > @range[k]) == 0
 }
 
 // Returns the two halves of each limb, for a row that fits.
 pub inline fn Layout.gather(self, row: Window) -> [Pair; 2 * limbs_per_row] {
   var digits = [u8(0); 4 * limbs_per_row], pairs = [Pair(0); 2 * limbs_per_row]
   for k in 0..4 * limbs_per_row { digits[k] = row[@positions[k] % window] & 0x0f }
-  for k in 0..2 * limbs_per_row {
-    tens = i32(digits[2 * k]) * i32(@weights[2 * k])
-    ones = i32(digits[2 * k + 1]) * i32(@weights[2 * k + 1])
-
-    // The clamp never changes anything, but with it this loop is one instruction, vpmaddubsw.
-    pairs[k] = i16((tens + ones).clamp(-32_768, 32_767))
-  }
-
+  for k in 0..2 * limbs_per_row { pairs[k] = @pair(digits, k) }
   pairs
+}
+
+// Returns the whole limbs, for values that it allows.
+pub inline fn Layout.limbs(self, values: Window) -> [i32; limbs_per_row] {
+  var digits = [u8(0); 4 * limbs_per_row], pairs = [i16(0); 2 * limbs_per_row]
+  var limbs = [i32(0); limbs_per_row]
+  for k in 0..4 * limbs_per_row { digits[k] = values[@positions[k] % window] }
+  for k in 0..2 * limbs_per_row { pairs[k] = @pair(digits, k) }
+  for k in 0..limbs_per_row { limbs[k] = i32(pairs[2 * k]) * 100 + i32(pairs[2 * k + 1]) }
+  limbs
+}
+
+inline fn Layout.pair(self, digits: [u8; 4 * limbs_per_row], k: Size) -> i16 {
+  require k < 2 * limbs_per_row
+
+  tens = i32(digits[2 * k]) * i32(@weights[2 * k])
+  ones = i32(digits[2 * k + 1]) * i32(@weights[2 * k + 1])
+
+  // The clamp never changes anything, but with it a loop of these is one instruction, vpmaddubsw.
+  i16((tens + ones).clamp(-32_768, 32_767))
+}
+
+// From now on, only rows that have the same digits in this limb as `row` will fit.
+pub inline fn Layout.pin(edit self, limb: LimbIndex, row: Window) {
+  for place in 4 * limb..4 * limb + 4 {
+    at = @positions[place] % window
+    if @weights[place] != 0 { (@low[at], @range[at]) = (row[at], 0) }
+  }
 }
 
 // The limbs that hold a cell's number, from the least significant. They double, once, if a number
