@@ -3,7 +3,7 @@ import cli
 import cores
 import io
 import system
-import ./bench
+import ./bench { Timing, Trace }
 import ./design { Design }
 import ./inputs { Unreadable }
 import ./reader { Reader }
@@ -72,21 +72,44 @@ fn check(rails: cli.File, folder: cli.File) -> u8 {
   tally.exit_code()
 }
 
+// Times one core's part of a run.
+fn time_part(design: Design, folder: Path, names: [Text], run_size: Size) -> Timing {
+  var reader = Reader.new(design.rails.map(rail => rail.name)), timing = Timing()
+  var at = 0
+  while at < names.size {
+    var traces = List<Trace>(), samples = 0
+    first = at
+    while at < names.size and samples < bench.samples_per_batch {
+      inputs.read_capture(folder, names[at], edit reader)
+      for r, rail in design.rails {
+        trace = Trace(reader.capture.rails[r], rail.threshold)
+        samples += trace.sample_count()
+        traces.push(trace)
+      }
+
+      at += 1
+    }
+
+    timing.add(bench.measure(traces, at - first, run_size))
+  }
+
+  timing
+}
+
 fn time_searches(rails: cli.File, folder: cli.File) -> u8 {
   design = inputs.read_design(rails.path(), rails.text())
   names = inputs.list_captures(folder.path(), folder.text())
   path = folder.path()
 
-  by_capture = cores.map(names, name => {
-    var reader = Reader.new(design.rails.map(rail => rail.name))
-    inputs.read_capture(path, name, edit reader)
-    capture = reader.capture
-    List.filled_by(design.rails.size, r => bench.Trace(capture.rails[r], design.rails[r].threshold))
-  })
-
-  var traces = List<bench.Trace>()
-  for of_capture in take by_capture { traces.append(of_capture) }
-  io.write_stdout(bench.run(traces))
+  parts = names.chunks(names.size.ceil_div(cores.count())).list()
+  timing = cores.fold(
+    parts,
+    :in_order,
+    Timing(),
+    part => time_part(design, path, part, names.size),
+    Timing.add,
+  )
+  io.write_stdout(timing.text())
   0
 }
 

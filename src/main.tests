@@ -127,3 +127,14 @@ test "timing covers every rail of every capture, and stops at a damaged one" wit
       == CommandResult { exit_code: 2, stderr: "railcheck: c.csv: line 1: there are no samples\n" }
   })
 }
+
+test "timing names the first damaged capture, whichever core reaches one first" with scenarios {
+  with_tool(() => {
+    for n in 10..30 {
+      write_file("run/{n}.csv", csv(if n < 14 { good_rows } else { "" }))
+    }
+
+    expect run_command("time rails run")
+      == CommandResult { exit_code: 2, stderr: "railcheck: 14.csv: line 1: there are no samples\n" }
+  })
+}
