@@ -18,43 +18,34 @@ const time_on_samples = 100ms
 // With far fewer samples than this, the processor would learn a batch's branches by heart.
 pub const samples_per_batch = 200_000
 
-type Segment { start: Size, end: Size }
-
 // One rail of one capture. No search looks past the segment with the crossing, so the samples end
 // there.
-pub type Trace { samples: List<Millivolts>, segments: List<Segment>, threshold: Millivolts }
-  claim every segment in @segments {
-    segment.start <= segment.end <= @samples.size
-      and is_monotone(@samples[segment.start..segment.end])
-  }
+pub type Trace { samples: List<Millivolts>, ends: List<Size>, threshold: Millivolts }
+  claim segments.are_segment_ends(@samples, @ends)
 
 pub fn Trace.new(samples: [Millivolts], threshold: Millivolts) -> Trace {
-  var split = List<Segment>(), end: Size = 0
-  while end < samples.size {
-    start = end
-    end += segments.first_size(samples[start..])
-    split.push(Segment { start, end })
-    if search.bisect(samples[start..end], threshold) is not none { break }
-  }
-
-  Trace { samples: copy samples[..end], segments: split, threshold }
+  crossing = segments.find_crossing(samples, threshold)
+  ends = segments.split(samples, if crossing is some(at) { at + 1 } else { samples.size })
+  Trace { samples: copy samples[..ends.last() else 0], ends: copy ends[..], threshold }
 }
 
 fn Trace.scan_segments(self) -> Size? {
-  for segment in @segments {
-    samples = @samples[segment.start..segment.end]
-    if search.scan(samples, @threshold) is some(at) { return segment.start + at }
+  var start: Size = 0
+  for end in @ends {
+    if search.scan(@samples[start..end], @threshold) is some(at) { return start + at }
+    start = end
   }
 
   none
 }
 
 fn Trace.bisect_segments(self) -> Size? {
-  claim same as Trace.scan_segments
+  tested claim same as Trace.scan_segments
 
-  for segment in @segments {
-    samples = @samples[segment.start..segment.end]
-    if search.bisect(samples, @threshold) is some(at) { return segment.start + at }
+  var start: Size = 0
+  for end in @ends {
+    if search.bisect(@samples[start..end], @threshold) is some(at) { return start + at }
+    start = end
   }
 
   none
@@ -100,7 +91,7 @@ pub fn measure(take traces: List<Trace>, captures: Int, run_size: Int) -> Timing
   Timing {
     traces: batch.size,
     samples: batch.sum(trace => trace.samples.size),
-    segments: batch.sum(trace => trace.segments.size),
+    segments: batch.sum(trace => trace.ends.size),
     on_segments,
     on_samples,
   }

@@ -37,12 +37,12 @@ pub fn first_size(samples: [Millivolts]) -> Size {
 // step before or turns. The first turn after a repeat ends a segment, the second gives the new
 // segment its direction, the third ends that one, and so on. So a segment ends at each turn that
 // goes against the latest repeat. The samples start as if a fall had just ended a segment.
-pub type Splitter { last_step_rose: Bool = false, last_repeat_rose: Bool = true }
+type Splitter { last_step_rose: Bool = false, last_repeat_rose: Bool = true }
 
-pub const block = 64
+const block = 64
 
 // Returns a bit for each sample of the next block that's the last of its segment.
-pub inline fn Splitter.ends(edit self, samples: [Millivolts], at: Size) -> u64 {
+inline fn Splitter.ends(edit self, samples: [Millivolts], at: Size) -> u64 {
   require at + block < samples.size
 
   rises = mask_of(k => samples[at + k + 1] > samples[at + k])
@@ -68,6 +68,42 @@ inline fn latch(sets: u64, resets: u64, edit is_set: Bool) -> u64 {
   before = (~resets +% sets +% u64(Int(is_set))) ^ ~resets ^ sets
   is_set = (sets | (before & ~resets)) >> 63 == 1
   before
+}
+
+// Whether these are the ends of monotone segments, each of which starts where the one before ends.
+pub spec fn are_segment_ends(samples: [Millivolts], ends: [Size]) -> Bool {
+  every k in 0..ends.size {
+    is_segment(samples, if k == 0 { 0 } else { ends[k - 1] }, ends[k])
+  }
+}
+
+spec fn is_segment(samples: [Millivolts], start: Int, end: Int) -> Bool {
+  0 <= start <= end <= samples.size and is_monotone(samples[start..end])
+}
+
+// Returns where each segment ends, until they hold at least `size` samples.
+pub simd fn split(samples: [Millivolts], size: Size) -> List<Size> {
+  require size <= samples.size
+  tested claim are_segment_ends(samples, result)
+
+  var found = List<Size>(), splitter = Splitter {}, at: Size = 0
+  while at + block < size {
+    var ends = splitter.ends(samples, at)
+    for _ in 0..ends.count_ones() {
+      found.push(at + masks.first_set_bit(ends) + 1)
+      ends = masks.clear_first_set_bit(ends)
+    }
+
+    at += block
+  }
+
+  var end = found.last() else 0
+  while end < size {
+    end += first_size(samples[end..])
+    found.push(end)
+  }
+
+  found
 }
 
 // Returns the index of the crossing in the earliest segment that has one.

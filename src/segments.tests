@@ -37,23 +37,16 @@ fn walk(steps: [Level], size: Size) -> List<Millivolts> {
   })
 }
 
-test "blocks are split where single segments are" (steps: List<Level>) {
+test "blocks are split where single segments are" (steps: List<Level>, spare: u8) {
   samples = walk(steps, 4 * block + 1)
-  var expected = List<Int>(), end: Size = 0
-  while end < samples.size {
+  size = samples.size - spare
+  var expected = List<Size>(), end: Size = 0
+  while end < size {
     end += first_size(samples[end..])
-    if end < samples.size { expected.push(end - 1) }
+    expected.push(end)
   }
 
-  var splitter = Splitter {}, found = List<Int>()
-  for at in 0..4 * block by block {
-    ends = splitter.ends(samples, at)
-    for k in 0..block {
-      if (ends >> k) & 1 == 1 { found.push(at + k) }
-    }
-  }
-
-  expect found == expected
+  expect split(samples, size) == expected
 }
 
 test "a long capture has the same crossing in blocks" (steps: List<Level>, size: u8, pick: u8) {
