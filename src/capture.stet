@@ -93,6 +93,13 @@ pub fn Capture.new(rail_count: Size) -> Capture {
   Capture { times: [], rails: List.filled(rail_count, List<Millivolts>()) }
 }
 
+pub fn Capture.reserve(edit self, rows: Size) {
+  claim @rails.size == old @rails.size
+
+  @times.reserve(rows)
+  for edit samples in @rails { samples.reserve(rows) }
+}
+
 // Drops the samples, and keeps their memory for the next capture.
 pub fn Capture.clear(edit self) {
   claim @rails.size == old @rails.size

@@ -114,7 +114,11 @@ pub fn Layouts.new(header: Header) -> Layouts? {
   var fields: List<Field> = [Field { cell: 0, limbs: [0, 1] }]
   for r, column in header.columns { fields.push(Field { cell: column.position, limbs: [2 + r] }) }
   slots = List.filled(slot_count, free_slot)
-  Layouts { width: header.width, fields, limb_count, known: [], slots }
+
+  // Spare room costs no memory until it's used, while growing leaves smaller blocks behind.
+  var known = List<Layout>()
+  known.reserve(most_layouts)
+  Layouts { width: header.width, fields, limb_count, known, slots }
 }
 
 // Where the search for a row's layout starts. The bytes after the row don't affect it.

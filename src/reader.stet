@@ -8,8 +8,11 @@ import ./search { Millivolts }
 // A piece this large is still in the processor's cache when it's parsed.
 const usual_piece_size = 64 * 1024
 
+// Spare room costs no memory until it's used, while growing leaves smaller blocks behind.
+const reserved_cells = 128 * 1024
+
 // A row that the decoder can't read is likely to be followed by more. So this many bytes are read
-// the careful way before it's asked again.
+// the careful way before it's asked again, and more if it read nothing at all.
 const careful_stretch = 4096
 
 pub type Reader {
@@ -31,12 +34,9 @@ pub fn Reader.new(
 ) -> Reader {
   require piece_size > 0
 
-  Reader {
-    capture: Capture.new(names.size),
-    names,
-    floors,
-    piece: List.filled(piece_size + padding, u8(0)),
-  }
+  var empty = Capture.new(names.size)
+  empty.reserve(reserved_cells / (names.size + 2))
+  Reader { capture: empty, names, floors, piece: List.filled(piece_size + padding, u8(0)) }
 }
 
 // Apart from the rows that it leaves out, it gives the answer that `capture.parse` would. `read_at`
@@ -94,7 +94,7 @@ fn Reader.add_lines(edit self, header: Header, start: Size, end: Size, lines_bef
     at += progress.bytes
     lines += progress.lines
     if progress.is_stuck {
-      middle = min(at + careful_stretch, end)
+      middle = min(at + careful_stretch * (if progress.lines == 0 { 8 } else { 1 }), end)
       stop = min(middle + @piece[middle..end].find_or_end('\n') + 1, end)
       lines += @capture.add_lines(@piece[at..stop], header, lines_before + lines)
       at = stop
