@@ -40,7 +40,7 @@ fn Trace.scan_segments(self) -> Size? {
 }
 
 fn Trace.bisect_segments(self) -> Size? {
-  tested claim same as Trace.scan_segments
+  claim same as Trace.scan_segments
 
   var start: Size = 0
   for end in @ends {

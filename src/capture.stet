@@ -14,9 +14,16 @@ pub spec fn is_increasing(times: [Microseconds]) -> Bool {
 }
 
 pub inline fn increases(times: [Microseconds]) -> Bool {
+  claim if result { is_increasing(times) }
+
   // Counting vectorizes better than a search.
   var steps_back = 0
-  for i in 1..times.size { steps_back += Int(times[i] <= times[i - 1]) }
+  for i in 1..times.size {
+    invariant steps_back >= 0 and if steps_back == 0 { is_increasing(times.first_items(i)) }
+
+    steps_back += Int(times[i] <= times[i - 1])
+  }
+
   steps_back == 0
 }
 
@@ -108,12 +115,12 @@ pub fn Capture.clear(edit self) {
   for edit samples in @rails { samples.clear() }
 }
 
-// Adds several rows. `add_samples` has to add a sample to a rail for each of them. Returns false,
-// and adds nothing, unless the times increase.
+// Adds several rows, given each rail's samples in them. Returns false, and adds nothing, unless the
+// times increase.
 pub inline fn Capture.add_columns(
   edit self,
   times: [Microseconds],
-  add_samples: fn(Size, edit List<Millivolts>),
+  samples_of: fn(Size) -> [Millivolts],
 ) -> Bool {
   require times.size > 0
 
@@ -122,15 +129,16 @@ pub inline fn Capture.add_columns(
   }
 
   @times.extend(times)
-  for r, edit samples in @rails { add_samples(r, edit samples) }
+  for r, edit samples in @rails { samples.extend(samples_of(r)) }
   true
 }
 
 // Adds the rows of whole lines, and returns the number of lines.
-pub fn Capture.add_lines(edit self, rows: [u8], header: Header, lines_before: Size) -> Size
+pub fn Capture.add_lines(edit self, rows: [u8], header: Header, lines_before: Int) -> Size
     fails Damaged {
-  require header.columns.size == @rails.size
+  require header.columns.size == @rails.size, lines_before <= Int.max_value() - rows.size
   claim @rails.size == old @rails.size
+  claim if succeeds { result <= rows.size }
 
   var numbers = List.filled(header.width, 0), at: Size = 0, count: Size = 0
   while at < rows.size {

@@ -42,19 +42,27 @@ pub type Decoder {
   starts: List<Offset>,
   groups: List<Group>,  // Each row's first group, and then each row's second.
   limbs: List<[Limb; block_rows]>,
+  joined: List<[Millivolts; block_rows]>,  // A rail that has two limbs is at its low limb's index.
   times: List<Microseconds>,
 }
   claim @starts.size == most_starts and @groups.size == 2 * block_rows
-  claim @limbs.size == limbs_per_row and @times.size == block_rows
+  claim @limbs.size == limbs_per_row and @joined.size == limbs_per_row and @times.size == block_rows
+  claim if @floors is some(floors) { floors.size + 1 == @layouts.fields.size }
+
+pub fn Decoder.rail_count(self) -> Size { @layouts.fields.size - 1 }
 
 // Returns none if there are too many rails. `Reader` explains the floors.
 pub fn Decoder.new(header: Header, take floors: List<Millivolts>? = none) -> Decoder? {
+  require if floors is some(each_floor) { each_floor.size == header.columns.size }
+  claim if result is some(decoder) { decoder.rail_count() == header.columns.size }
+
   Decoder {
     layouts: try Layouts.new(header),
     floors,
     starts: List.filled(most_starts, Offset(0)),
     groups: List.filled(2 * block_rows, [Pair(0); 2 * limbs_per_group]),
     limbs: List.filled(limbs_per_row, [Limb(0); block_rows]),
+    joined: List.filled(limbs_per_row, [Millivolts(0); block_rows]),
     times: List.filled(block_rows, 0),
   }
 }
@@ -64,23 +72,30 @@ pub data Progress { lines: Size = 0, bytes: Size = 0, is_stuck: Bool }
 
 // Adds some of the lines that `text[..size]` starts with.
 pub fn Decoder.add_block(edit self, text: [u8], size: Size, edit to: Capture) -> Progress {
-  require size + padding <= text.size
+  require size + padding <= text.size, to.rails.size == @rail_count()
+  claim @rail_count() == old @rail_count() and to.rails.size == old to.rails.size
+  claim result.lines <= result.bytes <= size
 
   if @skim(text, size, edit to) is some(progress) { return progress }
   found = find_lines(text, min(size, block_bytes), edit @starts)
   rows = @gather_block(text, found)
-  if rows == 0 { return Progress { is_stuck: true } }
-  match @add_gathered(rows, edit to) {
+  bytes = Size(@starts[rows])
+
+  // Only the first of these tests can fail. The others spare a proof about `find_lines`'s bits.
+  if not (0 < rows <= bytes <= size) { return Progress { is_stuck: true } }
+  @make_columns(rows)
+  match @add_columns(rows, edit to) {
     :nothing => return Progress { is_stuck: true }
     :every_row => {}
     :first_and_last => @note_if_steady(text, rows)
   }
 
-  Progress { lines: rows, bytes: @starts[rows], is_stuck: rows < found }
+  Progress { lines: rows, bytes, is_stuck: rows < found }
 }
 
 fn Decoder.note_if_steady(edit self, text: [u8], rows: Size) {
   require padding <= text.size, 0 < rows <= block_rows
+  claim @rail_count() == old @rail_count()
 
   (start, end) = (Int(@starts[rows - 1]), Int(@starts[rows]))
   row_size = end - start
@@ -93,7 +108,9 @@ fn Decoder.note_if_steady(edit self, text: [u8], rows: Size) {
 
 // Adds just the first and the last of the steady rows that come next, if there are any.
 fn Decoder.skim(edit self, text: [u8], size: Size, edit to: Capture) -> Progress? {
-  require size + padding <= text.size
+  require size + padding <= text.size, to.rails.size == @rail_count()
+  claim @rail_count() == old @rail_count() and to.rails.size == old to.rails.size
+  claim if result is some(progress) { progress.lines <= progress.bytes <= size }
 
   Steady { layout, row_size } = try @steady.take()
   lines = skim.count_settled(text, size, layout, row_size, @layouts.fields, try @floors)
@@ -102,7 +119,8 @@ fn Decoder.skim(edit self, text: [u8], size: Size, edit to: Capture) -> Progress
     store_row(layout.gather(window_at(text, start)), row, true, edit @groups)
   }
 
-  if @add_gathered(2, edit to) is :nothing { return none }
+  @make_columns(2)
+  if @add_columns(2, edit to) is :nothing { return none }
 
   // If they filled the text, they probably go on in the next piece.
   if (lines + 1) * row_size > size { @steady = Steady { layout, row_size } }
@@ -144,6 +162,7 @@ simd fn find_lines(text: [u8], size: Size, edit starts: [Offset]) -> Size {
 simd fn Decoder.gather_block(edit self, text: [u8], count: Size) -> Size {
   require padding <= text.size, count <= block_rows
   claim result <= count
+  claim @rail_count() == old @rail_count()
 
   var row: Size = 0, new_layouts = 0
   loop {
@@ -233,43 +252,66 @@ inline fn to_columns(rows: [Group], count: Size, edit columns: [[Limb; block_row
 
 inline fn join(high: Limb, low: Limb) -> i32 { high * 10_000 + low }
 
-type Added = nothing | every_row | first_and_last
+// Turns the gathered rows into a column of times, and one for each rail.
+simd fn Decoder.make_columns(edit self, count: Size) {
+  require count <= block_rows
 
-// Adds nothing unless the times increase. Of a block that's settled, it keeps only the ends.
-simd fn Decoder.add_gathered(edit self, count: Size, edit to: Capture) -> Added {
-  require 0 < count <= block_rows
-
-  for group in 0..@layouts.limb_count.ceil_div(limbs_per_group) {
-    to_columns(@groups.chunk(group, block_rows), count, edit @limbs.chunk(group, limbs_per_group))
+  to_columns(@groups[..block_rows], count, edit @limbs[..limbs_per_group])
+  if @layouts.limb_count > limbs_per_group {
+    to_columns(@groups[block_rows..], count, edit @limbs[limbs_per_group..])
   }
 
-  (fields, limbs) = (@layouts.fields[..], @limbs[..])
+  limbs = @limbs[..]
   edit times = @times[..count]
   for i in 0..count { times[i] = join(limbs[1][i], limbs[0][i]) }
-  if fields[0].limbs is [_, _, low, high] {
+  if @layouts.fields[0].limbs is [_, _, low, high] {
     for i in 0..count {
       times[i] =
         Int(join(limbs[high][i], limbs[low][i])) * 100_000_000 + join(limbs[1][i], limbs[0][i])
     }
   }
 
-  var kept = count
-  if count > 2 and @is_settled(count) {
-    if not capture.increases(@times[..count]) { return :nothing }
-    @times[1] = @times[count - 1]
-    for edit column in @limbs { column[1] = column[count - 1] }
-    kept = 2
+  for field in @layouts.fields[1..] {
+    if field.limbs is [low, high] {
+      edit samples = @joined[low]
+      for i in 0..count { samples[i] = join(limbs[high][i], limbs[low][i]) }
+    }
+  }
+}
+
+// A rail's column, of which only the gathered rows count.
+inline fn Decoder.samples(self, rail: Size) -> [Millivolts] {
+  require rail + 1 < @layouts.fields.size
+  claim result.size == block_rows
+
+  if @layouts.fields[rail + 1].limbs.size == 1 {
+    @limbs[rail + 2][..]
+  } else {
+    @joined[rail + 2][..]
+  }
+}
+
+type Added = nothing | every_row | first_and_last
+
+// Adds nothing unless the times increase. Of a block that's settled, it keeps only the ends.
+simd fn Decoder.add_columns(self, count: Size, edit to: Capture) -> Added {
+  require 0 < count <= block_rows, to.rails.size == @rail_count()
+  claim to.rails.size == old to.rails.size
+
+  if count <= 2 or not @is_settled(count) {
+    return if @add_rows(0, count, edit to) { :every_row } else { :nothing }
   }
 
-  is_added = to.add_columns(@times[..kept], (r, edit samples) => {
-    if @layouts.fields[r + 1].limbs is [low, high] {
-      for i in 0..kept { samples.push(join(@limbs[high][i], @limbs[low][i])) }
-    } else {
-      samples.extend(@limbs[r + 2][..kept])
-    }
-  })
+  if not capture.increases(@times[..count]) or not @add_rows(0, 1, edit to) { return :nothing }
+  _ = @add_rows(count - 1, count, edit to)  // It's later than the first.
+  :first_and_last
+}
 
-  if not is_added { :nothing } else if kept == count { :every_row } else { :first_and_last }
+inline fn Decoder.add_rows(self, start: Size, end: Size, edit to: Capture) -> Bool {
+  require start < end <= block_rows, to.rails.size == @rail_count()
+  claim to.rails.size == old to.rails.size
+
+  to.add_columns(@times[start..end], rail => @samples(rail)[start..end])
 }
 
 // Whether the columns have every rail at or above its floor.
@@ -279,14 +321,9 @@ inline fn Decoder.is_settled(self, count: Size) -> Bool {
   floors = @floors else return false
 
   // The last rail is usually the last to come up.
-  for r, floor in reverse floors {
+  for rail, floor in reverse floors {
     var lowest = Millivolts.max_value()
-    if @layouts.fields[r + 1].limbs is [low, high] {
-      for i in 0..count { lowest = min(lowest, join(@limbs[high][i], @limbs[low][i])) }
-    } else {
-      for i in 0..count { lowest = min(lowest, @limbs[r + 2][i]) }
-    }
-
+    for sample in @samples(rail)[..count] { lowest = min(lowest, sample) }
     if lowest < floor { return false }
   }
 

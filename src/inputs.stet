@@ -28,6 +28,9 @@ pub fn list_captures(folder: Path, shown_as: Str) -> List<Text> fails Unreadable
 
 // Leaves the capture in `reader.capture`.
 pub fn read_capture(folder: Path, name: Str, edit reader: Reader) fails Unreadable {
+  claim reader.capture.rails.size == old reader.capture.rails.size
+  claim if succeeds { reader.capture.times.size > 0 }
+
   read_file(io.open("{folder}/{name}"), edit reader) catch failure {
     match failure {
       io.Error(e) => fail Unreadable { message: "{e.unquoted()}" }

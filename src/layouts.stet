@@ -105,10 +105,14 @@ pub type Layouts {
   pub readonly known: List<Layout>,
   pub readonly slots: List<u16>,  // A hash table of positions in `known`.
 }
-  claim @slots.size == slot_count and @limb_count <= limbs_per_row and @known.size <= most_layouts
+  claim @slots.size == slot_count and @known.size <= most_layouts
+  claim 0 < @fields.size < @limb_count <= limbs_per_row
+  claim every field in @fields { field.cell < @width }
 
 // Returns none if there are too many rails.
 pub fn Layouts.new(header: Header) -> Layouts? {
+  claim if result is some(table) { table.fields.size == header.columns.size + 1 }
+
   limb_count = 2 + header.columns.size
   if limb_count > limbs_per_row { return none }
   var fields: List<Field> = [Field { cell: 0, limbs: [0, 1] }]
@@ -137,6 +141,9 @@ pub type Search =
 
 // Finds or works out the layout of the row that `bytes` starts with.
 pub simd fn Layouts.search(edit self, bytes: Window, size: Int) -> Search {
+  claim @fields.size == old @fields.size
+  claim if result is :found(index) | :learned(index) { index < @known.size }
+
   if not (0 < size < window) { return :unfit }
   if @known.size == most_layouts {
     @known.clear()
@@ -155,6 +162,8 @@ pub simd fn Layouts.search(edit self, bytes: Window, size: Int) -> Search {
 
 fn Layouts.learn(edit self, row: [u8], slot: Size) -> Search {
   require row.size < window, slot < slot_count, @known.size < most_layouts
+  claim @fields.size == old @fields.size
+  claim if result is :found(index) | :learned(index) { index < @known.size }
 
   var layout = Layout.of_punctuation(row)
   var cell_ends = [u8(0); window], commas: Size = 0
@@ -228,6 +237,8 @@ fn Layout.add_number(edit self, number: Number, limbs: [LimbIndex]) {
 // The known layouts stay right, since their weights in the new limbs are 0.
 fn Layouts.widen(edit self, f: Size) -> Search {
   require f < @fields.size
+  claim @fields.size == old @fields.size
+  claim result is :widened | :unfit
 
   edit field = @fields[f]
   new_count = @limb_count + field.limbs.size

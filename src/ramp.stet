@@ -95,6 +95,8 @@ inline fn is_gentle(
 
   var largest_rise: u32 = 0
   for i in from..to {
+    invariant every j in from..i { Int(samples[j + 1]) - Int(samples[j]) <= largest_rise }
+
     largest_rise = max(largest_rise, u32(Int(max(samples[i], samples[i + 1])) - Int(samples[i])))
   }
 
@@ -105,6 +107,11 @@ inline fn is_gentle(
   time_needed = u64(rise_in_microvolts.ceil_div(limit))
   var hasty_steps = 0
   for i in from..to {
+    invariant hasty_steps >= 0
+    invariant if hasty_steps == 0 {
+      every j in from..i { times[j + 1] - times[j] >= time_needed }
+    }
+
     // Times increase, so a u64 holds their difference exactly, where an Int could overflow.
     hasty_steps += Int(u64.wrap(times[i + 1]) -% u64.wrap(times[i]) < time_needed)
   }

@@ -15,6 +15,9 @@ const reserved_cells = 128 * 1024
 // the careful way before it's asked again, and more if it read nothing at all.
 const careful_stretch = 4096
 
+// `io.File.read_at` reads nothing past this.
+const largest_offset = 1 << 62
+
 pub type Reader {
   names: List<Text>,
   floors: List<Millivolts>?,
@@ -23,7 +26,9 @@ pub type Reader {
   decoder: Decoder? = none,
   pub readonly capture: Capture,
 }
-  claim @capture.rails.size == @names.size
+  claim @capture.rails.size == @names.size and @piece.size > padding
+  claim if @floors is some(floors) { floors.size == @names.size }
+  claim if @decoder is some(fast) { fast.rail_count() == @names.size }
 
 // Given a floor for each rail, it may leave out a row if that row and both of its neighbors have
 // every rail at or above its floor. Such rows are still checked for damage.
@@ -32,7 +37,9 @@ pub fn Reader.new(
   take floors: List<Millivolts>? = none,
   piece_size: Size = usual_piece_size,
 ) -> Reader {
-  require piece_size > 0
+  require 0 < piece_size <= 1 << 30
+  require if floors is some(each_floor) { each_floor.size == names.size }
+  claim result.capture.rails.size == names.size
 
   var empty = Capture.new(names.size)
   empty.reserve(reserved_cells / (names.size + 2))
@@ -43,6 +50,9 @@ pub fn Reader.new(
 // has to fill its slice from an offset in the file, unless the file ends first, and return how many
 // bytes it read.
 pub fn Reader.read<E>(edit self, read_at: fn(Int, edit [u8]) -> Int fails E) fails Damaged | E {
+  claim @capture.rails.size == old @capture.rails.size
+  claim if succeeds { @capture.times.size > 0 }
+
   @capture.clear()
   var (size, is_last) = @read_lines(0, read_at)
   var start = @piece[..size].find_or_end('\n')
@@ -52,8 +62,10 @@ pub fn Reader.read<E>(edit self, read_at: fn(Int, edit [u8]) -> Int fails E) fai
   // A run's captures usually have the same columns, and so the same layouts.
   if @header != header { (@header, @decoder) = (header, Decoder.new(header, @floors)) }
 
-  var offset = 0, lines: Size = 1
+  var offset = 0, lines = 1
   loop {
+    invariant 0 <= lines <= offset + 1 and 0 <= offset <= largest_offset - size
+
     lines += @add_lines(header, start, size, lines)
     if is_last { break }
     offset += size
@@ -65,6 +77,9 @@ pub fn Reader.read<E>(edit self, read_at: fn(Int, edit [u8]) -> Int fails E) fai
 }
 
 pub fn Reader.read_whole(edit self, bytes: [u8]) fails Damaged {
+  claim @capture.rails.size == old @capture.rails.size
+  claim if succeeds { @capture.times.size > 0 }
+
   @capture = capture.parse(bytes, @names)
 }
 
@@ -75,6 +90,11 @@ fn Reader.read_lines<E>(
   offset: Int,
   read_at: fn(Int, edit [u8]) -> Int fails E,
 ) -> (Size, Bool) fails E {
+  claim @capture.rails.size == old @capture.rails.size
+  claim if succeeds {
+    result.0 + padding <= @piece.size and offset + result.0 <= largest_offset
+  }
+
   loop {
     room = @piece.size - padding
     size = read_at(offset, edit @piece[..room])
@@ -85,11 +105,18 @@ fn Reader.read_lines<E>(
 }
 
 // Adds the rows in part of the piece, and returns the number of lines.
-fn Reader.add_lines(edit self, header: Header, start: Size, end: Size, lines_before: Size) -> Size
+fn Reader.add_lines(edit self, header: Header, start: Size, end: Size, lines_before: Int) -> Size
     fails Damaged {
+  require header.columns.size == @names.size, start <= end <= @piece.size - padding
+  require 0 <= lines_before <= largest_offset + 1
+  claim @capture.rails.size == old @capture.rails.size
+  claim @piece.size == old @piece.size and if succeeds { result <= end - start }
+
   edit fast = @decoder else return @capture.add_lines(@piece[start..end], header, lines_before)
   var at = start, lines: Size = 0
   while at < end {
+    invariant lines <= at - start and at <= end
+
     progress = fast.add_block(@piece[at..], end - at, edit @capture)
     at += progress.bytes
     lines += progress.lines
