@@ -1,5 +1,5 @@
-// The fast path for a capture's rows. Nearly all of a check's time goes on reading numbers, and
-// nearly every row is bare: just integers and commas, and then a line ending.
+// The careful reader's fast path, for rows that the decoder can't take, such as long ones. Nearly
+// every row is bare: just integers and commas, and then a line ending.
 must not panic
 
 const powers_of_ten = [1, 10, 100, 1000, 10_000, 100_000, 1_000_000, 10_000_000, 100_000_000]

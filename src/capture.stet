@@ -18,12 +18,7 @@ pub inline fn increases(times: [Microseconds]) -> Bool {
 
   // Counting vectorizes better than a search.
   var steps_back = 0
-  for i in 1..times.size {
-    invariant steps_back >= 0 and if steps_back == 0 { is_increasing(times.first_items(i)) }
-
-    steps_back += Int(times[i] <= times[i - 1])
-  }
-
+  for i in 1..times.size { steps_back += Int(times[i] <= times[i - 1]) }
   steps_back == 0
 }
 

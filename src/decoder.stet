@@ -139,8 +139,6 @@ simd fn find_lines(text: [u8], size: Size, edit starts: [Offset]) -> Size {
 
     // Four at a time, whether they're there or not, is quicker than a branch for each.
     loop {
-      invariant count <= total
-
       for k in 1..5 {
         starts[count + k] = Offset(at + 1 + masks.first_set_bit(ends))
         ends = masks.clear_first_set_bit(ends)

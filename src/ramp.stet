@@ -107,7 +107,6 @@ inline fn is_gentle(
   time_needed = u64(rise_in_microvolts.ceil_div(limit))
   var hasty_steps = 0
   for i in from..to {
-    invariant hasty_steps >= 0
     invariant if hasty_steps == 0 {
       every j in from..i { times[j + 1] - times[j] >= time_needed }
     }

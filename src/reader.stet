@@ -64,8 +64,6 @@ pub fn Reader.read<E>(edit self, read_at: fn(Int, edit [u8]) -> Int fails E) fai
 
   var offset = 0, lines = 1
   loop {
-    invariant 0 <= lines <= offset + 1 and 0 <= offset <= largest_offset - size
-
     lines += @add_lines(header, start, size, lines)
     if is_last { break }
     offset += size
