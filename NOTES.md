@@ -16,6 +16,7 @@ SPEC.md leaves these open. Each has the answer that the program gives today.
 4. Slopes are computed in integers and never overflow, and rounding never moves one across a limit.
 5. A capture never passes if a rail came up before, or without, one that has to precede it.
 6. A run never passes if one of its captures couldn't be read, or if it has none.
+7. Every row is checked for damage, and leaving out a settled row never changes a violation. A new kind of check that looks at settled rows, such as for overshoot, has to change `Rail.floor` or stop passing it to the reader.
 
 ## Other rules that a user would notice
 - Violations are listed by file name, and then by time. A ramp's is dated at the start of the ramp or step, a brownout at its first low sample, a wrong order at the early rail's crossing, and a rail that never crosses at its first highest sample.
@@ -27,4 +28,5 @@ SPEC.md leaves these open. Each has the answer that the program gives today.
 - Voltages have to fit in 32 bits, and times in 64, with their signs.
 - A capture may have a byte order mark, CR LF endings, blank lines below its header, and spaces around cells. One with no samples, or with a time that doesn't increase, is unreadable.
 - `.csv` is matched in any case. Subfolders aren't searched, and a link that leads out of the folder is unreadable.
-- `time` stops with code 2 at a capture that it can't read, and doesn't look for violations.
+- `time` stops with code 2 at the first capture that it can't read, and doesn't look for violations.
+- `time` gives each search up to 20 rounds, in about 500 ms on split segments and 100 ms on the samples. A slow search gets as few as 6, and the table counts only the rounds that every batch finished.

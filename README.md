@@ -12,7 +12,9 @@ Checks recorded supply rails for ramp slope, threshold crossing order and browno
 3 captures: 1 passed, 2 failed, 0 unreadable
 ```
 
-The summary and any errors go to standard error. The exit code is 0 if every capture passed, 1 if there were violations, and 2 if anything couldn't be read or written. A damaged capture doesn't stop the others from being checked. On four cores, 10,000 captures of 4 rails and 5,000 rows (1.1 GB, already cached) take about a second and 13 MB.
+The summary and any errors go to standard error. The exit code is 0 if every capture passed, 1 if there were violations, and 2 if anything couldn't be read or written. A damaged capture doesn't stop the others from being checked.
+
+On four cores, 10,000 captures of 6 rails and 10,000 rows (3 GB, already cached) take about 0.3 s and 6 MB, or twice as long on a processor without AVX-512. That speed is for up to 14 rails, in rows of under 64 bytes. Other rows are read one number at a time, which is about eight times as slow.
 
 ## The rail specification
 [example/board.rails](example/board.rails) is a whole one. `rail NAME` starts a rail, and its settings follow, one on each line, as whole numbers with these units. Only `max_step_slope` is optional. `#` starts a comment.
@@ -41,7 +43,9 @@ time_us,CORE,IO
 
     tmp/railcheck time example/board.rails example/run
 
-One table has the two searches on segments that are already split, and the other includes the splitting. On the large run above, bisection was about 3 times as fast in the first, and about 7 times as slow in the second: splitting has to read every sample that a scan does, and noise makes the segments short. `time` holds the whole run in memory, which took 760 MB there.
+One table has the two searches on segments that are already split, and the other includes the splitting. On the large run above, bisection was about 5 times as fast in the first, and about 2.5 times as slow in the second: splitting has to read every sample that a scan does. In the second, both searches use vector instructions.
+
+A figure is what one core takes for the whole run. The run is timed in batches that fit in the processor's cache, on all cores at once, and the batches' times are added up. To time with the other cores idle, set `STET_CORES=1`. For 2,000 of those captures, `time` takes about 0.7 s and 14 MB, and most of that time is spent repeating the searches.
 
 ## What's proved
 For every input:
@@ -49,11 +53,12 @@ For every input:
 - The crossing that's found is the first sample at or above the threshold, in its segment and in the whole capture.
 - The brownout search returns exactly the stretches that the table above describes, each once.
 - Slopes are compared with their limits exactly, and never overflow, for any 64-bit times and 32-bit voltages. Rounding one up or down to a whole number is exact too.
-- Once a capture has been read, it has no violations exactly when every rail has a crossing, an allowed ramp and no brownout, and no rail comes up before, with or without one that it has to follow.
+- The rows that the reader keeps of a capture have no violations exactly when every rail has a crossing, an allowed ramp and no brownout, and no rail comes up before, with or without one that it has to follow.
 - No specification or capture can crash the code that parses and checks it, short of running out of memory.
 
 ## What's only tested
-- That the two parsers read the right values. The capture's is compared with a plain reader on damaged input.
+- That the specification and the captures are read as the right values. The fast reader of captures is compared with a careful one on generated and damaged input, and that with a plain model.
+- That leaving rows out changes no violation. Where every rail stays at or above both its threshold and its brownout level, `check` tests each row but keeps only the first and the last of a stretch.
 - Which violations a failing capture lists, and their times, values and wording. The whole report is compared with a plain model on generated captures.
-- That each segment is as long as it can be.
+- That each segment is as long as it can be, whether it's split alone or in a block of 64 samples.
 - Listing the folder, the summary, the exit codes and the `time` command. A script runs both commands on 5,001 captures, one of which has two million rows.
