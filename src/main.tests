@@ -1,4 +1,6 @@
 // These tests run the real main on a simulated machine.
+import sim
+import tasks
 import server/scenarios { CommandResult, run_command, start_command, write_file }
 
 const board = """
@@ -77,6 +79,68 @@ test "a capture that can't be read fails the run, and the rest are still checked
       """
     expect run_command("check rails run") == CommandResult { exit_code: 2, stdout, stderr }
   })
+}
+
+// A capture that takes two pieces to read, with a brownout from one row to the next.
+fn long_capture(sag_at: Int) -> Text {
+  rows =
+    List.filled_by(4500, i => " {100_000 + 100 * i},{if i == sag_at { 700 } else { 950 }},3300")
+  csv(good_rows + rows.join(""))
+}
+
+fn long_report(sag_at: Int) -> CommandResult {
+  sag = "brownout: below 800 mV for 100 us, lowest 700 mV, limit 50 us"
+  CommandResult {
+    exit_code: 1,
+    stdout: "a.csv: CORE at {100_000 + 100 * sag_at} us: {sag}\n",
+    stderr: "1 capture: 0 passed, 1 failed, 0 unreadable\n",
+  }
+}
+
+// Checks a capture that's rewritten just before one of the tool's file operations, for each of them
+// in turn. Each run has to report on the new file, until the change comes too late to be seen.
+fn check_while_rewritten(
+  first: Str,
+  of_first: CommandResult,
+  second: Str,
+  of_second: CommandResult,
+) {
+  with_tool(() => {
+    var results = List<CommandResult>()
+    for operation in 1..100 {
+      write_file("run/a.csv", first)
+      (result, rewrite) = sim.pause_at_file_operation(
+        operation,
+        1m,
+        () => run_command("check rails run"),
+        _ => {
+          _ = tasks.sleep(1s)  // The file's time has to show the change, if its size doesn't.
+          write_file("run/a.csv", second)
+        },
+      )
+
+      results.push(result)
+      if rewrite is none { break }
+    }
+
+    results.dedup()
+    expect results == [of_second, of_first]
+  })
+}
+
+// The old file's first piece and the new one's second would make a capture that passes.
+test "a capture that's rewritten while it's read is never a mix of both versions" with scenarios {
+  check_while_rewritten(long_capture(4400), long_report(4400), long_capture(9), long_report(9))
+}
+
+test "a capture that's finished while it's read isn't called damaged" with scenarios {
+  whole = long_capture(4400)
+  damage = "railcheck: a.csv: line 4004: expected 3 cells, but found 2"
+  stderr = "{damage}\n1 capture: 0 passed, 0 failed, 1 unreadable\n"
+  refusal = CommandResult { exit_code: 2, stderr }
+  unfinished = whole[..whole.size - 500 * "100000,950,3300\n".size - ",3300".size]
+
+  check_while_rewritten(unfinished, refusal, whole, long_report(4400))
 }
 
 test "a run with no captures or no usable specification is refused" with scenarios {
