@@ -24,21 +24,50 @@ type Outcome = passed | failed(report: Text) | unreadable(message: Text)
 
 // A small run has smaller batches, so that it still keeps every core busy.
 fn batches(names: [Text]) -> List<[Text]> {
+  claim result.flat_map(batch => batch) == names
+
   names.chunks((names.size / (4 * cores.count())).clamp(1, largest_batch)).list()
 }
 
+fn check_capture(design: Design, folder: Path, name: Str, edit reader: Reader) -> Outcome {
+  claim (result is :unreadable(_)) == (inputs.read_capture failed _)
+  claim if result is :passed {
+    inputs.read_capture(folder, name) returned _
+      and any violations.find(_, _) returned found { found.is_empty() }
+  }
+
+  inputs.read_capture(folder, name, edit reader) catch e { return :unreadable(e.message) }
+  found = violations.find(design, reader.capture)
+  if found.is_empty() { return :passed }
+  :failed(found.map(violation => report.line(design, name, violation)).join(""))
+}
+
+spec fn has_all_passed() -> Bool {
+  every check_capture returned outcome { outcome is :passed }
+}
+
 fn check_batch(design: Design, folder: Path, names: [Text]) -> List<Outcome> {
+  claim check_capture.calls.size == names.size
+  claim every listed in names { check_capture(name: listed) called }
+  claim (result.count(outcome => outcome is :unreadable(_)) > 0) == (inputs.read_capture failed _)
+  claim has_all_passed()
+    == (result.count(outcome => outcome is :failed(_)) == 0
+      and result.count(outcome => outcome is :unreadable(_)) == 0)
+
   var reader =
     Reader.new(design.rails.map(rail => rail.name), design.rails.map(rail => rail.floor()))
-  names.map(name => {
-    inputs.read_capture(folder, name, edit reader) catch e { return :unreadable(e.message) }
-    found = violations.find(design, reader.capture)
-    if found.is_empty() { return :passed }
-    :failed(found.map(violation => report.line(design, name, violation)).join(""))
-  })
+  names.map(name => check_capture(design, folder, name, edit reader))
 }
 
 fn print_outcomes(edit tally: Tally, take outcomes: List<Outcome>) {
+  claim if succeeds {
+    tally == Tally {
+      passed: old tally.passed + outcomes.count(outcome => outcome is :passed),
+      failed: old tally.failed + outcomes.count(outcome => outcome is :failed(_)),
+      unreadable: old tally.unreadable + outcomes.count(outcome => outcome is :unreadable(_)),
+    }
+  }
+
   io.with_stdout(add => {
     for outcome in outcomes {
       match outcome {
@@ -56,18 +85,55 @@ fn print_outcomes(edit tally: Tally, take outcomes: List<Outcome>) {
   })
 }
 
-fn check(rails: cli.File, folder: cli.File) -> u8 {
-  design = inputs.read_design(rails.path(), rails.text())
-  names = inputs.list_captures(folder.path(), folder.text())
-  path = folder.path()
+fn check_run(design: Design, folder: Path, names: [Text]) -> Tally {
+  claim if succeeds { check_capture.calls.size == names.size }
+  claim if succeeds {
+    every listed in names { check_capture(name: listed) called }
+  }
+
+  claim if succeeds { (result.unreadable > 0) == (inputs.read_capture failed _) }
+  claim if succeeds {
+    has_all_passed() == (result.failed == 0 and result.unreadable == 0)
+  }
+
+  parts = batches(names)
+  prove parts.sum(batch => batch.size) == names.size
+  prove every name in names {
+    any batch in parts { batch.has(name) }
+  }
 
   tally = cores.fold(
-    batches(names),
+    parts,
     :in_order,
     Tally {},
-    batch => check_batch(design, path, batch),
+    batch => check_batch(design, folder, batch),
     print_outcomes,
   )
+
+  prove every batch in parts {
+    every listed in batch { check_capture(name: listed) called }
+  }
+
+  tally
+}
+
+fn check(rails: cli.File, folder: cli.File) -> u8 {
+  // A run has captures, and each of them is checked once.
+  claim if succeeds {
+    any inputs.list_captures(_, _) returned names {
+      names.size > 0
+        and check_capture.calls.size == names.size
+        and every listed in names { check_capture(name: listed) called }
+    }
+  }
+
+  // It passes exactly when they all do, and one that can't be read outweighs any violation.
+  claim if succeeds { (result == 0) == has_all_passed() }
+  claim if succeeds { (result == 2) == (inputs.read_capture failed _) }
+
+  design = inputs.read_design(rails.path(), rails.text())
+  names = inputs.list_captures(folder.path(), folder.text())
+  tally = check_run(design, folder.path(), names)
   io.print_error(tally.summary())
   tally.exit_code()
 }
@@ -116,6 +182,9 @@ fn time_searches(rails: cli.File, folder: cli.File) -> u8 {
 fn complain(message: Str) { Log.line("railcheck: {system.unquoted_line(message)}") }
 
 fn main() -> u8 {
+  claim every check returned code { result == code }
+  claim if check failed _ { result == 2 }
+
   command = cli.read<Command>("railcheck") catch e { return cli.report(e) }
   match command {
     :check(rails, folder) => check(rails, folder)

@@ -44,7 +44,7 @@ fn describe_slope(span: Span, slope: i128) -> Text {
 }
 
 // How many of a run's captures ended in each way.
-pub data Tally { passed: Int = 0, failed: Int = 0, unreadable: Int = 0 }
+pub data Tally { passed: Size = 0, failed: Size = 0, unreadable: Size = 0 }
 
 pub fn Tally.summary(self) -> Text {
   total = (@passed + @failed + @unreadable).with_noun("capture", "captures")
