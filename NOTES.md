@@ -23,7 +23,7 @@ SPEC.md leaves these open. Each has the answer that the program gives today.
 - Only a ramp's first step that's too steep is reported. Nothing after the crossing is checked for slope.
 - A slope that's too steep is shown rounded up, and one that's too slow rounded down, so neither looks like its limit.
 - A glitch that reaches the threshold is the rail's crossing.
-- `order A B C` compares only neighbors. Order lines that contradict each other are accepted, and every capture then fails.
+- `order A B C` compares only neighbors. A pair that several lines give is checked once. Order lines that contradict each other are accepted, and every capture then fails.
 - A specification is refused if it has no rails, repeats a rail or a setting, or has `ramp_from` at or above `threshold`, `min_slope` above `max_slope`, or a negative slope or duration.
 - Voltages have to fit in 32 bits, and times in 64, with their signs.
 - A capture may have a byte order mark, CR LF endings, blank lines below its header, and spaces around cells. One with no samples, or with a time that doesn't increase, is unreadable.

@@ -25,6 +25,9 @@ pub data Order { earlier: Size, later: Size }
 
 pub type Design { pub readonly rails: List<Rail>, pub readonly orders: List<Order> }
   claim every order in @orders { order.earlier < @rails.size and order.later < @rails.size }
+  claim every j in 0..@orders.size {
+    every i in 0..j { @orders[i] != @orders[j] }
+  }
 
 pub table Setting   | unit: Str {
   ramp_from         | "mV"
@@ -106,10 +109,12 @@ pub fn parse(text: Str) -> Design fails Invalid {
   rails =
     drafts.map(draft => draft.finish() catch problem { fail Invalid { line: draft.line, problem } })
 
-  // Orders come last, so that one may name a rail that's further down.
+  // Orders come last, so that one may name a rail that's further down. Lines may overlap, and a
+  // pair that they repeat is still one rule.
   var orders = List<Order>()
   for (line, names) in order_lines {
-    orders.append(parse_order(names, rails) catch problem { fail Invalid { line, problem } })
+    pairs = parse_order(names, rails) catch problem { fail Invalid { line, problem } }
+    for pair in pairs { orders.push_unique(pair) }
   }
 
   Design { rails, orders }
@@ -159,6 +164,10 @@ fn Draft.finish(self) -> Rail fails Problem {
 
 // Turns `order A B C` into A before B, and B before C.
 fn parse_order(names: [Str], rails: [Rail]) -> List<Order> fails Problem {
+  claim if succeeds {
+    every order in result { order.earlier < rails.size and order.later < rails.size }
+  }
+
   if names.size < 2 { fail :short_order }
   for index, name in names {
     if names[..index].has(name) { fail :repeated_rail(name) }

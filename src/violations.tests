@@ -8,8 +8,8 @@ const settings = """
   """
 
 // Checks two rails, of which A has to come up before B. Their samples are 10 us apart.
-fn violations_of(a: [Int], b: [Int]) -> List<Violation> {
-  board = design.parse("rail A\n{settings}\nrail B\n{settings}\norder A B")
+fn violations_of(a: [Int], b: [Int], orders: Str = "order A B") -> List<Violation> {
+  board = design.parse("rail A\n{settings}\nrail B\n{settings}\n{orders}")
   rows = List.filled_by(a.size, i => "{i * 10},{a[i]},{b[i]}\n").join("")
   find(board, capture.parse("time_us,A,B\n{rows}", ["A", "B"]))
 }
@@ -23,6 +23,11 @@ test "a rail that crosses before the one it should follow, or with it, is out of
     == [Violation { rail: 1, time: 10, kind: :out_of_order(950, 0, 20) }]
   expect violations_of([0, 900, 900], [0, 950, 950])
     == [Violation { rail: 1, time: 10, kind: :out_of_order(950, 0, 10) }]
+}
+
+test "a wrong order is listed once, however many lines ask for it" {
+  expect violations_of([0, 0, 900], [0, 950, 950], "order A B\norder A B")
+    == [Violation { rail: 1, time: 10, kind: :out_of_order(950, 0, 20) }]
 }
 
 test "a rail that never comes up is reported, and so is one that didn't wait for it" {
