@@ -44,6 +44,46 @@ pub spec fn is_allowed(
   }
 }
 
+spec fn is_between(
+  stretch: Span,
+  times: [Microseconds],
+  samples: [Millivolts],
+  from: Int,
+  to: Int,
+) -> Bool {
+  require times.size == samples.size, 0 <= from < to < samples.size
+
+  stretch.from == point_at(times, samples, from) and stretch.to == point_at(times, samples, to)
+}
+
+// Whether the ramp has this fault, with these very points. Only its first steep step counts.
+pub spec fn is_fault(
+  times: [Microseconds],
+  samples: [Millivolts],
+  rail: Rail,
+  crossing: Int,
+  fault: Fault,
+) -> Bool {
+  if times.size != samples.size or not (0 <= crossing < samples.size) { return false }
+  foot = samples[..crossing].find_last_where(sample => sample <= rail.ramp_from)
+    else return fault == :start_missed(point_at(times, samples, 0))
+
+  match fault {
+    :start_missed(_) => false
+    :too_slow(whole) => is_between(whole, times, samples, foot, crossing)
+      and is_slower(whole.from, whole.to, rail.min_slope)
+    :too_steep(whole) => is_between(whole, times, samples, foot, crossing)
+      and is_steeper(whole.from, whole.to, rail.max_slope)
+    :steep_step(step, limit) => rail.max_step_slope == limit and any i in foot..crossing {
+      is_between(step, times, samples, i, i + 1)
+        and is_steeper(step.from, step.to, limit)
+        and every j in foot..i {
+          not is_steeper(point_at(times, samples, j), point_at(times, samples, j + 1), limit)
+        }
+    }
+  }
+}
+
 pub simd fn check(
   times: [Microseconds],
   samples: [Millivolts],
@@ -53,6 +93,9 @@ pub simd fn check(
   require times.size == samples.size, crossing < samples.size
   proved require is_increasing(times)
   claim result.is_empty() == is_allowed(times, samples, rail, crossing)
+  claim every fault: Fault {
+    result.count_of(fault) == Int(is_fault(times, samples, rail, crossing, fault))
+  }
 
   foot = samples[..crossing].find_last_where(sample => sample <= rail.ramp_from)
     else return [:start_missed(Point { time: times[0], voltage: samples[0] })]

@@ -50,6 +50,116 @@ spec fn order_passes(design: Design, capture: Capture, order: Order) -> Bool {
   }
 }
 
+// Whether the violation gives a window's first time, its duration and its lowest sample.
+spec fn describes_sag(
+  times: [Microseconds],
+  samples: [Millivolts],
+  start: Int,
+  end: Int,
+  violation: Violation,
+) -> Bool {
+  times.size == samples.size
+    and 0 <= start < end <= samples.size
+    and violation.kind is :brownout(duration, lowest, has_recovered)
+    and violation.time == times[start]
+    and duration == times[min(end, times.size - 1)] - times[start]
+    and has_recovered == (end < samples.size)
+    and (any i in start..end { samples[i] == lowest })
+    and every i in start..end { samples[i] >= lowest }
+}
+
+spec fn is_brownout_of(
+  times: [Microseconds],
+  samples: [Millivolts],
+  rail: Rail,
+  violation: Violation,
+) -> Bool {
+  any start in 0..samples.size {
+    any end in 0..samples.size + 1 {
+      brownout.is_brownout(times, samples, rail.brownout, start, end)
+        and describes_sag(times, samples, start, end, violation)
+    }
+  }
+}
+
+// Whether it's a fault of the rail's ramp, or else gives the first peak of a rail that never
+// crosses.
+spec fn is_bad_start_of(
+  times: [Microseconds],
+  samples: [Millivolts],
+  rail: Rail,
+  violation: Violation,
+) -> Bool {
+  if times.size != samples.size { return false }
+  if crossing_of(samples, rail) is some(at) {
+    violation.kind is :bad_ramp(fault)
+      and violation.time == fault.time()
+      and ramp.is_fault(times, samples, rail, at, fault)
+  } else {
+    violation.kind is :never_up(highest)
+      and (every sample in samples { sample <= highest })
+      and any peak in 0..samples.size {
+        times[peak] == violation.time
+          and samples[peak] == highest
+          and every i in 0..peak { samples[i] < highest }
+      }
+  }
+}
+
+// Whether it's one that a rail has by itself.
+spec fn is_own(
+  times: [Microseconds],
+  samples: [Millivolts],
+  rail: Rail,
+  violation: Violation,
+) -> Bool {
+  opaque
+
+  claim if result { violation.kind is not :out_of_order(_, _, _) }
+
+  is_bad_start_of(times, samples, rail, violation)
+    or is_brownout_of(times, samples, rail, violation)
+}
+
+// Whether it gives the crossing of a rail that didn't wait for another, and that one's time if any.
+spec fn is_wrong_order(
+  design: Design,
+  times: [Microseconds],
+  rails: [List<Millivolts>],
+  order: Order,
+  violation: Violation,
+) -> Bool {
+  require rails.size == design.rails.size, every samples in rails { samples.size == times.size }
+  require order.earlier < design.rails.size, order.later < design.rails.size
+
+  :out_of_order(voltage, earlier_rail, earlier_time) = violation.kind else return false
+  later = crossing_of(rails[order.later], design.rails[order.later]) else return false
+  violation.rail == order.later
+    and earlier_rail == order.earlier
+    and violation.time == times[later]
+    and voltage == rails[order.later][later]
+    and if crossing_of(rails[order.earlier], design.rails[order.earlier]) is some(at) {
+      at >= later and earlier_time == times[at]
+    } else {
+      earlier_time is none
+    }
+}
+
+// The rule for a whole capture: whether it has this violation, with this rail, time and values.
+pub spec fn is_violation(
+  design: Design,
+  times: [Microseconds],
+  rails: [List<Millivolts>],
+  violation: Violation,
+) -> Bool {
+  require rails.size == design.rails.size, every samples in rails { samples.size == times.size }
+
+  r = violation.rail
+  r < rails.size
+    and (is_own(times, rails[r], design.rails[r], violation)
+      or any order in design.orders { is_wrong_order(design, times, rails, order, violation) })
+}
+
 // Returns the capture's violations, in order of time.
 pub fn find(design: Design, capture: Capture) -> List<Violation> {
   require capture.rails.size == design.rails.size, capture.times.size > 0
@@ -58,16 +168,43 @@ pub fn find(design: Design, capture: Capture) -> List<Violation> {
       rail_passes(capture.times, capture.rails[r], design.rails[r])
     }) and every order in design.orders { order_passes(design, capture, order) })
 
+  // Each violation is listed once, and nothing else is.
+  claim every violation: Violation {
+    result.count_of(violation) == Int(is_violation(design, capture.times, capture.rails, violation))
+  }
+
+  claim every i in 1..result.size { result[i - 1].time <= result[i].time }
+
   crossings = List.filled_by(design.rails.size, r => {
     segments.find_crossing(capture.rails[r], design.rails[r].threshold)
   })
 
   var found = List<Violation>()
   for r, rail in design.rails {
+    invariant every violation: Violation {
+      found.count_of(violation) == Int(
+        violation.rail < r
+          and is_own(
+            capture.times,
+            capture.rails[violation.rail],
+            design.rails[violation.rail],
+            violation,
+          )
+      )
+    }
+
     found.append(check_rail(capture.times, capture.rails[r], rail, r, crossings[r]))
   }
 
-  for order in design.orders {
+  spec of_rails = found
+  for done, order in design.orders {
+    invariant every violation: Violation {
+      found.count_of(violation)
+        == of_rails.count_of(violation) + Int(any k in 0..done {
+          is_wrong_order(design, capture.times, capture.rails, design.orders[k], violation)
+        })
+    }
+
     if check_order(design, capture, order, crossings) is some(violation) { found.push(violation) }
   }
 
@@ -85,24 +222,108 @@ fn check_rail(
   require times.size == samples.size, samples.size > 0
   proved require is_increasing(times) and is_first_reaching(samples, rail.threshold, crossing)
   claim result.is_empty() == rail_passes(times, samples, rail)
-
-  var found = List<Violation>()
-  if crossing is some(at) {
-    for fault in ramp.check(times, samples, rail, at) {
-      found.push(Violation { rail: position, time: fault.time(), kind: :bad_ramp(fault) })
-    }
-  } else {
-    peak = samples.find_max_by(sample => sample) else never
-    found.push(Violation { rail: position, time: times[peak], kind: :never_up(samples[peak]) })
+  claim every violation: Violation {
+    result.count_of(violation)
+      == Int(violation.rail == position and is_own(times, samples, rail, violation))
   }
 
-  for window in brownout.find(times, samples, rail.brownout) {
-    lowest = samples[window.start..window.end].min() else never
-    kind = Kind.brownout(window.duration(times), lowest, window.end < samples.size)
-    found.push(Violation { rail: position, time: times[window.start], kind })
+  check_start(times, samples, rail, position, crossing)
+    + check_brownouts(times, samples, rail, position)
+}
+
+fn check_start(
+  times: [Microseconds],
+  samples: [Millivolts],
+  rail: Rail,
+  position: Size,
+  crossing: Size?,
+) -> List<Violation> {
+  require times.size == samples.size, samples.size > 0
+  proved require is_increasing(times) and is_first_reaching(samples, rail.threshold, crossing)
+  claim result.is_empty()
+    == (crossing_of(samples, rail) is some(at) and ramp.is_allowed(times, samples, rail, at))
+  claim every violation: Violation {
+    result.count_of(violation)
+      == Int(violation.rail == position and is_bad_start_of(times, samples, rail, violation))
+  }
+
+  prove crossing_of(samples, rail) == crossing
+  at = crossing else {
+    peak = samples.find_max_by(sample => sample) else never
+    return [Violation { rail: position, time: times[peak], kind: :never_up(samples[peak]) }]
+  }
+
+  var found = List<Violation>()
+  faults = ramp.check(times, samples, rail, at)
+  for done, fault in faults {
+    invariant found.size == done and every violation: Violation {
+      found.count_of(violation)
+        == if violation.rail == position
+            and violation.kind is :bad_ramp(listed)
+            and violation.time == listed.time() {
+              faults[..done].count_of(listed)
+            } else {
+              0
+            }
+    }
+
+    found.push(Violation { rail: position, time: fault.time(), kind: :bad_ramp(fault) })
   }
 
   found
+}
+
+fn check_brownouts(
+  times: [Microseconds],
+  samples: [Millivolts],
+  rail: Rail,
+  position: Size,
+) -> List<Violation> {
+  require times.size == samples.size
+  proved require is_increasing(times)
+  claim result.is_empty() == has_no_brownout(times, samples, rail)
+  claim every violation: Violation {
+    result.count_of(violation)
+      == Int(violation.rail == position and is_brownout_of(times, samples, rail, violation))
+  }
+
+  var found = List<Violation>()
+  windows = brownout.find(times, samples, rail.brownout)
+  prove every j in 0..windows.size {
+    every i in 0..j { windows[i].start < windows[j].start }
+  }
+
+  for done, window in windows {
+    invariant found.size == done and every violation: Violation {
+      found.count_of(violation) == Int(
+        violation.rail == position and any k in 0..done {
+          describes_sag(times, samples, windows[k].start, windows[k].end, violation)
+        }
+      )
+    }
+
+    found.push(describe_sag(times, samples, position, window))
+  }
+
+  found
+}
+
+fn describe_sag(
+  times: [Microseconds],
+  samples: [Millivolts],
+  position: Size,
+  window: brownout.Window,
+) -> Violation {
+  require times.size == samples.size, window.start < window.end <= samples.size
+  claim every violation: Violation {
+    (violation == result)
+      == (violation.rail == position
+        and describes_sag(times, samples, window.start, window.end, violation))
+  }
+
+  lowest = samples[window.start..window.end].min() else never
+  kind = Kind.brownout(window.duration(times), lowest, window.end < samples.size)
+  Violation { rail: position, time: times[window.start], kind }
 }
 
 fn check_order(design: Design, capture: Capture, order: Order, crossings: [Size?]) -> Violation? {
@@ -113,6 +334,9 @@ fn check_order(design: Design, capture: Capture, order: Order, crossings: [Size?
   }
 
   claim (result is none) == order_passes(design, capture, order)
+  claim every violation: Violation {
+    (result == violation) == is_wrong_order(design, capture.times, capture.rails, order, violation)
+  }
 
   // A rail that never comes up can't be early. It has a violation of its own.
   later = try crossings[order.later]
