@@ -1,0 +1,42 @@
+// What a capture's text means. This is the rule that every reader is proved against, and none of it
+// is compiled.
+part proofs/format
+
+import ./search { Millivolts }
+import ./slope { Microseconds }
+
+// How many cells each row has, and the position of each rail's among them.
+pub spec data Shape { width: Int, positions: List<Int> }
+
+// The whole number in one of a line's cells, if that's all the cell has apart from spaces.
+pub spec fn number_in(line: [u8], position: Int) -> Int? {
+  opaque
+
+  parsed_int((try line.parts(',').get(position)).trim())
+}
+
+pub spec fn time_in(row: [u8]) -> Microseconds { number_in(row, 0) else 0 }
+
+pub spec fn voltage_in(row: [u8], position: Int) -> Millivolts {
+  number = number_in(row, position) else 0
+  if is_voltage(number) { i32(number) } else { 0 }
+}
+
+pub spec fn is_voltage(number: Int) -> Bool { i32.min_value() <= number <= i32.max_value() }
+
+// Whether a line has the right number of cells, a time, and a voltage for each rail.
+pub spec fn is_row(line: [u8], shape: Shape) -> Bool {
+  line.parts(',').size == shape.width
+    and number_in(line, 0) is some(time)
+    and Int.min_value() <= time <= Int.max_value()
+    and every position in shape.positions {
+      number_in(line, position) is some(voltage) and is_voltage(voltage)
+    }
+}
+
+// Whether the text has a whole line from `start`, with its line feed just before `next`.
+pub spec fn is_line(text: [u8], start: Int, next: Int) -> Bool {
+  0 <= start < next <= text.size
+    and text[next - 1] == '\n'
+    and every i in start..next - 1 { text[i] != '\n' }
+}
