@@ -2,6 +2,7 @@
 must not panic
 
 import ./bare_row
+import ./format { Shape }
 import ./search { Millivolts }
 import ./slope { Microseconds }
 
@@ -65,7 +66,11 @@ pub data Column { name: Text, position: Size }
 // How many cells each row has, and which of them are the rails'.
 pub type Header { pub readonly width: Size, pub readonly columns: List<Column> }
   claim @width > 0
-  claim every column in @columns { column.position < @width }
+  claim every column in @columns { 0 < column.position < @width }
+
+pub spec fn Header.shape(self) -> Shape {
+  Shape { width: @width, positions: @columns.map(column => column.position) }
+}
 
 // Finds the named rails in a capture's first line.
 pub fn Header.parse(line: [u8], names: [Text]) -> Header fails Damaged {
@@ -160,7 +165,7 @@ fn cells_of(line: [u8]) -> List<[u8]> { line.split(',').map(cell => cell.trim())
 fn find_columns(header: [[u8]], names: [Text]) -> List<Column> fails Problem {
   claim if succeeds { result.size == names.size and header.size > 0 }
   claim if succeeds {
-    every column in result { column.position < header.size }
+    every column in result { 0 < column.position < header.size }
   }
 
   if header.is_empty() or header[0] != "time_us".bytes { fail :bad_header }

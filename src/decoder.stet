@@ -6,6 +6,7 @@ must not panic
 
 import masks
 import ./capture { Capture, Header }
+import ./format { is_line }
 import ./layouts { Layout, Layouts, Pair, Window, limbs_per_row, slot_count, window, window_at }
 import ./search { Millivolts }
 import ./skim
@@ -46,6 +47,7 @@ pub type Decoder {
   times: List<Microseconds>,
 }
   claim @starts.size == most_starts and @groups.size == 2 * block_rows
+  claim @starts[0] == 0
   claim @limbs.size == limbs_per_row and @joined.size == limbs_per_row and @times.size == block_rows
   claim if @floors is some(floors) { floors.size + 1 == @layouts.fields.size }
 
@@ -79,10 +81,11 @@ pub fn Decoder.add_block(edit self, text: [u8], size: Size, edit to: Capture) ->
   if @skim(text, size, edit to) is some(progress) { return progress }
   found = find_lines(text, min(size, block_bytes), edit @starts)
   rows = @gather_block(text, found)
+  if rows == 0 { return Progress { is_stuck: true } }
   bytes = Size(@starts[rows])
+  prove every row in 0..found + 1 { row <= @starts[row] }
+  prove every back in 0..found + 1 { @starts[found - back] <= size }
 
-  // Only the first of these tests can fail. The others spare a proof about `find_lines`'s bits.
-  if not (0 < rows <= bytes <= size) { return Progress { is_stuck: true } }
   @make_columns(rows)
   match @add_columns(rows, edit to) {
     :nothing => return Progress { is_stuck: true }
@@ -95,6 +98,7 @@ pub fn Decoder.add_block(edit self, text: [u8], size: Size, edit to: Capture) ->
 
 fn Decoder.note_if_steady(edit self, text: [u8], rows: Size) {
   require padding <= text.size, 0 < rows <= block_rows
+  proved require are_lines(text, @starts, rows)
   claim @rail_count() == old @rail_count()
 
   (start, end) = (Int(@starts[rows - 1]), Int(@starts[rows]))
@@ -127,25 +131,64 @@ fn Decoder.skim(edit self, text: [u8], size: Size, edit to: Capture) -> Progress
   Progress { lines, bytes: lines * row_size, is_stuck: false }
 }
 
+// Whether the text starts with this many lines, which start at these offsets.
+spec fn are_lines(text: [u8], starts: [Offset], count: Int) -> Bool {
+  0 <= count < starts.size
+    and starts[0] == 0
+    and every row in 0..count { is_line(text, starts[row], starts[row + 1]) }
+}
+
+// Whether `ends` marks the line feeds of the window at `at` that come after the lines found so far.
+spec fn are_ends_left(text: [u8], starts: [Offset], count: Int, at: Int, ends: u64) -> Bool {
+  are_lines(text, starts, count)
+    and 0 <= at <= text.size - window
+    and starts[count] <= at + window
+    and (every i in starts[count]..at { text[i] != '\n' })
+    and every k in 0..window {
+      has_bit(ends, k) == (at + k >= starts[count] and text[at + k] == '\n')
+    }
+}
+
+proof fn one_bit_fewer(mask: u64) {
+  claim (mask == 0) == (mask.count_ones() == 0) by bits
+  claim mask == 0 or masks.clear_first_set_bit(mask).count_ones() == mask.count_ones() - 1 by bits
+}
+
 // Notes where each of a block's lines starts, and the one after them. Returns how many there are.
 simd fn find_lines(text: [u8], size: Size, edit starts: [Offset]) -> Size {
   require padding <= text.size, size <= block_bytes, starts.size == most_starts
+  proved require starts[0] == 0
   claim result <= block_rows
+  claim are_lines(text, starts, result) and starts[result] <= size
 
   var count: Size = 0, at: Size = 0
   while at < size and count < block_rows {
+    invariant are_lines(text, starts, count) and starts[count] <= at
+    invariant every i in starts[count]..at { text[i] != '\n' }
+
     var ends = masks.bitmask_x64(k => text[at + k] == '\n')
     total = count + ends.count_ones()
 
     // Four at a time, whether they're there or not, is quicker than a branch for each.
     loop {
+      invariant ends.count_ones() == total - count and are_ends_left(text, starts, count, at, ends)
+
       for k in 1..5 {
+        invariant ends.count_ones() == total - min(count + k - 1, total)
+        invariant are_ends_left(text, starts, min(count + k - 1, total), at, ends)
+
+        proof one_bit_fewer(ends)
         starts[count + k] = Offset(at + 1 + masks.first_set_bit(ends))
         ends = masks.clear_first_set_bit(ends)
       }
 
       count += 4
       if count >= total { break }
+    }
+
+    proof one_bit_fewer(ends)
+    prove every i in starts[total]..at + window { text[i] != '\n' } by {
+      prove i < at or not has_bit(ends, i - at)
     }
 
     (count, at) = (total, at + window)
@@ -159,6 +202,7 @@ simd fn find_lines(text: [u8], size: Size, edit starts: [Offset]) -> Size {
 // Gathers as many of the block's rows as it can, and returns how many that is.
 simd fn Decoder.gather_block(edit self, text: [u8], count: Size) -> Size {
   require padding <= text.size, count <= block_rows
+  proved require are_lines(text, @starts, count)
   claim result <= count
   claim @rail_count() == old @rail_count()
 
