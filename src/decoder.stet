@@ -48,6 +48,9 @@ pub type Decoder {
 }
   claim @starts.size == most_starts and @groups.size == 2 * block_rows
   claim @starts[0] == 0
+  claim if @steady is some(last) {
+    @layouts.can_use(last.layout) and last.layout.row_size() == last.row_size
+  }
   claim @limbs.size == limbs_per_row and @joined.size == limbs_per_row and @times.size == block_rows
   claim if @floors is some(floors) { floors.size + 1 == @layouts.fields.size }
 
@@ -98,7 +101,7 @@ pub fn Decoder.add_block(edit self, text: [u8], size: Size, edit to: Capture) ->
 
 fn Decoder.note_if_steady(edit self, text: [u8], rows: Size) {
   require padding <= text.size, 0 < rows <= block_rows
-  proved require are_lines(text, @starts, rows)
+  proved require are_lines(text, @starts, rows) and @steady is none
   claim @rail_count() == old @rail_count()
 
   (start, end) = (Int(@starts[rows - 1]), Int(@starts[rows]))
@@ -106,6 +109,14 @@ fn Decoder.note_if_steady(edit self, text: [u8], rows: Size) {
   if end == rows * row_size
       and 0 < row_size < window
       and @layouts.search(window_at(text, start), row_size) is :found(index) {
+    proof layouts.fitting_row_is_read(
+      @layouts.known[index],
+      text,
+      start,
+      @layouts.fields,
+      @layouts.shape,
+      @layouts.limb_count,
+    )
     @steady = Steady { layout: @layouts.known[index], row_size }
   }
 }
@@ -115,9 +126,10 @@ fn Decoder.skim(edit self, text: [u8], size: Size, edit to: Capture) -> Progress
   require size + padding <= text.size, to.rails.size == @rail_count()
   claim @rail_count() == old @rail_count() and to.rails.size == old to.rails.size
   claim if result is some(progress) { progress.lines <= progress.bytes <= size }
+  claim result is not none or @steady is none
 
   Steady { layout, row_size } = try @steady.take()
-  lines = skim.count_settled(text, size, layout, row_size, @layouts.fields, try @floors)
+  lines = skim.count_settled(text, size, layout, row_size, @layouts, try @floors)
   if lines < 2 { return none }
   for row, start in [0, (lines - 1) * row_size] {
     store_row(layout.gather(window_at(text, start)), row, true, edit @groups)
@@ -202,7 +214,8 @@ simd fn find_lines(text: [u8], size: Size, edit starts: [Offset]) -> Size {
 // Gathers as many of the block's rows as it can, and returns how many that is.
 simd fn Decoder.gather_block(edit self, text: [u8], count: Size) -> Size {
   require padding <= text.size, count <= block_rows
-  proved require are_lines(text, @starts, count)
+  proved require are_lines(text, @starts, count) and @steady is none
+  claim @steady is none
   claim result <= count
   claim @rail_count() == old @rail_count()
 

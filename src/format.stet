@@ -40,3 +40,9 @@ pub spec fn is_line(text: [u8], start: Int, next: Int) -> Bool {
     and text[next - 1] == '\n'
     and every i in start..next - 1 { text[i] != '\n' }
 }
+
+// Whether a row has every rail at or above its floor.
+pub spec fn is_settled(row: [u8], shape: Shape, floors: [Millivolts]) -> Bool {
+  floors.size == shape.positions.size
+    and every r in 0..floors.size { voltage_in(row, shape.positions[r]) >= floors[r] }
+}

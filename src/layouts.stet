@@ -4,7 +4,7 @@
 // vector instructions can check a row against it and gather the row's digits.
 must not panic
 
-part proofs/layouts
+part proofs/layouts, proofs/pinning
 
 import masks
 import ./capture { Header }
@@ -60,7 +60,7 @@ pub inline fn Layout.fits(self, row: Window) -> Bool {
 
 // How far each byte is above the lowest that it may be. For a digit, that's its value.
 pub inline fn Layout.values(self, row: Window) -> Window {
-  claim every k in 0..window { result[k] == row[k] -% @low[k] }
+  claim result[..] == @values_in(row)
 
   var values = [u8(0); window]
   for k in 0..window { values[k] = row[k] -% @low[k] }
@@ -95,6 +95,8 @@ pub inline fn Layout.gather(self, row: Window) -> [Pair; 2 * limbs_per_row] {
 
 // Returns the whole limbs, for values that it allows.
 pub inline fn Layout.limbs(self, values: Window) -> [i32; limbs_per_row] {
+  claim every limb in 0..limbs_per_row { result[limb] == @value_limb(values, limb) }
+
   var digits = [u8(0); 4 * limbs_per_row], pairs = [i16(0); 2 * limbs_per_row]
   var limbs = [i32(0); limbs_per_row]
   for k in 0..4 * limbs_per_row { digits[k] = values[@positions[k] % window] }
@@ -115,12 +117,31 @@ inline fn Layout.pair(self, digits: [u8; 4 * limbs_per_row], k: Size) -> i16 {
   i16((tens + ones).clamp(-32_768, 32_767))
 }
 
-// From now on, only rows that have the same digits in this limb as `row` will fit.
-pub inline fn Layout.pin(edit self, limb: LimbIndex, row: Window) {
-  for place in 4 * limb..4 * limb + 4 {
-    at = @positions[place] % window
-    if @weights[place] != 0 { (@low[at], @range[at]) = (row[at], 0) }
+// Returns a layout that only fits rows which have the same digits in these limbs as `row`.
+pub inline fn Layout.pinned(self, limbs: [LimbIndex], row: Window) -> Layout {
+  claim result.is_pinned(self, limbs, row)
+
+  var layout = self
+  for k, limb in limbs {
+    invariant layout.is_pinned(self, limbs[..k], row)
+
+    spec before = layout
+    for place in 4 * limb..4 * limb + 4 {
+      invariant layout.positions == @positions and layout.weights == @weights
+      invariant every i in 0..window {
+        if any done in 4 * limb..place { @weights[done] != 0 and @positions[done] % window == i } {
+          layout.low[i] == row[i] and layout.range[i] == 0
+        } else {
+          layout.low[i] == before.low[i] and layout.range[i] == before.range[i]
+        }
+      }
+
+      at = @positions[place] % window
+      if @weights[place] != 0 { (layout.low[at], layout.range[at]) = (row[at], 0) }
+    }
   }
+
+  layout
 }
 
 // The limbs that hold a cell's number, from the least significant. They double, once, if a number
@@ -140,6 +161,10 @@ pub type Layouts {
   claim every field in @fields { field.cell < @width }
   claim @shape.width == @width and are_fields(@fields, @shape, @limb_count)
   claim every layout in @known { layout.is_for(@fields, @width, @limb_count) }
+
+pub spec fn Layouts.can_use(self, layout: Layout) -> Bool {
+  layout.is_for(@fields, @shape.width, @limb_count)
+}
 
 // Returns none if there are too many rails.
 pub fn Layouts.new(header: Header) -> Layouts? {

@@ -4,8 +4,11 @@
 // full, but there's no line ending to find, no layout to look up and no sample to store.
 must not panic
 
+part proofs/skim
+
 import ./capture
-import ./layouts { Field, Layout, limbs_per_row, window, window_at }
+import ./format { Shape, is_line, is_row, is_settled, time_in }
+import ./layouts { Field, Layout, Layouts, Window, limbs_per_row, window, window_at }
 import ./search { Millivolts }
 
 // Rows are judged this many at a time.
@@ -18,28 +21,56 @@ pub simd fn count_settled(
   size: Size,
   usual: Layout,
   row_size: Size,
-  fields: [Field],
+  table: Layouts,
   floors: [Millivolts],
 ) -> Size {
-  require size + window <= text.size, 0 < row_size < window, fields.size == floors.size + 1
+  require size + window <= text.size, 0 < row_size < window, table.fields.size == floors.size + 1
+  proved require table.can_use(usual) and usual.row_size() == row_size
   claim result * row_size <= size
+  claim every row in 0..result {
+    is_settled_row(text, usual, row_size, row, table.shape, floors)
+  }
+
+  claim every row in 1..result {
+    time_in(line_of(text, row_size, row - 1)) < time_in(line_of(text, row_size, row))
+  }
 
   // Only a time's last eight digits are compared, so the others mustn't change.
   first = window_at(text, 0)
   if not usual.fits(first) { return 0 }
-  var layout = usual
-  for k, limb in fields[0].limbs {
-    if k >= 2 { layout.pin(limb, first) }
-  }
+  fields = table.fields[..]
+  layout = usual.pinned(fields[0].limbs[2..], first)
+  spec high = high_part(usual, fields[0], first)
 
   var count: Size = 0
   var previous_time = Int.min_value()
   var time_limbs = [[i32(0); 2]; run_size]
   var times = [0; run_size]
   while (count + 1) * row_size <= size {
+    invariant every row in 0..count {
+      is_settled_row(text, usual, row_size, row, table.shape, floors)
+    }
+
+    invariant every row in 1..count {
+      time_in(line_of(text, row_size, row - 1)) < time_in(line_of(text, row_size, row))
+    }
+
+    invariant count == 0 or time_in(line_of(text, row_size, count - 1)) == high + previous_time
+
     rows = min(size / row_size - count, run_size)
     var highest = [u8(0); window], lowest = [i32.max_value(); limbs_per_row], at = count * row_size
     for row in 0..rows {
+      invariant at == (count + row) * row_size
+      invariant every i in count..count + row {
+        is_within(window_of(text, row_size, i), layout, highest, lowest)
+      }
+
+      invariant every i in count..count + row {
+        time_limbs[i - count][0] == limb_in(text, layout, row_size, i, 0)
+          and time_limbs[i - count][1] == limb_in(text, layout, row_size, i, 1)
+      }
+
+      prove window_of(text, row_size, count + row) == text[at..at + window]
       values = layout.values(window_at(text, at))
       for k in 0..window { highest[k] = max(highest[k], values[k]) }
       limbs = layout.limbs(values)
@@ -55,6 +86,13 @@ pub simd fn count_settled(
 
     for row in 0..rows {
       times[row] = Int(time_limbs[row][1]) * 10_000 + time_limbs[row][0]
+    }
+
+    prove every row in count..count + rows {
+      is_settled_row(text, usual, row_size, row, table.shape, floors)
+        and time_in(line_of(text, row_size, row)) == high + times[row - count]
+    } by {
+      row_is_settled(text, usual, layout, row_size, row, table, floors, first, highest, lowest)
     }
 
     if times[0] <= previous_time or not capture.increases(times[..rows]) { break }

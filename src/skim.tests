@@ -9,9 +9,7 @@ fn skim(rows: [Text]) -> Size {
     search = table.search(window_at(text, 0), rows[0].size)
     if search is :widened { continue }
     :learned(index) = search else panic("it's an ordinary row")
-    return count_settled(text, text.size - window, table.known[index], rows[0].size, table.fields, [
-      900,
-    ])
+    return count_settled(text, text.size - window, table.known[index], rows[0].size, table, [900])
   }
 }
 
