@@ -4,10 +4,14 @@
 // into columns. It stops at a row that it can't vouch for, and never decides that one is damaged.
 must not panic
 
+part proofs/decoder
+
 import masks
 import ./capture { Capture, Header }
-import ./format { is_line }
-import ./layouts { Layout, Layouts, Pair, Window, limbs_per_row, slot_count, window, window_at }
+import ./format { Shape, is_line, is_row, number_in, time_in, voltage_in }
+import ./layouts {
+  Field, Layout, Layouts, Pair, Window, limbs_per_row, slot_count, window, window_at,
+}
 import ./search { Millivolts }
 import ./skim
 import ./slope { Microseconds }
@@ -89,7 +93,8 @@ pub fn Decoder.add_block(edit self, text: [u8], size: Size, edit to: Capture) ->
   prove every row in 0..found + 1 { row <= @starts[row] }
   prove every back in 0..found + 1 { @starts[found - back] <= size }
 
-  @make_columns(rows)
+  spec block = lines_at(text, @starts, rows)
+  @make_columns(rows, proof_only(block))
   match @add_columns(rows, edit to) {
     :nothing => return Progress { is_stuck: true }
     :every_row => {}
@@ -129,41 +134,23 @@ fn Decoder.skim(edit self, text: [u8], size: Size, edit to: Capture) -> Progress
   claim result is not none or @steady is none
 
   Steady { layout, row_size } = try @steady.take()
-  lines = skim.count_settled(text, size, layout, row_size, @layouts, try @floors)
+  floors = try @floors
+  lines = skim.count_settled(text, size, layout, row_size, @layouts, floors)
   if lines < 2 { return none }
-  for row, start in [0, (lines - 1) * row_size] {
-    store_row(layout.gather(window_at(text, start)), row, true, edit @groups)
+  spec ends = [skim.line_of(text, row_size, 0), skim.line_of(text, row_size, lines - 1)]
+  for row, line in [0, lines - 1] {
+    invariant every done in 0..row { is_gathered(@groups, done, @layouts, ends[done]) }
+
+    prove skim.is_settled_row(text, layout, row_size, line, @layouts.shape, floors)
+    gather_row(text, line * row_size, layout, @layouts, row, true, edit @groups)
   }
 
-  @make_columns(2)
+  @make_columns(2, proof_only(ends))
   if @add_columns(2, edit to) is :nothing { return none }
 
   // If they filled the text, they probably go on in the next piece.
   if (lines + 1) * row_size > size { @steady = Steady { layout, row_size } }
   Progress { lines, bytes: lines * row_size, is_stuck: false }
-}
-
-// Whether the text starts with this many lines, which start at these offsets.
-spec fn are_lines(text: [u8], starts: [Offset], count: Int) -> Bool {
-  0 <= count < starts.size
-    and starts[0] == 0
-    and every row in 0..count { is_line(text, starts[row], starts[row + 1]) }
-}
-
-// Whether `ends` marks the line feeds of the window at `at` that come after the lines found so far.
-spec fn are_ends_left(text: [u8], starts: [Offset], count: Int, at: Int, ends: u64) -> Bool {
-  are_lines(text, starts, count)
-    and 0 <= at <= text.size - window
-    and starts[count] <= at + window
-    and (every i in starts[count]..at { text[i] != '\n' })
-    and every k in 0..window {
-      has_bit(ends, k) == (at + k >= starts[count] and text[at + k] == '\n')
-    }
-}
-
-proof fn one_bit_fewer(mask: u64) {
-  claim (mask == 0) == (mask.count_ones() == 0) by bits
-  claim mask == 0 or masks.clear_first_set_bit(mask).count_ones() == mask.count_ones() - 1 by bits
 }
 
 // Notes where each of a block's lines starts, and the one after them. Returns how many there are.
@@ -217,10 +204,19 @@ simd fn Decoder.gather_block(edit self, text: [u8], count: Size) -> Size {
   proved require are_lines(text, @starts, count) and @steady is none
   claim @steady is none
   claim result <= count
+  claim every row in 0..result {
+    is_gathered(@groups, row, @layouts, line_at(text, @starts, row))
+  }
+
   claim @rail_count() == old @rail_count()
 
   var row: Size = 0, new_layouts = 0
   loop {
+    invariant row <= count and @steady is none
+    invariant every done in 0..row {
+      is_gathered(@groups, done, @layouts, line_at(text, @starts, done))
+    }
+
     has_two_groups = @layouts.limb_count > limbs_per_group
     row = gather_known(text, @starts[..count + 1], row, @layouts, has_two_groups, edit @groups)
     if row == count or new_layouts == most_new_layouts { return row }
@@ -239,7 +235,15 @@ simd fn Decoder.gather_block(edit self, text: [u8], count: Size) -> Size {
       :unfit => return row
     }
 
-    store_row(@layouts.known[index].gather(bytes), row, has_two_groups, edit @groups)
+    gather_row(
+      text,
+      @starts[row],
+      @layouts.known[index],
+      @layouts,
+      row,
+      has_two_groups,
+      edit @groups,
+    )
     row += 1
   }
 }
@@ -255,40 +259,86 @@ inline fn gather_known(
 ) -> Size {
   require padding <= text.size, 0 < starts.size <= block_rows + 1, groups.size == 2 * block_rows
   require table.slots.size == slot_count
+  proved require from < starts.size and are_lines(text, starts, starts.size - 1)
+  proved require has_two_groups or table.limb_count <= limbs_per_group
+  proved require every row in 0..from {
+    is_gathered(groups, row, table, line_at(text, starts, row))
+  }
+
+  claim result < starts.size
+  claim every row in 0..result { is_gathered(groups, row, table, line_at(text, starts, row)) }
 
   (slots, known) = (table.slots[..], table.known[..])
   for row in from..starts.size - 1 {
+    invariant every done in 0..row {
+      is_gathered(groups, done, table, line_at(text, starts, done))
+    }
+
     start = Int(starts[row])
     bytes = window_at(text, start)
     index = Int(slots[layouts.first_slot(bytes, starts[row + 1] - start)])
     if index >= known.size or not known[index].fits(bytes) { return row }
-    store_row(known[index].gather(bytes), row, has_two_groups, edit groups)
+    gather_row(text, start, known[index], table, row, has_two_groups, edit groups)
   }
 
   starts.size - 1
 }
 
-inline fn store_row(
-  pairs: [Pair; 2 * limbs_per_row],
+inline fn gather_row(
+  text: [u8],
+  start: Size,
+  layout: Layout,
+  table: Layouts,
   row: Size,
   has_two_groups: Bool,
   edit groups: [Group],
 ) {
-  require row < block_rows, groups.size == 2 * block_rows
+  require start + window <= text.size, row < block_rows, groups.size == 2 * block_rows
+  proved require table.can_use(layout) and layout.accepts(text[start..start + window])
+  proved require has_two_groups or table.limb_count <= limbs_per_group
+  claim is_line(text, start, start + layout.row_size())
+  claim is_gathered(groups, row, table, text[start..start + layout.row_size() - 1])
+  claim every other in 0..block_rows {
+    other == row
+      or (groups[other] == (old groups)[other]
+        and groups[block_rows + other] == (old groups)[block_rows + other])
+  }
 
+  pairs = layout.gather(window_at(text, start))
   for k in 0..16 { groups[row][k] = pairs[k] }
   if has_two_groups {
     for k in 0..16 { groups[block_rows + row][k] = pairs[16 + k] }
+  }
+
+  proof layouts.fitting_row_is_read(
+    layout, text, start, table.fields, table.shape, table.limb_count,
+  )
+  prove every limb in 0..table.limb_count {
+    limb_in(groups[row], groups[block_rows + row], limb)
+      == layout.limb(text[start..start + window], limb)
   }
 }
 
 // Turns rows of pairs into a column for each limb, sixteen rows at a time.
 inline fn to_columns(rows: [Group], count: Size, edit columns: [[Limb; block_rows]]) {
   require rows.size == block_rows, count <= block_rows, columns.size == limbs_per_group
+  claim every limb in 0..limbs_per_group {
+    every row in 0..count { columns[limb][row] == half_of(rows[row], limb) }
+  }
 
   for tile in 0..count.ceil_div(16) {
+    invariant every limb in 0..limbs_per_group {
+      every row in 0..16 * tile { columns[limb][row] == half_of(rows[row], limb) }
+    }
+
     var two_rows = [[Limb(0); 16]; 8]
     for i in 0..8 {
+      invariant every row in 0..2 * i {
+        every limb in 0..8 {
+          two_rows[row / 2][row % 2 * 8 + limb] == half_of(rows[16 * tile + row], limb)
+        }
+      }
+
       var pairs = [Pair(0); 32]
       for k in 0..16 { pairs[k] = rows[16 * tile + 2 * i][k] }
       for k in 0..16 { pairs[16 + k] = rows[16 * tile + 2 * i + 1][k] }
@@ -308,12 +358,27 @@ inline fn to_columns(rows: [Group], count: Size, edit columns: [[Limb; block_row
 inline fn join(high: Limb, low: Limb) -> i32 { high * 10_000 + low }
 
 // Turns the gathered rows into a column of times, and one for each rail.
-simd fn Decoder.make_columns(edit self, count: Size) {
+simd fn Decoder.make_columns(edit self, count: Size, rows: ProofOnly<List<List<u8>>>) {
   require count <= block_rows
+  proved require rows.size == count
+    and every i in 0..count { is_gathered(@groups, i, @layouts, rows[i]) }
+  claim every i in 0..count { @has_row(i, rows[i]) }
 
   to_columns(@groups[..block_rows], count, edit @limbs[..limbs_per_group])
   if @layouts.limb_count > limbs_per_group {
     to_columns(@groups[block_rows..], count, edit @limbs[limbs_per_group..])
+  }
+
+  prove every limb in 0..@layouts.limb_count {
+    every i in 0..count {
+      @limbs[limb][i] == limb_in(@groups[i], @groups[block_rows + i], limb)
+    }
+  }
+
+  prove every field in @layouts.fields {
+    every i in 0..count {
+      number_in(rows[i], field.cell) == field.number(limb => column_limb(@limbs, limb, i))
+    }
   }
 
   limbs = @limbs[..]
@@ -326,12 +391,34 @@ simd fn Decoder.make_columns(edit self, count: Size) {
     }
   }
 
-  for field in @layouts.fields[1..] {
+  prove every i in 0..count { times[i] == time_in(rows[i]) }
+  for rail, field in @layouts.fields[1..] {
+    invariant every r in 0..rail {
+      if @layouts.fields[r + 1].limbs.size == 2 {
+        every i in 0..count {
+          number_in(rows[i], @layouts.shape.positions[r]) == Int(@joined[r + 2][i])
+        }
+      }
+    }
+
     if field.limbs is [low, high] {
-      edit samples = @joined[low]
-      for i in 0..count { samples[i] = join(limbs[high][i], limbs[low][i]) }
+      prove low == rail + 2 and field.cell == @layouts.shape.positions[rail]
+      join_columns(limbs[high], limbs[low], count, edit @joined[low])
+      prove every i in 0..count { number_in(rows[i], field.cell) == Int(@joined[low][i]) }
     }
   }
+}
+
+inline fn join_columns(
+  high: [Limb; block_rows],
+  low: [Limb; block_rows],
+  count: Size,
+  edit samples: [Millivolts; block_rows],
+) {
+  require count <= block_rows
+  claim every i in 0..count { samples[i] == Int(high[i]) * 10_000 + low[i] }
+
+  for i in 0..count { samples[i] = join(high[i], low[i]) }
 }
 
 // A rail's column, of which only the gathered rows count.

@@ -26,6 +26,8 @@ pub spec fn is_voltage(number: Int) -> Bool { i32.min_value() <= number <= i32.m
 
 // Whether a line has the right number of cells, a time, and a voltage for each rail.
 pub spec fn is_row(line: [u8], shape: Shape) -> Bool {
+  opaque
+
   line.parts(',').size == shape.width
     and number_in(line, 0) is some(time)
     and Int.min_value() <= time <= Int.max_value()
