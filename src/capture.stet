@@ -1,8 +1,12 @@
 // Reads the capture of one power-on: a CSV file with a column of times, and one for each rail.
 must not panic
 
+part proofs/capture
+
 import ./bare_row
-import ./format { Shape }
+import ./format {
+  Shape, are_sound, is_break, is_row, is_settled, number_in, rows_in, time_in, voltage_in,
+}
 import ./search { Millivolts }
 import ./slope { Microseconds }
 
@@ -15,7 +19,7 @@ pub spec fn is_increasing(times: [Microseconds]) -> Bool {
 }
 
 pub inline fn increases(times: [Microseconds]) -> Bool {
-  claim if result { is_increasing(times) }
+  claim result == is_increasing(times)
 
   // Counting vectorizes better than a search.
   var steps_back = 0
@@ -27,9 +31,21 @@ pub inline fn increases(times: [Microseconds]) -> Bool {
 pub type Capture {
   pub readonly times: List<Microseconds>,
   pub readonly rails: List<List<Millivolts>>,
+
+  // For proofs: the text of every row that has been read, and which of them have samples here.
+  pub readonly rows: ProofOnly<List<List<u8>>> = proof_only([]),
+  pub readonly kept: ProofOnly<Kept> = proof_only(Kept { positions: [] }),
+  pub readonly shape: ProofOnly<Shape>,
+  pub readonly floors: ProofOnly<List<Millivolts>?> = proof_only(none),
 }
   claim is_increasing(@times)
   claim every samples in @rails { samples.size == @times.size }
+
+  // No row is damaged, each sample is the number in its row, and only settled rows are left out.
+  claim are_sound(@rows, @shape)
+  claim are_samples_of(@kept.positions, @rows, @shape, @times, @rails)
+  claim skips_only_settled(@kept.positions, @rows, @shape, @floors)
+  claim every method except [start] { @shape == old @shape and @floors == old @floors }
 
 pub type Problem =
   | bad_header
@@ -89,6 +105,7 @@ pub fn parse(bytes: [u8], names: [Text]) -> Capture fails Damaged {
   (first_line, rows) = bytes.cut('\n')
   header = Header.parse(first_line, names)
   var capture = Capture.new(names.size)
+  capture.start(header, proof_only(none))
   _ = capture.add_lines(rows else [], header, 1)
   if capture.times.is_empty() { fail Damaged { line: 1, problem: :no_samples } }
   capture
@@ -97,7 +114,12 @@ pub fn parse(bytes: [u8], names: [Text]) -> Capture fails Damaged {
 pub fn Capture.new(rail_count: Size) -> Capture {
   claim result.rails.size == rail_count
 
-  Capture { times: [], rails: List.filled(rail_count, List<Millivolts>()) }
+  spec shape = Shape { width: 0, positions: range_list(0, rail_count) }
+  Capture {
+    times: [],
+    rails: List.filled(rail_count, List<Millivolts>()),
+    shape: proof_only(shape),
+  }
 }
 
 pub fn Capture.reserve(edit self, rows: Size) {
@@ -107,52 +129,100 @@ pub fn Capture.reserve(edit self, rows: Size) {
   for edit samples in @rails { samples.reserve(rows) }
 }
 
-// Drops the samples, and keeps their memory for the next capture.
-pub fn Capture.clear(edit self) {
+// Drops the samples, and keeps their memory for the capture that has this header.
+pub fn Capture.start(edit self, header: Header, floors: ProofOnly<List<Millivolts>?>) {
+  proved require header.columns.size == @rails.size
   claim @rails.size == old @rails.size
+  claim @rows.size == 0 and @shape == header.shape() and @floors == floors
 
   @times.clear()
   for edit samples in @rails { samples.clear() }
+  (@rows, @kept) = (proof_only([]), proof_only(Kept { positions: [] }))
+  (@shape, @floors) = (proof_only(header.shape()), floors)
 }
 
-// Adds several rows, given each rail's samples in them. Returns false, and adds nothing, unless the
-// times increase.
+// Adds several rows, given the times and each rail's samples in the last of them. Any rows before
+// those are left out, so they have to be settled. Returns false, and adds nothing, unless the times
+// increase.
 pub inline fn Capture.add_columns(
   edit self,
+  rows: ProofOnly<List<List<u8>>>,
   times: [Microseconds],
   samples_of: fn(Size) -> [Millivolts],
 ) -> Bool {
   require times.size > 0
+  proved require @may_skip_to(rows, times.size)
+  proved require every k, time in times { time == time_in(rows[rows.size - times.size + k]) }
+  proved require every r in 0..@rails.size {
+    samples_of(r).size == times.size and every k in 0..times.size {
+      samples_of(r)[k] == voltage_in(rows[rows.size - times.size + k], @shape.positions[r])
+    }
+  }
+
+  claim @rails.size == old @rails.size
+  claim @rows == if result { old @rows + rows } else { old @rows }
+  claim if are_sound(old @rows + rows, @shape) { result }
+
+  prove if are_sound(@rows + rows, @shape) {
+    is_increasing(times) and (@times.size == 0 or @times[@times.size - 1] < times[0])
+  } by {
+    prove every k, time in times {
+      time == time_in((@rows + rows)[@rows.size + rows.size - times.size + k])
+    }
+
+    prove @times.size == 0 or @times[@times.size - 1] == time_in((@rows + rows)[@rows.size - 1])
+  }
 
   if not increases(times) or (@times.last() is some(previous) and times[0] <= previous) {
     return false
   }
 
+  proof if times.size == rows.size { sound_rows_join(@rows, rows, @shape) }
+  proof skips_grow(@kept.positions, @rows, rows, times.size, @shape, @floors)
   @times.extend(times)
   for r, edit samples in @rails { samples.extend(samples_of(r)) }
+  proof samples_grow(@kept.positions, @rows, rows, @shape, old @times, old @rails, @times, @rails)
+  @kept =
+    proof_only(Kept { positions: kept_with(@kept.positions, @rows.size + rows.size, times.size) })
+  @rows = proof_only(@rows + rows)
   true
 }
 
 // Adds the rows of whole lines, and returns the number of lines.
-pub fn Capture.add_lines(edit self, rows: [u8], header: Header, lines_before: Int) -> Size
+pub fn Capture.add_lines(edit self, text: [u8], header: Header, lines_before: Int) -> Size
     fails Damaged {
-  require header.columns.size == @rails.size, lines_before <= Int.max_value() - rows.size
+  require header.columns.size == @rails.size, lines_before <= Int.max_value() - text.size
+  proved require @shape == header.shape()
   claim @rails.size == old @rails.size
-  claim if succeeds { result <= rows.size }
+  claim if succeeds { result <= text.size }
+  claim if succeeds {
+    @rows == old @rows + rows_in(text)
+  } else {
+    not are_sound(old @rows + rows_in(text), @shape)
+  }
 
   var numbers = List.filled(header.width, 0), at: Size = 0, count: Size = 0
-  while at < rows.size {
+  proof format.no_rows()
+  while at < text.size {
+    invariant @shape == old @shape and @floors == old @floors and is_break(text, min(at, text.size))
+    invariant @rows == old @rows + rows_in(text[..min(at, text.size)])
+
+    spec line = text[at..at + text[at..].find_or_end('\n')]
+    proof format.one_more_line(text, at, at + line.size)
     count += 1
     {
-      if bare_row.read(rows, at, edit numbers) is some(next) {
-        @add_numbers(numbers, header.columns)
+      if bare_row.read(text, at, edit numbers) is some(next) {
+        prove line == text[at..next - 1]
+        proof format.row_is_not_blank(line)
+        @add_numbers(numbers, header, proof_only(line))
         at = next
       } else {
-        end = at + rows[at..].find_or_end('\n')
-        @add_line(rows[at..end], header.width, header.columns)
+        end = at + text[at..].find_or_end('\n')
+        @add_line(text[at..end], header)
         at = end + 1
       }
     } catch problem {
+      proof format.damage_stays(old @rows, text, min(at + line.size + 1, text.size), @shape)
       fail Damaged { line: lines_before + count, problem }
     }
   }
@@ -160,7 +230,12 @@ pub fn Capture.add_lines(edit self, rows: [u8], header: Header, lines_before: In
   count
 }
 
-fn cells_of(line: [u8]) -> List<[u8]> { line.split(',').map(cell => cell.trim()) }
+fn cells_of(line: [u8]) -> List<[u8]> {
+  claim result.size == line.parts(',').size
+    and every c, cell in result { cell == line.parts(',')[c].trim() }
+
+  line.split(',').map(cell => cell.trim())
+}
 
 fn find_columns(header: [[u8]], names: [Text]) -> List<Column> fails Problem {
   claim if succeeds { result.size == names.size and header.size > 0 }
@@ -180,35 +255,81 @@ fn find_columns(header: [[u8]], names: [Text]) -> List<Column> fails Problem {
   columns
 }
 
-fn Capture.add_line(edit self, line: [u8], width: Size, columns: [Column]) fails Problem {
-  proved require columns.size == @rails.size and width > 0
-  proved require every column in columns { column.position < width }
+fn Capture.add_line(edit self, line: [u8], header: Header) fails Problem {
+  proved require @shape == header.shape()
   claim @rails.size == old @rails.size
+  claim if line.trim().size == 0 { succeeds and @rows == old @rows }
+  claim if line.trim().size > 0 {
+    if succeeds { @rows == old @rows + [line] } else { not are_sound(old @rows + [line], @shape) }
+  }
 
   if line.trim().is_empty() { return }
-  cells = cells_of(line)
-  if cells.size != width { fail :wrong_width(width, cells.size) }
+  prove (@rows + [line])[@rows.size] == line
+  numbers = read_numbers(line, header)
+  @add_numbers(numbers, header, proof_only(line))
+}
 
-  var numbers = List.filled(width, 0)
+// Whether the line has as many cells as the header, and these numbers in the ones that are used.
+spec fn are_numbers_of(line: [u8], header: Header, numbers: [Int]) -> Bool {
+  line.parts(',').size == header.width
+    and numbers.size == header.width
+    and number_in(line, 0) == numbers[0]
+    and every column in header.columns {
+      number_in(line, column.position) == numbers[column.position]
+    }
+}
+
+fn read_numbers(line: [u8], header: Header) -> List<Int> fails Problem {
+  claim if succeeds {
+    are_numbers_of(line, header, result)
+  } else {
+    not is_row(line, header.shape())
+  }
+
+  cells = cells_of(line)
+  if cells.size != header.width { fail :wrong_width(header.width, cells.size) }
+
+  var numbers = List.filled(header.width, 0)
   numbers[0] = cells[0].to_int() else fail :bad_time
-  for column in columns {
+  for r, column in header.columns {
+    invariant numbers.size == header.width and number_in(line, 0) == numbers[0]
+    invariant every done in header.columns[..r] {
+      number_in(line, done.position) == numbers[done.position]
+    }
+
+    prove header.shape().positions[r] == column.position
     numbers[column.position] = cells[column.position].to_int() else fail :bad_voltage(column.name)
   }
 
-  @add_numbers(numbers, columns)
+  numbers
 }
 
 // Takes a number for each cell of a row.
-inline fn Capture.add_numbers(edit self, numbers: [Int], columns: [Column]) fails Problem {
-  proved require columns.size == @rails.size and numbers.size > 0
-  proved require every column in columns { column.position < numbers.size }
+inline fn Capture.add_numbers(edit self, numbers: [Int], header: Header, line: ProofOnly<List<u8>>)
+    fails Problem {
+  proved require @shape == header.shape() and are_numbers_of(line, header, numbers)
   claim @rails.size == old @rails.size
+  claim if succeeds {
+    @rows == old @rows + [line]
+  } else {
+    not are_sound(old @rows + [line], @shape)
+  }
 
+  columns = header.columns[..]
+  prove (@rows + [line])[@rows.size] == line
+  prove every r, column in columns { @shape.positions[r] == column.position }
   for column in columns {
     if i32.of(numbers[column.position]) is none { fail :bad_voltage(column.name) }
   }
 
+  prove @times.size == 0 or @times[@times.size - 1] == time_in((@rows + [line])[@rows.size - 1])
   if @times.last() is some(previous) and numbers[0] <= previous { fail :time_not_later }
+  prove is_row(line, @shape)
+  proof sound_rows_join(@rows, [line], @shape)
+  proof skips_grow(@kept.positions, @rows, [line], 1, @shape, @floors)
   @times.push(numbers[0])
   for rail, column in columns { @rails[rail].push(i32(numbers[column.position])) }
+  proof samples_grow(@kept.positions, @rows, [line], @shape, old @times, old @rails, @times, @rails)
+  @kept = proof_only(Kept { positions: kept_with(@kept.positions, @rows.size + 1, 1) })
+  @rows = proof_only(@rows + [line])
 }

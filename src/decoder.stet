@@ -7,8 +7,10 @@ must not panic
 part proofs/decoder
 
 import masks
-import ./capture { Capture, Header }
-import ./format { Shape, is_line, is_row, number_in, time_in, voltage_in }
+import ./capture { Capture, Header, is_steady }
+import ./format {
+  Shape, are_sound, is_break, is_line, is_row, is_settled, number_in, rows_in, time_in, voltage_in,
+}
 import ./layouts {
   Field, Layout, Layouts, Pair, Window, limbs_per_row, slot_count, window, window_at,
 }
@@ -52,6 +54,9 @@ pub type Decoder {
 }
   claim @starts.size == most_starts and @groups.size == 2 * block_rows
   claim @starts[0] == 0
+  claim every method {
+    @layouts.shape == old @layouts.shape and @floors == old @floors
+  }
   claim if @steady is some(last) {
     @layouts.can_use(last.layout) and last.layout.row_size() == last.row_size
   }
@@ -60,10 +65,16 @@ pub type Decoder {
 
 pub fn Decoder.rail_count(self) -> Size { @layouts.fields.size - 1 }
 
+// Whether it decodes rows of this shape, and leaves out those that are settled by these floors.
+pub spec fn Decoder.is_for(self, shape: Shape, floors: List<Millivolts>?) -> Bool {
+  @layouts.shape == shape and @floors == floors
+}
+
 // Returns none if there are too many rails. `Reader` explains the floors.
 pub fn Decoder.new(header: Header, take floors: List<Millivolts>? = none) -> Decoder? {
   require if floors is some(each_floor) { each_floor.size == header.columns.size }
   claim if result is some(decoder) { decoder.rail_count() == header.columns.size }
+  claim if result is some(decoder) { decoder.is_for(header.shape(), old floors) }
 
   Decoder {
     layouts: try Layouts.new(header),
@@ -82,9 +93,12 @@ pub data Progress { lines: Size = 0, bytes: Size = 0, is_stuck: Bool }
 // Adds some of the lines that `text[..size]` starts with.
 pub fn Decoder.add_block(edit self, text: [u8], size: Size, edit to: Capture) -> Progress {
   require size + padding <= text.size, to.rails.size == @rail_count()
+  proved require @is_for(to.shape, to.floors)
   claim @rail_count() == old @rail_count() and to.rails.size == old to.rails.size
   claim result.lines <= result.bytes <= size
+  claim has_added(old to, to, text, result.bytes)
 
+  proof format.no_rows()
   if @skim(text, size, edit to) is some(progress) { return progress }
   found = find_lines(text, min(size, block_bytes), edit @starts)
   rows = @gather_block(text, found)
@@ -95,7 +109,14 @@ pub fn Decoder.add_block(edit self, text: [u8], size: Size, edit to: Capture) ->
 
   spec block = lines_at(text, @starts, rows)
   @make_columns(rows, proof_only(block))
-  match @add_columns(rows, edit to) {
+  proof format.lines_are_rows(
+    text,
+    @starts[..rows + 1].map(start => Int(start)),
+    block,
+    to.shape,
+    rows,
+  )
+  match @add_columns(rows, proof_only(block), edit to) {
     :nothing => return Progress { is_stuck: true }
     :every_row => {}
     :first_and_last => @note_if_steady(text, rows)
@@ -129,13 +150,20 @@ fn Decoder.note_if_steady(edit self, text: [u8], rows: Size) {
 // Adds just the first and the last of the steady rows that come next, if there are any.
 fn Decoder.skim(edit self, text: [u8], size: Size, edit to: Capture) -> Progress? {
   require size + padding <= text.size, to.rails.size == @rail_count()
+  proved require @is_for(to.shape, to.floors)
   claim @rail_count() == old @rail_count() and to.rails.size == old to.rails.size
+  claim if result is some(progress) {
+    has_added(old to, to, text, progress.bytes)
+  } else {
+    has_grown(old to, to, [])
+  }
+
   claim if result is some(progress) { progress.lines <= progress.bytes <= size }
   claim result is not none or @steady is none
 
   Steady { layout, row_size } = try @steady.take()
-  floors = try @floors
-  lines = skim.count_settled(text, size, layout, row_size, @layouts, floors)
+  lines = skim.count_settled(text, size, layout, row_size, @layouts, try @floors)
+  spec floors = @floors else []
   if lines < 2 { return none }
   spec ends = [skim.line_of(text, row_size, 0), skim.line_of(text, row_size, lines - 1)]
   for row, line in [0, lines - 1] {
@@ -146,7 +174,9 @@ fn Decoder.skim(edit self, text: [u8], size: Size, edit to: Capture) -> Progress
   }
 
   @make_columns(2, proof_only(ends))
-  if @add_columns(2, edit to) is :nothing { return none }
+  spec rows = skim.lines_of(text, row_size, lines)
+  proof skim.skimmed_rows(text, layout, row_size, lines, to.shape, floors)
+  if not @add_ends(1, proof_only(rows), edit to) { return none }
 
   // If they filled the text, they probably go on in the next piece.
   if (lines + 1) * row_size > size { @steady = Steady { layout, row_size } }
@@ -436,29 +466,74 @@ inline fn Decoder.samples(self, rail: Size) -> [Millivolts] {
 type Added = nothing | every_row | first_and_last
 
 // Adds nothing unless the times increase. Of a block that's settled, it keeps only the ends.
-simd fn Decoder.add_columns(self, count: Size, edit to: Capture) -> Added {
+simd fn Decoder.add_columns(
+  self,
+  count: Size,
+  rows: ProofOnly<List<List<u8>>>,
+  edit to: Capture,
+) -> Added {
   require 0 < count <= block_rows, to.rails.size == @rail_count()
+  proved require @is_for(to.shape, to.floors) and rows.size == count
+  proved require every i in 0..count { @has_row(i, rows[i]) }
   claim to.rails.size == old to.rails.size
+  claim has_grown(old to, to, if result is :nothing { [] } else { rows })
 
   if count <= 2 or not @is_settled(count) {
-    return if @add_rows(0, count, edit to) { :every_row } else { :nothing }
+    return if @add_rows(0, count, rows, edit to) { :every_row } else { :nothing }
   }
 
-  if not capture.increases(@times[..count]) or not @add_rows(0, 1, edit to) { return :nothing }
-  _ = @add_rows(count - 1, count, edit to)  // It's later than the first.
-  :first_and_last
+  if not capture.increases(@times[..count]) { return :nothing }
+  prove are_sound(rows, to.shape) and is_steady(rows, 0, count - 1, to.shape, to.floors)
+  if @add_ends(count - 1, rows, edit to) { :first_and_last } else { :nothing }
 }
 
-inline fn Decoder.add_rows(self, start: Size, end: Size, edit to: Capture) -> Bool {
-  require start < end <= block_rows, to.rails.size == @rail_count()
+// Adds the first and the last of some settled rows, which are at 0 and `last` in the columns.
+inline fn Decoder.add_ends(
+  self,
+  last: Size,
+  rows: ProofOnly<List<List<u8>>>,
+  edit to: Capture,
+) -> Bool {
+  require last < block_rows, to.rails.size == @rail_count()
+  proved require @is_for(to.shape, to.floors) and rows.size >= 2 and are_sound(rows, to.shape)
+  proved require is_steady(rows, 0, rows.size - 1, to.shape, to.floors)
+  proved require @has_row(0, rows[0]) and @has_row(last, rows[rows.size - 1])
   claim to.rails.size == old to.rails.size
+  claim has_grown(old to, to, if result { rows } else { [] })
 
-  to.add_columns(@times[start..end], rail => @samples(rail)[start..end])
+  if not @add_rows(0, 1, proof_only(rows[..1]), edit to) { return false }
+  proof capture.rest_is_steady(old to.rows, rows, to.shape, to.floors)
+  _ = @add_rows(last, last + 1, proof_only(rows[1..]), edit to)  // It's later than the first.
+  true
+}
+
+// The columns from `start` to `end` have the last of the rows.
+inline fn Decoder.add_rows(
+  self,
+  start: Size,
+  end: Size,
+  rows: ProofOnly<List<List<u8>>>,
+  edit to: Capture,
+) -> Bool {
+  require start < end <= block_rows, to.rails.size == @rail_count()
+  proved require @is_for(to.shape, to.floors) and to.may_skip_to(rows, end - start)
+  proved require every i in start..end { @has_row(i, rows[rows.size - end + i]) }
+  claim to.rails.size == old to.rails.size
+  claim has_grown(old to, to, if result { rows } else { [] })
+  claim if are_sound(old to.rows + rows, to.shape) { result }
+
+  prove every k in 0..end - start { @has_row(start + k, rows[rows.size - (end - start) + k]) }
+  to.add_columns(rows, @times[start..end], rail => @samples(rail)[start..end])
 }
 
 // Whether the columns have every rail at or above its floor.
 inline fn Decoder.is_settled(self, count: Size) -> Bool {
   require count <= block_rows
+  claim if result {
+    @floors is some(floors) and every rail, floor in floors {
+      every i in 0..count { @samples(rail)[i] >= floor }
+    }
+  }
 
   floors = @floors else return false
 

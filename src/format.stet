@@ -1,6 +1,6 @@
 // What a capture's text means. This is the rule that every reader is proved against, and none of it
 // is compiled.
-part proofs/format
+part proofs/format, proofs/lines
 
 import ./search { Millivolts }
 import ./slope { Microseconds }
@@ -47,4 +47,18 @@ pub spec fn is_line(text: [u8], start: Int, next: Int) -> Bool {
 pub spec fn is_settled(row: [u8], shape: Shape, floors: [Millivolts]) -> Bool {
   floors.size == shape.positions.size
     and every r in 0..floors.size { voltage_in(row, shape.positions[r]) >= floors[r] }
+}
+
+// A text's lines, without the blank ones.
+pub spec fn rows_in(text: [u8]) -> List<List<u8>> {
+  opaque
+
+  text.parts('\n').filter(line => line.trim().size > 0)
+}
+
+// Whether no row is damaged, and each is later than those before it.
+pub spec fn are_sound(rows: [List<u8>], shape: Shape) -> Bool {
+  (every row in rows { is_row(row, shape) }) and every j in 0..rows.size {
+    every i in 0..j { time_in(rows[i]) < time_in(rows[j]) }
+  }
 }

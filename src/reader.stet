@@ -29,6 +29,9 @@ pub type Reader {
   claim @capture.rails.size == @names.size and @piece.size > padding
   claim if @floors is some(floors) { floors.size == @names.size }
   claim if @decoder is some(fast) { fast.rail_count() == @names.size }
+  claim if @decoder is some(fast) {
+    @header is some(header) and fast.is_for(header.shape(), @floors)
+  }
 
 // Given a floor for each rail, it may leave out a row if that row and both of its neighbors have
 // every rail at or above its floor. Such rows are still checked for damage.
@@ -53,11 +56,11 @@ pub fn Reader.read<E>(edit self, read_at: fn(Int, edit [u8]) -> Int fails E) fai
   claim @capture.rails.size == old @capture.rails.size
   claim if succeeds { @capture.times.size > 0 }
 
-  @capture.clear()
   var (size, is_last) = @read_lines(0, read_at)
   var start = @piece[..size].find_or_end('\n')
   header = Header.parse(@piece[..start], @names)
   start = min(start + 1, size)
+  @capture.start(header, proof_only(@floors))
 
   // A run's captures usually have the same columns, and so the same layouts.
   if @header != header { (@header, @decoder) = (header, Decoder.new(header, @floors)) }
@@ -79,6 +82,10 @@ pub fn Reader.read_whole(edit self, bytes: [u8]) fails Damaged {
   claim if succeeds { @capture.times.size > 0 }
 
   @capture = capture.parse(bytes, @names)
+}
+
+spec fn Reader.is_reading(self, header: Header) -> Bool {
+  @header == header and @capture.shape == header.shape() and @capture.floors == @floors
 }
 
 // Reads whole lines into the piece, and returns their size and whether the file ends with them. A
@@ -107,6 +114,8 @@ fn Reader.add_lines(edit self, header: Header, start: Size, end: Size, lines_bef
     fails Damaged {
   require header.columns.size == @names.size, start <= end <= @piece.size - padding
   require 0 <= lines_before <= largest_offset + 1
+  proved require @is_reading(header)
+  claim @is_reading(header)
   claim @capture.rails.size == old @capture.rails.size
   claim @piece.size == old @piece.size and if succeeds { result <= end - start }
 

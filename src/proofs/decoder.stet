@@ -74,3 +74,14 @@ spec fn Decoder.has_row(self, row: Int, line: [u8]) -> Bool {
       @samples(r)[row] == voltage_in(line, position)
     }
 }
+
+spec fn has_grown(before: Capture, after: Capture, rows: [List<u8>]) -> Bool {
+  after.shape == before.shape and after.floors == before.floors and after.rows == before.rows + rows
+}
+
+// Whether the text's first bytes are whole lines, and the capture has gained just their rows.
+pub spec fn has_added(before: Capture, after: Capture, text: [u8], size: Int) -> Bool {
+  0 <= size <= text.size
+    and (size == 0 or text[size - 1] == '\n')
+    and has_grown(before, after, rows_in(text[..size]))
+}

@@ -98,3 +98,55 @@ proof fn row_is_settled(
 
   prove format.number_in(line, 0) == table.fields[0].number(limb => usual.limb(bytes, limb))
 }
+
+pub spec fn lines_of(text: [u8], row_size: Int, count: Int) -> List<List<u8>> {
+  range_list(0, count).map(row => line_of(text, row_size, row))
+}
+
+// What `count_settled` claims of each row, said of the stretch that they make up.
+pub proof fn skimmed_rows(
+  text: [u8],
+  usual: Layout,
+  row_size: Int,
+  count: Int,
+  shape: Shape,
+  floors: List<Millivolts>,
+) {
+  require count > 0,
+    every row in 0..count { is_settled_row(text, usual, row_size, row, shape, floors) }
+  require every row in 1..count {
+    time_in(line_of(text, row_size, row - 1)) < time_in(line_of(text, row_size, row))
+  }
+
+  claim 0 < count * row_size <= text.size and text[count * row_size - 1] == '\n'
+  claim format.rows_in(text[..count * row_size]) == lines_of(text, row_size, count)
+  claim format.are_sound(lines_of(text, row_size, count), shape)
+  claim capture.is_steady(lines_of(text, row_size, count), 0, count - 1, shape, floors)
+
+  rows = lines_of(text, row_size, count)
+  prove is_settled_row(text, usual, row_size, count - 1, shape, floors)
+  format.lines_are_rows(
+    text,
+    range_list(0, count + 1).map(row => row * row_size),
+    rows,
+    shape,
+    count,
+  )
+  prove every i in 0..count {
+    is_row(rows[i], shape) and is_settled(rows[i], shape, floors)
+  } by {
+    prove is_settled_row(text, usual, row_size, i, shape, floors)
+  }
+
+  steps_add_up(rows, count)
+}
+
+proof fn steps_add_up(rows: [List<u8>], count: Int) {
+  require count <= rows.size, every i in 1..rows.size { time_in(rows[i - 1]) < time_in(rows[i]) }
+  decreases count
+  claim every j in 0..count {
+    every i in 0..j { time_in(rows[i]) < time_in(rows[j]) }
+  }
+
+  if count > 0 { steps_add_up(rows, count - 1) }
+}
