@@ -47,6 +47,14 @@ pub type Capture {
   claim skips_only_settled(@kept.positions, @rows, @shape, @floors)
   claim every method except [start] { @shape == old @shape and @floors == old @floors }
 
+// Whether the file is undamaged, and this has all of its rows, read by the columns with these
+// names.
+pub spec fn Capture.is_from(self, file: [u8], names: [Text]) -> Bool {
+  format.is_capture(file, names)
+    and @rows == format.rows_of(file)
+    and @shape == format.shape_of(format.header_of(file), names)
+}
+
 pub type Problem =
   | bad_header
   | missing_rail(Text)
@@ -91,8 +99,11 @@ pub spec fn Header.shape(self) -> Shape {
 // Finds the named rails in a capture's first line.
 pub fn Header.parse(line: [u8], names: [Text]) -> Header fails Damaged {
   claim if succeeds { result.columns.size == names.size }
+  claim succeeds == format.is_header(line, names)
+  claim if succeeds { result.shape() == format.shape_of(line, names) }
 
   cells = cells_of(line.strip_prefix(byte_order_mark) else line)
+  prove cells == format.headings_in(line)
   columns = find_columns(cells, names) catch problem { fail Damaged { line: 1, problem } }
   Header { width: cells.size, columns }
 }
@@ -101,8 +112,14 @@ pub fn Header.parse(line: [u8], names: [Text]) -> Header fails Damaged {
 // plain version of the module `reader`, for a file that's held whole.
 pub fn parse(bytes: [u8], names: [Text]) -> Capture fails Damaged {
   claim if succeeds { result.rails.size == names.size and result.times.size > 0 }
+  claim if succeeds {
+    result.is_from(bytes, names) and result.floors is none
+  } else {
+    not format.is_capture(bytes, names)
+  }
 
   (first_line, rows) = bytes.cut('\n')
+  prove first_line == format.header_of(bytes) and rows_in(rows else []) == format.rows_of(bytes)
   header = Header.parse(first_line, names)
   var capture = Capture.new(names.size)
   capture.start(header, proof_only(none))
@@ -243,12 +260,26 @@ fn find_columns(header: [[u8]], names: [Text]) -> List<Column> fails Problem {
     every column in result { 0 < column.position < header.size }
   }
 
+  claim succeeds
+    == (header.size > 0
+      and header[0] == "time_us".bytes
+      and every name in names { format.is_named_once(header, name) })
+  claim if succeeds {
+    every r, column in result { header[1..].find(names[r].bytes) == column.position - 1 }
+  }
+
   if header.is_empty() or header[0] != "time_us".bytes { fail :bad_header }
   headings = header[1..]
   var columns = List<Column>()
-  for name in names {
+  for r, name in names {
+    invariant columns.size == r and every done in names[..r] { format.is_named_once(header, done) }
+    invariant every k, column in columns {
+      0 < column.position < header.size and headings.find(names[k].bytes) == column.position - 1
+    }
+
     at = headings.find(name.bytes) else fail :missing_rail(name)
     if headings[at + 1..].has(name.bytes) { fail :repeated_rail(name) }
+    prove every other in 1..header.size { (header[other] == name.bytes) == (other == at + 1) }
     columns.push(Column { name, position: at + 1 })
   }
 

@@ -62,3 +62,38 @@ pub spec fn are_sound(rows: [List<u8>], shape: Shape) -> Bool {
     every i in 0..j { time_in(rows[i]) < time_in(rows[j]) }
   }
 }
+
+pub spec fn header_of(file: [u8]) -> [u8] { file[..file.find_or_end('\n')] }
+
+pub spec fn rows_of(file: [u8]) -> List<List<u8>> {
+  rows_in(file[min(header_of(file).size + 1, file.size)..])
+}
+
+pub spec fn headings_in(header: [u8]) -> List<List<u8>> {
+  (header.strip_prefix("\u{feff}") else header).parts(',').map(cell => cell.trim())
+}
+
+pub spec fn is_named_once(headings: [List<u8>], name: Str) -> Bool {
+  any at in 1..headings.size {
+    every other in 1..headings.size { (headings[other] == name.bytes) == (other == at) }
+  }
+}
+
+// Whether the first column is the time's, and just one of the others is each rail's.
+pub spec fn is_header(header: [u8], names: [Text]) -> Bool {
+  headings = headings_in(header)
+  headings[0] == "time_us".bytes and every name in names { is_named_once(headings, name) }
+}
+
+pub spec fn shape_of(header: [u8], names: [Text]) -> Shape {
+  headings = headings_in(header)
+  positions = names.map(name => 1 + (headings[1..].find(name.bytes) else 0))
+  Shape { width: headings.size, positions }
+}
+
+// Whether the file is an undamaged capture of these rails.
+pub spec fn is_capture(file: [u8], names: [Text]) -> Bool {
+  is_header(header_of(file), names)
+    and rows_of(file).size > 0
+    and are_sound(rows_of(file), shape_of(header_of(file), names))
+}
