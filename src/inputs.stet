@@ -2,6 +2,7 @@
 import io
 import ./capture { Damaged }
 import ./design { Design }
+import ./format { is_capture }
 import ./reader { Reader }
 
 // The message names the file, and says what's wrong with it.
@@ -26,12 +27,23 @@ pub fn list_captures(folder: Path, shown_as: Str) -> List<Text> fails Unreadable
   names
 }
 
+fn path_of(folder: Path, name: Str) -> Path { "{folder}/{name}" }
+
+// Whether every read of this capture so far has agreed with `contents`.
+pub spec fn holds(folder: Path, name: Str, contents: [u8]) -> Bool {
+  io.holds(path_of(folder, name).display(), contents)
+}
+
 // Leaves the capture in `reader.capture`.
 pub fn read_capture(folder: Path, name: Str, edit reader: Reader) fails Unreadable {
   claim reader.capture.rails.size == old reader.capture.rails.size
   claim if succeeds { reader.capture.times.size > 0 }
+  claim reader.names == old reader.names and reader.floors == old reader.floors
+  claim every contents: List<u8> {
+    if succeeds and holds(folder, name, contents) { reader.capture.is_from(contents, reader.names) }
+  }
 
-  read_file(io.open("{folder}/{name}"), edit reader) catch failure {
+  read_file(io.open(path_of(folder, name)), edit reader) catch failure {
     match failure {
       io.Error(e) => fail Unreadable { message: "{e.unquoted()}" }
       Damaged(e) => fail Unreadable { message: "{name}: {e}" }
@@ -40,9 +52,29 @@ pub fn read_capture(folder: Path, name: Str, edit reader: Reader) fails Unreadab
 }
 
 fn read_file(file: io.File, edit reader: Reader) fails io.Error | Damaged {
+  claim never uses files except [files.read]
+  claim every contents: List<u8> {
+    if succeeds and io.holds(file.name, contents) { reader.capture.is_from(contents, reader.names) }
+  }
+
+  claim every contents: List<u8> {
+    if fails Damaged and io.holds(file.name, contents) { not is_capture(contents, reader.names) }
+  }
+
+  // If the file is seen to change, nothing is left of the first attempt.
+  claim if succeeds {
+    io.File.fail_if_changed returned _
+      or any io.File.read_all returned bytes { reader.capture.is_from(bytes, reader.names) }
+  }
+
+  claim if fails Damaged(_) {
+    io.File.fail_if_changed returned _
+      or any io.File.read_all returned bytes { not is_capture(bytes, reader.names) }
+  }
+
   // Damage only counts once the file is known not to have changed.
   damage: Damaged? = file.fail_if_changed(() => {
-    reader.read((at, edit into) => file.read_at(at, edit into)) catch Damaged(e) { return some(e) }
+    reader.read(file) catch Damaged(e) { return some(e) }
     none
   }) catch _ {
     // This copes with a file that's being written, and reports any other failure again.

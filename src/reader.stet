@@ -1,8 +1,10 @@
 // Reads one capture after another into the same memory, a piece of the file at a time.
 must not panic
 
+import io
 import ./capture { Capture, Damaged, Header }
 import ./decoder { Decoder, padding }
+import ./format { are_sound, is_break, is_capture, rows_in }
 import ./search { Millivolts }
 
 // A piece this large is still in the processor's cache when it's parsed.
@@ -19,8 +21,8 @@ const careful_stretch = 4096
 const largest_offset = 1 << 62
 
 pub type Reader {
-  names: List<Text>,
-  floors: List<Millivolts>?,
+  pub readonly names: List<Text>,
+  pub readonly floors: List<Millivolts>?,
   piece: List<u8>,
   header: Header? = none,
   decoder: Decoder? = none,
@@ -32,6 +34,8 @@ pub type Reader {
   claim if @decoder is some(fast) {
     @header is some(header) and fast.is_for(header.shape(), @floors)
   }
+  claim @capture.floors is none or @capture.floors == @floors
+  claim every method { @names == old @names and @floors == old @floors }
 
 // Given a floor for each rail, it may leave out a row if that row and both of its neighbors have
 // every rail at or above its floor. Such rows are still checked for damage.
@@ -43,35 +47,78 @@ pub fn Reader.new(
   require 0 < piece_size <= 1 << 30
   require if floors is some(each_floor) { each_floor.size == names.size }
   claim result.capture.rails.size == names.size
+  claim result.names == names and result.floors == floors
 
   var empty = Capture.new(names.size)
   empty.reserve(reserved_cells / (names.size + 2))
   Reader { capture: empty, names, floors, piece: List.filled(piece_size + padding, u8(0)) }
 }
 
-// Apart from the rows that it leaves out, it gives the answer that `capture.parse` would. `read_at`
-// has to fill its slice from an offset in the file, unless the file ends first, and return how many
-// bytes it read.
-pub fn Reader.read<E>(edit self, read_at: fn(Int, edit [u8]) -> Int fails E) fails Damaged | E {
+// Apart from the rows that it leaves out, it gives the answer that `capture.parse` would.
+pub fn Reader.read(edit self, file: io.File) fails Damaged | io.Error {
   claim @capture.rails.size == old @capture.rails.size
   claim if succeeds { @capture.times.size > 0 }
 
-  var (size, is_last) = @read_lines(0, read_at)
+  // Unless the file changes meanwhile, it reads the whole file, or else the file is damaged.
+  claim never uses files except [files.read]
+  claim every contents: List<u8> {
+    if succeeds and io.holds(file.name, contents) { @capture.is_from(contents, @names) }
+  }
+
+  claim every contents: List<u8> {
+    if fails Damaged and io.holds(file.name, contents) { not is_capture(contents, @names) }
+  }
+
+  var (size, is_last) = @read_lines(file, 0)
   var start = @piece[..size].find_or_end('\n')
+  spec first_line = @piece[..start]
+  prove every contents: List<u8> {
+    if io.holds(file.name, contents) { format.header_of(contents) == first_line }
+  }
+
   header = Header.parse(@piece[..start], @names)
   start = min(start + 1, size)
+  spec body = start
   @capture.start(header, proof_only(@floors))
 
   // A run's captures usually have the same columns, and so the same layouts.
   if @header != header { (@header, @decoder) = (header, Decoder.new(header, @floors)) }
 
   var offset = 0, lines = 1
+  proof format.no_rows()
   loop {
+    invariant @is_reading(header) and @names == old @names and @floors == old @floors
+    invariant every contents: List<u8> {
+      if io.holds(file.name, contents) {
+        format.header_of(contents) == first_line
+          and body == min(first_line.size + 1, contents.size)
+          and is_piece_of(contents, offset, @piece[..size], is_last)
+          and body <= offset + start
+          and is_break(contents[body..], offset + start - body)
+          and @capture.rows == rows_in(contents[body..offset + start])
+      }
+    }
+
+    prove every contents: List<u8> {
+      if io.holds(file.name, contents) {
+        @capture.rows + rows_in(@piece[start..size]) == rows_in(contents[body..offset + size])
+          and if is_capture(contents, @names) {
+            are_sound(rows_in(contents[body..offset + size]), header.shape())
+          }
+      }
+    } by {
+      prove contents[body..][offset + start - body..offset + size - body] == @piece[start..size]
+      format.rows_extend(contents[body..], offset + start - body, offset + size - body)
+      if not are_sound(rows_in(contents[body..offset + size]), header.shape()) {
+        format.damage_stays([], contents[body..], offset + size - body, header.shape())
+      }
+    }
+
     lines += @add_lines(header, start, size, lines)
     if is_last { break }
     offset += size
     start = 0
-    (size, is_last) = @read_lines(offset, read_at)
+    (size, is_last) = @read_lines(file, offset)
   }
 
   if @capture.times.is_empty() { fail Damaged { line: 1, problem: :no_samples } }
@@ -80,6 +127,7 @@ pub fn Reader.read<E>(edit self, read_at: fn(Int, edit [u8]) -> Int fails E) fai
 pub fn Reader.read_whole(edit self, bytes: [u8]) fails Damaged {
   claim @capture.rails.size == old @capture.rails.size
   claim if succeeds { @capture.times.size > 0 }
+  claim if succeeds { @capture.is_from(bytes, @names) } else { not is_capture(bytes, @names) }
 
   @capture = capture.parse(bytes, @names)
 }
@@ -88,21 +136,31 @@ spec fn Reader.is_reading(self, header: Header) -> Bool {
   @header == header and @capture.shape == header.shape() and @capture.floors == @floors
 }
 
+// Whether the piece is the file's bytes from `offset`, up to the end of a line or of the file.
+spec fn is_piece_of(contents: [u8], offset: Int, piece: [u8], is_last: Bool) -> Bool {
+  0 <= offset <= contents.size - piece.size
+    and contents[offset..offset + piece.size] == piece
+    and if is_last { offset + piece.size == contents.size } else { piece.last() == '\n' }
+}
+
 // Reads whole lines into the piece, and returns their size and whether the file ends with them. A
 // line that the piece cuts short is left for the next call to read again.
-fn Reader.read_lines<E>(
-  edit self,
-  offset: Int,
-  read_at: fn(Int, edit [u8]) -> Int fails E,
-) -> (Size, Bool) fails E {
+fn Reader.read_lines(edit self, file: io.File, offset: Int) -> (Size, Bool) fails io.Error {
+  claim identical(@capture, old @capture) and @header == old @header
   claim @capture.rails.size == old @capture.rails.size
   claim if succeeds {
     result.0 + padding <= @piece.size and offset + result.0 <= largest_offset
   }
 
+  claim every contents: List<u8> {
+    if succeeds and io.holds(file.name, contents) and offset <= contents.size {
+      is_piece_of(contents, offset, @piece[..result.0], result.1)
+    }
+  }
+
   loop {
     room = @piece.size - padding
-    size = read_at(offset, edit @piece[..room])
+    size = file.read_at(offset, edit @piece[..room])
     if size < room { return (size, true) }
     if @piece[..room].find_last('\n') is some(at) { return (at + 1, false) }
     @piece.grow_by(room, 0)
@@ -118,18 +176,38 @@ fn Reader.add_lines(edit self, header: Header, start: Size, end: Size, lines_bef
   claim @is_reading(header)
   claim @capture.rails.size == old @capture.rails.size
   claim @piece.size == old @piece.size and if succeeds { result <= end - start }
+  claim if succeeds {
+    @capture.rows == old @capture.rows + rows_in((old @piece)[start..end])
+  } else {
+    not are_sound(old @capture.rows + rows_in((old @piece)[start..end]), header.shape())
+  }
 
   edit fast = @decoder else return @capture.add_lines(@piece[start..end], header, lines_before)
   var at = start, lines: Size = 0
+  spec text = @piece[start..end]
+  proof format.no_rows()
   while at < end {
     invariant lines <= at - start and at <= end
+    invariant @capture.shape == header.shape()
+      and @capture.floors == @floors
+      and fast.is_for(header.shape(), @floors)
+    invariant is_break(text, at - start)
+      and @capture.rows == old @capture.rows + rows_in(text[..at - start])
 
     progress = fast.add_block(@piece[at..], end - at, edit @capture)
+    prove @piece[at..][..progress.bytes] == text[at - start..at - start + progress.bytes]
+    proof format.rows_extend(text, at - start, at - start + progress.bytes)
     at += progress.bytes
     lines += progress.lines
     if progress.is_stuck {
       middle = min(at + careful_stretch * (if progress.lines == 0 { 8 } else { 1 }), end)
       stop = min(middle + @piece[middle..end].find_or_end('\n') + 1, end)
+      prove is_break(text, stop - start) and @piece[at..stop] == text[at - start..stop - start]
+      proof format.rows_extend(text, at - start, stop - start)
+      proof if not are_sound(old @capture.rows + rows_in(text[..stop - start]), header.shape()) {
+        format.damage_stays(old @capture.rows, text, stop - start, header.shape())
+      }
+
       lines += @capture.add_lines(@piece[at..stop], header, lines_before + lines)
       at = stop
     }

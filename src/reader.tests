@@ -1,18 +1,18 @@
 import random
 import sim
+import system { FakeDisk }
 import ./design
 import ./violations
+
+with Fs, Disk, FileInfo, FileControl = FakeDisk.new()
 
 const two_rails: List<Text> = ["A", "B"]
 
 fn shown(read: Capture) -> Text { "{read.times} {read.rails}" }
 
 fn Reader.read_text(edit self, text: [u8]) {
-  @read((at, edit into) => {
-    part = text[at..].first_items(into.size)
-    into[..part.size].copy_from(part)
-    part.size
-  })
+  Fs.files["capture.csv"] = copy text
+  @read(io.open("capture.csv")) catch io.Error(e) { panic("the fake disk failed: {e}") }
 }
 
 fn Reader.outcome(edit self, text: [u8]) -> Text {
