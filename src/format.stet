@@ -63,6 +63,16 @@ pub spec fn are_sound(rows: [List<u8>], shape: Shape) -> Bool {
   }
 }
 
+pub spec fn times_in(rows: [List<u8>]) -> List<Microseconds> { rows.map(row => time_in(row)) }
+
+// Each rail's voltage in every row.
+pub spec fn rails_in(rows: [List<u8>], shape: Shape) -> List<List<Millivolts>> {
+  claim result.size == shape.positions.size
+    and every samples in result { samples.size == rows.size }
+
+  shape.positions.map(position => rows.map(row => voltage_in(row, position)))
+}
+
 pub spec fn header_of(file: [u8]) -> [u8] { file[..file.find_or_end('\n')] }
 
 pub spec fn rows_of(file: [u8]) -> List<List<u8>> {

@@ -29,7 +29,15 @@ fn batches(names: [Text]) -> List<[Text]> {
   names.chunks((names.size / (4 * cores.count())).clamp(1, largest_batch)).list()
 }
 
+// Whether the reader reads the design's rails, and only leaves out rows in which they have settled.
+spec fn is_for(design: Design, reader: Reader) -> Bool {
+  reader.names == design.rails.map(rail => rail.name)
+    and reader.floors == design.rails.map(rail => rail.floor())
+}
+
 fn check_capture(design: Design, folder: Path, name: Str, edit reader: Reader) -> Outcome {
+  proved require is_for(design, reader)
+  claim is_for(design, reader)
   claim (result is :unreadable(_)) == (inputs.read_capture failed _)
   claim if result is :passed {
     inputs.read_capture(folder, name) returned _

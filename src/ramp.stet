@@ -5,7 +5,7 @@ must not panic
 import ./capture { is_increasing }
 import ./design { Rail }
 import ./search { Millivolts }
-import ./slope { Microseconds, MillivoltsPerMs, Point, Span, is_slower, is_steeper }
+import ./slope { ExactPoint, Microseconds, MillivoltsPerMs, Point, Span, is_slower, is_steeper }
 
 pub type Fault =
   | start_missed(first: Point)  // The rail had no foot, so its slope is unknown.
@@ -21,10 +21,10 @@ pub fn Fault.time(self) -> Microseconds {
   }
 }
 
-spec fn point_at(times: [Microseconds], samples: [Millivolts], i: Int) -> Point {
+spec fn point_at(times: [Microseconds], samples: [Millivolts], i: Int) -> ExactPoint {
   require 0 <= i < samples.size, times.size == samples.size
 
-  Point { time: times[i], voltage: samples[i] }
+  ExactPoint { time: times[i], voltage: samples[i] }
 }
 
 // The rule: the ramp was captured, and its mean slope and each of its steps are within the limits.
@@ -53,7 +53,8 @@ spec fn is_between(
 ) -> Bool {
   require times.size == samples.size, 0 <= from < to < samples.size
 
-  stretch.from == point_at(times, samples, from) and stretch.to == point_at(times, samples, to)
+  stretch.from.exact() == point_at(times, samples, from)
+    and stretch.to.exact() == point_at(times, samples, to)
 }
 
 // Whether the ramp has this fault, with these very points. Only its first steep step counts.
@@ -66,17 +67,17 @@ pub spec fn is_fault(
 ) -> Bool {
   if times.size != samples.size or not (0 <= crossing < samples.size) { return false }
   foot = samples[..crossing].find_last_where(sample => sample <= rail.ramp_from)
-    else return fault == :start_missed(point_at(times, samples, 0))
+    else return fault is :start_missed(first) and first.exact() == point_at(times, samples, 0)
 
   match fault {
     :start_missed(_) => false
     :too_slow(whole) => is_between(whole, times, samples, foot, crossing)
-      and is_slower(whole.from, whole.to, rail.min_slope)
+      and is_slower(whole.from.exact(), whole.to.exact(), rail.min_slope)
     :too_steep(whole) => is_between(whole, times, samples, foot, crossing)
-      and is_steeper(whole.from, whole.to, rail.max_slope)
+      and is_steeper(whole.from.exact(), whole.to.exact(), rail.max_slope)
     :steep_step(step, limit) => rail.max_step_slope == limit and any i in foot..crossing {
       is_between(step, times, samples, i, i + 1)
-        and is_steeper(step.from, step.to, limit)
+        and is_steeper(step.from.exact(), step.to.exact(), limit)
         and every j in foot..i {
           not is_steeper(point_at(times, samples, j), point_at(times, samples, j + 1), limit)
         }

@@ -1,9 +1,12 @@
 // Applies all of a design's rules to one capture.
 must not panic
 
+part proofs/settled
+
 import ./brownout
 import ./capture { Capture, is_increasing }
 import ./design { Design, Order, Rail }
+import ./format { Shape }
 import ./ramp
 import ./search { Millivolts, is_first_reaching }
 import ./segments
@@ -37,17 +40,25 @@ spec fn rail_passes(times: [Microseconds], samples: [Millivolts], rail: Rail) ->
 
 // Whenever the later rail is up, the earlier one has already been up. This doesn't mention
 // crossings, so that it also guards against finding the wrong ones.
-spec fn order_passes(design: Design, capture: Capture, order: Order) -> Bool {
-  require capture.rails.size == design.rails.size
-  require order.earlier < design.rails.size, order.later < design.rails.size
+spec fn order_passes(design: Design, rails: [List<Millivolts>], order: Order) -> Bool {
+  require rails.size == design.rails.size, order.earlier < rails.size, order.later < rails.size
+  require rails[order.earlier].size == rails[order.later].size
 
-  every j in 0..capture.times.size {
-    if capture.rails[order.later][j] >= design.rails[order.later].threshold {
+  every j, sample in rails[order.later] {
+    if sample >= design.rails[order.later].threshold {
       any i in 0..j {
-        capture.rails[order.earlier][i] >= design.rails[order.earlier].threshold
+        rails[order.earlier][i] >= design.rails[order.earlier].threshold
       }
     }
   }
+}
+
+// The verdict on a whole capture. It's stated apart from the violations, as a check on those.
+pub spec fn passes(design: Design, times: [Microseconds], rails: [List<Millivolts>]) -> Bool {
+  require rails.size == design.rails.size, every samples in rails { samples.size == times.size }
+
+  (every r, rail in design.rails { rail_passes(times, rails[r], rail) })
+    and every order in design.orders { order_passes(design, rails, order) }
 }
 
 // Whether the violation gives a window's first time, its duration and its lowest sample.
@@ -160,15 +171,47 @@ pub spec fn is_violation(
       or any order in design.orders { is_wrong_order(design, times, rails, order, violation) })
 }
 
-// Returns the capture's violations, in order of time.
+// Whether a row was only left out if every rail in it is past its threshold and isn't sagging.
+pub spec fn has_safe_floors(design: Design, capture: Capture) -> Bool {
+  capture.rails.size == design.rails.size
+    and if capture.floors is some(floors) {
+      floors.size == design.rails.size and every r, rail in design.rails {
+        floors[r] >= rail.threshold and floors[r] >= rail.brownout.level
+      }
+    } else {
+      true
+    }
+}
+
+// Whether these are the violations in the rows: each of them once, in order of time, and no other.
+pub spec fn are_violations_in(
+  design: Design,
+  rows: [List<u8>],
+  shape: Shape,
+  found: [Violation],
+) -> Bool {
+  (times, rails) = (format.times_in(rows), format.rails_in(rows, shape))
+  rails.size == design.rails.size
+    and found.is_empty() == passes(design, times, rails)
+    and (every violation: Violation {
+      found.count_of(violation) == Int(is_violation(design, times, rails, violation))
+    })
+    and every i in 1..found.size { found[i - 1].time <= found[i].time }
+}
+
+// Returns the violations in all of the capture's rows, including those that the reader left out.
 pub fn find(design: Design, capture: Capture) -> List<Violation> {
   require capture.rails.size == design.rails.size, capture.times.size > 0
-  claim result.is_empty()
-    == ((every r in 0..design.rails.size {
-      rail_passes(capture.times, capture.rails[r], design.rails[r])
-    }) and every order in design.orders { order_passes(design, capture, order) })
+  proved require has_safe_floors(design, capture)
+  claim are_violations_in(design, capture.rows, capture.shape, result)
 
-  // Each violation is listed once, and nothing else is.
+  proof nothing_is_lost(design, capture)
+  find_in_samples(design, capture)
+}
+
+fn find_in_samples(design: Design, capture: Capture) -> List<Violation> {
+  require capture.rails.size == design.rails.size, capture.times.size > 0
+  claim result.is_empty() == passes(design, capture.times, capture.rails)
   claim every violation: Violation {
     result.count_of(violation) == Int(is_violation(design, capture.times, capture.rails, violation))
   }
@@ -333,7 +376,7 @@ fn check_order(design: Design, capture: Capture, order: Order, crossings: [Size?
     is_first_reaching(capture.rails[r], design.rails[r].threshold, crossings[r])
   }
 
-  claim (result is none) == order_passes(design, capture, order)
+  claim (result is none) == order_passes(design, capture.rails, order)
   claim every violation: Violation {
     (result == violation) == is_wrong_order(design, capture.times, capture.rails, order, violation)
   }

@@ -1,0 +1,303 @@
+// Why leaving out settled rows changes no violation.
+part of violations
+
+// One rail of a capture: the samples that are kept, all of them, and where the first are among
+// those.
+spec data Thinned {
+  times: List<Microseconds>,
+  samples: List<Millivolts>,
+  all_times: List<Microseconds>,
+  all_samples: List<Millivolts>,
+  kept: List<Int>,
+}
+
+// Whether a sample is only left out if it and both of its neighbors are at or above the floor.
+spec fn Thinned.is_valid(self, floor: Int) -> Bool {
+  size = @kept.size
+  size > 0
+    and @samples.size == size
+    and @times.size == @samples.size
+    and @all_times.size == @all_samples.size
+    and @kept[0] == 0
+    and @kept[size - 1] == @all_samples.size - 1
+    and (every k, at in @kept {
+      0 <= at < @all_samples.size
+        and @times[k] == @all_times[at]
+        and @samples[k] == @all_samples[at]
+    })
+    and every k in 1..size {
+      @kept[k] == @kept[k - 1] + 1
+        or (@kept[k] > @kept[k - 1]
+          and every i in @kept[k - 1]..@kept[k] + 1 { @all_samples[i] >= floor })
+    }
+}
+
+// Whether nothing is left out of this many samples from `start`, nor on either side of them.
+spec fn Thinned.is_whole(self, start: Int, size: Int) -> Bool {
+  0 <= start < start + size <= @kept.size
+    and (every k in max(start - 1, 0)..min(start + size + 1, @kept.size) {
+      @kept[k] == @kept[start] + k - start
+    })
+    and (start == 0) == (@kept[start] == 0)
+    and (start + size == @kept.size) == (@kept[start] + size == @all_samples.size)
+}
+
+// A stretch below the floor is kept whole, whether it's found among the kept samples or among all.
+proof fn low_stretch_is_whole(rail: Thinned, floor: Int, start: Int, size: Int) {
+  require rail.is_valid(floor), 0 <= start < rail.kept.size, size > 0
+  require (start + size <= rail.samples.size
+      and every k in start..start + size { rail.samples[k] < floor })
+    or (rail.kept[start] + size <= rail.all_samples.size
+      and every i in rail.kept[start]..rail.kept[start] + size { rail.all_samples[i] < floor })
+  decreases size
+  claim rail.is_whole(start, size)
+
+  if size > 1 { low_stretch_is_whole(rail, floor, start, size - 1) }
+  last = start + size - 1
+  prove last < rail.kept.size and rail.kept[last] == rail.kept[start] + size - 1
+  prove rail.all_samples[rail.kept[last]] < floor
+  prove last == 0 or rail.kept[last - 1] == rail.kept[last] - 1
+  prove last + 1 == rail.kept.size or rail.kept[last + 1] == rail.kept[last] + 1
+}
+
+proof fn low_sample_is_kept(rail: Thinned, floor: Int, at: Int, last: Int) {
+  require rail.is_valid(floor),
+    0 <= last < rail.kept.size,
+    0 <= at <= rail.kept[last],
+    rail.all_samples[at] < floor
+  decreases last
+  claim rail.kept.has(at)
+
+  if at < rail.kept[last] { low_sample_is_kept(rail, floor, at, last - 1) }
+}
+
+proof fn same_window(rail: Thinned, floor: Int, limit: brownout.Limit, start: Int, size: Int) {
+  require rail.is_valid(floor), rail.is_whole(start, size)
+  claim brownout.is_brownout(rail.times, rail.samples, limit, start, start + size)
+    == brownout.is_brownout(
+      rail.all_times,
+      rail.all_samples,
+      limit,
+      rail.kept[start],
+      rail.kept[start] + size,
+    )
+  claim every violation: Violation {
+    describes_sag(rail.times, rail.samples, start, start + size, violation) == describes_sag(
+      rail.all_times,
+      rail.all_samples,
+      rail.kept[start],
+      rail.kept[start] + size,
+      violation,
+    )
+  }
+
+  shift = rail.kept[start] - start
+  (from, to) = (max(start - 1, 0), min(start + size + 1, rail.kept.size))
+  prove every k in from..to {
+    rail.samples[k] == rail.all_samples[k + shift] and rail.times[k] == rail.all_times[k + shift]
+  }
+
+  prove every i in from + shift..to + shift { rail.all_samples[i] == rail.samples[i - shift] }
+}
+
+proof fn same_brownouts(rail: Thinned, limits: Rail, floor: Int) {
+  require rail.is_valid(floor), floor >= limits.brownout.level
+  claim has_no_brownout(rail.times, rail.samples, limits)
+    == has_no_brownout(rail.all_times, rail.all_samples, limits)
+  claim every violation: Violation {
+    is_brownout_of(rail.times, rail.samples, limits, violation)
+      == is_brownout_of(rail.all_times, rail.all_samples, limits, violation)
+  }
+
+  prove every start in 0..rail.samples.size {
+    every end in 0..rail.samples.size + 1 {
+      if brownout.is_brownout(rail.times, rail.samples, limits.brownout, start, end) {
+        not has_no_brownout(rail.all_times, rail.all_samples, limits)
+          and every violation: Violation {
+            if describes_sag(rail.times, rail.samples, start, end, violation) {
+              is_brownout_of(rail.all_times, rail.all_samples, limits, violation)
+            }
+          }
+      }
+    }
+  } by {
+    low_stretch_is_whole(rail, floor, start, end - start)
+    same_window(rail, floor, limits.brownout, start, end - start)
+  }
+
+  prove every start in 0..rail.all_samples.size {
+    every end in 0..rail.all_samples.size + 1 {
+      if brownout.is_brownout(rail.all_times, rail.all_samples, limits.brownout, start, end) {
+        not has_no_brownout(rail.times, rail.samples, limits) and every violation: Violation {
+          if describes_sag(rail.all_times, rail.all_samples, start, end, violation) {
+            is_brownout_of(rail.times, rail.samples, limits, violation)
+          }
+        }
+      }
+    }
+  } by {
+    low_sample_is_kept(rail, floor, start, rail.kept.size - 1)
+    first = rail.kept.find(start) else 0
+    low_stretch_is_whole(rail, floor, first, end - start)
+    same_window(rail, floor, limits.brownout, first, end - start)
+  }
+}
+
+// Whether the crossing is the same, and so is every sample up to it.
+spec fn Thinned.starts_alike(self, limits: Rail) -> Bool {
+  @times.size == @samples.size
+    and @all_times.size == @all_samples.size
+    and crossing_of(@samples, limits) == crossing_of(@all_samples, limits)
+    and if crossing_of(@samples, limits) is some(at) {
+      @times[..at + 1] == @all_times[..at + 1] and @samples[..at + 1] == @all_samples[..at + 1]
+    } else {
+      @times == @all_times and @samples == @all_samples
+    }
+}
+
+proof fn same_crossing(rail: Thinned, limits: Rail, floor: Int) {
+  require rail.is_valid(floor), floor >= limits.threshold
+  claim rail.starts_alike(limits)
+
+  size = crossing_of(rail.samples, limits) else rail.samples.size
+  if size > 0 { low_stretch_is_whole(rail, floor, 0, size) }
+  prove every k in 0..min(size + 1, rail.kept.size) {
+    rail.samples[k] == rail.all_samples[k] and rail.times[k] == rail.all_times[k]
+  }
+}
+
+proof fn same_start(rail: Thinned, limits: Rail) {
+  require rail.starts_alike(limits)
+  claim if crossing_of(rail.samples, limits) is some(at) {
+    ramp.is_allowed(rail.times, rail.samples, limits, at)
+      == ramp.is_allowed(rail.all_times, rail.all_samples, limits, at)
+  }
+
+  claim every violation: Violation {
+    is_bad_start_of(rail.times, rail.samples, limits, violation)
+      == is_bad_start_of(rail.all_times, rail.all_samples, limits, violation)
+  }
+
+  if crossing_of(rail.samples, limits) is some(at) {
+    prove rail.samples[..at] == rail.all_samples[..at]
+    prove every k in 0..at + 1 {
+      rail.samples[k] == rail.all_samples[k] and rail.times[k] == rail.all_times[k]
+    }
+
+    prove every fault: ramp.Fault {
+      ramp.is_fault(rail.times, rail.samples, limits, at, fault)
+        == ramp.is_fault(rail.all_times, rail.all_samples, limits, at, fault)
+    }
+  }
+}
+
+spec fn thinned(capture: Capture, r: Int) -> Thinned {
+  require 0 <= r < capture.rails.size
+
+  Thinned {
+    times: capture.times,
+    samples: capture.rails[r],
+    all_times: format.times_in(capture.rows),
+    all_samples: format.rails_in(capture.rows, capture.shape)[r],
+    kept: capture.kept.positions,
+  }
+}
+
+proof fn rail_is_thinned(design: Design, capture: Capture, r: Int) {
+  require 0 <= r < design.rails.size, has_safe_floors(design, capture), capture.times.size > 0
+  claim thinned(capture, r).is_valid(max(design.rails[r].threshold, design.rails[r].brownout.level))
+}
+
+proof fn same_rail(design: Design, capture: Capture, r: Int) {
+  require 0 <= r < design.rails.size, has_safe_floors(design, capture), capture.times.size > 0
+  claim thinned(capture, r).starts_alike(design.rails[r])
+  claim rail_passes(capture.times, capture.rails[r], design.rails[r]) == rail_passes(
+    format.times_in(capture.rows),
+    format.rails_in(capture.rows, capture.shape)[r],
+    design.rails[r],
+  )
+  claim every violation: Violation {
+    is_own(capture.times, capture.rails[r], design.rails[r], violation) == is_own(
+      format.times_in(capture.rows),
+      format.rails_in(capture.rows, capture.shape)[r],
+      design.rails[r],
+      violation,
+    )
+  }
+
+  (rail, limits) = (thinned(capture, r), design.rails[r])
+  floor = max(limits.threshold, limits.brownout.level)
+  rail_is_thinned(design, capture, r)
+  same_crossing(rail, limits, floor)
+  same_start(rail, limits)
+  same_brownouts(rail, limits, floor)
+}
+
+proof fn same_order(design: Design, capture: Capture, order: Order) {
+  require has_safe_floors(design, capture), capture.times.size > 0
+  require order.earlier < design.rails.size, order.later < design.rails.size
+  claim order_passes(design, capture.rails, order)
+    == order_passes(design, format.rails_in(capture.rows, capture.shape), order)
+  claim every violation: Violation {
+    is_wrong_order(design, capture.times, capture.rails, order, violation) == is_wrong_order(
+      design,
+      format.times_in(capture.rows),
+      format.rails_in(capture.rows, capture.shape),
+      order,
+      violation,
+    )
+  }
+
+  same_rail(design, capture, order.earlier)
+  same_rail(design, capture, order.later)
+  order_by_crossings(design, capture.rails, order)
+  order_by_crossings(design, format.rails_in(capture.rows, capture.shape), order)
+}
+
+proof fn order_by_crossings(design: Design, rails: [List<Millivolts>], order: Order) {
+  require rails.size == design.rails.size, order.earlier < rails.size, order.later < rails.size
+  require rails[order.earlier].size == rails[order.later].size
+  claim order_passes(design, rails, order)
+    == if crossing_of(rails[order.later], design.rails[order.later]) is some(later) {
+      crossing_of(rails[order.earlier], design.rails[order.earlier]) is some(earlier)
+        and earlier < later
+    } else {
+      true
+    }
+}
+
+// The samples that are kept have just the violations that all of the rows do.
+proof fn nothing_is_lost(design: Design, capture: Capture) {
+  require has_safe_floors(design, capture), capture.times.size > 0
+  claim passes(design, capture.times, capture.rails)
+    == passes(design, format.times_in(capture.rows), format.rails_in(capture.rows, capture.shape))
+  claim every violation: Violation {
+    is_violation(design, capture.times, capture.rails, violation) == is_violation(
+      design,
+      format.times_in(capture.rows),
+      format.rails_in(capture.rows, capture.shape),
+      violation,
+    )
+  }
+
+  (times, rails) = (format.times_in(capture.rows), format.rails_in(capture.rows, capture.shape))
+  prove every r, limits in design.rails {
+    rail_passes(capture.times, capture.rails[r], limits) == rail_passes(times, rails[r], limits)
+      and every violation: Violation {
+        is_own(capture.times, capture.rails[r], limits, violation)
+          == is_own(times, rails[r], limits, violation)
+      }
+  } by {
+    same_rail(design, capture, r)
+  }
+
+  prove every order in design.orders {
+    order_passes(design, capture.rails, order) == order_passes(design, rails, order)
+      and every violation: Violation {
+        is_wrong_order(design, capture.times, capture.rails, order, violation)
+          == is_wrong_order(design, times, rails, order, violation)
+      }
+  } by {
+    same_order(design, capture, order)
+  }
+}
