@@ -17,6 +17,11 @@ pub fn read_design(path: Path, shown_as: Str) -> Design fails Unreadable {
 // than a good run, so it's refused.
 pub fn list_captures(folder: Path, shown_as: Str) -> List<Text> fails Unreadable {
   claim if succeeds { result.size > 0 }
+  claim if succeeds {
+    any io.list_names(listed) returned all {
+      listed == folder and result == all.filter(name => name.bytes.ends_with_no_case_ascii(".csv"))
+    }
+  }
 
   var names = io.list_names(folder) catch e { fail Unreadable { message: "{e.unquoted()}" } }
   names.retain(name => name.bytes.ends_with_no_case_ascii(".csv"))
@@ -34,6 +39,8 @@ pub spec fn holds(folder: Path, name: Str, contents: [u8]) -> Bool {
   io.holds(path_of(folder, name).display(), contents)
 }
 
+pub spec fn has_failed_to_read() -> Bool { io.open failed _ or read_file failed io.Error(_) }
+
 // Leaves the capture in `reader.capture`.
 pub fn read_capture(folder: Path, name: Str, edit reader: Reader) fails Unreadable {
   claim reader.capture.rails.size == old reader.capture.rails.size
@@ -41,6 +48,13 @@ pub fn read_capture(folder: Path, name: Str, edit reader: Reader) fails Unreadab
   claim reader.names == old reader.names and reader.floors == old reader.floors
   claim every contents: List<u8> {
     if succeeds and holds(folder, name, contents) { reader.capture.is_from(contents, reader.names) }
+  }
+
+  // A good capture is only refused if its file couldn't be opened or read.
+  claim every contents: List<u8> {
+    if fails and holds(folder, name, contents) and is_capture(contents, reader.names) {
+      has_failed_to_read()
+    }
   }
 
   read_file(io.open(path_of(folder, name)), edit reader) catch failure {

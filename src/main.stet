@@ -5,10 +5,11 @@ import io
 import system
 import ./bench { Timing, Trace }
 import ./design { Design }
+import ./format
 import ./inputs { Unreadable }
 import ./reader { Reader }
 import ./report { Tally }
-import ./violations
+import ./violations { Violation }
 
 // A core takes up to this many captures at a time, and reads them all into the same memory.
 const largest_batch = 64
@@ -35,19 +36,46 @@ spec fn is_for(design: Design, reader: Reader) -> Bool {
     and reader.floors == design.rails.map(rail => rail.floor())
 }
 
+// Whether the file is undamaged, and these are the violations in all of its rows.
+spec fn are_violations_of(design: Design, file: [u8], found: [Violation]) -> Bool {
+  names = design.rails.map(rail => rail.name)
+  shape = format.shape_of(format.header_of(file), names)
+  format.is_capture(file, names)
+    and violations.are_violations_in(design, format.rows_of(file), shape, found)
+}
+
 fn check_capture(design: Design, folder: Path, name: Str, edit reader: Reader) -> Outcome {
   proved require is_for(design, reader)
   claim is_for(design, reader)
   claim (result is :unreadable(_)) == (inputs.read_capture failed _)
+
+  // For a file that stays as it is, the outcome is the one that its bytes call for.
+  claim never uses files except [files.read]
+  claim every file: List<u8> {
+    if inputs.holds(folder, name, file) {
+      match result {
+        :passed => are_violations_of(design, file, [])
+        :failed(text) => any report.lines(_, shown_as, found) returned lines {
+          text == lines
+            and shown_as == name
+            and found.size > 0
+            and are_violations_of(design, file, found)
+        }
+        :unreadable(_) => inputs.has_failed_to_read()
+          or not format.is_capture(file, design.rails.map(rail => rail.name))
+      }
+    }
+  }
+
   claim if result is :passed {
     inputs.read_capture(folder, name) returned _
-      and any violations.find(_, _) returned found { found.is_empty() }
+      and any violations.find returned found { found.is_empty() }
   }
 
   inputs.read_capture(folder, name, edit reader) catch e { return :unreadable(e.message) }
   found = violations.find(design, reader.capture)
   if found.is_empty() { return :passed }
-  :failed(found.map(violation => report.line(design, name, violation)).join(""))
+  :failed(report.lines(design, name, found))
 }
 
 spec fn has_all_passed() -> Bool {
@@ -74,6 +102,11 @@ fn print_outcomes(edit tally: Tally, take outcomes: List<Outcome>) {
       failed: old tally.failed + outcomes.count(outcome => outcome is :failed(_)),
       unreadable: old tally.unreadable + outcomes.count(outcome => outcome is :unreadable(_)),
     }
+  }
+
+  claim if succeeds {
+    io.printed()
+      == outcomes.flat_map(outcome => if outcome is :failed(lines) { lines.bytes } else { [] })
   }
 
   io.with_stdout(add => {
@@ -135,6 +168,11 @@ fn check(rails: cli.File, folder: cli.File) -> u8 {
     }
   }
 
+  claim before check_capture(rules, from, _, _) {
+    inputs.list_captures(from) returned _
+      and any inputs.read_design returned given { identical(given, rules) }
+  }
+
   // It passes exactly when they all do, and one that can't be read outweighs any violation.
   claim if succeeds { (result == 0) == has_all_passed() }
   claim if succeeds { (result == 2) == (inputs.read_capture failed _) }
@@ -190,6 +228,7 @@ fn time_searches(rails: cli.File, folder: cli.File) -> u8 {
 fn complain(message: Str) { Log.line("railcheck: {system.unquoted_line(message)}") }
 
 fn main() -> u8 {
+  claim not (cli.read<Command> returned :check(_, _)) or check called
   claim every check returned code { result == code }
   claim if check failed _ { result == 2 }
 

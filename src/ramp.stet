@@ -15,6 +15,11 @@ pub type Fault =
 
 // Returns when the stretch that's at fault begins.
 pub fn Fault.time(self) -> Microseconds {
+  claim if self is :start_missed(first) { result == first.time }
+  claim if self is :too_slow(ramp) | :too_steep(ramp) | :steep_step(ramp, _) {
+    result == ramp.from.time
+  }
+
   match self {
     :start_missed(first) => first.time
     :too_slow(stretch) | :too_steep(stretch) | :steep_step(stretch, _) => stretch.from.time

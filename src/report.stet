@@ -5,6 +5,10 @@ import ./ramp
 import ./slope { Span }
 import ./violations { Violation }
 
+pub fn lines(design: Design, file_name: Str, found: [Violation]) -> Text {
+  found.map(violation => line(design, file_name, violation)).join("")
+}
+
 // Returns one line, with its line ending, that's safe to print whatever the names hold.
 pub fn line(design: Design, file_name: Str, violation: Violation) -> Text {
   rail = design.rails[violation.rail]
