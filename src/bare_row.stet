@@ -23,7 +23,6 @@ pub inline fn read(bytes: [u8], start: Size, edit numbers: [Int]) -> Size? {
   var at = start
   for cell in 0..numbers.size {
     invariant start <= at <= start + line.size and commas_before(line, at - start) == cell
-    invariant at == start or bytes[at - 1] == ','
     invariant every done in 0..cell { number_in(line, done) == numbers[done] }
 
     if at > bytes.size - longest_cell { return none }
@@ -35,7 +34,6 @@ pub inline fn read(bytes: [u8], start: Size, edit numbers: [Int]) -> Size? {
     if count == 0 { return none }
     spec first = at - start
     at += count
-    prove at <= start + line.size and line[first..at - start] == bytes[at - count..at]
 
     numbers[cell] = if is_negative { -value } else { value }
     if cell == numbers.size - 1 {
@@ -98,10 +96,7 @@ proof fn digits_join(digits: [u8]) {
     == value_of_digits(digits[..8], 10) * powers_of_ten[digits.size - 8]
       + value_of_digits(digits[8..], 10)
 
-  if digits.size > 8 {
-    digits_join(digits[..digits.size - 1])
-    prove powers_of_ten[digits.size - 8] == 10 * powers_of_ten[digits.size - 9]
-  }
+  if digits.size > 8 { digits_join(digits[..digits.size - 1]) }
 }
 
 type DigitCount = Int where 0 <= it <= 8
@@ -118,10 +113,6 @@ inline fn read_word(bytes: [u8], at: Size) -> (DigitCount, u32) {
   word = bytes.load_le64(at)
   prove every k in 0..8 { byte_of(word, k) == bytes[at + k] }
   (count, value) = leading_digits(word)
-  prove are_digits(bytes, at, at + count)
-  prove every power in 0..8 {
-    digit_at(bytes[at..at + count], power) == digit_in(word, count, power)
-  }
 
   proof format.value_by_limbs(bytes[at..at + count])
   (count, value)
@@ -157,7 +148,6 @@ inline fn leading_digits(word: u64) -> (DigitCount, u32) {
 
   // The shift drops the other bytes, and pads with leading zeros.
   digits = values <<% (64 - 8 * count)
-  prove every k in 0..8 { byte_of(digits, k) <= 9 } by bits
   prove every power in 0..8 { byte_of(digits, 7 - power) == digit_in(word, count, power) } by bits
   (count, join_digits(digits))
 }

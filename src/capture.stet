@@ -103,7 +103,6 @@ pub fn Header.parse(line: [u8], names: [Text]) -> Header fails Damaged {
   claim if succeeds { result.shape() == format.shape_of(line, names) }
 
   cells = cells_of(line.strip_prefix(byte_order_mark) else line)
-  prove cells == format.headings_in(line)
   columns = find_columns(cells, names) catch problem { fail Damaged { line: 1, problem } }
   Header { width: cells.size, columns }
 }
@@ -182,12 +181,6 @@ pub inline fn Capture.add_columns(
 
   prove if are_sound(@rows + rows, @shape) {
     is_increasing(times) and (@times.size == 0 or @times[@times.size - 1] < times[0])
-  } by {
-    prove every k, time in times {
-      time == time_in((@rows + rows)[@rows.size + rows.size - times.size + k])
-    }
-
-    prove @times.size == 0 or @times[@times.size - 1] == time_in((@rows + rows)[@rows.size - 1])
   }
 
   if not increases(times) or (@times.last() is some(previous) and times[0] <= previous) {
@@ -198,7 +191,6 @@ pub inline fn Capture.add_columns(
   proof skips_grow(@kept.positions, @rows, rows, times.size, @shape, @floors)
   @times.extend(times)
   for r, edit samples in @rails { samples.extend(samples_of(r)) }
-  proof samples_grow(@kept.positions, @rows, rows, @shape, old @times, old @rails, @times, @rails)
   @kept =
     proof_only(Kept { positions: kept_with(@kept.positions, @rows.size + rows.size, times.size) })
   @rows = proof_only(@rows + rows)
@@ -219,7 +211,6 @@ pub fn Capture.add_lines(edit self, text: [u8], header: Header, lines_before: In
   }
 
   var numbers = List.filled(header.width, 0), at: Size = 0, count: Size = 0
-  proof format.no_rows()
   while at < text.size {
     invariant @shape == old @shape and @floors == old @floors and is_break(text, min(at, text.size))
     invariant @rows == old @rows + rows_in(text[..min(at, text.size)])
@@ -239,6 +230,7 @@ pub fn Capture.add_lines(edit self, text: [u8], header: Header, lines_before: In
         at = end + 1
       }
     } catch problem {
+      // One damaged line makes the whole text damaged, whatever follows it.
       proof format.damage_stays(old @rows, text, min(at + line.size + 1, text.size), @shape)
       fail Damaged { line: lines_before + count, problem }
     }
@@ -271,15 +263,9 @@ fn find_columns(header: [[u8]], names: [Text]) -> List<Column> fails Problem {
   if header.is_empty() or header[0] != "time_us".bytes { fail :bad_header }
   headings = header[1..]
   var columns = List<Column>()
-  for r, name in names {
-    invariant columns.size == r and every done in names[..r] { format.is_named_once(header, done) }
-    invariant every k, column in columns {
-      0 < column.position < header.size and headings.find(names[k].bytes) == column.position - 1
-    }
-
+  for name in names {
     at = headings.find(name.bytes) else fail :missing_rail(name)
     if headings[at + 1..].has(name.bytes) { fail :repeated_rail(name) }
-    prove every other in 1..header.size { (header[other] == name.bytes) == (other == at + 1) }
     columns.push(Column { name, position: at + 1 })
   }
 
@@ -295,7 +281,6 @@ fn Capture.add_line(edit self, line: [u8], header: Header) fails Problem {
   }
 
   if line.trim().is_empty() { return }
-  prove (@rows + [line])[@rows.size] == line
   numbers = read_numbers(line, header)
   @add_numbers(numbers, header, proof_only(line))
 }
@@ -347,20 +332,15 @@ inline fn Capture.add_numbers(edit self, numbers: [Int], header: Header, line: P
   }
 
   columns = header.columns[..]
-  prove (@rows + [line])[@rows.size] == line
-  prove every r, column in columns { @shape.positions[r] == column.position }
   for column in columns {
     if i32.of(numbers[column.position]) is none { fail :bad_voltage(column.name) }
   }
 
-  prove @times.size == 0 or @times[@times.size - 1] == time_in((@rows + [line])[@rows.size - 1])
   if @times.last() is some(previous) and numbers[0] <= previous { fail :time_not_later }
   prove is_row(line, @shape)
-  proof sound_rows_join(@rows, [line], @shape)
   proof skips_grow(@kept.positions, @rows, [line], 1, @shape, @floors)
   @times.push(numbers[0])
   for rail, column in columns { @rails[rail].push(i32(numbers[column.position])) }
-  proof samples_grow(@kept.positions, @rows, [line], @shape, old @times, old @rails, @times, @rails)
   @kept = proof_only(Kept { positions: kept_with(@kept.positions, @rows.size + 1, 1) })
   @rows = proof_only(@rows + [line])
 }

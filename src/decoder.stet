@@ -104,7 +104,6 @@ pub fn Decoder.add_block(edit self, text: [u8], size: Size, edit to: Capture) ->
   rows = @gather_block(text, found)
   if rows == 0 { return Progress { is_stuck: true } }
   bytes = Size(@starts[rows])
-  prove every row in 0..found + 1 { row <= @starts[row] }
   prove every back in 0..found + 1 { @starts[found - back] <= size }
 
   spec block = lines_at(text, @starts, rows)
@@ -135,14 +134,6 @@ fn Decoder.note_if_steady(edit self, text: [u8], rows: Size) {
   if end == rows * row_size
       and 0 < row_size < window
       and @layouts.search(window_at(text, start), row_size) is :found(index) {
-    proof layouts.fitting_row_is_read(
-      @layouts.known[index],
-      text,
-      start,
-      @layouts.fields,
-      @layouts.shape,
-      @layouts.limb_count,
-    )
     @steady = Steady { layout: @layouts.known[index], row_size }
   }
 }
@@ -167,8 +158,6 @@ fn Decoder.skim(edit self, text: [u8], size: Size, edit to: Capture) -> Progress
   if lines < 2 { return none }
   spec ends = [skim.line_of(text, row_size, 0), skim.line_of(text, row_size, lines - 1)]
   for row, line in [0, lines - 1] {
-    invariant every done in 0..row { is_gathered(@groups, done, @layouts, ends[done]) }
-
     prove skim.is_settled_row(text, layout, row_size, line, @layouts.shape, floors)
     gather_row(text, line * row_size, layout, @layouts, row, true, edit @groups)
   }
@@ -242,7 +231,7 @@ simd fn Decoder.gather_block(edit self, text: [u8], count: Size) -> Size {
 
   var row: Size = 0, new_layouts = 0
   loop {
-    invariant row <= count and @steady is none
+    // The rows so far were gathered by the fields as they are now.
     invariant every done in 0..row {
       is_gathered(@groups, done, @layouts, line_at(text, @starts, done))
     }
@@ -300,10 +289,6 @@ inline fn gather_known(
 
   (slots, known) = (table.slots[..], table.known[..])
   for row in from..starts.size - 1 {
-    invariant every done in 0..row {
-      is_gathered(groups, done, table, line_at(text, starts, done))
-    }
-
     start = Int(starts[row])
     bytes = window_at(text, start)
     index = Int(slots[layouts.first_slot(bytes, starts[row + 1] - start)])
@@ -363,12 +348,6 @@ inline fn to_columns(rows: [Group], count: Size, edit columns: [[Limb; block_row
 
     var two_rows = [[Limb(0); 16]; 8]
     for i in 0..8 {
-      invariant every row in 0..2 * i {
-        every limb in 0..8 {
-          two_rows[row / 2][row % 2 * 8 + limb] == half_of(rows[16 * tile + row], limb)
-        }
-      }
-
       var pairs = [Pair(0); 32]
       for k in 0..16 { pairs[k] = rows[16 * tile + 2 * i][k] }
       for k in 0..16 { pairs[16 + k] = rows[16 * tile + 2 * i + 1][k] }
@@ -483,7 +462,6 @@ simd fn Decoder.add_columns(
   }
 
   if not capture.increases(@times[..count]) { return :nothing }
-  prove are_sound(rows, to.shape) and is_steady(rows, 0, count - 1, to.shape, to.floors)
   if @add_ends(count - 1, rows, edit to) { :first_and_last } else { :nothing }
 }
 
@@ -502,8 +480,10 @@ inline fn Decoder.add_ends(
   claim has_grown(old to, to, if result { rows } else { [] })
 
   if not @add_rows(0, 1, proof_only(rows[..1]), edit to) { return false }
+
+  // The last row is later than the first, so this can't be refused.
   proof capture.rest_is_steady(old to.rows, rows, to.shape, to.floors)
-  _ = @add_rows(last, last + 1, proof_only(rows[1..]), edit to)  // It's later than the first.
+  _ = @add_rows(last, last + 1, proof_only(rows[1..]), edit to)
   true
 }
 
@@ -522,7 +502,6 @@ inline fn Decoder.add_rows(
   claim has_grown(old to, to, if result { rows } else { [] })
   claim if are_sound(old to.rows + rows, to.shape) { result }
 
-  prove every k in 0..end - start { @has_row(start + k, rows[rows.size - (end - start) + k]) }
   to.add_columns(rows, @times[start..end], rail => @samples(rail)[start..end])
 }
 

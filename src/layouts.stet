@@ -85,8 +85,6 @@ pub inline fn Layout.gather(self, row: Window) -> [Pair; 2 * limbs_per_row] {
   for k in 0..4 * limbs_per_row { digits[k] = row[@positions[k] % window] & 0x0f }
   prove every k in 0..4 * limbs_per_row {
     if @weighs_digits() and @accepts(row) { Int(@weights[k]) * digits[k] == @term(row, k) }
-  } by {
-    prove @weights[k] == 0 or digits[k] == row[@positions[k] % window] - '0'
   }
 
   for k in 0..2 * limbs_per_row { pairs[k] = @pair(digits, k) }
@@ -122,12 +120,9 @@ pub inline fn Layout.pinned(self, limbs: [LimbIndex], row: Window) -> Layout {
   claim result.is_pinned(self, limbs, row)
 
   var layout = self
-  for k, limb in limbs {
-    invariant layout.is_pinned(self, limbs[..k], row)
-
+  for limb in limbs {
     spec before = layout
     for place in 4 * limb..4 * limb + 4 {
-      invariant layout.positions == @positions and layout.weights == @weights
       invariant every i in 0..window {
         if any done in 4 * limb..place { @weights[done] != 0 and @positions[done] % window == i } {
           layout.low[i] == row[i] and layout.range[i] == 0
@@ -176,12 +171,6 @@ pub fn Layouts.new(header: Header) -> Layouts? {
   var fields: List<Field> = [Field { cell: 0, limbs: [0, 1] }]
   for r, column in header.columns {
     invariant fields.size == r + 1 and fields[0] == Field { cell: 0, limbs: [0, 1] }
-    invariant every f in 1..r + 1 {
-      fields[f].cell == header.columns[f - 1].position
-        and fields[f].limbs.size == 1
-        and fields[f].limbs[0] == f + 1
-        and not fields[f].has_doubled
-    }
 
     fields.push(Field { cell: column.position, limbs: [2 + r] })
   }
@@ -252,7 +241,6 @@ fn Layouts.learn(edit self, row: [u8], slot: Size) -> Search {
   (cell_ends, commas) = find_cell_ends(row, proof_only(line))
   if commas + 1 != @width { return :unfit }
   for f, field in @fields {
-    invariant layout.takes(row) and layout.line() == line
     invariant layout.fixes_punctuation() and layout.weighs_digits()
     invariant every g in 0..f { layout.has_field(@fields[g]) }
     invariant every g in f..@fields.size {
@@ -262,13 +250,11 @@ fn Layouts.learn(edit self, row: [u8], slot: Size) -> Search {
     invariant every limb in @limb_count..limbs_per_row { layout.is_unused(limb) }
 
     start = if field.cell == 0 { 0 } else { Int(cell_ends[field.cell - 1]) + 1 }
-    prove is_cell(line, field.cell, start, cell_ends[field.cell])
     number = find_number(row, start, cell_ends[field.cell]) else return :unfit
     if number.end - number.start > 4 * field.limbs.size { return @widen(f) }
     spec before = layout
     layout.add_number(number, field.limbs)
     prove is_spelled(line, number.spelling)
-    prove layout.has_field_at(field, number.spelling)
     prove every g in 0..f { layout.has_field(@fields[g]) } by {
       field_is_kept(before, layout, field.limbs, @fields[g])
     }
@@ -296,8 +282,6 @@ inline fn find_cell_ends(row: [u8], line: ProofOnly<List<u8>>) -> (Window, Size)
     invariant commas <= at and commas == commas_before(line, min(at, line.size))
     invariant start == (if commas == 0 { 0 } else { ends[commas - 1] + 1 })
       and 0 <= start <= min(at, line.size)
-    invariant (start == 0 or line[start - 1] == ',') and commas_before(line, start) == commas
-    invariant every i in start..min(at, line.size) { line[i] != ',' }
     invariant at < row.size or ends[commas] == line.size
     invariant every cell in 0..commas {
       is_cell(line, cell, if cell == 0 { 0 } else { ends[cell - 1] + 1 }, ends[cell])
@@ -327,15 +311,6 @@ inline fn Layout.of_punctuation(row: [u8]) -> Layout {
   }
 
   for at, byte in row {
-    invariant every i in 0..window {
-      if i < at {
-        layout.low[i] == min(row[i], '0')
-          and layout.range[i] == if row[i] < '0' { 0 } else { 255 - '0' }
-      } else {
-        layout.range[i] == 255
-      }
-    }
-
     layout.low[at] = min(byte, '0')
     layout.range[at] = if byte < '0' { 0 } else { 255 - '0' }
   }
@@ -382,11 +357,6 @@ fn Layout.add_number(edit self, number: Number, limbs: [LimbIndex]) {
   }
 
   for at in number.start..number.end {
-    invariant @grew_from(old self, limbs)
-    invariant every i in 0..window {
-      @range[i] == if number.start <= i < at { 9 } else { (old @range)[i] }
-    }
-
     invariant every k, limb in limbs {
       every spot in 4 * limb..4 * limb + 4 {
         if 4 * k + 4 * limb + 3 - spot >= number.end - at {
@@ -418,7 +388,6 @@ fn Layouts.widen(edit self, f: Size) -> Search {
   if field.has_doubled or new_count > limbs_per_row { return :unfit }
   spec before = field
   for limb in @limb_count..new_count {
-    invariant field.cell == before.cell and before.limbs.is_prefix_of(field.limbs)
     invariant field.limbs.size == before.limbs.size + limb - @limb_count
     invariant every k in before.limbs.size..field.limbs.size {
       field.limbs[k] == @limb_count + k - before.limbs.size

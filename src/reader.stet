@@ -72,9 +72,6 @@ pub fn Reader.read(edit self, file: io.File) fails Damaged | io.Error {
   var (size, is_last) = @read_lines(file, 0)
   var start = @piece[..size].find_or_end('\n')
   spec first_line = @piece[..start]
-  prove every contents: List<u8> {
-    if io.holds(file.name, contents) { format.header_of(contents) == first_line }
-  }
 
   header = Header.parse(@piece[..start], @names)
   start = min(start + 1, size)
@@ -85,9 +82,8 @@ pub fn Reader.read(edit self, file: io.File) fails Damaged | io.Error {
   if @header != header { (@header, @decoder) = (header, Decoder.new(header, @floors)) }
 
   var offset = 0, lines = 1
-  proof format.no_rows()
   loop {
-    invariant @is_reading(header) and @names == old @names and @floors == old @floors
+    // The capture has every row before the piece, and the piece is what comes next in the file.
     invariant every contents: List<u8> {
       if io.holds(file.name, contents) {
         format.header_of(contents) == first_line
@@ -185,17 +181,11 @@ fn Reader.add_lines(edit self, header: Header, start: Size, end: Size, lines_bef
   edit fast = @decoder else return @capture.add_lines(@piece[start..end], header, lines_before)
   var at = start, lines: Size = 0
   spec text = @piece[start..end]
-  proof format.no_rows()
   while at < end {
-    invariant lines <= at - start and at <= end
-    invariant @capture.shape == header.shape()
-      and @capture.floors == @floors
-      and fast.is_for(header.shape(), @floors)
     invariant is_break(text, at - start)
       and @capture.rows == old @capture.rows + rows_in(text[..at - start])
 
     progress = fast.add_block(@piece[at..], end - at, edit @capture)
-    prove @piece[at..][..progress.bytes] == text[at - start..at - start + progress.bytes]
     proof format.rows_extend(text, at - start, at - start + progress.bytes)
     at += progress.bytes
     lines += progress.lines
@@ -204,9 +194,6 @@ fn Reader.add_lines(edit self, header: Header, start: Size, end: Size, lines_bef
       stop = min(middle + @piece[middle..end].find_or_end('\n') + 1, end)
       prove is_break(text, stop - start) and @piece[at..stop] == text[at - start..stop - start]
       proof format.rows_extend(text, at - start, stop - start)
-      proof if not are_sound(old @capture.rows + rows_in(text[..stop - start]), header.shape()) {
-        format.damage_stays(old @capture.rows, text, stop - start, header.shape())
-      }
 
       lines += @capture.add_lines(@piece[at..stop], header, lines_before + lines)
       at = stop

@@ -47,12 +47,9 @@ pub simd fn count_settled(
   var time_limbs = [[i32(0); 2]; run_size]
   var times = [0; run_size]
   while (count + 1) * row_size <= size {
+    // A run only counts once its extremes have vouched for every row in it.
     invariant every row in 0..count {
       is_settled_row(text, usual, row_size, row, table.shape, floors)
-    }
-
-    invariant every row in 1..count {
-      time_in(line_of(text, row_size, row - 1)) < time_in(line_of(text, row_size, row))
     }
 
     invariant count == 0 or time_in(line_of(text, row_size, count - 1)) == high + previous_time

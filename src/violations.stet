@@ -290,7 +290,6 @@ fn check_start(
       == Int(violation.rail == position and is_bad_start_of(times, samples, rail, violation))
   }
 
-  prove crossing_of(samples, rail) == crossing
   at = crossing else {
     peak = samples.find_max_by(sample => sample) else never
     return [Violation { rail: position, time: times[peak], kind: :never_up(samples[peak]) }]

@@ -99,47 +99,6 @@ proof fn skips_grow(
     shape,
     floors,
   )
-
-  prove every k in 1..kept.size {
-    if is_steady(rows, kept[k - 1], kept[k], shape, floors) {
-      is_steady(rows + more, kept[k - 1], kept[k], shape, floors)
-    }
-  }
-}
-
-proof fn samples_grow(
-  kept: [Int],
-  rows: [List<u8>],
-  more: [List<u8>],
-  shape: Shape,
-  times: [Microseconds],
-  rails: [List<Millivolts>],
-  new_times: [Microseconds],
-  new_rails: [List<Millivolts>],
-) {
-  require are_samples_of(kept, rows, shape, times, rails),
-    times.is_prefix_of(new_times),
-    new_rails.size == rails.size
-  require new_times.size - times.size <= more.size
-  require every k in times.size..new_times.size {
-    new_times[k] == time_in(more[more.size - new_times.size + k])
-  }
-
-  require every r, samples in new_rails {
-    rails[r].is_prefix_of(samples)
-      and samples.size == new_times.size
-      and every k in times.size..new_times.size {
-        samples[k] == voltage_in(more[more.size - new_times.size + k], shape.positions[r])
-      }
-  }
-
-  claim are_samples_of(
-    kept_with(kept, rows.size + more.size, new_times.size - times.size),
-    rows + more,
-    shape,
-    new_times,
-    new_rails,
-  )
 }
 
 proof fn sound_rows_join(rows: [List<u8>], more: [List<u8>], shape: Shape) {
@@ -159,9 +118,6 @@ pub proof fn rest_is_steady(
   require are_sound(before + rows[..1], shape)
   claim before + rows[..1] + rows[1..] == before + rows and are_sound(before + rows, shape)
   claim is_steady(before + rows, before.size, before.size + rows.size - 1, shape, floors)
-
-  prove every i in 0..before.size { (before + rows[..1])[i] == before[i] }
-  prove (before + rows[..1])[before.size] == rows[0]
 
   sound_rows_join(before, rows, shape)
 }

@@ -49,11 +49,7 @@ pub proof fn cell_count(line: [u8]) {
   claim line.parts(',').size == commas_before(line, line.size) + 1
 
   first = line.find_or_end(',')
-  no_commas_between(line, 0, first)
-  if first < line.size {
-    cell_count(line[first + 1..])
-    commas_after(line, first + 1, line.size)
-  }
+  if first < line.size { cell_count(line[first + 1..]) }
 }
 
 proof fn cell_is_part(line: [u8], position: Int, start: Int, end: Int) {
@@ -62,12 +58,9 @@ proof fn cell_is_part(line: [u8], position: Int, start: Int, end: Int) {
   claim line.parts(',').get(position) == line[start..end]
 
   first = line.find_or_end(',')
-  no_commas_between(line, 0, first)
   if start > 0 {
     commas_after(line, first + 1, start)
     cell_is_part(line[first + 1..], position - 1, start - first - 1, end - first - 1)
-  } else {
-    prove first == end
   }
 }
 
@@ -92,7 +85,6 @@ pub proof fn spelled_number(line: [u8], position: Int, at: Spelling) {
     }
 
   cell_is_part(line, position, at.cell_start, at.cell_end)
-  prove line[at.cell_start..at.cell_end].trim() == line[at.sign..at.end]
 }
 
 // The digit that stands for this power of ten, with zeros in front of the number.
@@ -119,7 +111,5 @@ pub proof fn value_by_limbs(digits: [u8]) {
   if digits.size > 0 {
     front = digits[..digits.size - 1]
     value_by_limbs(front)
-    prove every power in 1..16 { digit_at(digits, power) == digit_at(front, power - 1) }
-    prove digit_at(front, 15) == 0
   }
 }

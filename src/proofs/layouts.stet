@@ -182,14 +182,6 @@ proof fn limb_is_read(
     }
 
   claim -9999 <= layout.limb(row, limbs[k]) <= 9999
-
-  digits = row[at.start..at.end]
-  first = 4 * limbs[k]
-  sign = if is_negative { -1 } else { 1 }
-  prove layout.term(row, first) == sign * 10 * digit_at(digits, 4 * k + 3)
-  prove layout.term(row, first + 1) == sign * digit_at(digits, 4 * k + 2)
-  prove layout.term(row, first + 2) == sign * 10 * digit_at(digits, 4 * k + 1)
-  prove layout.term(row, first + 3) == sign * digit_at(digits, 4 * k)
 }
 
 spec fn Layout.reads_field(self, row: [u8], field: Field) -> Bool {
@@ -205,12 +197,8 @@ proof fn field_is_read(layout: Layout, row: [u8], field: Field, at: Spelling) {
 
   line = row[..layout.line().size]
   prove every i in 0..line.size { min(line[i], '0') == layout.line()[i] }
-  same_commas(line, layout.line(), at.cell_start)
-  prove are_digits(row, at.start, at.end)
-  prove is_spelled(line, at) and is_cell(line, field.cell, at.cell_start, at.cell_end)
   format.spelled_number(line, field.cell, at)
   digits = row[at.start..at.end]
-  prove line[at.start..at.end] == digits
   format.value_by_limbs(digits)
   is_negative = layout.line()[at.sign] == '-'
   prove every k, limb in field.limbs {
@@ -247,8 +235,6 @@ pub proof fn fitting_row_is_read(
 
   row = text[start..start + window]
   line = row[..layout.line().size]
-  prove layout.fixes_punctuation()
-  prove every i in 0..line.size + 1 { min(row[i], '0') == layout.low[i] }
   prove is_line(text, start, start + layout.row_size())
   prove line == text[start..start + layout.row_size() - 1]
   same_commas(line, layout.line(), line.size)
@@ -261,14 +247,6 @@ pub proof fn fitting_row_is_read(
       field_is_read(layout, row, field, at)
     }
   }
-
-  prove every r, position in shape.positions {
-    number_in(line, position) is some(voltage) and format.is_voltage(voltage)
-  } by {
-    prove layout.reads_field(row, fields[r + 1])
-  }
-
-  prove layout.reads_field(row, fields[0])
 }
 
 // Whether `after` only differs in that more bytes have to be digits, and in these limbs.
@@ -286,10 +264,6 @@ proof fn field_is_kept(before: Layout, after: Layout, limbs: [LimbIndex], field:
   require before.has_field(field), after.grew_from(before, limbs)
   require every limb in field.limbs { not limbs.has(limb) }
   claim after.has_field(field)
-
-  prove every at: Spelling {
-    if before.has_field_at(field, at) { after.has_field_at(field, at) }
-  }
 }
 
 proof fn wider_field_is_kept(layout: Layout, before: Field, after: Field) {
@@ -298,8 +272,4 @@ proof fn wider_field_is_kept(layout: Layout, before: Field, after: Field) {
     before.limbs.is_prefix_of(after.limbs)
   require every k in before.limbs.size..after.limbs.size { layout.is_unused(after.limbs[k]) }
   claim layout.has_field(after)
-
-  prove every at: Spelling {
-    if layout.has_field_at(before, at) { layout.has_field_at(after, at) }
-  }
 }

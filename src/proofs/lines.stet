@@ -16,15 +16,7 @@ pub proof fn rows_split(text: [u8], at: Int) {
   if 0 < at < text.size {
     prove text == text[..at - 1] + ['\n'] + text[at..]
       and text[..at] == text[..at - 1] + ['\n'] + []
-    rows_join(text[..at - 1], text[at..])
-    rows_join(text[..at - 1], [])
   }
-}
-
-proof fn rows_join(a: [u8], b: [u8]) {
-  claim rows_in(a + ['\n'] + b) == rows_in(a) + rows_in(b)
-
-  parts_join(a, '\n', b)
 }
 
 // The rows of a stretch of lines follow those before it.
@@ -45,21 +37,12 @@ pub proof fn one_more_line(text: [u8], start: Int, end: Int) {
   line = text[start..end]
   rows_extend(text, start, min(end + 1, text.size))
   parts_one(line, '\n')
-  prove rows_in(line) == if line.trim().size > 0 { [line] } else { [] }
-  if end < text.size {
-    prove text[start..end + 1] == line + ['\n'] + []
-    rows_join(line, [])
-    no_rows()
-  }
+  if end < text.size { prove text[start..end + 1] == line + ['\n'] + [] }
 }
 
 pub proof fn row_is_not_blank(line: [u8]) {
   require number_in(line, 0) is not none
   claim line.trim().size > 0
-
-  cell = line[..line.find_or_end(',')]
-  prove cell.trim().size > 0
-  prove any i in 0..cell.size { not is_space(line[i]) }
 }
 
 // A stretch of whole lines, each of which is a row, has just those rows.
@@ -74,11 +57,8 @@ pub proof fn lines_are_rows(text: [u8], starts: [Int], rows: [List<u8>], shape: 
   decreases count
   claim is_break(text, starts[count]) and rows_in(text[..starts[count]]) == rows[..count]
 
-  if count == 0 {
-    no_rows()
-  } else {
+  if count > 0 {
     lines_are_rows(text, starts, rows, shape, count - 1)
-    prove is_line(text, starts[count - 1], starts[count])
     row_is_not_blank(rows[count - 1])
     one_more_line(text, starts[count - 1], starts[count] - 1)
   }
@@ -90,6 +70,4 @@ pub proof fn damage_stays(before: [List<u8>], text: [u8], at: Int, shape: Shape)
   claim not are_sound(before + rows_in(text), shape)
 
   rows_split(text, at)
-  (part, whole) = (before + rows_in(text[..at]), before + rows_in(text))
-  prove part.size <= whole.size and every i in 0..part.size { part[i] == whole[i] }
 }

@@ -53,26 +53,6 @@ proof fn digits_are_placed(layout: Layout, field: Field, k: Int, byte: Int) {
   require layout.has_field(field), 0 <= k < field.limbs.size, layout.gathers(field.limbs[k], byte)
   claim (byte < layout.line().find_or_end(',')) == (field.cell == 0)
   claim every j in 0..field.limbs.size { j == k or not layout.gathers(field.limbs[j], byte) }
-
-  every_spelling_places(layout, field, k, byte)
-}
-
-proof fn every_spelling_places(layout: Layout, field: Field, k: Int, byte: Int) {
-  require 0 <= k < field.limbs.size, layout.gathers(field.limbs[k], byte)
-  claim every at: Spelling {
-    if layout.has_field_at(field, at) {
-      (byte < layout.line().find_or_end(',')) == (field.cell == 0)
-        and every j in 0..field.limbs.size { j == k or not layout.gathers(field.limbs[j], byte) }
-    }
-  } by {
-    prove every j in 0..field.limbs.size {
-      if layout.gathers(field.limbs[j], byte) {
-        at.start <= byte < at.end and 4 * j <= at.end - 1 - byte < 4 * j + 4
-      }
-    }
-
-    prove (at.cell_start == 0) == (field.cell == 0)
-  }
 }
 
 pub proof fn pinned_row_is_read(
@@ -99,13 +79,7 @@ pub proof fn pinned_row_is_read(
   }
 
   high = fields[0].limbs[2..]
-  prove every limb in high { usual.limb(row, limb) == usual.limb(first, limb) } by {
-    prove every place in 4 * limb..4 * limb + 4 {
-      usual.term(row, place) == usual.term(first, place)
-    } by {
-      prove usual.weights[place] == 0 or usual.gathers(limb, usual.positions[place] % window)
-    }
-  }
+  prove every limb in high { usual.limb(row, limb) == usual.limb(first, limb) }
 
   prove every f, field in fields {
     every k, limb in field.limbs {
@@ -114,7 +88,6 @@ pub proof fn pinned_row_is_read(
       }
     }
   } by {
-    prove f == 0 or fields[(f - 1) + 1].cell > 0
     prove every byte in 0..window {
       every j in 2..fields[0].limbs.size {
         if usual.gathers(limb, byte) and usual.gathers(fields[0].limbs[j], byte) { false }
@@ -147,11 +120,5 @@ proof fn limb_is_unpinned(
 
   prove every place in 4 * limb..4 * limb + 4 {
     pinned.value_term(pinned.values_in(row), place) == usual.term(row, place)
-  } by {
-    if usual.weights[place] != 0 {
-      at = usual.positions[place] % window
-      prove usual.gathers(limb, at)
-      prove pinned.values_in(row)[at] == row[at] - '0'
-    }
   }
 }

@@ -53,11 +53,6 @@ proof fn low_stretch_is_whole(rail: Thinned, floor: Int, start: Int, size: Int) 
   claim rail.is_whole(start, size)
 
   if size > 1 { low_stretch_is_whole(rail, floor, start, size - 1) }
-  last = start + size - 1
-  prove last < rail.kept.size and rail.kept[last] == rail.kept[start] + size - 1
-  prove rail.all_samples[rail.kept[last]] < floor
-  prove last == 0 or rail.kept[last - 1] == rail.kept[last] - 1
-  prove last + 1 == rail.kept.size or rail.kept[last + 1] == rail.kept[last] + 1
 }
 
 proof fn low_sample_is_kept(rail: Thinned, floor: Int, at: Int, last: Int) {
@@ -96,8 +91,6 @@ proof fn same_window(rail: Thinned, floor: Int, limit: brownout.Limit, start: In
   prove every k in from..to {
     rail.samples[k] == rail.all_samples[k + shift] and rail.times[k] == rail.all_times[k + shift]
   }
-
-  prove every i in from + shift..to + shift { rail.all_samples[i] == rail.samples[i - shift] }
 }
 
 proof fn same_brownouts(rail: Thinned, limits: Rail, floor: Int) {
@@ -138,7 +131,6 @@ proof fn same_brownouts(rail: Thinned, limits: Rail, floor: Int) {
   } by {
     low_sample_is_kept(rail, floor, start, rail.kept.size - 1)
     first = rail.kept.find(start) else 0
-    low_stretch_is_whole(rail, floor, first, end - start)
     same_window(rail, floor, limits.brownout, first, end - start)
   }
 }
@@ -203,11 +195,6 @@ spec fn thinned(capture: Capture, r: Int) -> Thinned {
   }
 }
 
-proof fn rail_is_thinned(design: Design, capture: Capture, r: Int) {
-  require 0 <= r < design.rails.size, has_safe_floors(design, capture), capture.times.size > 0
-  claim thinned(capture, r).is_valid(max(design.rails[r].threshold, design.rails[r].brownout.level))
-}
-
 proof fn same_rail(design: Design, capture: Capture, r: Int) {
   require 0 <= r < design.rails.size, has_safe_floors(design, capture), capture.times.size > 0
   claim thinned(capture, r).starts_alike(design.rails[r])
@@ -227,7 +214,6 @@ proof fn same_rail(design: Design, capture: Capture, r: Int) {
 
   (rail, limits) = (thinned(capture, r), design.rails[r])
   floor = max(limits.threshold, limits.brownout.level)
-  rail_is_thinned(design, capture, r)
   same_crossing(rail, limits, floor)
   same_start(rail, limits)
   same_brownouts(rail, limits, floor)
@@ -250,20 +236,6 @@ proof fn same_order(design: Design, capture: Capture, order: Order) {
 
   same_rail(design, capture, order.earlier)
   same_rail(design, capture, order.later)
-  order_by_crossings(design, capture.rails, order)
-  order_by_crossings(design, format.rails_in(capture.rows, capture.shape), order)
-}
-
-proof fn order_by_crossings(design: Design, rails: [List<Millivolts>], order: Order) {
-  require rails.size == design.rails.size, order.earlier < rails.size, order.later < rails.size
-  require rails[order.earlier].size == rails[order.later].size
-  claim order_passes(design, rails, order)
-    == if crossing_of(rails[order.later], design.rails[order.later]) is some(later) {
-      crossing_of(rails[order.earlier], design.rails[order.earlier]) is some(earlier)
-        and earlier < later
-    } else {
-      true
-    }
 }
 
 // The samples that are kept have just the violations that all of the rows do.

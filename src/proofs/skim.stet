@@ -75,7 +75,6 @@ proof fn row_is_settled(
       + limb_in(text, pinned, row_size, row, 0)
 
   (bytes, line) = (window_of(text, row_size, row), line_of(text, row_size, row))
-  prove pinned.accepts(bytes)
   layouts.pinned_row_is_read(
     pinned, usual, first, bytes, table.fields, table.shape, table.limb_count,
   )
@@ -87,16 +86,6 @@ proof fn row_is_settled(
     table.shape,
     table.limb_count,
   )
-  prove is_row(line, table.shape)
-  prove every r in 0..floors.size {
-    format.voltage_in(line, table.shape.positions[r]) >= floors[r]
-  } by {
-    field = table.fields[r + 1]
-    prove every limb in field.limbs { lowest[limb] <= usual.limb(bytes, limb) }
-    prove format.number_in(line, field.cell) == field.number(limb => usual.limb(bytes, limb))
-  }
-
-  prove format.number_in(line, 0) == table.fields[0].number(limb => usual.limb(bytes, limb))
 }
 
 pub spec fn lines_of(text: [u8], row_size: Int, count: Int) -> List<List<u8>> {
@@ -124,7 +113,6 @@ pub proof fn skimmed_rows(
   claim capture.is_steady(lines_of(text, row_size, count), 0, count - 1, shape, floors)
 
   rows = lines_of(text, row_size, count)
-  prove is_settled_row(text, usual, row_size, count - 1, shape, floors)
   format.lines_are_rows(
     text,
     range_list(0, count + 1).map(row => row * row_size),
