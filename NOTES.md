@@ -17,6 +17,8 @@ SPEC.md leaves these open. Each has the answer that the program gives today.
 5. A capture never passes if a rail came up before, or without, one that has to precede it.
 6. A run never passes if one of its captures couldn't be read, or if it has none.
 7. Every row is checked for damage, and leaving out a settled row never changes a violation. A new kind of check that looks at settled rows, such as for overshoot, has to change `Rail.floor` or stop passing it to the reader.
+8. Each violation is listed once, with its own rail, time and measured values.
+9. A capture's times and voltages are the ones in its file. A file that's seen to change while it's read is read again, so that two versions aren't mixed.
 
 ## Other rules that a user would notice
 - Violations are listed by file name, and then by time. A ramp's is dated at the start of the ramp or step, a brownout at its first low sample, a wrong order at the early rail's crossing, and a rail that never crosses at its first highest sample.

@@ -48,17 +48,37 @@ One table has the two searches on segments that are already split, and the other
 A figure is what one core takes for the whole run. The run is timed in batches that fit in the processor's cache, on all cores at once, and the batches' times are added up. To time with the other cores idle, set `STET_CORES=1`. For 2,000 of those captures, `time` takes about 0.7 s and 14 MB, and most of that time is spent repeating the searches.
 
 ## What's proved
-For every input:
+These hold for every input. [src/format.stet](src/format.stet) says what a capture's text means, and the spec functions in [src/violations.stet](src/violations.stet) say what counts as a violation.
+
+**Reading a capture**, if its file doesn't change meanwhile:
+- Each time and voltage is the number in the file, under the rail's own column. That covers the vector decoder, the rows that are skimmed, the path that reads eight digits at a time and the careful reader, wherever the file's pieces end.
+- A damaged file is always refused, even if the damage is among settled rows. An undamaged one is only refused if opening or reading it fails.
+- Where every rail stays at or above both its threshold and its brownout level, `check` may keep only the first and the last row of a stretch. No other row is left out, and leaving those out changes no violation.
+
+**Checking it**, over all of the file's rows:
+- Each brownout, wrong order, bad ramp and missing crossing is in the capture's list exactly once, with its own rail, time and measured values. Nothing else is, and the list is in order of time. Of a ramp's steep steps, only the first counts.
+- A capture passes exactly when every rail has a crossing, an allowed ramp and no brownout, and no rail comes up before, with or without one that it has to follow.
 - Bisection and the linear scan return the same index on any monotone segment, rising or falling, and bisection is only ever given such a segment.
 - The crossing that's found is the first sample at or above the threshold, in its segment and in the whole capture.
-- The brownout search returns exactly the stretches that the table above describes, each once.
 - Slopes are compared with their limits exactly, and never overflow, for any 64-bit times and 32-bit voltages. Rounding one up or down to a whole number is exact too.
-- The rows that the reader keeps of a capture have no violations exactly when every rail has a crossing, an allowed ramp and no brownout, and no rail comes up before, with or without one that it has to follow.
+
+**The run:**
+- `check` only exits with 0 if the folder has `.csv` files, and every one of them was read and passed. If one couldn't be read, it exits with 2.
+- If every capture passes, it does exit with 0, unless its output couldn't be written.
+- If a file is seen to change while it's read, nothing from that attempt is used. The result is from reading it again, whole.
 - No specification or capture can crash the code that parses and checks it, short of running out of memory.
 
+## Where the proofs stop
+- They start from the rails and orders that were parsed from the specification, and end at each capture's list of violations and at the exit code.
+- They're about runs that finish. That the reader always gets to the end of a file isn't proved.
+- They rely on Stet's compiler and library, including that captures which are checked on several cores give what a plain loop would.
+- A change to a file is seen by its size and its modification time, so a rewrite that keeps both is missed.
+
 ## What's only tested
-- That the specification and the captures are read as the right values. The fast reader of captures is compared with a careful one on generated and damaged input, and that with a plain model.
-- That leaving rows out changes no violation. Where every rail stays at or above both its threshold and its brownout level, `check` tests each row but keeps only the first and the last of a stretch.
-- Which violations a failing capture lists, and their times, values and wording. The whole report is compared with a plain model on generated captures.
+- That the specification is read as the right values.
+- The wording of the report, and its order from one capture to the next. A capture's whole report is compared with a plain model on generated captures.
+- The line number and the reason that are given for a damaged file.
+- That a change to a file is seen. A test rewrites a capture, and another finishes one, before each of the tool's file operations in turn.
+- That ordinary rows do take the fast paths, and that most settled rows are left out. Only the speed depends on those.
 - That each segment is as long as it can be, whether it's split alone or in a block of 64 samples.
-- Listing the folder, the summary, the exit codes and the `time` command. A script runs both commands on 5,001 captures, one of which has two million rows.
+- The summary's text and the `time` command. A script runs both commands on 5,001 captures, one of which has two million rows.
