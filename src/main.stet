@@ -26,6 +26,7 @@ type Outcome = passed | failed(report: Text) | unreadable(message: Text)
 // A small run has smaller batches, so that it still keeps every core busy.
 fn batches(names: [Text]) -> List<[Text]> {
   claim result.flat_map(batch => batch) == names
+  claim result.sum(batch => batch.size) == names.size
 
   names.chunks((names.size / (4 * cores.count())).clamp(1, largest_batch)).list()
 }
@@ -138,7 +139,6 @@ fn check_run(design: Design, folder: Path, names: [Text]) -> Tally {
   }
 
   parts = batches(names)
-  prove parts.sum(batch => batch.size) == names.size
   prove every name in names {
     any batch in parts { batch.has(name) }
   }
