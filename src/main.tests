@@ -65,6 +65,22 @@ test "each kind of violation has its rail, its time and what was measured" with 
   })
 }
 
+test "a rail that collapses between its threshold and a higher brownout level fails"
+    with scenarios {
+  with_tool(() => {
+    write_file("rails", board.replace("brownout_level 800", "brownout_level 950"))
+    write_file("run/a.csv", csv("0,0,0 500,900,0 600,0,0 1100,0,3300 9000,1000,3300"))
+
+    // This one is just slow to get from one level to the other.
+    write_file("run/b.csv", csv(good_rows))
+    expect run_command("check rails run") == CommandResult {
+      exit_code: 1,
+      stdout: "a.csv: CORE at 600 us: brownout: below 900 mV for 8400 us, lowest 0 mV, limit 50 us\n",
+      stderr: "2 captures: 1 passed, 1 failed, 0 unreadable\n",
+    }
+  })
+}
+
 test "a capture that can't be read fails the run, and the rest are still checked" with scenarios {
   with_tool(() => {
     write_file("run/a.csv", csv("0,0,0 500,9"))
