@@ -53,6 +53,18 @@ spec fn order_passes(design: Design, rails: [List<Millivolts>], order: Order) ->
   }
 }
 
+// Whether a rail that has been up, by either of its levels, then spends the brownout duration below
+// both. This doesn't use the rule for brownouts, so that it guards against letting too much off.
+spec fn collapses(times: [Microseconds], samples: [Millivolts], rail: Rail) -> Bool {
+  lower = min(rail.threshold, rail.brownout.level)
+  times.size == samples.size and any start in 1..samples.size {
+    samples[start - 1] >= lower and any end in start + 1..samples.size + 1 {
+      (every i in start..end { samples[i] < lower })
+        and times[min(end, times.size - 1)] - times[start] >= rail.brownout.min_duration
+    }
+  }
+}
+
 // The verdict on a whole capture. It's stated apart from the violations, as a check on those.
 pub spec fn passes(design: Design, times: [Microseconds], rails: [List<Millivolts>]) -> Bool {
   require rails.size == design.rails.size, every samples in rails { samples.size == times.size }
@@ -204,6 +216,11 @@ pub fn find(design: Design, capture: Capture) -> List<Violation> {
   require capture.rails.size == design.rails.size, capture.times.size > 0
   proved require has_safe_floors(design, capture)
   claim are_violations_in(design, capture.rows, capture.shape, result)
+  claim if result.is_empty() {
+    every r, samples in format.rails_in(capture.rows, capture.shape) {
+      not collapses(format.times_in(capture.rows), samples, design.rails[r])
+    }
+  }
 
   proof nothing_is_lost(design, capture)
   find_in_samples(design, capture)
