@@ -3,7 +3,7 @@
 ## Open questions
 SPEC.md leaves these open. Each has the answer that the program gives today.
 
-1. **Does the time before power-on count as a brownout?** Read literally, it would, and every capture would fail. So one stretch below the level is left out: the one that a capture starts in, provided that the rail then reaches the level. A power-off at the end of a capture does count.
+1. **Does the time before power-on count as a brownout?** Read literally, it would, and every capture would fail. So one stretch below the level is left out: the one that a capture starts in, provided that the rail then reaches the level. If it crosses a lower threshold on the way, it's on from then, and a sag below that threshold counts. A power-off at the end of a capture does count.
 2. **How long does a sag last between samples?** It runs from the first sample below the level to the first one that's back at or above it, or to the last sample if the rail never recovers. SPEC.md says both "longer than allowed" and "at least the minimum duration". A sag of exactly that duration is reported.
 3. **What is a ramp's slope measured over?** From the last sample at or below the rail's `ramp_from` level to its crossing, as datasheets do. Noise cuts a ramp into tiny segments, whose own slopes would fail every real capture. A mean can hide a jump, so a rail may also limit the slope between neighboring samples of its ramp.
 4. **Are two rails that cross in the same sample in order?** No, since the capture can't show which was first.
@@ -19,6 +19,7 @@ SPEC.md leaves these open. Each has the answer that the program gives today.
 7. Every row is checked for damage, and leaving out a settled row never changes a violation. A new kind of check that looks at settled rows, such as for overshoot, has to change `Rail.floor` or stop passing it to the reader.
 8. Each violation is listed once, with its own rail, time and measured values.
 9. A capture's times and voltages are the ones in its file. A file that's seen to change while it's read is read again, so that two versions aren't mixed.
+10. A capture never passes if a rail has been up, by its threshold or its brownout level, and then stays below both for the minimum duration.
 
 ## Other rules that a user would notice
 - Violations are listed by file name, and then by time. A ramp's is dated at the start of the ramp or step, a brownout at its first low sample, a wrong order at the early rail's crossing, and a rail that never crosses at its first highest sample.

@@ -27,6 +27,8 @@ On four cores, 10,000 captures of 6 rails and 10,000 rows (3 GB, already cached)
 | `max_step_slope 30000 mV/ms` | A limit on the slope between neighboring samples of the ramp. Leave room for noise. |
 | `brownout_level 760 mV`, `brownout_duration 50 us` | Staying below the level for at least this long is a brownout. It lasts from the first low sample to the first that has recovered, or else to the end of the capture. The time before the rail first reaches the level doesn't count, unless it never does. |
 
+If `brownout_level` is above `threshold`, the threshold stands in for it from the crossing until the rail first reaches the level. So a rail that crosses and then collapses has a brownout, which is reported as below its threshold.
+
 `order A B C` says that A has to cross in an earlier sample than B, and B than C. There may be any number of these lines.
 
 ## Captures
@@ -58,6 +60,7 @@ These hold for every input. [src/format.stet](src/format.stet) says what a captu
 **Checking it**, over all of the file's rows:
 - Each brownout, wrong order, bad ramp and missing crossing is in the capture's list exactly once, with its own rail, time and measured values. Nothing else is, and the list is in order of time. Of a ramp's steep steps, only the first counts.
 - A capture passes exactly when every rail has a crossing, an allowed ramp and no brownout, and no rail comes up before, with or without one that it has to follow.
+- A capture never passes if a rail reaches its threshold or its brownout level, and then stays below both for the brownout duration.
 - Bisection and the linear scan return the same index on any monotone segment, rising or falling, and bisection is only ever given such a segment.
 - The crossing that's found is the first sample at or above the threshold, in its segment and in the whole capture.
 - Slopes are compared with their limits exactly, and never overflow, for any 64-bit times and 32-bit voltages. Rounding one up or down to a whole number is exact too.

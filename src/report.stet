@@ -20,8 +20,8 @@ pub fn line(design: Design, file_name: Str, violation: Violation) -> Text {
       when: Text = if earlier_time is some(time) { "crosses at {time} us" } else { "never crosses" }
       "out of order: crosses with {voltage} mV, but must follow {other}, which {when}"
     }
-    :brownout(duration, lowest, has_recovered) => {
-      (level, limit) = (rail.brownout.level, rail.brownout.min_duration)
+    :brownout(level, duration, lowest, has_recovered) => {
+      limit = rail.brownout.min_duration
       ending = if has_recovered { "" } else { " until the capture ends" }
       "brownout: below {level} mV for {duration} us{ending}, lowest {lowest} mV, limit {limit} us"
     }

@@ -82,6 +82,15 @@ fn measure(times: [Int], volts: [Int], from: Int, to: Int) -> (Int, Int, Text) {
 
 fn brownout_lines(times: [Int], volts: [Int], limits: Limits) -> List<Text> {
   (level, limit) = (limits.brownout_level, limits.brownout_duration)
+  var lines = sag_lines(times, volts, level, limit)
+  if limits.threshold() < level and volts.find_where(v => v >= level) is some(up) {
+    lines += sag_lines(times[..up + 1], volts[..up + 1], limits.threshold(), limit)
+  }
+
+  lines
+}
+
+fn sag_lines(times: [Int], volts: [Int], level: Int, limit: Int) -> List<Text> {
   var lines = List<Text>()
   for start in 0..volts.size {
     if volts[start] >= level or (start > 0 and volts[start - 1] < level) { continue }

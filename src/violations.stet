@@ -1,9 +1,9 @@
 // Applies all of a design's rules to one capture.
 must not panic
 
-part proofs/settled
+part proofs/collapse, proofs/settled
 
-import ./brownout
+import ./brownout { Limit }
 import ./capture { Capture, is_increasing }
 import ./design { Design, Order, Rail }
 import ./format { Shape }
@@ -16,7 +16,7 @@ pub type Kind =
   | never_up(highest: Millivolts)
   | bad_ramp(ramp.Fault)
   | out_of_order(voltage: Millivolts, earlier_rail: Size, earlier_time: Microseconds?)
-  | brownout(duration: i128, lowest: Millivolts, has_recovered: Bool)
+  | brownout(level: Millivolts, duration: i128, lowest: Millivolts, has_recovered: Bool)
 
 pub data Violation { rail: Size, time: Microseconds, kind: Kind }
 
@@ -24,18 +24,32 @@ spec fn crossing_of(samples: [Millivolts], rail: Rail) -> Int? {
   samples.find_where(sample => sample >= rail.threshold)
 }
 
-spec fn has_no_brownout(times: [Microseconds], samples: [Millivolts], rail: Rail) -> Bool {
+// A rail may cross its threshold on the way to a higher brownout level. It's on by then, so until
+// it gets there, it mustn't sag below its threshold. This is how many samples that covers. A rail
+// that never gets there has one long brownout anyway.
+spec fn climb_size(samples: [Millivolts], rail: Rail) -> Int {
+  claim 0 <= result <= samples.size
+
+  if rail.threshold >= rail.brownout.level { return 0 }
+  at = samples.find_where(sample => sample >= rail.brownout.level) else return 0
+  at + 1
+}
+
+spec fn climb_limit(rail: Rail) -> Limit { Limit { ..rail.brownout, level: rail.threshold } }
+
+spec fn has_no_brownout(times: [Microseconds], samples: [Millivolts], limit: Limit) -> Bool {
   every start in 0..samples.size {
-    every end in 0..samples.size + 1 {
-      not brownout.is_brownout(times, samples, rail.brownout, start, end)
-    }
+    every end in 0..samples.size + 1 { not brownout.is_brownout(times, samples, limit, start, end) }
   }
 }
 
 spec fn rail_passes(times: [Microseconds], samples: [Millivolts], rail: Rail) -> Bool {
-  crossing_of(samples, rail) is some(at)
+  climb = climb_size(samples, rail)
+  times.size == samples.size
+    and crossing_of(samples, rail) is some(at)
     and ramp.is_allowed(times, samples, rail, at)
-    and has_no_brownout(times, samples, rail)
+    and has_no_brownout(times[..climb], samples[..climb], climb_limit(rail))
+    and has_no_brownout(times, samples, rail.brownout)
 }
 
 // Whenever the later rail is up, the earlier one has already been up. This doesn't mention
@@ -73,17 +87,20 @@ pub spec fn passes(design: Design, times: [Microseconds], rails: [List<Millivolt
     and every order in design.orders { order_passes(design, rails, order) }
 }
 
-// Whether the violation gives a window's first time, its duration and its lowest sample.
+// Whether the violation gives the level, and a window's first time, its duration and its lowest
+// sample.
 spec fn describes_sag(
   times: [Microseconds],
   samples: [Millivolts],
+  level: Millivolts,
   start: Int,
   end: Int,
   violation: Violation,
 ) -> Bool {
   times.size == samples.size
     and 0 <= start < end <= samples.size
-    and violation.kind is :brownout(duration, lowest, has_recovered)
+    and violation.kind is :brownout(shown_level, duration, lowest, has_recovered)
+    and shown_level == level
     and violation.time == times[start]
     and duration == times[min(end, times.size - 1)] - times[start]
     and has_recovered == (end < samples.size)
@@ -94,13 +111,13 @@ spec fn describes_sag(
 spec fn is_brownout_of(
   times: [Microseconds],
   samples: [Millivolts],
-  rail: Rail,
+  limit: Limit,
   violation: Violation,
 ) -> Bool {
   any start in 0..samples.size {
     any end in 0..samples.size + 1 {
-      brownout.is_brownout(times, samples, rail.brownout, start, end)
-        and describes_sag(times, samples, start, end, violation)
+      brownout.is_brownout(times, samples, limit, start, end)
+        and describes_sag(times, samples, limit.level, start, end, violation)
     }
   }
 }
@@ -140,8 +157,11 @@ spec fn is_own(
 
   claim if result { violation.kind is not :out_of_order(_, _, _) }
 
+  if times.size != samples.size { return false }
+  climb = climb_size(samples, rail)
   is_bad_start_of(times, samples, rail, violation)
-    or is_brownout_of(times, samples, rail, violation)
+    or is_brownout_of(times[..climb], samples[..climb], climb_limit(rail), violation)
+    or is_brownout_of(times, samples, rail.brownout, violation)
 }
 
 // Whether it gives the crossing of a rail that didn't wait for another, and that one's time if any.
@@ -216,10 +236,10 @@ pub fn find(design: Design, capture: Capture) -> List<Violation> {
   require capture.rails.size == design.rails.size, capture.times.size > 0
   proved require has_safe_floors(design, capture)
   claim are_violations_in(design, capture.rows, capture.shape, result)
-  claim if result.is_empty() {
-    every r, samples in format.rails_in(capture.rows, capture.shape) {
-      not collapses(format.times_in(capture.rows), samples, design.rails[r])
-    }
+  claim every r, samples in format.rails_in(capture.rows, capture.shape) {
+    if collapses(format.times_in(capture.rows), samples, design.rails[r]) { result.size > 0 }
+  } by {
+    collapse_fails(format.times_in(capture.rows), samples, design.rails[r])
   }
 
   proof nothing_is_lost(design, capture)
@@ -287,8 +307,18 @@ fn check_rail(
       == Int(violation.rail == position and is_own(times, samples, rail, violation))
   }
 
+  climb = find_climb_size(samples, rail)
+  on_climb = Limit { ..rail.brownout, level: rail.threshold }
   check_start(times, samples, rail, position, crossing)
-    + check_brownouts(times, samples, rail, position)
+    + check_brownouts(times[..climb], samples[..climb], on_climb, position)
+    + check_brownouts(times, samples, rail.brownout, position)
+}
+
+simd fn find_climb_size(samples: [Millivolts], rail: Rail) -> Size {
+  claim result == climb_size(samples, rail)
+
+  if rail.threshold >= rail.brownout.level { return 0 }
+  if search.scan(samples, rail.brownout.level) is some(at) { at + 1 } else { 0 }
 }
 
 fn check_start(
@@ -335,19 +365,19 @@ fn check_start(
 fn check_brownouts(
   times: [Microseconds],
   samples: [Millivolts],
-  rail: Rail,
+  limit: Limit,
   position: Size,
 ) -> List<Violation> {
   require times.size == samples.size
   proved require is_increasing(times)
-  claim result.is_empty() == has_no_brownout(times, samples, rail)
+  claim result.is_empty() == has_no_brownout(times, samples, limit)
   claim every violation: Violation {
     result.count_of(violation)
-      == Int(violation.rail == position and is_brownout_of(times, samples, rail, violation))
+      == Int(violation.rail == position and is_brownout_of(times, samples, limit, violation))
   }
 
   var found = List<Violation>()
-  windows = brownout.find(times, samples, rail.brownout)
+  windows = brownout.find(times, samples, limit)
   prove every j in 0..windows.size {
     every i in 0..j { windows[i].start < windows[j].start }
   }
@@ -356,12 +386,12 @@ fn check_brownouts(
     invariant found.size == done and every violation: Violation {
       found.count_of(violation) == Int(
         violation.rail == position and any k in 0..done {
-          describes_sag(times, samples, windows[k].start, windows[k].end, violation)
+          describes_sag(times, samples, limit.level, windows[k].start, windows[k].end, violation)
         }
       )
     }
 
-    found.push(describe_sag(times, samples, position, window))
+    found.push(describe_sag(times, samples, limit.level, position, window))
   }
 
   found
@@ -370,6 +400,7 @@ fn check_brownouts(
 fn describe_sag(
   times: [Microseconds],
   samples: [Millivolts],
+  level: Millivolts,
   position: Size,
   window: brownout.Window,
 ) -> Violation {
@@ -377,11 +408,11 @@ fn describe_sag(
   claim every violation: Violation {
     (violation == result)
       == (violation.rail == position
-        and describes_sag(times, samples, window.start, window.end, violation))
+        and describes_sag(times, samples, level, window.start, window.end, violation))
   }
 
   lowest = samples[window.start..window.end].min() else never
-  kind = Kind.brownout(window.duration(times), lowest, window.end < samples.size)
+  kind = Kind.brownout(level, window.duration(times), lowest, window.end < samples.size)
   Violation { rail: position, time: times[window.start], kind }
 }
 

@@ -8,8 +8,13 @@ const settings = """
   """
 
 // Checks two rails, of which A has to come up before B. Their samples are 10 us apart.
-fn violations_of(a: [Int], b: [Int], orders: Str = "order A B") -> List<Violation> {
-  board = design.parse("rail A\n{settings}\nrail B\n{settings}\n{orders}")
+fn violations_of(
+  a: [Int],
+  b: [Int],
+  orders: Str = "order A B",
+  limits: Str = settings,
+) -> List<Violation> {
+  board = design.parse("rail A\n{limits}\nrail B\n{limits}\n{orders}")
   rows = List.filled_by(a.size, i => "{i * 10},{a[i]},{b[i]}\n").join("")
   find(board, capture.parse("time_us,A,B\n{rows}", ["A", "B"]))
 }
@@ -42,7 +47,24 @@ test "a rail that never comes up is reported, and so is one that didn't wait for
 
 test "violations are listed by time, with what was measured" {
   expect violations_of([0, 900, 900, 900, 700, 600, 650], [0, 0, 900, 500, 799, 800, 900]) == [
-    Violation { rail: 1, time: 30, kind: :brownout(20, 500, true) },
-    Violation { rail: 0, time: 40, kind: :brownout(20, 600, false) },
+    Violation { rail: 1, time: 30, kind: :brownout(800, 20, 500, true) },
+    Violation { rail: 0, time: 40, kind: :brownout(800, 20, 600, false) },
   ]
+}
+
+// Checks a rail whose threshold is 900 mV, and whose brownout level is 950 mV.
+fn kinds_under_high_level(samples: [Int]) -> List<Kind> {
+  found = violations_of(samples, samples, "", settings.replace("800 mV", "950 mV"))
+  found.filter(violation => violation.rail == 0).map(violation => violation.kind)
+}
+
+test "on its way to a higher brownout level, a rail is held to its threshold" {
+  expect kinds_under_high_level([0, 900, 900, 900, 900, 950]).is_empty()
+  expect kinds_under_high_level([0, 900, 899, 900, 899, 950]).is_empty()
+  expect kinds_under_high_level([0, 900, 899, 5, 950]) == [:brownout(900, 20, 5, true)]
+}
+
+test "a sag below both levels is listed once" {
+  expect kinds_under_high_level([0, 900, 950, 5, 5, 950]) == [:brownout(950, 20, 5, true)]
+  expect kinds_under_high_level([0, 900, 5, 5, 900]) == [:brownout(950, 40, 0, false)]
 }

@@ -66,7 +66,7 @@ proof fn low_sample_is_kept(rail: Thinned, floor: Int, at: Int, last: Int) {
   if at < rail.kept[last] { low_sample_is_kept(rail, floor, at, last - 1) }
 }
 
-proof fn same_window(rail: Thinned, floor: Int, limit: brownout.Limit, start: Int, size: Int) {
+proof fn same_window(rail: Thinned, floor: Int, limit: Limit, start: Int, size: Int) {
   require rail.is_valid(floor), rail.is_whole(start, size)
   claim brownout.is_brownout(rail.times, rail.samples, limit, start, start + size)
     == brownout.is_brownout(
@@ -77,13 +77,15 @@ proof fn same_window(rail: Thinned, floor: Int, limit: brownout.Limit, start: In
       rail.kept[start] + size,
     )
   claim every violation: Violation {
-    describes_sag(rail.times, rail.samples, start, start + size, violation) == describes_sag(
-      rail.all_times,
-      rail.all_samples,
-      rail.kept[start],
-      rail.kept[start] + size,
-      violation,
-    )
+    describes_sag(rail.times, rail.samples, limit.level, start, start + size, violation)
+      == describes_sag(
+        rail.all_times,
+        rail.all_samples,
+        limit.level,
+        rail.kept[start],
+        rail.kept[start] + size,
+        violation,
+      )
   }
 
   shift = rail.kept[start] - start
@@ -93,37 +95,37 @@ proof fn same_window(rail: Thinned, floor: Int, limit: brownout.Limit, start: In
   }
 }
 
-proof fn same_brownouts(rail: Thinned, limits: Rail, floor: Int) {
-  require rail.is_valid(floor), floor >= limits.brownout.level
-  claim has_no_brownout(rail.times, rail.samples, limits)
-    == has_no_brownout(rail.all_times, rail.all_samples, limits)
+proof fn same_brownouts(rail: Thinned, limit: Limit, floor: Int) {
+  require rail.is_valid(floor), floor >= limit.level
+  claim has_no_brownout(rail.times, rail.samples, limit)
+    == has_no_brownout(rail.all_times, rail.all_samples, limit)
   claim every violation: Violation {
-    is_brownout_of(rail.times, rail.samples, limits, violation)
-      == is_brownout_of(rail.all_times, rail.all_samples, limits, violation)
+    is_brownout_of(rail.times, rail.samples, limit, violation)
+      == is_brownout_of(rail.all_times, rail.all_samples, limit, violation)
   }
 
   prove every start in 0..rail.samples.size {
     every end in 0..rail.samples.size + 1 {
-      if brownout.is_brownout(rail.times, rail.samples, limits.brownout, start, end) {
-        not has_no_brownout(rail.all_times, rail.all_samples, limits)
+      if brownout.is_brownout(rail.times, rail.samples, limit, start, end) {
+        not has_no_brownout(rail.all_times, rail.all_samples, limit)
           and every violation: Violation {
-            if describes_sag(rail.times, rail.samples, start, end, violation) {
-              is_brownout_of(rail.all_times, rail.all_samples, limits, violation)
+            if describes_sag(rail.times, rail.samples, limit.level, start, end, violation) {
+              is_brownout_of(rail.all_times, rail.all_samples, limit, violation)
             }
           }
       }
     }
   } by {
     low_stretch_is_whole(rail, floor, start, end - start)
-    same_window(rail, floor, limits.brownout, start, end - start)
+    same_window(rail, floor, limit, start, end - start)
   }
 
   prove every start in 0..rail.all_samples.size {
     every end in 0..rail.all_samples.size + 1 {
-      if brownout.is_brownout(rail.all_times, rail.all_samples, limits.brownout, start, end) {
-        not has_no_brownout(rail.times, rail.samples, limits) and every violation: Violation {
-          if describes_sag(rail.all_times, rail.all_samples, start, end, violation) {
-            is_brownout_of(rail.times, rail.samples, limits, violation)
+      if brownout.is_brownout(rail.all_times, rail.all_samples, limit, start, end) {
+        not has_no_brownout(rail.times, rail.samples, limit) and every violation: Violation {
+          if describes_sag(rail.all_times, rail.all_samples, limit.level, start, end, violation) {
+            is_brownout_of(rail.times, rail.samples, limit, violation)
           }
         }
       }
@@ -131,7 +133,7 @@ proof fn same_brownouts(rail: Thinned, limits: Rail, floor: Int) {
   } by {
     low_sample_is_kept(rail, floor, start, rail.kept.size - 1)
     first = rail.kept.find(start) else 0
-    same_window(rail, floor, limits.brownout, first, end - start)
+    same_window(rail, floor, limit, first, end - start)
   }
 }
 
@@ -183,6 +185,22 @@ proof fn same_start(rail: Thinned, limits: Rail) {
   }
 }
 
+// Nothing is left out before a rail reaches its brownout level.
+proof fn same_climb(rail: Thinned, limits: Rail, floor: Int) {
+  require rail.is_valid(floor), floor >= limits.brownout.level
+
+  spec climb = climb_size(rail.samples, limits)
+  claim climb == climb_size(rail.all_samples, limits)
+    and rail.times[..climb] == rail.all_times[..climb]
+    and rail.samples[..climb] == rail.all_samples[..climb]
+
+  size = rail.samples.find_where(sample => sample >= limits.brownout.level) else rail.samples.size
+  if size > 0 { low_stretch_is_whole(rail, floor, 0, size) }
+  prove every k in 0..min(size + 1, rail.kept.size) {
+    rail.samples[k] == rail.all_samples[k] and rail.times[k] == rail.all_times[k]
+  }
+}
+
 spec fn thinned(capture: Capture, r: Int) -> Thinned {
   require 0 <= r < capture.rails.size
 
@@ -216,7 +234,8 @@ proof fn same_rail(design: Design, capture: Capture, r: Int) {
   floor = max(limits.threshold, limits.brownout.level)
   same_crossing(rail, limits, floor)
   same_start(rail, limits)
-  same_brownouts(rail, limits, floor)
+  same_climb(rail, limits, floor)
+  same_brownouts(rail, limits.brownout, floor)
 }
 
 proof fn same_order(design: Design, capture: Capture, order: Order) {
