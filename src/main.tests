@@ -184,6 +184,23 @@ test "a file's name can't forge a line of the report" with scenarios {
   })
 }
 
+// These names are in Latin-1, as they may be in a folder that came from a Windows machine.
+test "names that aren't UTF-8 are told apart in the report, as they are in errors" with scenarios {
+  with_tool(() => {
+    for (unit, rows) in [
+      (u8(0xb0), "0,0,0 500,900,2900"),
+      (0xb5, "0,0,0 500,900,2900"),
+      (0xb1, ""),
+    ] {
+      write_file("run/{system.decode_file_name(concat(["25", [unit], ".csv"]))}", csv(rows))
+    }
+
+    result = run_command("check rails run")
+    expect result.stdout.lines().map(line => line.cut(':').0) == [`25\x{b0}.csv`, `25\x{b5}.csv`]
+    expect result.stderr.starts_with(`railcheck: 25\x{b1}.csv: line 1`)
+  })
+}
+
 test "a reader that goes away ends the tool with 141" with scenarios {
   with_tool(() => {
     write_file("run/a.csv", csv("0,0,0"))
