@@ -31,5 +31,6 @@ SPEC.md leaves these open. Each has the answer that the program gives today.
 - Voltages have to fit in 32 bits, and times in 64, with their signs.
 - A capture may have a byte order mark, CR LF endings, blank lines below its header, and spaces around cells. One with no samples, or with a time that doesn't increase, is unreadable.
 - `.csv` is matched in any case. Subfolders aren't searched, and a link that leads out of the folder is unreadable.
+- In the report and in errors, a byte of a name that isn't UTF-8 is written like `\x{b5}`, and a control character other than a tab like `\x0a`.
 - `time` stops with code 2 at the first capture that it can't read, and doesn't look for violations.
 - `time` gives each search up to 20 rounds, in about 500 ms on split segments and 100 ms on the samples. A slow search gets as few as 6, and the table counts only the rounds that every batch finished.

@@ -180,7 +180,16 @@ test "a run with no captures or no usable specification is refused" with scenari
 test "a file's name can't forge a line of the report" with scenarios {
   with_tool(() => {
     write_file("run/a\nb.csv", csv("0,0,0 500,900,2900"))
-    expect run_command("check rails run").stdout.starts_with("a\u{fffd}b.csv: IO at 500 us")
+    expect run_command("check rails run").stdout.starts_with(`a\x0ab.csv: IO at 500 us`)
+  })
+}
+
+test "a rail's name can't send commands to the terminal" with scenarios {
+  with_tool(() => {
+    write_file("rails", board.replace("CORE", "C\u{1b}c").replace("IO", "I\u{8}"))
+    write_file("run/a.csv", "time_us,C\u{1b}c,I\u{8}\n0,0,0\n500,900,3300")
+    order = `out of order: crosses with 3300 mV, but must follow C\x1bc, which crosses at 500 us`
+    expect run_command("check rails run").stdout.lines() == [`a.csv: I\x08 at 500 us: ` + order]
   })
 }
 

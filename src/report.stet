@@ -1,5 +1,5 @@
 // Words violations, and the summary of a run.
-import printf
+import system
 import ./design { Design, Rail }
 import ./ramp
 import ./slope { Span }
@@ -16,7 +16,7 @@ pub fn line(design: Design, file_name: Str, violation: Violation) -> Text {
     :never_up(highest) => "no crossing: peaks at {highest} mV, threshold {rail.threshold} mV"
     :bad_ramp(fault) => describe_ramp(rail, fault)
     :out_of_order(voltage, earlier_rail, earlier_time) => {
-      other = design.rails[earlier_rail].name
+      other = escaped(design.rails[earlier_rail].name)
       when: Text = if earlier_time is some(time) { "crosses at {time} us" } else { "never crosses" }
       "out of order: crosses with {voltage} mV, but must follow {other}, which {when}"
     }
@@ -27,8 +27,11 @@ pub fn line(design: Design, file_name: Str, violation: Violation) -> Text {
     }
   }
 
-  printf.replace_control_chars("{file_name}: {rail.name} at {violation.time} us: {detail}") + "\n"
+  "{escaped(file_name)}: {escaped(rail.name)} at {violation.time} us: {detail}\n"
 }
+
+// Spells out whatever is unsafe to print, so that a name still says which file or rail it is.
+fn escaped(name: Str) -> Text { system.unquoted_line(name).unquoted() }
 
 fn describe_ramp(rail: Rail, fault: ramp.Fault) -> Text {
   match fault {
