@@ -8,6 +8,9 @@ SPEC.md leaves these open. Each has the answer that the program gives today.
 3. **What is a ramp's slope measured over?** From the last sample at or below the rail's `ramp_from` level to its crossing, as datasheets do. Noise cuts a ramp into tiny segments, whose own slopes would fail every real capture. A mean can hide a jump, so a rail may also limit the slope between neighboring samples of its ramp.
 4. **Are two rails that cross in the same sample in order?** No, since the capture can't show which was first.
 5. **Should negative rails be checked?** A crossing is always upward, so a negative rail has to be recorded as its magnitude.
+6. **Should a stall or a false start fail?** Today both pass. A rail may cross, and then sit between its threshold and a higher brownout level for any time before it gets there. It may also rise to just under both, fall back to `ramp_from` and start again, since only the last ramp is measured. Failing them would need a new limit, such as on the time to settle.
+7. **Should a capture that may be cut short fail?** Today it's checked as far as it goes. A last row needs no line ending, so `3300` that's cut to `33` is read as 33 mV. And a capture passes if it ends in a sag, even at 0 mV, that hasn't yet lasted the minimum duration. Refusing a last row with no ending would catch most cut files, but also some whole ones.
+8. **Should a run with subfolders be refused?** Today their captures are left out without a word, so the run can pass without them. Only the summary's count shows it.
 
 ## Rules that must always hold
 1. A reported crossing is the first sample in its segment at or above the threshold, and no earlier segment has one.

@@ -12,7 +12,7 @@ Checks recorded supply rails for ramp slope, threshold crossing order and browno
 3 captures: 1 passed, 2 failed, 0 unreadable
 ```
 
-The summary and any errors go to standard error. The exit code is 0 if every capture passed, 1 if there were violations, and 2 if anything couldn't be read or written. A damaged capture doesn't stop the others from being checked.
+The summary and any errors go to standard error. The exit code is 0 if every capture passed, 1 if there were violations, and 2 if anything couldn't be read, or the violations couldn't be written. A damaged capture doesn't stop the others from being checked.
 
 On four cores, 10,000 captures of 6 rails and 10,000 rows (3 GB, already cached) take about 0.3 s and 6 MB, or twice as long on a processor without AVX-512. That speed is for up to 14 rails, in rows of under 64 bytes. Other rows are read one number at a time, which is about eight times as slow.
 
@@ -54,7 +54,7 @@ These hold for every input. [src/format.stet](src/format.stet) says what a captu
 
 **Reading a capture**, if its file doesn't change meanwhile:
 - Each time and voltage is the number in the file, under the rail's own column. That covers the vector decoder, the rows that are skimmed, the path that reads eight digits at a time and the careful reader, wherever the file's pieces end.
-- A damaged file is always refused, even if the damage is among settled rows. An undamaged one is only refused if opening or reading it fails.
+- A file that breaks the format is always refused, even if the damage is among settled rows. Any other is only refused if opening or reading it fails.
 - Where every rail stays at or above both its threshold and its brownout level, `check` may keep only the first and the last row of a stretch. No other row is left out, and leaving those out changes no violation.
 
 **Checking it**, over all of the file's rows:
@@ -75,7 +75,8 @@ These hold for every input. [src/format.stet](src/format.stet) says what a captu
 - They start from the rails and orders that were parsed from the specification, and end at each capture's list of violations and at the exit code.
 - They're about runs that finish. That the reader always gets to the end of a file isn't proved.
 - They rely on Stet's compiler and library, including that captures which are checked on several cores give what a plain loop would.
-- A change to a file is seen by its size and its modification time, so a rewrite that keeps both is missed.
+- Damage that keeps to the format can't be seen. A capture that was cut short, or is still being recorded, may be checked as far as it goes, and pass.
+- A change to a file is seen by its size and its modification time. A rewrite that keeps both, as one through a memory mapping can, is missed, and a mix of the two versions may pass.
 
 ## What's only tested
 - That the specification is read as the right values.
