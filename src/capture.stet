@@ -179,15 +179,10 @@ pub inline fn Capture.add_columns(
   claim @rows == if result { old @rows + rows } else { old @rows }
   claim if are_sound(old @rows + rows, @shape) { result }
 
-  prove if are_sound(@rows + rows, @shape) {
-    is_increasing(times) and (@times.size == 0 or @times[@times.size - 1] < times[0])
-  }
-
   if not increases(times) or (@times.last() is some(previous) and times[0] <= previous) {
     return false
   }
 
-  proof if times.size == rows.size { sound_rows_join(@rows, rows, @shape) }
   proof skips_grow(@kept.positions, @rows, rows, times.size, @shape, @floors)
   @times.extend(times)
   for r, edit samples in @rails { samples.extend(samples_of(r)) }

@@ -389,9 +389,6 @@ fn Layouts.widen(edit self, f: Size) -> Search {
   spec before = field
   for limb in @limb_count..new_count {
     invariant field.limbs.size == before.limbs.size + limb - @limb_count
-    invariant every k in before.limbs.size..field.limbs.size {
-      field.limbs[k] == @limb_count + k - before.limbs.size
-    }
 
     field.limbs.push(limb)
   }

@@ -139,9 +139,6 @@ fn check_run(design: Design, folder: Path, names: [Text]) -> Tally {
   }
 
   parts = batches(names)
-  prove every name in names {
-    any batch in parts { batch.has(name) }
-  }
 
   tally = cores.fold(
     parts,

@@ -21,8 +21,6 @@ proof fn grows_into_brownout(
     grows_into_brownout(times, samples, limit, start - 1, end)
   } else if end < samples.size and samples[end] < limit.level {
     grows_into_brownout(times, samples, limit, start, end + 1)
-  } else {
-    prove brownout.is_brownout(times, samples, limit, start, end)
   }
 }
 
@@ -41,7 +39,6 @@ proof fn collapse_fails(times: [Microseconds], samples: [Millivolts], rail: Rail
     }
   } by {
     if start < climb {
-      prove end < climb and samples[..climb][start - 1] >= rail.threshold
       grows_into_brownout(times[..climb], samples[..climb], climb_limit(rail), start, end)
     } else {
       grows_into_brownout(times, samples, rail.brownout, start, end)

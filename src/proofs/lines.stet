@@ -37,7 +37,6 @@ pub proof fn one_more_line(text: [u8], start: Int, end: Int) {
   line = text[start..end]
   rows_extend(text, start, min(end + 1, text.size))
   parts_one(line, '\n')
-  if end < text.size { prove text[start..end + 1] == line + ['\n'] + [] }
 }
 
 pub proof fn row_is_not_blank(line: [u8]) {

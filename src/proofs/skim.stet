@@ -122,8 +122,6 @@ pub proof fn skimmed_rows(
   )
   prove every i in 0..count {
     is_row(rows[i], shape) and is_settled(rows[i], shape, floors)
-  } by {
-    prove is_settled_row(text, usual, row_size, i, shape, floors)
   }
 
   steps_add_up(rows, count)
