@@ -40,6 +40,8 @@ time_us,CORE,IO
 100,80,0
 ```
 
+The last row has to end in LF or CR LF, or else the capture is unreadable, since it may be cut short. A cut at a line's end can't be seen.
+
 ## Timing the searches
 `check` splits each rail into monotone segments, and bisects each in turn until it finds the crossing. To time that against a linear scan on your own captures:
 
@@ -75,7 +77,7 @@ These hold for every input. [src/format.stet](src/format.stet) says what a captu
 - They start from the rails and orders that were parsed from the specification, and end at each capture's list of violations and at the exit code.
 - They're about runs that finish. That the reader always gets to the end of a file isn't proved.
 - They rely on Stet's compiler and library, including that captures which are checked on several cores give what a plain loop would.
-- Damage that keeps to the format can't be seen. A capture that was cut short, or is still being recorded, may be checked as far as it goes, and pass.
+- Damage that keeps to the format can't be seen. A capture that was cut at a line's end, or is still being recorded, may be checked as far as it goes, and pass.
 - A change to a file is seen by its size and its modification time. A rewrite that keeps both, as one through a memory mapping can, is missed, and a mix of the two versions may pass.
 
 ## What's only tested

@@ -64,6 +64,7 @@ pub type Problem =
   | bad_voltage(Text)
   | time_not_later
   | no_samples
+  | no_line_ending
 
 pub data Damaged { line: Int, problem: Problem }
 
@@ -78,6 +79,7 @@ pub Damaged is Shown {
       :bad_voltage(name) => "{name} has to be a whole number of millivolts that fits in 32 bits"
       :time_not_later => "the time isn't later than the one before"
       :no_samples => "there are no samples"
+      :no_line_ending => "the last row has no line ending, so it may be cut short"
     }
 
     "line {@line}: {message}"
@@ -122,9 +124,18 @@ pub fn parse(bytes: [u8], names: [Text]) -> Capture fails Damaged {
   header = Header.parse(first_line, names)
   var capture = Capture.new(names.size)
   capture.start(header, proof_only(none))
-  _ = capture.add_lines(rows else [], header, 1)
+  lines = 1 + capture.add_lines(rows else [], header, 1)
   if capture.times.is_empty() { fail Damaged { line: 1, problem: :no_samples } }
+  check_ending(bytes, lines)
   capture
+}
+
+// Takes a file's last lines, and the number of the very last.
+pub fn check_ending(text: [u8], line: Int) fails Damaged {
+  claim succeeds == format.is_ended(text)
+
+  start = if text.find_last('\n') is some(at) { at + 1 } else { 0 }
+  if not text[start..].trim().is_empty() { fail Damaged { line, problem: :no_line_ending } }
 }
 
 pub fn Capture.new(rail_count: Size) -> Capture {

@@ -11,7 +11,7 @@ test "columns are found by name, and other columns are ignored" {
 }
 
 test "a spreadsheet's habits are accepted" {
-  text = "\u{feff}time_us, A, B\r\n0, +1, 2\r\n\r\n 7 ,3,4"
+  text = "\u{feff}time_us, A, B\r\n0, +1, 2\r\n\r\n 7 ,3,4\r\n"
   expect outcome(text) == "[0, 7] [1, 3] [2, 4]"
 }
 
@@ -44,6 +44,19 @@ test "a wrong row is refused with its line number" {
   }
 }
 
+const cut_short = "the last row has no line ending, so it may be cut short"
+
+test "a last row needs its line ending" {
+  expect outcome("time_us,A,B\n5,0,0\n\n6,1,33{each("", " ", "\r")}") == "line 4: {cut_short}"
+  expect outcome("time_us,A,B\n5,0,0") == "line 2: {cut_short}"
+  expect outcome("time_us,A,B") == "line 1: there are no samples"
+}
+
+test "blank space may follow the last line ending" {
+  expect outcome("time_us,A,B\n5,1,2{each("\n", "\r\n")}{each("", "  ", "\r", "\t\n ")}")
+    == "[5] [1] [2]"
+}
+
 test "what's written reads back" (first: (Int, i32, i32), rest: List<(Int, i32, i32)>) {
   var rows = ([first] + rest).sorted_by(row => row.0)
   rows.dedup_by(row => row.0)
@@ -66,6 +79,7 @@ fn plain_outcome(rows: [u8]) -> Text {
     times.push(time)
     a.push(i32.of(of_a) else return refusal)
     b.push(i32.of(of_b) else return refusal)
+    if index == rows.count(byte => byte == '\n') { return refusal }
   }
 
   if times.is_empty() { "line 1" } else { "{times} {a} {b}" }

@@ -101,9 +101,17 @@ pub spec fn shape_of(header: [u8], names: [Text]) -> Shape {
   Shape { width: headings.size, positions }
 }
 
+// Whether nothing but blank space follows the text's last line feed.
+pub spec fn is_ended(text: [u8]) -> Bool {
+  every i, byte in text {
+    is_space(byte) or any j in i..text.size { text[j] == '\n' }
+  }
+}
+
 // Whether the file is an undamaged capture of these rails.
 pub spec fn is_capture(file: [u8], names: [Text]) -> Bool {
   is_header(header_of(file), names)
     and rows_of(file).size > 0
+    and is_ended(file)
     and are_sound(rows_of(file), shape_of(header_of(file), names))
 }

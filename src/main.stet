@@ -68,6 +68,11 @@ fn check_capture(design: Design, folder: Path, name: Str, edit reader: Reader) -
     }
   }
 
+  // A capture that may be cut short never passes.
+  claim every file: List<u8> {
+    if inputs.holds(folder, name, file) and not format.is_ended(file) { result is :unreadable(_) }
+  }
+
   claim if result is :passed {
     inputs.read_capture(folder, name) returned _
       and any violations.find returned found { found.is_empty() }

@@ -23,7 +23,7 @@ const board = """
   """
 
 // Takes rows with spaces between them.
-fn csv(rows: Str) -> Text { "time_us,CORE,IO\n" + rows.replace(" ", "\n") }
+fn csv(rows: Str) -> Text { "time_us,CORE,IO\n" + rows.replace(" ", "\n") + "\n" }
 
 const good_rows = "0,0,0 500,900,0 1000,1000,3300"
 
@@ -97,6 +97,33 @@ test "a capture that can't be read fails the run, and the rest are still checked
   })
 }
 
+const core = """
+  rail CORE
+    ramp_from 90 mV
+    threshold 810 mV
+    min_slope 200 mV/ms
+    max_slope 20000 mV/ms
+    brownout_level 760 mV
+    brownout_duration 50 us
+
+  """
+
+test "both commands refuse a capture whose last row has no line ending" with scenarios {
+  with_tool(() => {
+    write_file("rails", core)
+    write_file("run/a.csv", "time_us,CORE\n0,0\n100,400\n200,820\n300,900\n400,90")
+    write_file("run/b.csv", "time_us,CORE\r\n0,0\r\n100,400\r\n200,820\r\n300,700\r\n400,900\r\n  ")
+    refusal = "railcheck: a.csv: line 6: the last row has no line ending, so it may be cut short\n"
+    expect run_command("check rails run") == CommandResult {
+      exit_code: 2,
+      stdout: "b.csv: CORE at 300 us: brownout: below 760 mV for 100 us, lowest 700 mV, limit 50 us\n",
+      stderr: refusal + "2 captures: 0 passed, 1 failed, 1 unreadable\n",
+    }
+
+    expect run_command("time rails run") == CommandResult { exit_code: 2, stderr: refusal }
+  })
+}
+
 // A capture that takes two pieces to read, with a brownout from one row to the next.
 fn long_capture(sag_at: Int) -> Text {
   rows =
@@ -154,7 +181,7 @@ test "a capture that's finished while it's read isn't called damaged" with scena
   damage = "railcheck: a.csv: line 4004: expected 3 cells, but found 2"
   stderr = "{damage}\n1 capture: 0 passed, 0 failed, 1 unreadable\n"
   refusal = CommandResult { exit_code: 2, stderr }
-  unfinished = whole[..whole.size - 500 * "100000,950,3300\n".size - ",3300".size]
+  unfinished = whole[..whole.size - 500 * "100000,950,3300\n".size - ",3300\n".size]
 
   check_while_rewritten(unfinished, refusal, whole, long_report(4400))
 }
@@ -187,7 +214,7 @@ test "a file's name can't forge a line of the report" with scenarios {
 test "a rail's name can't send commands to the terminal" with scenarios {
   with_tool(() => {
     write_file("rails", board.replace("CORE", "C\u{1b}c").replace("IO", "I\u{8}"))
-    write_file("run/a.csv", "time_us,C\u{1b}c,I\u{8}\n0,0,0\n500,900,3300")
+    write_file("run/a.csv", "time_us,C\u{1b}c,I\u{8}\n0,0,0\n500,900,3300\n")
     order = `out of order: crosses with 3300 mV, but must follow C\x1bc, which crosses at 500 us`
     expect run_command("check rails run").stdout.lines() == [`a.csv: I\x08 at 500 us: ` + order]
   })

@@ -89,6 +89,7 @@ pub fn Reader.read(edit self, file: io.File) fails Damaged | io.Error {
         format.header_of(contents) == first_line
           and body == min(first_line.size + 1, contents.size)
           and is_piece_of(contents, offset, @piece[..size], is_last)
+          and (offset == 0 or contents[offset - 1] == '\n')
           and body <= offset + start
           and is_break(contents[body..], offset + start - body)
           and @capture.rows == rows_in(contents[body..offset + start])
@@ -118,6 +119,7 @@ pub fn Reader.read(edit self, file: io.File) fails Damaged | io.Error {
   }
 
   if @capture.times.is_empty() { fail Damaged { line: 1, problem: :no_samples } }
+  capture.check_ending(@piece[..size], lines)
 }
 
 pub fn Reader.read_whole(edit self, bytes: [u8]) fails Damaged {

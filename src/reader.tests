@@ -31,8 +31,12 @@ test "a file reads the same wherever its pieces end" {
     "time_us,A,B",
     "time_us,A,B\n",
     "time_us,A,B\n1,2,3",
+    "time_us,A,B\n1,2,3\r",
+    "time_us,A,B\n1,2,3\r\n \t ",
+    "time_us,A,B\n1,2,3\n2,3,4                ",
     "time_us,A,B\n1,2,3\n1,2,3\n",
     "\u{feff}time_us, B,note,A\r\n0, +1,a long note, 2\r\n\r\n 7 ,3,,4\r\n8,-5,,6",
+    "\u{feff}time_us, B,note,A\r\n0, +1,a long note, 2\r\n\r\n 7 ,3,,4\r\n8,-5,,6\r\n",
     "time_us,A,B\n1,2,3\n\n\n2,3,4\n3,4\n",
   ]
 
@@ -126,6 +130,20 @@ const first_times = [10_000, 9000, -1500, 99_998_000, 1_700_000_099_998_000]
 
 test "most of a settled board's rows are left out" {
   expect check_thinned(holding(3000, each(first_times), each(950, 998))) < 300
+}
+
+test "a capture that's cut within a row is refused, even if the row is settled" {
+  whole = "time_us,A,B\n" + holding(900, 10_000).join("")
+  floors = board().rails.map(rail => rail.floor())
+  var reader = Reader.new(two_rails, floors, each(700, usual_piece_size))
+  for size in whole.size - 2000..whole.size {
+    text = whole[..size]
+    if text.ends_with("\n") {
+      reader.read_text(text)
+    } else {
+      expect reader.outcome(text).starts_with("line {text.lines().size}: ")
+    }
+  }
 }
 
 test "one odd row among settled ones is never missed" (position: u16, style: u8) {
