@@ -33,7 +33,7 @@
 - A capture may have a byte order mark, CR LF endings, blank lines below its header, and spaces around cells. One with no samples, or with a time that doesn't increase, is unreadable.
 - A last row that doesn't end in LF or CR LF makes a capture unreadable, for both commands. Any other damage is reported in preference. Blank space may follow the last line ending.
 - `.csv` is matched in any case. A folder with such a name is an unreadable capture, and so is a link that leads out of the run's folder.
-- Both commands name every other subfolder on standard error, in order of name, before any capture is read, and even if the run has no captures. Links aren't named. Subfolders aren't searched, and change neither the summary nor the exit code.
+- Both commands name every other subfolder on standard error, in order of name, before any capture is read, and even if the run has no captures. Links aren't named, and a name that can't be looked up gets its error there. Subfolders aren't searched, and change neither the summary nor the exit code.
 - In the report and in errors, a byte of a name that isn't UTF-8 is written like `\x{b5}`, and a control character other than a tab like `\x0a`.
 - `time` stops with code 2 at the first capture that it can't read, and doesn't look for violations.
 - `time` gives each search up to 20 rounds, in about 500 ms on split segments and 100 ms on the samples. A slow search gets as few as 6, and the table counts only the rounds that every batch finished.

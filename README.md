@@ -32,7 +32,9 @@ If `brownout_level` is above `threshold`, the threshold stands in for it from th
 `order A B C` says that A has to cross in an earlier sample than B, and B than C. There may be any number of these lines.
 
 ## Captures
-Each `.csv` file in the folder is a capture. The first column is `time_us`, in whole microseconds that increase and may be negative. Each rail has a column under its name, in whole millivolts. Other columns are ignored, and cells can't be quoted.
+Each `.csv` file in the folder is a capture. Subfolders aren't searched, and each is named on standard error as left out.
+
+A capture's first column is `time_us`, in whole microseconds that increase and may be negative. Each rail has a column under its name, in whole millivolts. Other columns are ignored, and cells can't be quoted.
 
 ```
 time_us,CORE,IO

@@ -1,4 +1,5 @@
 // Reads the rail specification and the captures from their files.
+import file_details
 import io
 import ./capture { Damaged }
 import ./design { Design }
@@ -14,8 +15,8 @@ pub fn read_design(path: Path, shown_as: Str) -> Design fails Unreadable {
 }
 
 // Returns the names of the folder's captures, in order. A folder with none is more likely a mistake
-// than a good run, so it's refused.
-pub fn list_captures(folder: Path, shown_as: Str) -> List<Text> fails Unreadable {
+// than a good run, so it's refused. Before that, `warn` gets a message for each subfolder.
+pub fn list_captures(folder: Path, shown_as: Str, warn: fn(Str)) -> List<Text> fails Unreadable {
   claim if succeeds { result.size > 0 }
   claim if succeeds {
     any io.list_names(listed) returned all {
@@ -24,12 +25,28 @@ pub fn list_captures(folder: Path, shown_as: Str) -> List<Text> fails Unreadable
   }
 
   var names = io.list_names(folder) catch e { fail Unreadable { message: "{e.unquoted()}" } }
-  names.retain(name => name.bytes.ends_with_no_case_ascii(".csv"))
+  for name in names {
+    if not is_capture_name(name) { warn_if_subfolder(folder, name, warn) }
+  }
+
+  names.retain(name => is_capture_name(name))
   if names.is_empty() {
     fail Unreadable { message: "{shown_as}: there are no .csv files" }
   }
 
   names
+}
+
+fn is_capture_name(name: Str) -> Bool { name.bytes.ends_with_no_case_ascii(".csv") }
+
+// A name that can't be looked up may be a subfolder's, so it gets a warning too.
+fn warn_if_subfolder(folder: Path, name: Str, warn: fn(Str)) {
+  details = file_details.metadata(path_of(folder, name), follow: false) catch e {
+    warn("{e.unquoted()}")
+    return
+  }
+
+  if details?.kind == :folder { warn("{name}: subfolder left out") }
 }
 
 fn path_of(folder: Path, name: Str) -> Path { "{folder}/{name}" }

@@ -163,7 +163,7 @@ fn check_run(design: Design, folder: Path, names: [Text]) -> Tally {
 fn check(rails: cli.File, folder: cli.File) -> u8 {
   // A run has captures, and each of them is checked once.
   claim if succeeds {
-    any inputs.list_captures(_, _) returned names {
+    any inputs.list_captures(_, _, _) returned names {
       names.size > 0
         and check_capture.calls.size == names.size
         and every listed in names { check_capture(name: listed) called }
@@ -180,7 +180,7 @@ fn check(rails: cli.File, folder: cli.File) -> u8 {
   claim if succeeds { (result == 2) == (inputs.read_capture failed _) }
 
   design = inputs.read_design(rails.path(), rails.text())
-  names = inputs.list_captures(folder.path(), folder.text())
+  names = inputs.list_captures(folder.path(), folder.text(), complain)
   tally = check_run(design, folder.path(), names)
   io.print_error(tally.summary())
   tally.exit_code()
@@ -212,7 +212,7 @@ fn time_part(design: Design, folder: Path, names: [Text], run_size: Size) -> Tim
 
 fn time_searches(rails: cli.File, folder: cli.File) -> u8 {
   design = inputs.read_design(rails.path(), rails.text())
-  names = inputs.list_captures(folder.path(), folder.text())
+  names = inputs.list_captures(folder.path(), folder.text(), complain)
   path = folder.path()
 
   parts = names.chunks(names.size.ceil_div(cores.count())).list()

@@ -1,7 +1,7 @@
 // These tests run the real main on a simulated machine.
 import sim
 import tasks
-import server/scenarios { CommandResult, run_command, start_command, write_file }
+import server/scenarios { CommandResult, main_host, run_command, start_command, write_file }
 
 const board = """
   rail CORE
@@ -121,6 +121,49 @@ test "both commands refuse a capture whose last row has no line ending" with sce
     }
 
     expect run_command("time rails run") == CommandResult { exit_code: 2, stderr: refusal }
+  })
+}
+
+test "subfolders are named in order, and change neither the summary nor the exit code"
+    with scenarios {
+  with_tool(() => {
+    write_file("rails", core)
+    write_file("run/a.csv", "time_us,CORE\n0,0\n100,400\n200,820\n300,900\n")
+    write_file("run/hot/a.csv", "time_us,CORE\n0,0\n100,400\n200,820\n300,0\n400,900\n")
+    write_file("run/cold\n/deeper/notes.txt", "")
+    warnings = `railcheck: cold\x0a: subfolder left out` + "\nrailcheck: hot: subfolder left out\n"
+    expect run_command("check rails run")
+      == CommandResult { stderr: warnings + "1 capture: 1 passed, 0 failed, 0 unreadable\n" }
+
+    timed = run_command("time rails run")
+    expect timed.exit_code == 0 and timed.stderr == warnings
+  })
+}
+
+test "subfolders are named before any error, unless they're named as captures" with scenarios {
+  with_tool(() => {
+    command = each("check", "time")
+    write_file("run/hot/a.csv", csv(good_rows))
+    warning = "railcheck: hot: subfolder left out\n"
+    expect run_command("{command} rails run") == CommandResult {
+      exit_code: 2,
+      stderr: warning + "railcheck: run: there are no .csv files\n",
+    }
+
+    write_file("run/a.CSV/inner", "")
+    summary = if command == "check" { "1 capture: 0 passed, 0 failed, 1 unreadable\n" } else { "" }
+    stderr = "{warning}railcheck: run/a.CSV: it's a folder\n{summary}"
+    expect run_command("{command} rails run") == CommandResult { exit_code: 2, stderr }
+  })
+}
+
+test "a name that can't be looked up is reported, and doesn't fail the run" with scenarios {
+  with_tool(() => {
+    write_file("run/a.csv", csv(good_rows))
+    main_host().edit_disk(disk => disk.denied.push("run/notes.txt"))
+    warning = "railcheck: run/notes.txt: access is denied\n"
+    expect run_command("check rails run")
+      == CommandResult { stderr: warning + "1 capture: 1 passed, 0 failed, 0 unreadable\n" }
   })
 }
 

@@ -30,6 +30,19 @@ expect_exit 0 "$PROGRAM" check "$example/board.rails" good
 expect_exit 2 "$PROGRAM" check "$example/board.rails" missing
 expect_exit 0 "$PROGRAM" --help
 
+# A subfolder is named. Links and pipes that aren't named as captures are passed over.
+mkdir good/hot
+ln -s hot good/inside
+ln -s .. good/outside
+ln -s nowhere good/dangling
+ln -s loop good/loop
+mkfifo good/pipe
+expect_exit 0 timeout 20 "$PROGRAM" check "$example/board.rails" good
+diff - err <<'END'
+railcheck: hot: subfolder left out
+1 capture: 1 passed, 0 failed, 0 unreadable
+END
+
 # A pipe is refused, and isn't waited for.
 mkdir piped
 mkfifo piped/001.csv
