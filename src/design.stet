@@ -13,8 +13,9 @@ pub data Rail {
   min_slope: MillivoltsPerMs,
   max_slope: MillivoltsPerMs,
   max_step_slope: MillivoltsPerMs?,
+  max_fallback: Millivolts?,
   brownout: brownout.Limit,
-} where ramp_from < threshold
+} where ramp_from < threshold and (max_fallback else 0) >= 0
 
 // A board is settled in a row that has every rail at or above its floor. By then they have all
 // crossed, and none is sagging. So a settled row that follows another can't affect any violation.
@@ -35,6 +36,7 @@ pub table Setting   | unit: Str {
   min_slope         | "mV/ms"
   max_slope         | "mV/ms"
   max_step_slope    | "mV/ms"
+  max_fallback      | "mV"
   brownout_level    | "mV"
   brownout_duration | "us"
 }
@@ -133,13 +135,18 @@ fn Draft.voltage(self, setting: Setting) -> Millivolts fails Problem {
   i32.of(value) else fail :out_of_range(setting)
 }
 
-// A slope or a duration, which can't be negative.
+// A slope, a duration or a fall, which can't be negative.
 fn Draft.amount(self, setting: Setting) -> Int fails Problem {
   claim if succeeds { result >= 0 }
 
   value = @values.get(setting) else fail :missing_setting(setting)
   if value < 0 { fail :out_of_range(setting) }
   value
+}
+
+fn Draft.max_fallback(self) -> Millivolts? fails Problem {
+  if not @values.has(:max_fallback) { return none }
+  some(i32.of(@amount(:max_fallback)) else fail :out_of_range(:max_fallback))
 }
 
 fn Draft.finish(self) -> Rail fails Problem {
@@ -155,6 +162,7 @@ fn Draft.finish(self) -> Rail fails Problem {
     min_slope,
     max_slope,
     max_step_slope: if @values.has(:max_step_slope) { @amount(:max_step_slope) } else { none },
+    max_fallback: @max_fallback(),
     brownout: brownout.Limit {
       level: @voltage(:brownout_level),
       min_duration: @amount(:brownout_duration),

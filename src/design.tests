@@ -18,7 +18,8 @@ fn refusal(text: Str) -> Text {
 }
 
 test "each setting goes to its own field" {
-  design = parse("\u{feff}# A board\r\n\r\n" + rail_text("A") + "max_step_slope 9000 mV/ms")
+  optional = "max_step_slope 9000 mV/ms\nmax_fallback 40 mV"
+  design = parse("\u{feff}# A board\r\n\r\n" + rail_text("A") + optional)
   expected = Rail {
     name: "A",
     ramp_from: 90,
@@ -26,11 +27,13 @@ test "each setting goes to its own field" {
     min_slope: 200,
     max_slope: 5000,
     max_step_slope: 9000,
+    max_fallback: 40,
     brownout: brownout.Limit { level: 760, min_duration: 50 },
   }
 
   expect design.rails == [expected] and design.orders.is_empty()
-  expect parse(rail_text("A")).rails == [Rail { ..expected, max_step_slope: none }]
+  expect parse(rail_text("A")).rails
+    == [Rail { ..expected, max_step_slope: none, max_fallback: none }]
 }
 
 test "an order is a chain, and may come before its rails" {
@@ -57,6 +60,12 @@ test "a wrong line is refused with its number" {
   for (line, message) in after_a { expect refusal(rail_text("A") + line) == "line 8: {message}" }
   expect refusal("# nothing") == "line 1: there are no rails"
   expect refusal("threshold 5 mV") == "line 1: threshold has to follow a `rail` line"
+}
+
+test "max_fallback is 0 or more, and fits in 32 bits" {
+  expect refusal(rail_text("A") + "max_fallback {each(0, 2147483647)} mV") == "accepted"
+  expect refusal(rail_text("A") + "max_fallback {each(-1, 2147483648)} mV")
+    == "line 1: max_fallback is out of range"
 }
 
 test "settings that make no sense are refused" {

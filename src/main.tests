@@ -108,6 +108,77 @@ const core = """
 
   """
 
+const guarded_core = core + "max_fallback 50 mV\n"
+
+// Checks captures of CORE alone, whose samples are 100 us apart. They're named a.csv, b.csv and so
+// on.
+fn check_core(rails: Str, captures: [List<Int>]) -> CommandResult {
+  write_file("rails", rails)
+  for n, samples in captures {
+    rows = List.filled_by(samples.size, i => "{100 * i},{samples[i]}\n")
+    write_file("run/{"abcd"[n..n + 1]}.csv", "time_us,CORE\n" + rows.join(""))
+  }
+
+  run_command("check rails run")
+}
+
+test "a ramp that falls back by more than max_fallback fails" with scenarios {
+  with_tool(() => {
+    result = check_core(guarded_core, [
+      [0, 400, 700, 640, 300, 0, 450, 820, 900],
+      [0, 400, 350, 600, 820, 900],
+      [0, 400, 349, 600, 820, 900],
+    ])
+
+    expect result.exit_code == 1
+      and result.stdout.lines() == [
+        "a.csv: CORE at 200 us: ramp falls back: 700 mV (700 to 0 mV in 300 us), max 50 mV",
+        "c.csv: CORE at 100 us: ramp falls back: 51 mV (400 to 349 mV in 100 us), max 50 mV",
+      ]
+  })
+}
+
+test "a fall is judged with leftover charge, with ties and with no crossing" with scenarios {
+  with_tool(() => {
+    result = check_core(guarded_core, [
+      [300, 200, 90, 140, -10, 450, 820, 900],
+      [300, 200, 90, 141, -10, 450, 820, 900],
+      [0, 400, 400, 300, 300, 600, 500, 820, 900],
+      [0, 500, 100, 700, 650],
+    ])
+
+    expect result.exit_code == 1
+      and result.stdout.lines() == [
+        "b.csv: CORE at 300 us: ramp falls back: 151 mV (141 to -10 mV in 100 us), max 50 mV",
+        "c.csv: CORE at 100 us: ramp falls back: 100 mV (400 to 300 mV in 200 us), max 50 mV",
+        "d.csv: CORE at 0 us: brownout: below 760 mV for 400 us until the capture ends, lowest 0 mV, limit 50 us",
+        "d.csv: CORE at 100 us: ramp falls back: 400 mV (500 to 100 mV in 100 us), max 50 mV",
+        "d.csv: CORE at 300 us: no crossing: peaks at 700 mV, threshold 810 mV",
+      ]
+  })
+}
+
+test "without max_fallback, a ramp is only held to its brownout level" with scenarios {
+  with_tool(() => {
+    result = check_core(core, [
+      [0, 400, 700, 640, 300, 0, 450, 820, 900],
+      [0, 400, 765, 750, 790, 820, 900],
+    ])
+
+    expect result.exit_code == 1
+      and result.stdout.lines()
+        == ["b.csv: CORE at 300 us: brownout: below 760 mV for 100 us, lowest 750 mV, limit 50 us"]
+  })
+}
+
+test "a negative max_fallback is refused" with scenarios {
+  with_tool(() => {
+    stderr = "railcheck: rails: line 1: max_fallback is out of range\n"
+    expect check_core(core + "max_fallback -1 mV", [[0, 400, 820, 900]])
+      == CommandResult { exit_code: 2, stderr }
+  })
+}
+
 test "both commands refuse a capture whose last row has no line ending" with scenarios {
   with_tool(() => {
     write_file("rails", core)

@@ -49,7 +49,7 @@ pub spec fn is_allowed(
   }
 }
 
-spec fn is_between(
+pub spec fn is_between(
   stretch: Span,
   times: [Microseconds],
   samples: [Millivolts],
@@ -167,7 +167,7 @@ inline fn is_gentle(
   hasty_steps == 0
 }
 
-fn span(times: [Microseconds], samples: [Millivolts], from: Size, to: Size) -> Span {
+pub fn span(times: [Microseconds], samples: [Millivolts], from: Size, to: Size) -> Span {
   require times.size == samples.size, from < to < samples.size
   proved require is_increasing(times)
 

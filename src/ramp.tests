@@ -7,6 +7,7 @@ const core = Rail {
   min_slope: 200,
   max_slope: 400,
   max_step_slope: none,
+  max_fallback: none,
   brownout: brownout.Limit { level: 800, min_duration: 1 },
 }
 

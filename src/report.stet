@@ -15,6 +15,10 @@ pub fn line(design: Design, file_name: Str, violation: Violation) -> Text {
   detail: Text = match violation.kind {
     :never_up(highest) => "no crossing: peaks at {highest} mV, threshold {rail.threshold} mV"
     :bad_ramp(fault) => describe_ramp(rail, fault)
+    :falls_back(fall, limit) => {
+      drop = Int(fall.from.voltage) - Int(fall.to.voltage)
+      "ramp falls back: {drop} mV ({describe_span(fall)}), max {limit} mV"
+    }
     :out_of_order(voltage, earlier_rail, earlier_time) => {
       other = escaped(design.rails[earlier_rail].name)
       when: Text = if earlier_time is some(time) { "crosses at {time} us" } else { "never crosses" }
@@ -46,8 +50,10 @@ fn describe_ramp(rail: Rail, fault: ramp.Fault) -> Text {
   }
 }
 
-fn describe_slope(span: Span, slope: i128) -> Text {
-  "{slope} mV/ms ({span.from.voltage} to {span.to.voltage} mV in {span.duration()} us)"
+fn describe_slope(span: Span, slope: i128) -> Text { "{slope} mV/ms ({describe_span(span)})" }
+
+fn describe_span(span: Span) -> Text {
+  "{span.from.voltage} to {span.to.voltage} mV in {span.duration()} us"
 }
 
 // How many of a run's captures ended in each way.

@@ -5,14 +5,17 @@ import ./capture
 // Small ranges make ties, turns and values at a limit common.
 type Level = Int where -1 <= it <= 6
 type Gap = Int where 1 <= it <= 3
+type Rise = Int where 1 <= it <= 5
+type Fallback = Int where 0 <= it <= 2
 type SlopeLimit = Int where 0 <= it <= 8
 
 data Limits {
   ramp_from: Level,
-  rise: Gap,
+  rise: Rise,
   min_slope: SlopeLimit,
   slope_range: SlopeLimit,
   step_slope: SlopeLimit?,
+  fallback: Fallback?,
   brownout_level: Level,
   brownout_duration: SlopeLimit,
 }
@@ -25,6 +28,7 @@ fn Limits.steepest(self) -> Int { (@min_slope + @slope_range) * 250 }
 
 fn Limits.written(self, name: Str) -> Text {
   step: Text = if @step_slope is some(n) { "max_step_slope {n * 500} mV/ms" } else { "" }
+  fall: Text = if @fallback is some(n) { "max_fallback {n} mV" } else { "" }
   """
     rail {name}
     ramp_from {@ramp_from} mV
@@ -34,6 +38,7 @@ fn Limits.written(self, name: Str) -> Text {
     brownout_level {@brownout_level} mV
     brownout_duration {@brownout_duration} us
     {step}
+    {fall}
 
     """
 }
@@ -80,6 +85,22 @@ fn measure(times: [Int], volts: [Int], from: Int, to: Int) -> (Int, Int, Text) {
   (rise.floor_div(time), -(-rise).floor_div(time), words)
 }
 
+fn fall_lines(times: [Int], volts: [Int], limits: Limits) -> List<Text> {
+  limit = limits.fallback else return []
+  first = volts.find_where(v => v <= limits.ramp_from) else return []
+  last = volts.find_where(v => v >= limits.threshold()) else (volts.size - 1)
+  var falls = List<(Int, Int)>()
+  for i in first..=last {
+    for j in i + 1..=last {
+      if volts[i] - volts[j] > limit and volts[i] > limits.ramp_from + limit { falls.push((i, j)) }
+    }
+  }
+
+  (from, to) = falls.min_by(((i, j)) => (volts[j] - volts[i], i, j)) else return []
+  span = "{volts[from]} to {volts[to]} mV in {times[to] - times[from]} us"
+  ["{times[from]} us: ramp falls back: {volts[from] - volts[to]} mV ({span}), max {limit} mV"]
+}
+
 fn brownout_lines(times: [Int], volts: [Int], limits: Limits) -> List<Text> {
   (level, limit) = (limits.brownout_level, limits.brownout_duration)
   var lines = sag_lines(times, volts, level, limit)
@@ -122,8 +143,9 @@ test "the report matches the model" (for_a: Limits, for_b: Limits, first: Row, r
   times = List.filled_by(rows.size, i => rows[..i + 1].sum(row => row.gap) - 5)
   (a, b) = (rows.map(row => Int(row.a)), rows.map(row => Int(row.b)))
 
-  of_a = ramp_lines(times, a, for_a) + brownout_lines(times, a, for_a)
+  of_a = ramp_lines(times, a, for_a) + fall_lines(times, a, for_a) + brownout_lines(times, a, for_a)
   of_b = ramp_lines(times, b, for_b)
+    + fall_lines(times, b, for_b)
     + brownout_lines(times, b, for_b)
     + order_lines(times, a, b, for_a, for_b)
   expected = of_a.map(words => "f: A at {words}\n") + of_b.map(words => "f: B at {words}\n")

@@ -6,15 +6,17 @@ part proofs/collapse, proofs/settled
 import ./brownout { Limit }
 import ./capture { Capture, is_increasing }
 import ./design { Design, Order, Rail }
+import ./fallback
 import ./format { Shape }
 import ./ramp
 import ./search { Millivolts, is_first_reaching }
 import ./segments
-import ./slope { Microseconds }
+import ./slope { Microseconds, Span }
 
 pub type Kind =
   | never_up(highest: Millivolts)
   | bad_ramp(ramp.Fault)
+  | falls_back(Span, limit: Millivolts)
   | out_of_order(voltage: Millivolts, earlier_rail: Size, earlier_time: Microseconds?)
   | brownout(level: Millivolts, duration: i128, lowest: Millivolts, has_recovered: Bool)
 
@@ -22,6 +24,13 @@ pub data Violation { rail: Size, time: Microseconds, kind: Kind }
 
 spec fn crossing_of(samples: [Millivolts], rail: Rail) -> Int? {
   samples.find_where(sample => sample >= rail.threshold)
+}
+
+// How many samples there are up to the end of the rail's rise.
+spec fn rise_end(samples: [Millivolts], rail: Rail) -> Int {
+  claim 0 <= result <= samples.size
+
+  if crossing_of(samples, rail) is some(at) { at + 1 } else { samples.size }
 }
 
 // A rail may cross its threshold on the way to a higher brownout level. It's on by then, so until
@@ -48,6 +57,7 @@ spec fn rail_passes(times: [Microseconds], samples: [Millivolts], rail: Rail) ->
   times.size == samples.size
     and crossing_of(samples, rail) is some(at)
     and ramp.is_allowed(times, samples, rail, at)
+    and fallback.is_allowed(samples[..rise_end(samples, rail)], rail)
     and has_no_brownout(times[..climb], samples[..climb], climb_limit(rail))
     and has_no_brownout(times, samples, rail.brownout)
 }
@@ -76,6 +86,19 @@ spec fn collapses(times: [Microseconds], samples: [Millivolts], rail: Rail) -> B
       (every i in start..end { samples[i] < lower })
         and times[min(end, times.size - 1)] - times[start] >= rail.brownout.min_duration
     }
+  }
+}
+
+// Whether a rail that has been down at `ramp_from` gets more than its `max_fallback` above that,
+// and then loses more than that much, all before it's up. This doesn't use the rule for falls.
+spec fn starts_falsely(samples: [Millivolts], rail: Rail) -> Bool {
+  rail.max_fallback is some(limit) and any top in 0..samples.size {
+    samples[top] > rail.ramp_from + limit
+      and (any i in 0..top { samples[i] <= rail.ramp_from })
+      and any bottom in top + 1..samples.size {
+        samples[bottom] < samples[top] - limit
+          and every i in 0..bottom { samples[i] < rail.threshold }
+      }
   }
 }
 
@@ -146,6 +169,20 @@ spec fn is_bad_start_of(
   }
 }
 
+spec fn is_fall_of(
+  times: [Microseconds],
+  samples: [Millivolts],
+  rail: Rail,
+  violation: Violation,
+) -> Bool {
+  end = rise_end(samples, rail)
+  times.size == samples.size
+    and violation.kind is :falls_back(fall, limit)
+    and rail.max_fallback == limit
+    and violation.time == fall.from.time
+    and fallback.is_fault(times[..end], samples[..end], rail, fall)
+}
+
 // Whether it's one that a rail has by itself.
 spec fn is_own(
   times: [Microseconds],
@@ -160,6 +197,7 @@ spec fn is_own(
   if times.size != samples.size { return false }
   climb = climb_size(samples, rail)
   is_bad_start_of(times, samples, rail, violation)
+    or is_fall_of(times, samples, rail, violation)
     or is_brownout_of(times[..climb], samples[..climb], climb_limit(rail), violation)
     or is_brownout_of(times, samples, rail.brownout, violation)
 }
@@ -242,6 +280,10 @@ pub fn find(design: Design, capture: Capture) -> List<Violation> {
     collapse_fails(format.times_in(capture.rows), samples, design.rails[r])
   }
 
+  claim every r, samples in format.rails_in(capture.rows, capture.shape) {
+    if starts_falsely(samples, design.rails[r]) { result.size > 0 }
+  }
+
   proof nothing_is_lost(design, capture)
   find_in_samples(design, capture)
 }
@@ -310,6 +352,7 @@ fn check_rail(
   climb = find_climb_size(samples, rail)
   on_climb = Limit { ..rail.brownout, level: rail.threshold }
   check_start(times, samples, rail, position, crossing)
+    + check_fall(times, samples, rail, position, crossing)
     + check_brownouts(times[..climb], samples[..climb], on_climb, position)
     + check_brownouts(times, samples, rail.brownout, position)
 }
@@ -360,6 +403,27 @@ fn check_start(
   }
 
   found
+}
+
+fn check_fall(
+  times: [Microseconds],
+  samples: [Millivolts],
+  rail: Rail,
+  position: Size,
+  crossing: Size?,
+) -> List<Violation> {
+  require times.size == samples.size
+  proved require is_increasing(times) and is_first_reaching(samples, rail.threshold, crossing)
+  claim result.is_empty() == fallback.is_allowed(samples[..rise_end(samples, rail)], rail)
+  claim every violation: Violation {
+    result.count_of(violation)
+      == Int(violation.rail == position and is_fall_of(times, samples, rail, violation))
+  }
+
+  limit = rail.max_fallback else return []
+  end = if crossing is some(at) { at + 1 } else { samples.size }
+  fall = fallback.check(times[..end], samples[..end], rail) else return []
+  [Violation { rail: position, time: fall.from.time, kind: :falls_back(fall, limit) }]
 }
 
 fn check_brownouts(

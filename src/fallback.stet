@@ -1,0 +1,81 @@
+// Finds how far a rail falls back on its way up. Each function takes the samples up to and
+// including the crossing, or all of them if there's none. The rise is those from the first that's
+// at or below `ramp_from`.
+must not panic
+
+import ./capture { is_increasing }
+import ./design { Rail }
+import ./ramp
+import ./search { Millivolts }
+import ./slope { Microseconds, Span }
+
+// Whether two samples are both in the rise, and the fall from one to the other is too deep.
+pub spec fn is_too_deep(samples: [Millivolts], rail: Rail, from: Int, to: Int) -> Bool {
+  rail.max_fallback is some(limit)
+    and 0 <= from < to < samples.size
+    and (any i in 0..from + 1 { samples[i] <= rail.ramp_from })
+    and samples[from] - samples[to] > limit
+    and samples[from] - rail.ramp_from > limit
+}
+
+pub spec fn is_allowed(samples: [Millivolts], rail: Rail) -> Bool {
+  every from in 0..samples.size {
+    every to in 0..samples.size { not is_too_deep(samples, rail, from, to) }
+  }
+}
+
+// Whether it's the deepest of the falls that are too deep. Of equal ones, that's the one that
+// starts first, and then the one that ends first.
+spec fn is_worst(samples: [Millivolts], rail: Rail, from: Int, to: Int) -> Bool {
+  is_too_deep(samples, rail, from, to) and every i in 0..samples.size {
+    every j in 0..samples.size {
+      if is_too_deep(samples, rail, i, j) {
+        (drop, other) = (samples[from] - samples[to], samples[i] - samples[j])
+        drop > other or (drop == other and (from < i or (from == i and to <= j)))
+      }
+    }
+  }
+}
+
+// Whether this is the fall to report, with these very points.
+pub spec fn is_fault(times: [Microseconds], samples: [Millivolts], rail: Rail, fall: Span) -> Bool {
+  times.size == samples.size and any from in 0..samples.size {
+    any to in 0..samples.size {
+      is_worst(samples, rail, from, to) and ramp.is_between(fall, times, samples, from, to)
+    }
+  }
+}
+
+pub fn check(times: [Microseconds], samples: [Millivolts], rail: Rail) -> Span? {
+  require times.size == samples.size
+  proved require is_increasing(times)
+  claim (result is none) == is_allowed(samples, rail)
+  claim every fall: Span { (result == fall) == is_fault(times, samples, rail, fall) }
+
+  (from, to) = try find_worst(samples, rail)
+  ramp.span(times, samples, from, to)
+}
+
+fn find_worst(samples: [Millivolts], rail: Rail) -> (Size, Size)? {
+  claim if result is some((from, to)) {
+    is_worst(samples, rail, from, to)
+  } else {
+    is_allowed(samples, rail)
+  }
+
+  limit = Int(try rail.max_fallback)
+  start = try samples.find_where(sample => sample <= rail.ramp_from)
+
+  // The deepest fall to a sample is from the first of the highest ones before it.
+  var peak: Size = start, worst: (Size, Size)? = none, deepest = limit
+  for at in start + 1..samples.size {
+    drop = Int(samples[peak]) - Int(samples[at])
+    if drop < 0 {
+      peak = at
+    } else if drop > deepest and Int(samples[peak]) - Int(rail.ramp_from) > limit {
+      (worst, deepest) = ((peak, at), drop)
+    }
+  }
+
+  worst
+}
