@@ -30,6 +30,10 @@ On four cores, 10,000 captures of 6 rails and 10,000 rows (3 GB, already cached)
 
 If `brownout_level` is above `threshold`, the threshold stands in for it from the crossing until the rail first reaches the level. So a rail that crosses and then collapses has a brownout, which is reported as below its threshold.
 
+For a rail with `max_fallback`, a sag that has recovered by the crossing sample, or in it, isn't a brownout. So noise doesn't fail a healthy ramp as it passes its brownout level. Every other brownout counts, including those of a rail that never crosses.
+
+On noisy captures, set `threshold` above `brownout_level` by more than the noise, and `max_fallback` above the noise from peak to peak.
+
 `order A B C` says that A has to cross in an earlier sample than B, and B than C. There may be any number of these lines.
 
 ## Captures

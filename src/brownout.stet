@@ -18,17 +18,20 @@ spec fn is_sag(samples: [Millivolts], level: Millivolts, start: Int, end: Int) -
 }
 
 // The rule. A sag lasts until the sample that shows it's over, or else to the end of the capture.
-// The one before the rail first comes up is just the board being off.
+// The one before the rail first comes up is just the board being off. Nor does one count that has
+// recovered by the sample at `excused_until`, or in it.
 pub spec fn is_brownout(
   times: [Microseconds],
   samples: [Millivolts],
   limit: Limit,
+  excused_until: Int,
   start: Int,
   end: Int,
 ) -> Bool {
   times.size == samples.size
     and is_sag(samples, limit.level, start, end)
     and not (start == 0 and end < samples.size)
+    and end > excused_until
     and times[min(end, times.size - 1)] - times[start] >= limit.min_duration
 }
 
@@ -38,14 +41,24 @@ pub fn Window.duration(self, times: [Microseconds]) -> i128 {
   i128(times[min(@end, times.size - 1)]) - i128(times[@start])
 }
 
-pub fn find(times: [Microseconds], samples: [Millivolts], limit: Limit) -> List<Window> {
+pub fn find(
+  times: [Microseconds],
+  samples: [Millivolts],
+  limit: Limit,
+  excused_until: Size = 0,
+) -> List<Window> {
   require times.size == samples.size
 
   // Each window is a brownout, each brownout is a window, and none is listed twice.
-  claim every window in result { is_brownout(times, samples, limit, window.start, window.end) }
+  claim every window in result {
+    is_brownout(times, samples, limit, excused_until, window.start, window.end)
+  }
+
   claim every start in 0..samples.size {
     every end in 0..samples.size + 1 {
-      if is_brownout(times, samples, limit, start, end) { result.has(Window { start, end }) }
+      if is_brownout(times, samples, limit, excused_until, start, end) {
+        result.has(Window { start, end })
+      }
     }
   }
 
@@ -58,7 +71,8 @@ pub fn find(times: [Microseconds], samples: [Millivolts], limit: Limit) -> List<
 
     window = next_sag(samples, limit.level, at) else break
     is_power_on = window.start == 0 and window.end < samples.size
-    if not is_power_on and window.duration(times) >= limit.min_duration { found.push(window) }
+    is_excused = is_power_on or window.end <= excused_until
+    if not is_excused and window.duration(times) >= limit.min_duration { found.push(window) }
     at = window.end
   }
 

@@ -31,6 +31,12 @@ test "with a minimum of 0, a single low sample is reported" {
   expect find_evenly([], Limit { level: 5, min_duration: 0 }).is_empty()
 }
 
+test "a sag is excused only if it has recovered in time" {
+  (times, samples) = ([0, 10, 20, 30, 40], [i32(9), 4, 4, 9, 9])
+  expect find(times, samples, usual, excused_until: each(3, 4)).is_empty()
+  expect find(times, samples, usual, excused_until: 2) == [Window { start: 1, end: 3 }]
+}
+
 test "the duration comes from the times, however far apart they are" {
   times = [Int.min_value(), Int.min_value() + 1, Int.max_value()]
   longest = Limit { level: 5, min_duration: Int.max_value() }

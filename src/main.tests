@@ -171,6 +171,39 @@ test "without max_fallback, a ramp is only held to its brownout level" with scen
   })
 }
 
+test "with max_fallback, a sag that's over by the crossing isn't a brownout" with scenarios {
+  with_tool(() => {
+    result = check_core(guarded_core, [
+      [0, 400, 765, 750, 790, 820, 900],
+      [0, 400, 800, 200, 820, 900],
+      [0, 400, 765, 750, 810, 700, 900],
+      [0, 400, 765, 750, 790],
+    ])
+
+    expect result.exit_code == 1
+      and result.stdout.lines() == [
+        "b.csv: CORE at 200 us: ramp falls back: 600 mV (800 to 200 mV in 100 us), max 50 mV",
+        "c.csv: CORE at 500 us: brownout: below 760 mV for 100 us, lowest 700 mV, limit 50 us",
+        "d.csv: CORE at 300 us: brownout: below 760 mV for 100 us, lowest 750 mV, limit 50 us",
+        "d.csv: CORE at 400 us: no crossing: peaks at 790 mV, threshold 810 mV",
+      ]
+  })
+}
+
+test "with max_fallback, a rail is still held to its threshold below a higher level"
+    with scenarios {
+  with_tool(() => {
+    result = check_core(guarded_core.replace("760 mV", "855 mV"), [
+      [0, 400, 820, 0, 0, 830, 900],
+      [0, 400, 820, 830, 830, 830, 900],
+    ])
+
+    expect result.exit_code == 1
+      and result.stdout.lines()
+        == ["a.csv: CORE at 300 us: brownout: below 810 mV for 200 us, lowest 0 mV, limit 50 us"]
+  })
+}
+
 test "a negative max_fallback is refused" with scenarios {
   with_tool(() => {
     stderr = "railcheck: rails: line 1: max_fallback is out of range\n"

@@ -86,16 +86,18 @@ test "generated captures read as the plain parser reads them" (size: u8) {
 }
 
 // Two rails with floors of 900 and 11,000 mV. A's is its threshold, and B's its brownout level.
-fn board() -> design.Design {
+fn board(extra: Str = "") -> design.Design {
   limits = "ramp_from 100 mV\nmin_slope 0 mV/ms\nmax_slope 900000 mV/ms\nbrownout_duration 0 us"
   design.parse("""
     rail A
     threshold 900 mV
     brownout_level 800 mV
+    {extra}
     {limits}
     rail B
     threshold 9000 mV
     brownout_level 11000 mV
+    {extra}
     {limits}
     order A B
     """) catch _ {
@@ -114,6 +116,8 @@ fn check_thinned(rows: [Text], piece_size: Size = usual_piece_size) -> Size {
 
   reader.read_text(text)
   expect violations.find(rules, reader.capture) == violations.find(rules, whole)
+  guarded = board("max_fallback 1 mV")
+  expect violations.find(guarded, reader.capture) == violations.find(guarded, whole)
   reader.capture.times.size
 }
 

@@ -103,20 +103,23 @@ fn fall_lines(times: [Int], volts: [Int], limits: Limits) -> List<Text> {
 
 fn brownout_lines(times: [Int], volts: [Int], limits: Limits) -> List<Text> {
   (level, limit) = (limits.brownout_level, limits.brownout_duration)
-  var lines = sag_lines(times, volts, level, limit)
+  crossing = volts.find_where(v => v >= limits.threshold())
+  let_off_by = if limits.fallback is none { none } else { crossing }
+  var lines = sag_lines(times, volts, level, limit, let_off_by)
   if limits.threshold() < level and volts.find_where(v => v >= level) is some(up) {
-    lines += sag_lines(times[..up + 1], volts[..up + 1], limits.threshold(), limit)
+    lines += sag_lines(times[..up + 1], volts[..up + 1], limits.threshold(), limit, let_off_by)
   }
 
   lines
 }
 
-fn sag_lines(times: [Int], volts: [Int], level: Int, limit: Int) -> List<Text> {
+fn sag_lines(times: [Int], volts: [Int], level: Int, limit: Int, let_off_by: Size?) -> List<Text> {
   var lines = List<Text>()
   for start in 0..volts.size {
     if volts[start] >= level or (start > 0 and volts[start - 1] < level) { continue }
     length = volts[start..].find_where(v => v >= level)
     if start == 0 and length is not none { continue }
+    if length is some(n) and let_off_by is some(crossing) and start + n <= crossing { continue }
     duration = times[if length is some(n) { start + n } else { times.size - 1 }] - times[start]
     if duration < limit { continue }
     lowest =

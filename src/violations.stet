@@ -46,9 +46,22 @@ spec fn climb_size(samples: [Millivolts], rail: Rail) -> Int {
 
 spec fn climb_limit(rail: Rail) -> Limit { Limit { ..rail.brownout, level: rail.threshold } }
 
-spec fn has_no_brownout(times: [Microseconds], samples: [Millivolts], limit: Limit) -> Bool {
+// A rail with a `max_fallback` is judged by that until its crossing, so a sag that's over by then
+// isn't a brownout. No sag is over by sample 0.
+spec fn excused_until(samples: [Millivolts], rail: Rail) -> Int {
+  if rail.max_fallback is none { 0 } else { crossing_of(samples, rail) else 0 }
+}
+
+spec fn has_no_brownout(
+  times: [Microseconds],
+  samples: [Millivolts],
+  limit: Limit,
+  excused: Int,
+) -> Bool {
   every start in 0..samples.size {
-    every end in 0..samples.size + 1 { not brownout.is_brownout(times, samples, limit, start, end) }
+    every end in 0..samples.size + 1 {
+      not brownout.is_brownout(times, samples, limit, excused, start, end)
+    }
   }
 }
 
@@ -58,8 +71,8 @@ spec fn rail_passes(times: [Microseconds], samples: [Millivolts], rail: Rail) ->
     and crossing_of(samples, rail) is some(at)
     and ramp.is_allowed(times, samples, rail, at)
     and fallback.is_allowed(samples[..rise_end(samples, rail)], rail)
-    and has_no_brownout(times[..climb], samples[..climb], climb_limit(rail))
-    and has_no_brownout(times, samples, rail.brownout)
+    and has_no_brownout(times[..climb], samples[..climb], climb_limit(rail), 0)
+    and has_no_brownout(times, samples, rail.brownout, excused_until(samples, rail))
 }
 
 // Whenever the later rail is up, the earlier one has already been up. This doesn't mention
@@ -78,14 +91,17 @@ spec fn order_passes(design: Design, rails: [List<Millivolts>], order: Order) ->
 }
 
 // Whether a rail that has been up, by either of its levels, then spends the brownout duration below
-// both. This doesn't use the rule for brownouts, so that it guards against letting too much off.
+// both. One with a `max_fallback` has to have reached its threshold. This doesn't use the rule for
+// brownouts, so that it guards against letting too much off.
 spec fn collapses(times: [Microseconds], samples: [Millivolts], rail: Rail) -> Bool {
   lower = min(rail.threshold, rail.brownout.level)
   times.size == samples.size and any start in 1..samples.size {
-    samples[start - 1] >= lower and any end in start + 1..samples.size + 1 {
-      (every i in start..end { samples[i] < lower })
-        and times[min(end, times.size - 1)] - times[start] >= rail.brownout.min_duration
-    }
+    samples[start - 1] >= lower
+      and (rail.max_fallback is none or any i in 0..start { samples[i] >= rail.threshold })
+      and any end in start + 1..samples.size + 1 {
+        (every i in start..end { samples[i] < lower })
+          and times[min(end, times.size - 1)] - times[start] >= rail.brownout.min_duration
+      }
   }
 }
 
@@ -135,11 +151,12 @@ spec fn is_brownout_of(
   times: [Microseconds],
   samples: [Millivolts],
   limit: Limit,
+  excused: Int,
   violation: Violation,
 ) -> Bool {
   any start in 0..samples.size {
     any end in 0..samples.size + 1 {
-      brownout.is_brownout(times, samples, limit, start, end)
+      brownout.is_brownout(times, samples, limit, excused, start, end)
         and describes_sag(times, samples, limit.level, start, end, violation)
     }
   }
@@ -198,8 +215,23 @@ spec fn is_own(
   climb = climb_size(samples, rail)
   is_bad_start_of(times, samples, rail, violation)
     or is_fall_of(times, samples, rail, violation)
-    or is_brownout_of(times[..climb], samples[..climb], climb_limit(rail), violation)
-    or is_brownout_of(times, samples, rail.brownout, violation)
+    or is_brownout_of(times[..climb], samples[..climb], climb_limit(rail), 0, violation)
+    or is_brownout_of(times, samples, rail.brownout, excused_until(samples, rail), violation)
+}
+
+// Whether it's a brownout that the rail would have without a `max_fallback`, and starts after the
+// crossing.
+spec fn is_late_brownout(
+  times: [Microseconds],
+  samples: [Millivolts],
+  rail: Rail,
+  violation: Violation,
+) -> Bool {
+  times.size == samples.size
+    and violation.kind is :brownout(_, _, _, _)
+    and crossing_of(samples, rail) is some(at)
+    and violation.time > times[at]
+    and is_own(times, samples, Rail { ..rail, max_fallback: none }, violation)
 }
 
 // Whether it gives the crossing of a rail that didn't wait for another, and that one's time if any.
@@ -284,6 +316,15 @@ pub fn find(design: Design, capture: Capture) -> List<Violation> {
     if starts_falsely(samples, design.rails[r]) { result.size > 0 }
   }
 
+  claim every r, samples in format.rails_in(capture.rows, capture.shape) {
+    every violation: Violation {
+      if violation.rail == r
+          and is_late_brownout(format.times_in(capture.rows), samples, design.rails[r], violation) {
+        result.count_of(violation) == 1
+      }
+    }
+  }
+
   proof nothing_is_lost(design, capture)
   find_in_samples(design, capture)
 }
@@ -351,10 +392,11 @@ fn check_rail(
 
   climb = find_climb_size(samples, rail)
   on_climb = Limit { ..rail.brownout, level: rail.threshold }
+  excused = if rail.max_fallback is none { 0 } else { crossing else 0 }
   check_start(times, samples, rail, position, crossing)
     + check_fall(times, samples, rail, position, crossing)
-    + check_brownouts(times[..climb], samples[..climb], on_climb, position)
-    + check_brownouts(times, samples, rail.brownout, position)
+    + check_brownouts(times[..climb], samples[..climb], on_climb, 0, position)
+    + check_brownouts(times, samples, rail.brownout, excused, position)
 }
 
 simd fn find_climb_size(samples: [Millivolts], rail: Rail) -> Size {
@@ -430,18 +472,20 @@ fn check_brownouts(
   times: [Microseconds],
   samples: [Millivolts],
   limit: Limit,
+  excused: Size,
   position: Size,
 ) -> List<Violation> {
   require times.size == samples.size
   proved require is_increasing(times)
-  claim result.is_empty() == has_no_brownout(times, samples, limit)
+  claim result.is_empty() == has_no_brownout(times, samples, limit, excused)
   claim every violation: Violation {
-    result.count_of(violation)
-      == Int(violation.rail == position and is_brownout_of(times, samples, limit, violation))
+    result.count_of(violation) == Int(
+      violation.rail == position and is_brownout_of(times, samples, limit, excused, violation)
+    )
   }
 
   var found = List<Violation>()
-  windows = brownout.find(times, samples, limit)
+  windows = brownout.find(times, samples, limit, excused)
   prove every j in 0..windows.size {
     every i in 0..j { windows[i].start < windows[j].start }
   }

@@ -6,6 +6,7 @@ proof fn grows_into_brownout(
   times: [Microseconds],
   samples: [Millivolts],
   limit: Limit,
+  excused: Int,
   start: Int,
   end: Int,
 ) {
@@ -14,13 +15,14 @@ proof fn grows_into_brownout(
   require times[min(end, times.size - 1)] - times[start] >= limit.min_duration
   require (any i in 0..start { samples[i] >= limit.level })
     or every sample in samples { sample < limit.level }
+  require excused < end
   decreases start + samples.size - end
-  claim not has_no_brownout(times, samples, limit)
+  claim not has_no_brownout(times, samples, limit, excused)
 
   if start > 0 and samples[start - 1] < limit.level {
-    grows_into_brownout(times, samples, limit, start - 1, end)
+    grows_into_brownout(times, samples, limit, excused, start - 1, end)
   } else if end < samples.size and samples[end] < limit.level {
-    grows_into_brownout(times, samples, limit, start, end + 1)
+    grows_into_brownout(times, samples, limit, excused, start, end + 1)
   }
 }
 
@@ -32,6 +34,7 @@ proof fn collapse_fails(times: [Microseconds], samples: [Millivolts], rail: Rail
   prove every start in 1..samples.size {
     every end in start + 1..samples.size + 1 {
       if samples[start - 1] >= lower
+          and (rail.max_fallback is none or any i in 0..start { samples[i] >= rail.threshold })
           and (every i in start..end { samples[i] < lower })
           and times[min(end, times.size - 1)] - times[start] >= rail.brownout.min_duration {
         not rail_passes(times, samples, rail)
@@ -39,9 +42,9 @@ proof fn collapse_fails(times: [Microseconds], samples: [Millivolts], rail: Rail
     }
   } by {
     if start < climb {
-      grows_into_brownout(times[..climb], samples[..climb], climb_limit(rail), start, end)
+      grows_into_brownout(times[..climb], samples[..climb], climb_limit(rail), 0, start, end)
     } else {
-      grows_into_brownout(times, samples, rail.brownout, start, end)
+      grows_into_brownout(times, samples, rail.brownout, excused_until(samples, rail), start, end)
     }
   }
 }

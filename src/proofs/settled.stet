@@ -42,6 +42,13 @@ spec fn Thinned.is_whole(self, start: Int, size: Int) -> Bool {
     and (start + size == @kept.size) == (@kept[start] + size == @all_samples.size)
 }
 
+// Whether nothing is left out before this sample.
+spec fn Thinned.is_whole_until(self, last: Int) -> Bool {
+  0 <= last < @kept.size and every k, at in @kept {
+    if k <= last { at == k } else { at > last }
+  }
+}
+
 // A stretch below the floor is kept whole, whether it's found among the kept samples or among all.
 proof fn low_stretch_is_whole(rail: Thinned, floor: Int, start: Int, size: Int) {
   require rail.is_valid(floor), 0 <= start < rail.kept.size, size > 0
@@ -66,13 +73,14 @@ proof fn low_sample_is_kept(rail: Thinned, floor: Int, at: Int, last: Int) {
   if at < rail.kept[last] { low_sample_is_kept(rail, floor, at, last - 1) }
 }
 
-proof fn same_window(rail: Thinned, floor: Int, limit: Limit, start: Int, size: Int) {
-  require rail.is_valid(floor), rail.is_whole(start, size)
-  claim brownout.is_brownout(rail.times, rail.samples, limit, start, start + size)
+proof fn same_window(rail: Thinned, floor: Int, limit: Limit, excused: Int, start: Int, size: Int) {
+  require rail.is_valid(floor), rail.is_whole(start, size), rail.is_whole_until(excused)
+  claim brownout.is_brownout(rail.times, rail.samples, limit, excused, start, start + size)
     == brownout.is_brownout(
       rail.all_times,
       rail.all_samples,
       limit,
+      excused,
       rail.kept[start],
       rail.kept[start] + size,
     )
@@ -95,45 +103,46 @@ proof fn same_window(rail: Thinned, floor: Int, limit: Limit, start: Int, size: 
   }
 }
 
-proof fn same_brownouts(rail: Thinned, limit: Limit, floor: Int) {
-  require rail.is_valid(floor), floor >= limit.level
-  claim has_no_brownout(rail.times, rail.samples, limit)
-    == has_no_brownout(rail.all_times, rail.all_samples, limit)
+proof fn same_brownouts(rail: Thinned, limit: Limit, excused: Int, floor: Int) {
+  require rail.is_valid(floor), floor >= limit.level, rail.is_whole_until(excused)
+  claim has_no_brownout(rail.times, rail.samples, limit, excused)
+    == has_no_brownout(rail.all_times, rail.all_samples, limit, excused)
   claim every violation: Violation {
-    is_brownout_of(rail.times, rail.samples, limit, violation)
-      == is_brownout_of(rail.all_times, rail.all_samples, limit, violation)
+    is_brownout_of(rail.times, rail.samples, limit, excused, violation)
+      == is_brownout_of(rail.all_times, rail.all_samples, limit, excused, violation)
   }
 
   prove every start in 0..rail.samples.size {
     every end in 0..rail.samples.size + 1 {
-      if brownout.is_brownout(rail.times, rail.samples, limit, start, end) {
-        not has_no_brownout(rail.all_times, rail.all_samples, limit)
+      if brownout.is_brownout(rail.times, rail.samples, limit, excused, start, end) {
+        not has_no_brownout(rail.all_times, rail.all_samples, limit, excused)
           and every violation: Violation {
             if describes_sag(rail.times, rail.samples, limit.level, start, end, violation) {
-              is_brownout_of(rail.all_times, rail.all_samples, limit, violation)
+              is_brownout_of(rail.all_times, rail.all_samples, limit, excused, violation)
             }
           }
       }
     }
   } by {
     low_stretch_is_whole(rail, floor, start, end - start)
-    same_window(rail, floor, limit, start, end - start)
+    same_window(rail, floor, limit, excused, start, end - start)
   }
 
   prove every start in 0..rail.all_samples.size {
     every end in 0..rail.all_samples.size + 1 {
-      if brownout.is_brownout(rail.all_times, rail.all_samples, limit, start, end) {
-        not has_no_brownout(rail.times, rail.samples, limit) and every violation: Violation {
-          if describes_sag(rail.all_times, rail.all_samples, limit.level, start, end, violation) {
-            is_brownout_of(rail.times, rail.samples, limit, violation)
+      if brownout.is_brownout(rail.all_times, rail.all_samples, limit, excused, start, end) {
+        not has_no_brownout(rail.times, rail.samples, limit, excused)
+          and every violation: Violation {
+            if describes_sag(rail.all_times, rail.all_samples, limit.level, start, end, violation) {
+              is_brownout_of(rail.times, rail.samples, limit, excused, violation)
+            }
           }
-        }
       }
     }
   } by {
     low_sample_is_kept(rail, floor, start, rail.kept.size - 1)
     first = rail.kept.find(start) else 0
-    same_window(rail, floor, limit, first, end - start)
+    same_window(rail, floor, limit, excused, first, end - start)
   }
 }
 
@@ -235,7 +244,7 @@ proof fn same_rail(design: Design, capture: Capture, r: Int) {
   same_crossing(rail, limits, floor)
   same_start(rail, limits)
   same_climb(rail, limits, floor)
-  same_brownouts(rail, limits.brownout, floor)
+  same_brownouts(rail, limits.brownout, excused_until(rail.samples, limits), floor)
 }
 
 proof fn same_order(design: Design, capture: Capture, order: Order) {
