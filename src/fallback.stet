@@ -69,6 +69,17 @@ fn find_worst(samples: [Millivolts], rail: Rail) -> (Size, Size)? {
   // The deepest fall to a sample is from the first of the highest ones before it.
   var peak: Size = start, worst: (Size, Size)? = none, deepest = limit
   for at in start + 1..samples.size {
+    invariant start <= peak < at
+      and (every i in start..at { samples[i] <= samples[peak] })
+      and every i in start..peak { samples[i] < samples[peak] }
+    invariant if worst is some((from, to)) {
+      from <= peak
+        and is_worst(samples[..at], rail, from, to)
+        and deepest == samples[from] - samples[to]
+    } else {
+      deepest == limit and is_allowed(samples[..at], rail)
+    }
+
     drop = Int(samples[peak]) - Int(samples[at])
     if drop < 0 {
       peak = at
