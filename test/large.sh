@@ -41,6 +41,25 @@ code=0
 diff expected out
 echo '5,001 captures: 4,286 passed, 715 failed, 0 unreadable' | diff - err
 
+# The noise is 8 mV from peak to peak, so this limit changes nothing.
+awk '{ print } /^rail / { print "max_fallback 8 mV" }' "$rails" > guarded.rails
+code=0
+"$PROGRAM" check guarded.rails run > out 2> err || code=$?
+[ "$code" = 1 ]
+diff expected out
+
+# A rise of two million samples, which drains from 700 to 0 mV before it starts again.
+mkdir slow
+awk 'BEGIN {
+  print "time_us,CORE,IO\n-1,0,0"
+  for (i = 0; i < 2000000; i++) printf "%d,%d,0\n", i, 700 - int(i / 2855)
+  print "2000400,900,0\n2001000,900,3300"
+}' > slow/a.csv
+code=0
+"$PROGRAM" check guarded.rails slow > out 2> err || code=$?
+[ "$code" = 1 ]
+echo 'a.csv: CORE at 0 us: ramp falls back: 700 mV (700 to 0 mV in 1998500 us), max 8 mV' | diff - out
+
 "$PROGRAM" time "$rails" run > out
 grep -q '10,002 rail traces' out
 grep -q '^bisection ' out
