@@ -1,6 +1,6 @@
 # railcheck
 
-Checks recorded supply rails for ramp slope, threshold crossing order and brownouts. It reads a rail specification and a folder with one capture for each power-on, and lists every violation.
+Checks recorded supply rails for ramp slope, false starts, threshold crossing order and brownouts. It reads a rail specification and a folder with one capture for each power-on, and lists every violation.
 
     stet build -o tmp/railcheck
     tmp/railcheck check example/board.rails example/run
@@ -14,7 +14,7 @@ Checks recorded supply rails for ramp slope, threshold crossing order and browno
 
 The summary and any errors go to standard error. The exit code is 0 if every capture passed, 1 if there were violations, and 2 if anything couldn't be read, or the violations couldn't be written. A damaged capture doesn't stop the others from being checked.
 
-On four cores, 10,000 captures of 6 rails and 10,000 rows (3 GB, already cached) take about 0.3 s and 6 MB, or twice as long on a processor without AVX-512. That speed is for up to 14 rails, in rows of under 64 bytes. Other rows are read one number at a time, which is about eight times as slow.
+On four cores, 10,000 captures of 6 rails and 10,000 rows (3 GB, already cached) take about 0.3 s and 6 MB, or twice as long on a processor without AVX-512. That speed is for up to 14 rails, in rows of under 64 bytes. Other rows are read one number at a time, which is about eight times as slow. A `max_fallback` on every rail adds about a quarter to the time.
 
 ## The rail specification
 [example/board.rails](example/board.rails) is a whole one. `rail NAME` starts a rail, and its settings follow, one on each line, as whole numbers with these units. Only `max_step_slope` and `max_fallback` are optional. `#` starts a comment.
@@ -63,13 +63,15 @@ These hold for every input. [src/format.stet](src/format.stet) says what a captu
 
 **Reading a capture**, if its file doesn't change meanwhile:
 - Each time and voltage is the number in the file, under the rail's own column. That covers the vector decoder, the rows that are skimmed, the path that reads eight digits at a time and the careful reader, wherever the file's pieces end.
-- A file that breaks the format is always refused, even if the damage is among settled rows. Any other is only refused if opening or reading it fails.
+- A file that breaks the format is always refused, even if the damage is among settled rows. That includes one whose last row has no line ending. Any other is only refused if opening or reading it fails.
 - Where every rail stays at or above both its threshold and its brownout level, `check` may keep only the first and the last row of a stretch. No other row is left out, and leaving those out changes no violation.
 
 **Checking it**, over all of the file's rows:
-- Each brownout, wrong order, bad ramp and missing crossing is in the capture's list exactly once, with its own rail, time and measured values. Nothing else is, and the list is in order of time. Of a ramp's steep steps, only the first counts.
-- A capture passes exactly when every rail has a crossing, an allowed ramp and no brownout, and no rail comes up before, with or without one that it has to follow.
-- A capture never passes if a rail reaches its threshold or its brownout level, and then stays below both for the brownout duration.
+- Each brownout, wrong order, bad ramp, fall and missing crossing is in the capture's list exactly once, with its own rail, time and measured values. Nothing else is, and the list is in order of time. Of a ramp's steep steps, only the first counts, and of a rail's falls that are too deep, only the deepest.
+- A capture passes exactly when every rail has a crossing, an allowed ramp, no fall that's too deep and no brownout, and no rail comes up before, with or without one that it has to follow.
+- A capture never passes if a rail reaches its threshold or its brownout level, and then stays below both for the brownout duration. A rail with `max_fallback` has to have reached its threshold for this.
+- A capture never passes if a rail with `max_fallback` has a fall in its rise that's too deep.
+- Each brownout that starts after a rail's crossing is listed with `max_fallback` just as it would be without.
 - Bisection and the linear scan return the same index on any monotone segment, rising or falling, and bisection is only ever given such a segment.
 - The crossing that's found is the first sample at or above the threshold, in its segment and in the whole capture.
 - Slopes are compared with their limits exactly, and never overflow, for any 64-bit times and 32-bit voltages. Rounding one up or down to a whole number is exact too.
@@ -91,6 +93,7 @@ These hold for every input. [src/format.stet](src/format.stet) says what a captu
 - That the specification is read as the right values.
 - The wording of the report, and its order from one capture to the next. A capture's whole report is compared with a plain model on generated captures.
 - The line number and the reason that are given for a damaged file.
+- That subfolders are named.
 - That a change to a file is seen. A test rewrites a capture, and another finishes one, before each of the tool's file operations in turn.
 - That ordinary rows do take the fast paths, and that most settled rows are left out. Only the speed depends on those.
 - That each segment is as long as it can be, whether it's split alone or in a block of 64 samples.
