@@ -395,6 +395,8 @@ fn Layouts.widen(edit self, f: Size) -> Search {
 
   field.has_doubled = true
   @limb_count = new_count
+
+  // No known layout uses the new limbs, so each still has the field now that it's wider.
   prove every layout in @known { layout.has_field(@fields[f]) } by {
     wider_field_is_kept(layout, before, @fields[f])
   }
