@@ -1,7 +1,7 @@
 # Notes
 
 ## Open questions
-1. **Should a false start count before a rail has been down to `ramp_from`?** Today it doesn't, since the rise hasn't begun. With `ramp_from 90 mV` and a `max_fallback`, a rail that starts at 100 mV, climbs to 800 mV, drops to 0 and then comes up properly passes. Without the setting, it has a brownout if 800 mV reaches its level.
+1. **Which level should a dip be shown against, if `brownout_level` is above `threshold`?** Today it's always `brownout_level`. But until the rail first reaches that level, `check` only holds it to its threshold. So a passing run can show a lowest dip that's below its level, and no sag.
 
 ## Rules that must always hold
 1. A reported crossing is the first sample in its segment at or above the threshold, and no earlier segment has one.
@@ -10,16 +10,18 @@
 4. Slopes are computed in integers and never overflow, and rounding never moves one across a limit.
 5. A capture never passes if a rail came up before, or without, one that has to precede it.
 6. A run never passes if one of its captures couldn't be read, or if it has none.
-7. Every row is checked for damage, and leaving out a settled row never changes a violation. A new kind of check that looks at settled rows, such as for overshoot, has to change `Rail.floor` or stop passing it to the reader.
+7. Every row is checked for damage, and leaving out a settled row never changes a violation. A new kind of check that looks at settled rows, such as for overshoot, has to change `Rail.floor` or stop passing it to the reader. `worst` leaves out no row.
 8. Each violation is listed once, with its own rail, time and measured values.
 9. A capture's times and voltages are the ones in its file. A file that's seen to change while it's read is read again, so that two versions aren't mixed.
 10. A capture never passes if a rail has been up, by its threshold or its brownout level, and then stays below both for the minimum duration. For a rail with `max_fallback`, only its threshold counts as having been up.
-11. A rail with `max_fallback` never passes if its rise has a fall that's too deep.
+11. A rail with `max_fallback` never passes if its rise has a fall that's too deep. The rise begins at the first sample that's at or below `ramp_from`, or more than `max_fallback` above an earlier sample.
 12. `max_fallback` never hides a brownout that starts after the rail's crossing.
 13. A capture whose last row has no line ending never passes.
+14. A capture never passes if a delay is outside its limits.
+15. Each value that `worst` shows is in the capture that it names, at that time, and no readable capture has a worse one.
 
 ## Other rules that a user would notice
-- Violations are listed by file name, and then by time. A ramp's is dated at the start of the ramp, step or fall, a brownout at its first low sample, a wrong order at the early rail's crossing, and a rail that never crosses at its first highest sample.
+- Violations are listed by file name, and then by time. A ramp's is dated at the start of the ramp, step or fall, a brownout at its first low sample, a wrong order at the early rail's crossing, a delay at the second rail's crossing, and a rail that never crosses at its first highest sample. Delays follow the other violations at their time, in the order of their lines.
 - Only a ramp's first step that's too steep is reported. Nothing after the crossing is checked for slope.
 - A slope that's too steep is shown rounded up, and one that's too slow rounded down, so neither looks like its limit.
 - A rail has at most one violation for falling back, which is for the deepest of its falls that are too deep. Of equal ones, it's the one that starts first, and then the one that ends first.
@@ -29,11 +31,14 @@
 - A glitch that reaches the threshold is the rail's crossing.
 - `order A B C` compares only neighbors. A pair that several lines give is checked once. Order lines that contradict each other are accepted, and every capture then fails.
 - A specification is refused if it has no rails, repeats a rail or a setting, or has `ramp_from` at or above `threshold`, `min_slope` above `max_slope`, or a negative slope, duration or `max_fallback`.
+- A `delay` line is refused if it has no limit, has `max` before `min` or `min` above `max`, names an unknown rail or one rail twice, or has the same first and second rails as an earlier one. `delay A B` and `delay B A` may both be given, and aren't compared with each other or with the orders.
+- A sag that starts in a capture's last sample lasts 0 us, and `worst` counts it.
+- `worst` prints its figures once every capture has been tried. If none could be read, each figure is `none`.
 - Voltages have to fit in 32 bits, and times in 64, with their signs.
 - A capture may have a byte order mark, CR LF endings, blank lines below its header, and spaces around cells. One with no samples, or with a time that doesn't increase, is unreadable.
-- A last row that doesn't end in LF or CR LF makes a capture unreadable, for both commands. Any other damage is reported in preference. Blank space may follow the last line ending.
+- A last row that doesn't end in LF or CR LF makes a capture unreadable, for every command. Any other damage is reported in preference. Blank space may follow the last line ending.
 - `.csv` is matched in any case. A folder with such a name is an unreadable capture, and so is a link that leads out of the run's folder.
-- Both commands name every other subfolder on standard error, in order of name, before any capture is read, and even if the run has no captures. Links aren't named, and a name that can't be looked up gets its error there. Subfolders aren't searched, and change neither the summary nor the exit code.
+- Every command names every other subfolder on standard error, in order of name, before any capture is read, and even if the run has no captures. Links aren't named, and a name that can't be looked up gets its error there. Subfolders aren't searched, and change neither the summary nor the exit code.
 - In the report and in errors, a byte of a name that isn't UTF-8 is written like `\x{b5}`, and a control character other than a tab like `\x0a`.
 - `time` stops with code 2 at the first capture that it can't read, and doesn't look for violations.
 - `time` gives each search up to 20 rounds, in about 500 ms on split segments and 100 ms on the samples. A slow search gets as few as 6, and the table counts only the rounds that every batch finished.
