@@ -25,7 +25,7 @@ On four cores, 10,000 captures of 6 rails and 10,000 rows (3 GB, already cached)
 | `ramp_from 90 mV` | The *ramp* runs from the last sample at or below this level to the crossing. A rail that has no such sample is a violation, since its slope is unknown. |
 | `min_slope 200 mV/ms`, `max_slope 5000 mV/ms` | Limits on the ramp's mean slope. A slope that equals a limit passes. |
 | `max_step_slope 30000 mV/ms` | A limit on the slope between neighboring samples of the ramp. Leave room for noise. |
-| `max_fallback 50 mV` | A limit on how far the rail may fall back in its *rise*, which runs from its first sample at or below `ramp_from` to its crossing, or else to the end of the capture. A fall from one sample to any later one is too deep if it drops by more than this, and starts more than this above `ramp_from`. So charge that's left from the last power-on may drain away. The deepest such fall is reported. |
+| `max_fallback 50 mV` | A limit on how far the rail may fall back in its *rise*, which begins at its first sample that's either at or below `ramp_from`, or more than this above an earlier sample. It ends at the crossing, or else with the capture. A fall from one sample to any later one is too deep if it drops by more than this, and starts more than this above `ramp_from`. So charge that's left from the last power-on may drain away. The deepest such fall is reported. |
 | `brownout_level 760 mV`, `brownout_duration 50 us` | Staying below the level for at least this long is a brownout. It lasts from the first low sample to the first that has recovered, or else to the end of the capture. The time before the rail first reaches the level doesn't count, unless it never does. |
 
 If `brownout_level` is above `threshold`, the threshold stands in for it from the crossing until the rail first reaches the level. So a rail that crosses and then collapses has a brownout, which is reported as below its threshold.

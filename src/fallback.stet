@@ -1,6 +1,6 @@
 // Finds how far a rail falls back on its way up. Each function takes the samples up to and
-// including the crossing, or all of them if there's none. The rise is those from the first that's
-// at or below `ramp_from`.
+// including the crossing, or all of them if there's none. The rise is those from the first that
+// can begin it.
 must not panic
 
 import ./capture { is_increasing }
@@ -9,11 +9,18 @@ import ./ramp
 import ./search { Millivolts }
 import ./slope { Microseconds, Span }
 
+// Whether a sample is at or below `ramp_from`, or else shows that the rail is being driven up.
+spec fn can_begin_rise(samples: [Millivolts], rail: Rail, at: Int) -> Bool {
+  rail.max_fallback is some(limit)
+    and 0 <= at < samples.size
+    and (samples[at] <= rail.ramp_from or any i in 0..at { samples[at] - samples[i] > limit })
+}
+
 // Whether two samples are both in the rise, and the fall from one to the other is too deep.
 pub spec fn is_too_deep(samples: [Millivolts], rail: Rail, from: Int, to: Int) -> Bool {
   rail.max_fallback is some(limit)
     and 0 <= from < to < samples.size
-    and (any i in 0..from + 1 { samples[i] <= rail.ramp_from })
+    and (any i in 0..from + 1 { can_begin_rise(samples, rail, i) })
     and samples[from] - samples[to] > limit
     and samples[from] - rail.ramp_from > limit
 }
@@ -64,7 +71,7 @@ fn find_worst(samples: [Millivolts], rail: Rail) -> (Size, Size)? {
   }
 
   limit = Int(try rail.max_fallback)
-  start = try samples.find_where(sample => sample <= rail.ramp_from)
+  start = try find_rise(samples, rail)
 
   // The deepest fall to a sample is from the first of the highest ones before it.
   var peak: Size = start, worst: (Size, Size)? = none, deepest = limit
@@ -89,4 +96,19 @@ fn find_worst(samples: [Millivolts], rail: Rail) -> (Size, Size)? {
   }
 
   worst
+}
+
+// Returns where the rise begins.
+fn find_rise(samples: [Millivolts], rail: Rail) -> Size? {
+  claim if result is some(start) { can_begin_rise(samples, rail, start) }
+  claim every i in 0..(result else samples.size) { not can_begin_rise(samples, rail, i) }
+
+  limit = Int(try rail.max_fallback)
+  var lowest = try samples.first()
+  for at, sample in samples {
+    if sample <= rail.ramp_from or Int(sample) - Int(lowest) > limit { return at }
+    lowest = min(lowest, sample)
+  }
+
+  none
 }

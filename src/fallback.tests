@@ -26,12 +26,20 @@ test "a fall of exactly the limit passes, and small steps add up" {
 }
 
 test "charge that's left over may drain away" {
-  expect fall_in([700, 91, 700, 91, 820]) is none
+  expect fall_in([700, 91, 141, 0, 820]) is none
   expect fall_in([700, 90, 140, -10, 820]) is none
   expect fall_in([700, 90, 141, -10, 820]) == (2, 3)
 
   // A deeper fall from too low a start doesn't hide one that counts.
   expect fall_in([0, 140, -900, 400, 349, 820]) == (3, 4)
+}
+
+test "a rise also begins more than the limit above any earlier sample" {
+  expect fall_in([700, 91, 700, 91, 820]) == (2, 3)
+  expect fall_in([700, 300, 330, 350, 200, 820]) is none
+
+  // The fall is from the rise's own peak, and not from the charge before it.
+  expect fall_in([700, 300, 330, 351, 200, 820]) == (3, 4)
 }
 
 test "the deepest fall is reported, and of equal ones the first" {

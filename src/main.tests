@@ -158,6 +158,22 @@ test "a fall is judged with leftover charge, with ties and with no crossing" wit
   })
 }
 
+test "a false start counts before the rail has been down to ramp_from" with scenarios {
+  with_tool(() => {
+    result = check_core(guarded_core, [
+      [100, 800, 0, 450, 820, 900],
+      [400, 300, 350, 200, 80, 450, 820],
+      [400, 300, 351, 200, 80, 450, 820],
+    ])
+
+    expect result.exit_code == 1
+      and result.stdout.lines() == [
+        "a.csv: CORE at 100 us: ramp falls back: 800 mV (800 to 0 mV in 100 us), max 50 mV",
+        "c.csv: CORE at 200 us: ramp falls back: 271 mV (351 to 80 mV in 200 us), max 50 mV",
+      ]
+  })
+}
+
 test "without max_fallback, a ramp is only held to its brownout level" with scenarios {
   with_tool(() => {
     result = check_core(core, [

@@ -85,9 +85,17 @@ fn measure(times: [Int], volts: [Int], from: Int, to: Int) -> (Int, Int, Text) {
   (rise.floor_div(time), -(-rise).floor_div(time), words)
 }
 
+fn rise_start(volts: [Int], ramp_from: Int, limit: Int) -> Int? {
+  for i, v in volts {
+    if v <= ramp_from or volts[..i].any(earlier => v > earlier + limit) { return i }
+  }
+
+  none
+}
+
 fn fall_lines(times: [Int], volts: [Int], limits: Limits) -> List<Text> {
   limit = limits.fallback else return []
-  first = volts.find_where(v => v <= limits.ramp_from) else return []
+  first = rise_start(volts, limits.ramp_from, limit) else return []
   last = volts.find_where(v => v >= limits.threshold()) else (volts.size - 1)
   var falls = List<(Int, Int)>()
   for i in first..=last {

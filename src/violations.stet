@@ -105,12 +105,12 @@ spec fn collapses(times: [Microseconds], samples: [Millivolts], rail: Rail) -> B
   }
 }
 
-// Whether a rail that has been down at `ramp_from` gets more than its `max_fallback` above that,
+// Whether a rail gets more than its `max_fallback` above both `ramp_from` and an earlier sample,
 // and then loses more than that much, all before it's up. This doesn't use the rule for falls.
 spec fn starts_falsely(samples: [Millivolts], rail: Rail) -> Bool {
   rail.max_fallback is some(limit) and any top in 0..samples.size {
     samples[top] > rail.ramp_from + limit
-      and (any i in 0..top { samples[i] <= rail.ramp_from })
+      and (any i in 0..top { samples[top] > samples[i] + limit })
       and any bottom in top + 1..samples.size {
         samples[bottom] < samples[top] - limit
           and every i in 0..bottom { samples[i] < rail.threshold }
