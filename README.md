@@ -1,6 +1,6 @@
 # railcheck
 
-Checks recorded supply rails for ramp slope, false starts, threshold crossing order and brownouts. It reads a rail specification and a folder with one capture for each power-on, and lists every violation.
+Checks recorded supply rails for ramp slope, false starts, threshold crossing order, delays between rails and brownouts. It reads a rail specification and a folder with one capture for each power-on, and lists every violation.
 
     stet build -o tmp/railcheck
     tmp/railcheck check example/board.rails example/run
@@ -35,6 +35,8 @@ For a rail with `max_fallback`, a sag that has recovered by the crossing sample,
 On noisy captures, set `threshold` above `brownout_level` by more than the noise, and `max_fallback` above the noise from peak to peak.
 
 `order A B C` says that A has to cross in an earlier sample than B, and B than C. There may be any number of these lines.
+
+`delay A B min 200 us max 5000 us` limits the *delay*, which is B's crossing time minus A's. If either never crosses, there's none. One limit may be left out, and a delay that equals its limit passes. Limits fit in 64 bits and may be negative, so a delay implies no order. There may be one such line for each pair of rails in each direction.
 
 ## Captures
 Each `.csv` file in the folder is a capture. Subfolders aren't searched, and each is named on standard error as left out.

@@ -4,7 +4,7 @@ must not panic
 
 import ./brownout
 import ./search { Millivolts }
-import ./slope { MillivoltsPerMs }
+import ./slope { Microseconds, MillivoltsPerMs }
 
 pub data Rail {
   name: Text,
@@ -24,10 +24,27 @@ pub fn Rail.floor(self) -> Millivolts { max(@threshold, @brownout.level) }
 // Two rails, by their positions, of which `earlier` has to cross its threshold first.
 pub data Order { earlier: Size, later: Size }
 
-pub type Design { pub readonly rails: List<Rail>, pub readonly orders: List<Order> }
+// Limits on the second rail's crossing time minus the first's, which may be negative.
+pub data Delay { first: Size, second: Size, min: Microseconds? = none, max: Microseconds? = none }
+  where (min else Int.min_value()) <= (max else Int.max_value())
+
+pub fn Delay.has_rails_of(self, other: Delay) -> Bool {
+  @first == other.first and @second == other.second
+}
+
+pub type Design {
+  pub readonly rails: List<Rail>,
+  pub readonly orders: List<Order>,
+  pub readonly delays: List<Delay>,
+}
   claim every order in @orders { order.earlier < @rails.size and order.later < @rails.size }
   claim every j in 0..@orders.size {
     every i in 0..j { @orders[i] != @orders[j] }
+  }
+
+  claim every delay in @delays { delay.first < @rails.size and delay.second < @rails.size }
+  claim every j in 0..@delays.size {
+    every i in 0..j { not @delays[i].has_rails_of(@delays[j]) }
   }
 
 pub table Setting   | unit: Str {
@@ -55,6 +72,9 @@ pub type Problem =
   | no_slope_allowed
   | short_order
   | unknown_rail(Text)
+  | bad_delay_line
+  | no_delay_allowed
+  | repeated_delay
 
 pub data Invalid { line: Int, problem: Problem }
 
@@ -62,7 +82,7 @@ pub Invalid is Shown {
   fn text(self) -> Text {
     message: Text = match @problem {
       :no_rails => "there are no rails"
-      :unknown_line(word) => "{word} isn't `rail`, `order` or the name of a setting"
+      :unknown_line(word) => "{word} isn't `rail`, `order`, `delay` or the name of a setting"
       :bad_rail_line => "expected `rail NAME`, with no space or comma in the name"
       :repeated_rail(name) => "{name} is named twice"
       :outside_rail(setting) => "{setting.name} has to follow a `rail` line"
@@ -74,6 +94,9 @@ pub Invalid is Shown {
       :no_slope_allowed => "this rail's min_slope is above its max_slope"
       :short_order => "an order needs at least two rails"
       :unknown_rail(name) => "there's no rail named {name}"
+      :bad_delay_line => "expected `delay FIRST SECOND min N us max N us`, with one or both limits, as whole numbers that fit in 64 bits"
+      :no_delay_allowed => "this delay's min is above its max"
+      :repeated_delay => "there's already a delay with the same first and second rails"
     }
 
     "line {@line}: {message}"
@@ -84,13 +107,13 @@ pub Invalid is Shown {
 type Draft { line: Int, name: Text, values: Map<Setting, Int> }
 
 pub fn parse(text: Str) -> Design fails Invalid {
-  var drafts = List<Draft>(), order_lines = List<(Int, List<Str>)>()
+  var drafts = List<Draft>(), pair_lines = List<(Int, Str, List<Str>)>()
   for index, content in text.trim_prefix("\u{feff}").lines() {
     line = index + 1
     words = content.cut('#').0.words().list()
     keyword = words.first() else continue
-    if keyword == "order" {
-      order_lines.push((line, copy words[1..]))
+    if keyword == "order" or keyword == "delay" {
+      pair_lines.push((line, keyword, copy words[1..]))
     } else if keyword == "rail" {
       [_, name] = words else fail Invalid { line, problem: :bad_rail_line }
       if name.has(',') { fail Invalid { line, problem: :bad_rail_line } }
@@ -111,15 +134,24 @@ pub fn parse(text: Str) -> Design fails Invalid {
   rails =
     drafts.map(draft => draft.finish() catch problem { fail Invalid { line: draft.line, problem } })
 
-  // Orders come last, so that one may name a rail that's further down. Lines may overlap, and a
-  // pair that they repeat is still one rule.
-  var orders = List<Order>()
-  for (line, names) in order_lines {
-    pairs = parse_order(names, rails) catch problem { fail Invalid { line, problem } }
-    for pair in pairs { orders.push_unique(pair) }
+  // Orders and delays come last, so that one may name a rail that's further down. Order lines may
+  // overlap, and a pair that they repeat is still one rule.
+  var orders = List<Order>(), delays = List<Delay>()
+  for (line, keyword, words) in pair_lines {
+    if keyword == "order" {
+      pairs = parse_order(words, rails) catch problem { fail Invalid { line, problem } }
+      for pair in pairs { orders.push_unique(pair) }
+    } else {
+      delay = parse_delay(words, rails) catch problem { fail Invalid { line, problem } }
+      if delays.any(other => other.has_rails_of(delay)) {
+        fail Invalid { line, problem: :repeated_delay }
+      }
+
+      delays.push(delay)
+    }
   }
 
-  Design { rails, orders }
+  Design { rails, orders, delays }
 }
 
 fn Draft.set(edit self, setting: Setting, words: [Str]) fails Problem {
@@ -187,6 +219,31 @@ fn parse_order(names: [Str], rails: [Rail]) -> List<Order> fails Problem {
   }
 
   orders
+}
+
+fn parse_delay(words: [Str], rails: [Rail]) -> Delay fails Problem {
+  claim if succeeds { result.first < rails.size and result.second < rails.size }
+
+  [first, second, ..] = words else fail :bad_delay_line
+  (shortest, longest): (Microseconds?, Microseconds?) = match words[2..] {
+    ["min", low, "us"] => (parse_delay_limit(low), none)
+    ["max", high, "us"] => (none, parse_delay_limit(high))
+    ["min", low, "us", "max", high, "us"] => (parse_delay_limit(low), parse_delay_limit(high))
+    else => fail :bad_delay_line
+  }
+
+  if first == second { fail :repeated_rail(first) }
+  if shortest is some(low) and longest is some(high) and low > high { fail :no_delay_allowed }
+  Delay {
+    first: position(first, rails),
+    second: position(second, rails),
+    min: shortest,
+    max: longest,
+  }
+}
+
+fn parse_delay_limit(digits: Str) -> Microseconds fails Problem {
+  digits.to_int() else fail :bad_delay_line
 }
 
 fn position(name: Str, rails: [Rail]) -> Size fails Problem {

@@ -47,7 +47,7 @@ test "a wrong line is refused with its number" {
     ("rail B C", "expected `rail NAME`, with no space or comma in the name"),
     ("rail B,C", "expected `rail NAME`, with no space or comma in the name"),
     ("rail B", "this rail has no ramp_from"),
-    ("treshold 5 mV", "treshold isn't `rail`, `order` or the name of a setting"),
+    ("treshold 5 mV", "treshold isn't `rail`, `order`, `delay` or the name of a setting"),
     ("threshold 5 mV", "this rail already has threshold"),
     ("max_step_slope 5 V/ms", "expected `max_step_slope N mV/ms`, with a whole number"),
     ("max_step_slope 0.5 mV/ms", "expected `max_step_slope N mV/ms`, with a whole number"),
@@ -78,5 +78,62 @@ test "settings that make no sense are refused" {
 
   for (from, to, message) in edits {
     expect refusal(rail_text("A").replace(from, to)) == "line 1: {message}"
+  }
+}
+
+test "a delay has one limit or both, and may come before its rails or among their settings" {
+  design = parse(
+    "delay B A max -5 us\n"
+      + rail_text("A")
+      + "delay A B min 7 us max 7 us  # exact\n"
+      + "max_fallback 1 mV\n"
+      + rail_text("B")
+      + rail_text("min")
+      + "delay min A min -9223372036854775808 us"
+  )
+
+  expect design.orders.is_empty()
+    and design.delays == [
+      Delay { first: 1, second: 0, max: -5 },
+      Delay { first: 0, second: 1, min: 7, max: 7 },
+      Delay { first: 2, second: 0, min: Int.min_value() },
+    ]
+}
+
+test "a delay line of any other form is refused" {
+  rest = each(
+    "",
+    "A",
+    "A B",
+    "A min 1 us",
+    "A B min 1",
+    "A B min 1 ms",
+    "A B min 1.5 us",
+    "A B min 1 us max",
+    "A B max 2 us min 1 us",
+    "A B min 1 us min 2 us",
+    "A B min 1 us max 2 us more",
+    "A B max 9223372036854775808 us",
+    "A B min -9223372036854775809 us",
+  )
+
+  expect refusal(rail_text("A") + rail_text("B") + "delay {rest}")
+    .starts_with("line 15: expected `delay FIRST SECOND min N us max N us`")
+}
+
+test "a delay that makes no sense is refused" {
+  after_both = [
+    ("delay A C min 1 us", "line 15: there's no rail named C"),
+    ("delay C A min 1 us\norder A D", "line 15: there's no rail named C"),
+    ("delay A A min 1 us", "line 15: A is named twice"),
+    ("delay A B min 2 us max 1 us", "line 15: this delay's min is above its max"),
+    (
+      "delay A B min 200 us\ndelay A B max 5000 us",
+      "line 16: there's already a delay with the same first and second rails",
+    ),
+  ]
+
+  for (lines, message) in after_both {
+    expect refusal(rail_text("A") + rail_text("B") + lines) == message
   }
 }

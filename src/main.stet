@@ -14,7 +14,7 @@ import ./violations { Violation }
 // A core takes up to this many captures at a time, and reads them all into the same memory.
 const largest_batch = 64
 
-// Checks recorded rail voltages for ramp slope, crossing order and brownouts.
+// Checks recorded rail voltages for ramp slope, crossing order, delays and brownouts.
 type Command =
   | check(rails: cli.File, folder: cli.File)  // list the violations in a folder of captures
   | time(rails: cli.File, folder: cli.File)   // time the linear scan against bisection on them

@@ -228,6 +228,95 @@ test "a negative max_fallback is refused" with scenarios {
   })
 }
 
+const core_and_io = core + """
+  rail IO
+    ramp_from 330 mV
+    threshold 2970 mV
+    min_slope 500 mV/ms
+    max_slope 40000 mV/ms
+    brownout_level 2800 mV
+    brownout_duration 100 us
+
+  """
+
+const three_rails = core_and_io + """
+  rail AUX
+    ramp_from 180 mV
+    threshold 1620 mV
+    min_slope 500 mV/ms
+    max_slope 40000 mV/ms
+    brownout_level 1500 mV
+    brownout_duration 100 us
+
+  """
+
+fn csv_with_aux(rows: Str) -> Text { csv(rows).replace("IO", "IO,AUX") }
+
+test "a delay fails outside its limits, and passes at them" with scenarios {
+  with_tool(() => {
+    write_file("rails", core_and_io + "order CORE IO\ndelay CORE IO min 200 us max 5000 us\n")
+    start = "0,0,0 100,80,0 300,820,10"
+    write_file("run/a.csv", csv("{start} 400,900,3000 500,900,3300"))
+    write_file("run/b.csv", csv("{start} 6100,900,300 6300,900,3000"))
+    write_file("run/c.csv", csv("{start} 500,900,3000"))
+    write_file("run/d.csv", csv("{start} 5100,900,300 5300,900,3000"))
+    write_file("run/e.csv", csv("{start} 9000,900,2900"))
+    stdout = """
+      a.csv: IO at 400 us: delay too short: 100 us after CORE, min 200 us
+      b.csv: IO at 6300 us: delay too long: 6000 us after CORE, max 5000 us
+      e.csv: IO at 9000 us: no crossing: peaks at 2900 mV, threshold 2970 mV
+
+      """
+    stderr = "5 captures: 2 passed, 3 failed, 0 unreadable\n"
+    expect run_command("check rails run") == CommandResult { exit_code: 1, stdout, stderr }
+  })
+}
+
+test "delays may be negative, and follow other violations in the order of their lines"
+    with scenarios {
+  with_tool(() => {
+    rules = """
+      order CORE IO
+      delay AUX IO min -100 us max 100 us
+      delay CORE IO min 50 us
+      delay AUX CORE max 0 us
+      """
+    write_file("rails", three_rails + rules)
+    write_file(
+      "run/a.csv",
+      csv_with_aux("0,0,0,0 200,820,300,100 300,900,3000,1000 400,900,3300,1700"),
+    )
+    write_file(
+      "run/b.csv",
+      csv_with_aux("0,0,0,0 200,500,3000,100 300,820,3300,1000 400,900,3300,1700"),
+    )
+    write_file(
+      "run/c.csv",
+      csv_with_aux("0,0,0,0 200,500,300,1700 250,820,2000,1800 301,900,3000,1800"),
+    )
+    stdout = """
+      b.csv: IO at 200 us: out of order: crosses with 3000 mV, but must follow CORE, which crosses at 300 us
+      b.csv: IO at 200 us: delay too short: -200 us after AUX, min -100 us
+      b.csv: IO at 200 us: delay too short: -100 us after CORE, min 50 us
+      c.csv: CORE at 250 us: delay too long: 50 us after AUX, max 0 us
+      c.csv: IO at 301 us: delay too long: 101 us after AUX, max 100 us
+
+      """
+    stderr = "3 captures: 1 passed, 2 failed, 0 unreadable\n"
+    expect run_command("check rails run") == CommandResult { exit_code: 1, stdout, stderr }
+  })
+}
+
+test "a second delay line for the same rails is refused" with scenarios {
+  with_tool(() => {
+    write_file("rails", core_and_io + "delay CORE IO min 200 us\ndelay CORE IO max 5000 us\n")
+    write_file("run/a.csv", csv("0,0,0 300,820,10 600,900,3000"))
+    stderr =
+      "railcheck: rails: line 16: there's already a delay with the same first and second rails\n"
+    expect run_command("check rails run") == CommandResult { exit_code: 2, stderr }
+  })
+}
+
 test "both commands refuse a capture whose last row has no line ending" with scenarios {
   with_tool(() => {
     write_file("rails", core)
@@ -356,7 +445,7 @@ test "a run with no captures or no usable specification is refused" with scenari
       ("rails run", "run: there are no .csv files"),
       ("rails nowhere", "nowhere: no such file or folder"),
       ("nothing run", "nothing: no such file or folder"),
-      ("typo run", "typo: line 1: rial isn't `rail`, `order` or the name of a setting"),
+      ("typo run", "typo: line 1: rial isn't `rail`, `order`, `delay` or the name of a setting"),
     ]
 
     command = each("check", "time")

@@ -29,6 +29,10 @@ pub fn line(design: Design, file_name: Str, violation: Violation) -> Text {
       ending = if has_recovered { "" } else { " until the capture ends" }
       "brownout: below {level} mV for {duration} us{ending}, lowest {lowest} mV, limit {limit} us"
     }
+    :delay_too_short(first_rail, delay, limit) =>
+      "delay too short: {delay} us after {escaped(design.rails[first_rail].name)}, min {limit} us"
+    :delay_too_long(first_rail, delay, limit) =>
+      "delay too long: {delay} us after {escaped(design.rails[first_rail].name)}, max {limit} us"
   }
 
   "{escaped(file_name)}: {escaped(rail.name)} at {violation.time} us: {detail}\n"

@@ -7,6 +7,7 @@ type Level = Int where -1 <= it <= 6
 type Gap = Int where 1 <= it <= 3
 type Rise = Int where 1 <= it <= 5
 type Fallback = Int where 0 <= it <= 2
+type DelayLimit = Int where -4 <= it <= 4
 type SlopeLimit = Int where 0 <= it <= 8
 
 data Limits {
@@ -20,6 +21,7 @@ data Limits {
   brownout_duration: SlopeLimit,
 }
 
+data DelayLimits { min: DelayLimit?, max: DelayLimit? }
 data Row { gap: Gap, a: Level, b: Level }
 
 fn Limits.threshold(self) -> Int { @ramp_from + @rise }
@@ -41,6 +43,16 @@ fn Limits.written(self, name: Str) -> Text {
     {fall}
 
     """
+}
+
+// A `max` that's below the `min` is raised to it.
+fn DelayLimits.longest(self) -> Int? { @max.map(limit => max(limit, @min else limit)) }
+
+fn DelayLimits.written(self, rails: Str) -> Text {
+  if @min is none and @max is none { return "" }
+  shortest: Text = if @min is some(n) { "min {n} us" } else { "" }
+  longest: Text = if @longest() is some(n) { "max {n} us" } else { "" }
+  "delay {rails} {shortest} {longest}\n"
 }
 
 fn ramp_lines(times: [Int], volts: [Int], limits: Limits) -> List<Text> {
@@ -149,19 +161,50 @@ fn order_lines(times: [Int], a: [Int], b: [Int], for_a: Limits, for_b: Limits) -
   ["{times[at]} us: out of order: crosses with {b[at]} mV, but must follow A, which {when}"]
 }
 
-test "the report matches the model" (for_a: Limits, for_b: Limits, first: Row, rest: List<Row>) {
+fn crossing_time(times: [Int], volts: [Int], limits: Limits) -> Int? {
+  volts.find_where(v => v >= limits.threshold()).map(i => times[i])
+}
+
+fn delay_lines(first_name: Str, first: Int?, second: Int?, limits: DelayLimits) -> List<Text> {
+  (some(from), some(to)) = (first, second) else return []
+  measured = "{to - from} us after {first_name}"
+  if limits.min is some(n) and to < from + n {
+    return ["{to} us: delay too short: {measured}, min {n} us"]
+  }
+
+  if limits.longest() is some(n) and to > from + n {
+    return ["{to} us: delay too long: {measured}, max {n} us"]
+  }
+
+  []
+}
+
+test "the report matches the model" (
+  for_a: Limits,
+  for_b: Limits,
+  b_to_a: DelayLimits,
+  a_to_b: DelayLimits,
+  first: Row,
+  rest: List<Row>,
+) {
   rows = [first] + rest
   times = List.filled_by(rows.size, i => rows[..i + 1].sum(row => row.gap) - 5)
   (a, b) = (rows.map(row => Int(row.a)), rows.map(row => Int(row.b)))
+  (a_up, b_up) = (crossing_time(times, a, for_a), crossing_time(times, b, for_b))
 
-  of_a = ramp_lines(times, a, for_a) + fall_lines(times, a, for_a) + brownout_lines(times, a, for_a)
+  of_a = ramp_lines(times, a, for_a)
+    + fall_lines(times, a, for_a)
+    + brownout_lines(times, a, for_a)
+    + delay_lines("B", b_up, a_up, b_to_a)
   of_b = ramp_lines(times, b, for_b)
     + fall_lines(times, b, for_b)
     + brownout_lines(times, b, for_b)
     + order_lines(times, a, b, for_a, for_b)
+    + delay_lines("A", a_up, b_up, a_to_b)
   expected = of_a.map(words => "f: A at {words}\n") + of_b.map(words => "f: B at {words}\n")
 
-  board = design.parse(for_a.written("A") + for_b.written("B") + "order A B")
+  delays = b_to_a.written("B A") + a_to_b.written("A B")
+  board = design.parse(for_a.written("A") + for_b.written("B") + delays + "order A B")
   text = "time_us,B,A\n" + List.filled_by(rows.size, i => "{times[i]},{b[i]},{a[i]}\n").join("")
   found = violations.find(board, capture.parse(text, ["A", "B"]))
   expect found.is_sorted_by(violation => violation.time)

@@ -5,7 +5,7 @@ part proofs/collapse, proofs/settled
 
 import ./brownout { Limit }
 import ./capture { Capture, is_increasing }
-import ./design { Design, Order, Rail }
+import ./design { Delay, Design, Order, Rail }
 import ./fallback
 import ./format { Shape }
 import ./ramp
@@ -19,6 +19,8 @@ pub type Kind =
   | falls_back(Span, limit: Millivolts)
   | out_of_order(voltage: Millivolts, earlier_rail: Size, earlier_time: Microseconds?)
   | brownout(level: Millivolts, duration: i128, lowest: Millivolts, has_recovered: Bool)
+  | delay_too_short(first_rail: Size, delay: i128, limit: Microseconds)
+  | delay_too_long(first_rail: Size, delay: i128, limit: Microseconds)
 
 pub data Violation { rail: Size, time: Microseconds, kind: Kind }
 
@@ -90,6 +92,59 @@ spec fn order_passes(design: Design, rails: [List<Millivolts>], order: Order) ->
   }
 }
 
+// The second rail's crossing time minus the first's, if both cross.
+spec fn delay_in(
+  design: Design,
+  times: [Microseconds],
+  rails: [List<Millivolts>],
+  delay: Delay,
+) -> Int? {
+  require rails.size == design.rails.size, every samples in rails { samples.size == times.size }
+  require delay.first < rails.size, delay.second < rails.size
+
+  first = try crossing_of(rails[delay.first], design.rails[delay.first])
+  second = try crossing_of(rails[delay.second], design.rails[delay.second])
+  times[second] - times[first]
+}
+
+spec fn delay_passes(
+  design: Design,
+  times: [Microseconds],
+  rails: [List<Millivolts>],
+  delay: Delay,
+) -> Bool {
+  require rails.size == design.rails.size, every samples in rails { samples.size == times.size }
+  require delay.first < rails.size, delay.second < rails.size
+
+  measured = delay_in(design, times, rails, delay) else return true
+  (if delay.min is some(limit) { measured >= limit } else { true })
+    and if delay.max is some(limit) { measured <= limit } else { true }
+}
+
+// Whether the second rail is ever up when the first hasn't been up for the minimum, or has never
+// been up when the first has been for the maximum. This doesn't mention crossings, so that it also
+// guards against finding the wrong ones.
+spec fn is_mistimed(
+  design: Design,
+  times: [Microseconds],
+  rails: [List<Millivolts>],
+  delay: Delay,
+) -> Bool {
+  require rails.size == design.rails.size, every samples in rails { samples.size == times.size }
+  require delay.first < rails.size, delay.second < rails.size
+
+  (first, first_level) = (rails[delay.first], design.rails[delay.first].threshold)
+  (second, second_level) = (rails[delay.second], design.rails[delay.second].threshold)
+  (delay.min is some(shortest) and any j in 0..times.size {
+    second[j] >= second_level
+      and every i in 0..times.size { first[i] < first_level or times[j] - times[i] < shortest }
+  })
+    or (delay.max is some(longest) and any i in 0..times.size {
+      first[i] >= first_level
+        and every j in 0..times.size { second[j] < second_level or times[j] - times[i] > longest }
+    })
+}
+
 // Whether a rail that has been up, by either of its levels, then spends the brownout duration below
 // both. One with a `max_fallback` has to have reached its threshold. This doesn't use the rule for
 // brownouts, so that it guards against letting too much off.
@@ -123,7 +178,8 @@ pub spec fn passes(design: Design, times: [Microseconds], rails: [List<Millivolt
   require rails.size == design.rails.size, every samples in rails { samples.size == times.size }
 
   (every r, rail in design.rails { rail_passes(times, rails[r], rail) })
-    and every order in design.orders { order_passes(design, rails, order) }
+    and (every order in design.orders { order_passes(design, rails, order) })
+    and every delay in design.delays { delay_passes(design, times, rails, delay) }
 }
 
 // Whether the violation gives the level, and a window's first time, its duration and its lowest
@@ -209,7 +265,9 @@ spec fn is_own(
 ) -> Bool {
   opaque
 
-  claim if result { violation.kind is not :out_of_order(_, _, _) }
+  claim if result {
+    violation.kind is :never_up(_) | :bad_ramp(_) | :falls_back(_, _) | :brownout(_, _, _, _)
+  }
 
   if times.size != samples.size { return false }
   climb = climb_size(samples, rail)
@@ -258,6 +316,30 @@ spec fn is_wrong_order(
     }
 }
 
+// Whether it gives a delay and the limit that it's outside, at the second rail's crossing.
+spec fn is_wrong_delay(
+  design: Design,
+  times: [Microseconds],
+  rails: [List<Millivolts>],
+  delay: Delay,
+  violation: Violation,
+) -> Bool {
+  require rails.size == design.rails.size, every samples in rails { samples.size == times.size }
+  require delay.first < rails.size, delay.second < rails.size
+
+  measured = delay_in(design, times, rails, delay) else return false
+  violation.rail == delay.second
+    and crossing_of(rails[delay.second], design.rails[delay.second]) is some(at)
+    and violation.time == times[at]
+    and match violation.kind {
+      :delay_too_short(first, shown, limit) =>
+        first == delay.first and shown == measured and delay.min == limit and measured < limit
+      :delay_too_long(first, shown, limit) =>
+        first == delay.first and shown == measured and delay.max == limit and measured > limit
+      else => false
+    }
+}
+
 // The rule for a whole capture: whether it has this violation, with this rail, time and values.
 pub spec fn is_violation(
   design: Design,
@@ -270,7 +352,8 @@ pub spec fn is_violation(
   r = violation.rail
   r < rails.size
     and (is_own(times, rails[r], design.rails[r], violation)
-      or any order in design.orders { is_wrong_order(design, times, rails, order, violation) })
+      or (any order in design.orders { is_wrong_order(design, times, rails, order, violation) })
+      or any delay in design.delays { is_wrong_delay(design, times, rails, delay, violation) })
 }
 
 // Whether a row was only left out if every rail in it is past its threshold and isn't sagging.
@@ -325,6 +408,17 @@ pub fn find(design: Design, capture: Capture) -> List<Violation> {
     }
   }
 
+  claim every delay in design.delays {
+    if is_mistimed(
+      design,
+      format.times_in(capture.rows),
+      format.rails_in(capture.rows, capture.shape),
+      delay,
+    ) {
+      result.size > 0
+    }
+  }
+
   proof nothing_is_lost(design, capture)
   find_in_samples(design, capture)
 }
@@ -369,6 +463,19 @@ fn find_in_samples(design: Design, capture: Capture) -> List<Violation> {
     }
 
     if check_order(design, capture, order, crossings) is some(violation) { found.push(violation) }
+  }
+
+  // The sort is stable, so these stay after the other violations at their time.
+  spec of_rails_and_orders = found
+  for done, delay in design.delays {
+    invariant every violation: Violation {
+      found.count_of(violation)
+        == of_rails_and_orders.count_of(violation) + Int(any k in 0..done {
+          is_wrong_delay(design, capture.times, capture.rails, design.delays[k], violation)
+        })
+    }
+
+    if check_delay(design, capture, delay, crossings) is some(violation) { found.push(violation) }
   }
 
   found.sort_by(violation => violation.time)
@@ -544,4 +651,30 @@ fn check_order(design: Design, capture: Capture, order: Order, crossings: [Size?
   voltage = capture.rails[order.later][later]
   kind = Kind.out_of_order(voltage, order.earlier, earlier.map(at => capture.times[at]))
   Violation { rail: order.later, time: capture.times[later], kind }
+}
+
+fn check_delay(design: Design, capture: Capture, delay: Delay, crossings: [Size?]) -> Violation? {
+  proved require capture.rails.size == design.rails.size and crossings.size == design.rails.size
+  proved require delay.first < design.rails.size and delay.second < design.rails.size
+  proved require every r in 0..crossings.size {
+    is_first_reaching(capture.rails[r], design.rails[r].threshold, crossings[r])
+  }
+
+  claim (result is none) == delay_passes(design, capture.times, capture.rails, delay)
+  claim every violation: Violation {
+    (result == violation) == is_wrong_delay(design, capture.times, capture.rails, delay, violation)
+  }
+
+  start = capture.times[try crossings[delay.first]]
+  time = capture.times[try crossings[delay.second]]
+  measured = i128(time) - i128(start)
+  kind = if delay.min is some(limit) and measured < limit {
+    Kind.delay_too_short(delay.first, measured, limit)
+  } else if delay.max is some(limit) and measured > limit {
+    Kind.delay_too_long(delay.first, measured, limit)
+  } else {
+    return none
+  }
+
+  Violation { rail: delay.second, time, kind }
 }

@@ -68,3 +68,15 @@ test "a sag below both levels is listed once" {
   expect kinds_under_high_level([0, 900, 950, 5, 5, 950]) == [:brownout(950, 20, 5, true)]
   expect kinds_under_high_level([0, 900, 5, 5, 900]) == [:brownout(950, 40, 0, false)]
 }
+
+test "a delay may be longer than any 64-bit limit" {
+  (low, high) = (Int.min_value(), Int.max_value())
+  delays = "delay A B max {high} us\ndelay B A min {low} us"
+  board = design.parse("rail A\n{settings}\nrail B\n{settings}\n{delays}")
+  rows = "time_us,A,B\n{low},0,0\n{low + 10},900,0\n{high},900,900\n"
+  apart = i128(high) - i128(low + 10)
+  expect find(board, capture.parse(rows, ["A", "B"])) == [
+    Violation { rail: 0, time: low + 10, kind: :delay_too_short(1, -apart, low) },
+    Violation { rail: 1, time: high, kind: :delay_too_long(0, apart, high) },
+  ]
+}

@@ -266,6 +266,23 @@ proof fn same_order(design: Design, capture: Capture, order: Order) {
   same_rail(design, capture, order.later)
 }
 
+proof fn same_delay(design: Design, capture: Capture, delay: Delay) {
+  require has_safe_floors(design, capture), capture.times.size > 0
+  require delay.first < design.rails.size, delay.second < design.rails.size
+
+  spec times = format.times_in(capture.rows)
+  spec rails = format.rails_in(capture.rows, capture.shape)
+  claim delay_passes(design, capture.times, capture.rails, delay)
+    == delay_passes(design, times, rails, delay)
+  claim every violation: Violation {
+    is_wrong_delay(design, capture.times, capture.rails, delay, violation)
+      == is_wrong_delay(design, times, rails, delay, violation)
+  }
+
+  same_rail(design, capture, delay.first)
+  same_rail(design, capture, delay.second)
+}
+
 // The samples that are kept have just the violations that all of the rows do.
 proof fn nothing_is_lost(design: Design, capture: Capture) {
   require has_safe_floors(design, capture), capture.times.size > 0
@@ -299,5 +316,16 @@ proof fn nothing_is_lost(design: Design, capture: Capture) {
       }
   } by {
     same_order(design, capture, order)
+  }
+
+  prove every delay in design.delays {
+    delay_passes(design, capture.times, capture.rails, delay)
+        == delay_passes(design, times, rails, delay)
+      and every violation: Violation {
+        is_wrong_delay(design, capture.times, capture.rails, delay, violation)
+          == is_wrong_delay(design, times, rails, delay, violation)
+      }
+  } by {
+    same_delay(design, capture, delay)
   }
 }
