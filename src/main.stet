@@ -5,6 +5,7 @@ import io
 import system
 import ./bench { Timing, Trace }
 import ./design { Design }
+import ./figures { Figure, Reading, Record }
 import ./format
 import ./inputs { Unreadable }
 import ./reader { Reader }
@@ -17,6 +18,7 @@ const largest_batch = 64
 // Checks recorded rail voltages for ramp slope, crossing order, delays and brownouts.
 type Command =
   | check(rails: cli.File, folder: cli.File)  // list the violations in a folder of captures
+  | worst(rails: cli.File, folder: cli.File)  // show each figure's worst value in them
   | time(rails: cli.File, folder: cli.File)   // time the linear scan against bisection on them
 
 Command is cli.Cli
@@ -186,6 +188,68 @@ fn check(rails: cli.File, folder: cli.File) -> u8 {
   tally.exit_code()
 }
 
+// What `worst` makes of a capture. It has a reading for each figure.
+type Measured =
+  | read(name: Text, has_passed: Bool, readings: List<Reading?>)
+  | unreadable(message: Text)
+
+// What it makes of a run, with a record for each figure.
+data Findings { tally: Tally, records: List<Record?> }
+
+fn measure_capture(
+  design: Design,
+  listed: [Figure],
+  folder: Path,
+  name: Str,
+  edit reader: Reader,
+) -> Measured {
+  inputs.read_capture(folder, name, edit reader) catch e { return :unreadable(e.message) }
+  has_passed = violations.find(design, reader.capture).is_empty()
+  :read(name, has_passed, figures.measure(design, listed, reader.capture))
+}
+
+fn measure_batch(design: Design, listed: [Figure], folder: Path, names: [Text]) -> List<Measured> {
+  // With no floors, it keeps the settled rows.
+  var reader = Reader.new(design.rails.map(rail => rail.name))
+  names.map(name => measure_capture(design, listed, folder, name, edit reader))
+}
+
+fn Findings.add(edit self, listed: [Figure], batch: [Measured]) {
+  for measured in batch {
+    match measured {
+      :read(name, has_passed, readings) => {
+        if has_passed { @tally.passed += 1 } else { @tally.failed += 1 }
+        figures.keep_worst(edit @records, listed, name, readings)
+      }
+      :unreadable(message) => {
+        @tally.unreadable += 1
+        complain(message)
+      }
+    }
+  }
+}
+
+fn measure_run(design: Design, listed: [Figure], folder: Path, names: [Text]) -> Findings {
+  // The batches are added in order, so that of equal values, the first capture's is kept.
+  cores.fold(
+    batches(names),
+    :in_order,
+    Findings { tally: Tally {}, records: List.filled(listed.size, none) },
+    batch => measure_batch(design, listed, folder, batch),
+    (edit findings, take batch) => findings.add(listed, batch),
+  )
+}
+
+fn worst(rails: cli.File, folder: cli.File) -> u8 {
+  design = inputs.read_design(rails.path(), rails.text())
+  names = inputs.list_captures(folder.path(), folder.text(), complain)
+  listed = figures.list(design)
+  findings = measure_run(design, listed, folder.path(), names)
+  io.with_stdout(add => add(report.worst_lines(design, listed, findings.records)))
+  io.print_error(findings.tally.summary())
+  findings.tally.exit_code()
+}
+
 // Times one core's part of a run.
 fn time_part(design: Design, folder: Path, names: [Text], run_size: Size) -> Timing {
   var reader = Reader.new(design.rails.map(rail => rail.name)), timing = Timing()
@@ -237,6 +301,7 @@ fn main() -> u8 {
   command = cli.read<Command>("railcheck") catch e { return cli.report(e) }
   match command {
     :check(rails, folder) => check(rails, folder)
+    :worst(rails, folder) => worst(rails, folder)
     :time(rails, folder) => time_searches(rails, folder)
   } catch failure {
     match failure {

@@ -448,7 +448,7 @@ test "a run with no captures or no usable specification is refused" with scenari
       ("typo run", "typo: line 1: rial isn't `rail`, `order`, `delay` or the name of a setting"),
     ]
 
-    command = each("check", "time")
+    command = each("check", "worst", "time")
     for (operands, message) in refusals {
       expect run_command("{command} {operands}")
         == CommandResult { exit_code: 2, stderr: "railcheck: {message}\n" }
@@ -492,9 +492,71 @@ test "names that aren't UTF-8 are told apart in the report, as they are in error
 test "a reader that goes away ends the tool with 141" with scenarios {
   with_tool(() => {
     write_file("run/a.csv", csv("0,0,0"))
-    process = start_command("check rails run")
+    process = start_command("{each("check", "worst")} rails run")
     process.close_output()
     expect process.wait_for_exit(1m) == 141
+  })
+}
+
+// The lines that `worst` prints for one kind of figure.
+fn worst_lines(title: Str) -> List<Text> {
+  run_command("worst rails run").stdout
+    .lines()
+    .filter(line => line.contains(": {title}: "))
+    .map(line => "{line}")
+}
+
+test "worst has the errors, summary and exit code of check" with scenarios {
+  with_tool(() => {
+    write_file("run/hot/a.csv", csv(good_rows))
+    for n, text in [csv(good_rows), csv("0,0,0 500,900,2900"), csv("0,0,0 500,9")] {
+      write_file("run/{n}.csv", text)
+      (checked, measured) = (run_command("check rails run"), run_command("worst rails run"))
+      expect checked.exit_code == n
+        and measured.exit_code == n
+        and measured.stderr == checked.stderr
+    }
+  })
+}
+
+test "no figure comes from a capture that's damaged, however late" with scenarios {
+  with_tool(() => {
+    write_file("run/a.csv", long_capture(9).trim_end())
+    expect worst_lines("highest") == ["CORE: highest: none", "IO: highest: none"]
+
+    write_file("run/b.csv", csv("0,0,0 500,900,2900"))
+    expect worst_lines("highest")
+      == ["CORE: highest: 900 mV, in b.csv at 500 us", "IO: highest: 2900 mV, in b.csv at 500 us"]
+  })
+}
+
+test "worst counts the settled rows that check leaves out" with scenarios {
+  with_tool(() => {
+    write_file("run/a.csv", long_capture(2000).replace(",700,3300", ",949,3301"))
+    expect worst_lines("lowest dip") == [
+      "CORE: lowest dip: 949 mV, level 800 mV, in a.csv at 300000 us",
+      "IO: lowest dip: 3300 mV, level 2800 mV, in a.csv at 300100 us",
+    ]
+    expect worst_lines("highest")[1] == "IO: highest: 3301 mV, in a.csv at 300000 us"
+  })
+}
+
+test "of equal values, the first capture's is shown, whichever core finishes first" with scenarios {
+  with_tool(() => {
+    for n in 10..60 {
+      write_file("run/{n}.csv", csv("0,0,0 {1000 - n},{min(n, 25)},0"))
+    }
+
+    expect worst_lines("highest")
+      == ["CORE: highest: 25 mV, in 25.csv at 975 us", "IO: highest: 0 mV, in 10.csv at 0 us"]
+  })
+}
+
+test "a name can't forge a line of the worst figures" with scenarios {
+  with_tool(() => {
+    write_file("rails", board.replace("CORE", "C\u{1b}c"))
+    write_file("run/a\nb.csv", csv(good_rows).replace("CORE", "C\u{1b}c"))
+    expect worst_lines("highest")[0] == `C\x1bc: highest: 1000 mV, in a\x0ab.csv at 1000 us`
   })
 }
 

@@ -1,6 +1,7 @@
-// Words violations, and the summary of a run.
+// Words violations, worst figures and the summary of a run.
 import system
 import ./design { Design, Rail }
+import ./figures { Figure, Record }
 import ./ramp
 import ./slope { Span }
 import ./violations { Violation }
@@ -58,6 +59,26 @@ fn describe_slope(span: Span, slope: i128) -> Text { "{slope} mV/ms ({describe_s
 
 fn describe_span(span: Span) -> Text {
   "{span.from.voltage} to {span.to.voltage} mV in {span.duration()} us"
+}
+
+// Returns a line for each figure, given its record in the run.
+pub fn worst_lines(design: Design, listed: [Figure], records: [Record?]) -> Text {
+  List.filled_by(listed.size, f => worst_line(design, listed[f], records[f])).join("")
+}
+
+fn worst_line(design: Design, figure: Figure, record: Record?) -> Text {
+  (title, unit, limit_word) = words_for(figure.kind)
+  subject = escaped(design.rails[figure.rail].name)
+  Record { capture_name, reading } = record else return "{subject}: {title}: none\n"
+  limit: Text = if figure.limit is some(n) { "{limit_word} {n} {unit}, " } else { "" }
+  place = "in {escaped(capture_name)} at {reading.time} us"
+  "{subject}: {title}: {reading.value} {unit}, {limit}{place}\n"
+}
+
+// A figure's title, its unit, and what its limit is called.
+table words_for(kind: figures.Kind) -> (Str, Str, Str) {
+  :lowest_dip => ("lowest dip", "mV", "level")
+  :highest    => ("highest", "mV", "max")
 }
 
 // How many of a run's captures ended in each way.

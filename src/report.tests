@@ -210,3 +210,76 @@ test "the report matches the model" (
   expect found.is_sorted_by(violation => violation.time)
   expect found.map(violation => line(board, "f", violation)).sorted() == expected.sorted()
 }
+
+// One rail of one capture.
+data Trace { file: Text, times: List<Int>, volts: List<Int> }
+
+// Every value that a figure has in a trace, each with its time.
+type Values = List<(Int, Int)>
+
+fn sample_values(trace: Trace) -> Values {
+  List.filled_by(trace.volts.size, i => (trace.volts[i], trace.times[i]))
+}
+
+fn dip_values(trace: Trace, limits: Limits) -> Values {
+  crossing = trace.volts.find_where(v => v >= limits.threshold()) else return []
+  var dips: Values = []
+  for i in crossing + 1..trace.volts.size {
+    if trace.volts[i] < trace.volts[i - 1] { dips.push((trace.volts[i], trace.times[i])) }
+  }
+
+  dips
+}
+
+// `sign` is 1 if a lower value is worse, or else -1. `words` follow the value.
+fn figure_line(
+  title: Str,
+  sign: Int,
+  words: Str,
+  traces: [Trace],
+  values_of: fn(Trace) -> Values,
+) -> Text {
+  var all = List<(Int, Text, Int)>()
+  for trace in traces {
+    for (value, time) in values_of(trace) { all.push((sign * value, trace.file, time)) }
+  }
+
+  (value, file, time) = all.sorted().first() else return "{title}: none\n"
+  "{title}: {sign * value} {words}, in {file} at {time} us\n"
+}
+
+fn rail_figures(name: Str, traces: [Trace], limits: Limits) -> Text {
+  var text = ""
+  level = "mV, level {limits.brownout_level} mV"
+  text += figure_line("{name}: lowest dip", 1, level, traces, t => dip_values(t, limits))
+  text + figure_line("{name}: highest", -1, "mV", traces, sample_values)
+}
+
+type Rows = List<Row> where it.size > 0
+
+test "the worst figures match the model" (
+  for_a: Limits,
+  for_b: Limits,
+  first: Rows,
+  second: Rows,
+  third: Rows,
+) {
+  board = design.parse(for_a.written("A") + for_b.written("B"))
+  listed = figures.list(board)
+  var records: List<Record?> = List.filled(listed.size, none)
+  var of_a = List<Trace>()
+  var of_b = List<Trace>()
+  for n, rows in [first, second, third] {
+    times = List.filled_by(rows.size, i => rows[..i + 1].sum(row => row.gap) - 5)
+    of_a.push(Trace { file: "f{n}", times, volts: rows.map(row => Int(row.a)) })
+    of_b.push(Trace { file: "f{n}", times, volts: rows.map(row => Int(row.b)) })
+
+    text = "time_us,B,A\n"
+      + List.filled_by(rows.size, i => "{times[i]},{rows[i].b},{rows[i].a}\n").join("")
+    readings = figures.measure(board, listed, capture.parse(text, ["A", "B"]))
+    figures.keep_worst(edit records, listed, "f{n}", readings)
+  }
+
+  expect worst_lines(board, listed, records)
+    == rail_figures("A", of_a, for_a) + rail_figures("B", of_b, for_b)
+}

@@ -24,7 +24,7 @@ pub type Kind =
 
 pub data Violation { rail: Size, time: Microseconds, kind: Kind }
 
-spec fn crossing_of(samples: [Millivolts], rail: Rail) -> Int? {
+pub spec fn crossing_of(samples: [Millivolts], rail: Rail) -> Int? {
   samples.find_where(sample => sample >= rail.threshold)
 }
 

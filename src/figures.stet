@@ -1,0 +1,216 @@
+// Measures a capture: for each figure, its worst value and when that was.
+must not panic
+
+import ./capture { Capture, is_increasing }
+import ./design { Design }
+import ./format { Shape }
+import ./search { Millivolts, is_first_reaching }
+import ./segments
+import ./slope { Microseconds }
+import ./violations { crossing_of }
+
+pub type Kind = lowest_dip | highest
+
+// The limit is only shown. It's `violations` that judges a capture.
+pub data Figure { rail: Size, kind: Kind, limit: Int? }
+
+// A value as it's shown, so a slope has been rounded.
+pub data Reading { value: i128, time: Microseconds }
+
+pub spec fn are_for(design: Design, figures: [Figure]) -> Bool {
+  every figure in figures { figure.rail < design.rails.size }
+}
+
+// Returns the design's figures, in the order that they're printed.
+pub fn list(design: Design) -> List<Figure> {
+  claim are_for(design, result)
+
+  var figures = List<Figure>()
+  for r, rail in design.rails {
+    figures.push(Figure { rail: r, kind: :lowest_dip, limit: Int(rail.brownout.level) })
+    figures.push(Figure { rail: r, kind: :highest, limit: none })
+  }
+
+  figures
+}
+
+pub spec fn is_worse(kind: Kind, reading: Reading, other: Reading) -> Bool {
+  if kind is :lowest_dip { reading.value < other.value } else { reading.value > other.value }
+}
+
+spec fn is_sample(times: [Microseconds], samples: [Millivolts], reading: Reading) -> Bool {
+  times.size == samples.size
+    and any i in 0..samples.size { reading.value == samples[i] and reading.time == times[i] }
+}
+
+spec fn is_dip(
+  times: [Microseconds],
+  samples: [Millivolts],
+  crossing: Int,
+  reading: Reading,
+) -> Bool {
+  times.size == samples.size and any i in 1..samples.size {
+    i > crossing
+      and samples[i] < samples[i - 1]
+      and reading.value == samples[i]
+      and reading.time == times[i]
+  }
+}
+
+// The rule: whether the capture has this value of the figure at this time, be it the worst or not.
+spec fn occurs(
+  design: Design,
+  times: [Microseconds],
+  rails: [List<Millivolts>],
+  figure: Figure,
+  reading: Reading,
+) -> Bool {
+  if rails.size != design.rails.size or figure.rail >= rails.size { return false }
+  (rail, samples) = (design.rails[figure.rail], rails[figure.rail])
+  crossing = crossing_of(samples, rail)
+  match figure.kind {
+    :lowest_dip => crossing is some(at) and is_dip(times, samples, at, reading)
+    :highest => is_sample(times, samples, reading)
+  }
+}
+
+// Whether something was found, and `other` is neither worse than that, nor equal and earlier.
+spec fn covers(kind: Kind, found: Reading?, other: Reading) -> Bool {
+  found is some(reading)
+    and (is_worse(kind, reading, other)
+      or (reading.value == other.value and reading.time <= other.time))
+}
+
+spec fn is_worst(
+  design: Design,
+  times: [Microseconds],
+  rails: [List<Millivolts>],
+  figure: Figure,
+  found: Reading?,
+) -> Bool {
+  (if found is some(reading) { occurs(design, times, rails, figure, reading) } else { true })
+    and every other: Reading {
+      if occurs(design, times, rails, figure, other) { covers(figure.kind, found, other) }
+    }
+}
+
+// Whether each reading is the earliest of its figure's worst in the rows, or none if it has none.
+pub spec fn are_worst_in(
+  design: Design,
+  rows: [List<u8>],
+  shape: Shape,
+  figures: [Figure],
+  readings: [Reading?],
+) -> Bool {
+  readings.size == figures.size and every f, figure in figures {
+    is_worst(design, format.times_in(rows), format.rails_in(rows, shape), figure, readings[f])
+  }
+}
+
+// Returns a reading for each figure. Settled rows count, so none may have been left out.
+pub fn measure(design: Design, figures: [Figure], capture: Capture) -> List<Reading?> {
+  require capture.rails.size == design.rails.size
+  proved require are_for(design, figures) and capture.floors is none
+  claim are_worst_in(design, capture.rows, capture.shape, figures, result)
+
+  crossings = List.filled_by(design.rails.size, r => {
+    segments.find_crossing(capture.rails[r], design.rails[r].threshold)
+  })
+
+  figures.map(figure => measure_figure(design, capture, crossings, figure))
+}
+
+fn measure_figure(
+  design: Design,
+  capture: Capture,
+  crossings: [Size?],
+  figure: Figure,
+) -> Reading? {
+  proved require capture.rails.size == design.rails.size and crossings.size == design.rails.size
+  proved require figure.rail < design.rails.size
+  proved require every r in 0..crossings.size {
+    is_first_reaching(capture.rails[r], design.rails[r].threshold, crossings[r])
+  }
+
+  claim is_worst(design, capture.times, capture.rails, figure, result)
+
+  (times, samples) = (capture.times[..], capture.rails[figure.rail][..])
+  crossing = crossings[figure.rail]
+  match figure.kind {
+    :lowest_dip => lowest_dip(times, samples, try crossing)
+    :highest => highest(times, samples)
+  }
+}
+
+fn lowest_dip(times: [Microseconds], samples: [Millivolts], crossing: Size) -> Reading? {
+  require times.size == samples.size, crossing < samples.size
+  proved require is_increasing(times)
+  claim if result is some(reading) { is_dip(times, samples, crossing, reading) }
+  claim every other: Reading {
+    if is_dip(times, samples, crossing, other) { covers(:lowest_dip, result, other) }
+  }
+
+  // A dip is below another sample, so it's below this too.
+  var lowest = i32.max_value(), found: Size? = none
+  for i in crossing + 1..samples.size {
+    // One comparison, since noise makes it a toss-up whether a sample is below the one before.
+    if samples[i] < min(lowest, samples[i - 1]) { (lowest, found) = (samples[i], i) }
+  }
+
+  Reading { value: lowest, time: times[try found] }
+}
+
+fn highest(times: [Microseconds], samples: [Millivolts]) -> Reading? {
+  require times.size == samples.size
+  proved require is_increasing(times)
+  claim if result is some(reading) { is_sample(times, samples, reading) }
+  claim every other: Reading {
+    if is_sample(times, samples, other) { covers(:highest, result, other) }
+  }
+
+  peak = try samples.find_max_by(sample => sample)
+  Reading { value: samples[peak], time: times[peak] }
+}
+
+// A figure's worst reading in a run so far, and the name of the capture that has it.
+pub data Record { capture_name: Text, reading: Reading }
+
+// Takes the readings of a run's next capture. A record only gives way to a worse value.
+pub fn keep_worst(
+  edit records: [Record?],
+  figures: [Figure],
+  capture_name: Str,
+  readings: [Reading?],
+) {
+  require records.size == figures.size, readings.size == figures.size
+  claim every f, figure in figures {
+    if readings[f] is some(reading)
+        and (if (old records)[f] is some(kept) {
+          is_worse(figure.kind, reading, kept.reading)
+        } else {
+          true
+        }) {
+      records[f] is some(record)
+        and record.capture_name == capture_name
+        and record.reading == reading
+    } else {
+      records[f] == (old records)[f]
+    }
+  }
+
+  for f, figure in figures {
+    reading = readings[f] else continue
+    if records[f] is some(kept) and not figure.kind.beats(reading.value, kept.reading.value) {
+      continue
+    }
+
+    records[f] = Record { capture_name, reading }
+  }
+}
+
+fn Kind.beats(self, value: i128, other: i128) -> Bool {
+  match self {
+    :lowest_dip => value < other
+    :highest => value > other
+  }
+}
