@@ -2,14 +2,15 @@
 must not panic
 
 import ./capture { Capture, is_increasing }
-import ./design { Design }
+import ./design { Design, Rail }
 import ./format { Shape }
+import ./ramp { point_at }
 import ./search { Millivolts, is_first_reaching }
 import ./segments
-import ./slope { Microseconds }
+import ./slope { ExactPoint, Microseconds, Span, is_slower, is_steeper }
 import ./violations { crossing_of }
 
-pub type Kind = lowest_dip | highest
+pub type Kind = slowest_ramp | steepest_ramp | steepest_step | lowest_dip | highest
 
 // The limit is only shown. It's `violations` that judges a capture.
 pub data Figure { rail: Size, kind: Kind, limit: Int? }
@@ -27,6 +28,12 @@ pub fn list(design: Design) -> List<Figure> {
 
   var figures = List<Figure>()
   for r, rail in design.rails {
+    figures.push(Figure { rail: r, kind: :slowest_ramp, limit: rail.min_slope })
+    figures.push(Figure { rail: r, kind: :steepest_ramp, limit: rail.max_slope })
+    if rail.max_step_slope is some(limit) {
+      figures.push(Figure { rail: r, kind: :steepest_step, limit })
+    }
+
     figures.push(Figure { rail: r, kind: :lowest_dip, limit: Int(rail.brownout.level) })
     figures.push(Figure { rail: r, kind: :highest, limit: none })
   }
@@ -35,7 +42,11 @@ pub fn list(design: Design) -> List<Figure> {
 }
 
 pub spec fn is_worse(kind: Kind, reading: Reading, other: Reading) -> Bool {
-  if kind is :lowest_dip { reading.value < other.value } else { reading.value > other.value }
+  if kind is :slowest_ramp | :lowest_dip {
+    reading.value < other.value
+  } else {
+    reading.value > other.value
+  }
 }
 
 spec fn is_sample(times: [Microseconds], samples: [Millivolts], reading: Reading) -> Bool {
@@ -57,6 +68,41 @@ spec fn is_dip(
   }
 }
 
+// Whether it's the slope between two points, rounded down, and is dated at the first.
+spec fn is_slope_rounded_down(from: ExactPoint, to: ExactPoint, reading: Reading) -> Bool {
+  reading.time == from.time
+    and not is_slower(from, to, reading.value)
+    and is_slower(from, to, reading.value + 1)
+}
+
+spec fn is_slope_rounded_up(from: ExactPoint, to: ExactPoint, reading: Reading) -> Bool {
+  reading.time == from.time
+    and not is_steeper(from, to, reading.value)
+    and is_steeper(from, to, reading.value - 1)
+}
+
+// Whether it's this kind of slope, in a ramp that was captured.
+spec fn is_slope(
+  times: [Microseconds],
+  samples: [Millivolts],
+  rail: Rail,
+  kind: Kind,
+  reading: Reading,
+) -> Bool {
+  if times.size != samples.size { return false }
+  crossing = crossing_of(samples, rail) else return false
+  foot = samples[..crossing].find_last_where(sample => sample <= rail.ramp_from) else return false
+  (from, to) = (point_at(times, samples, foot), point_at(times, samples, crossing))
+  match kind {
+    :slowest_ramp => is_slope_rounded_down(from, to, reading)
+    :steepest_ramp => is_slope_rounded_up(from, to, reading)
+    :steepest_step => any i in foot..crossing {
+      is_slope_rounded_up(point_at(times, samples, i), point_at(times, samples, i + 1), reading)
+    }
+    else => false
+  }
+}
+
 // The rule: whether the capture has this value of the figure at this time, be it the worst or not.
 spec fn occurs(
   design: Design,
@@ -69,6 +115,8 @@ spec fn occurs(
   (rail, samples) = (design.rails[figure.rail], rails[figure.rail])
   crossing = crossing_of(samples, rail)
   match figure.kind {
+    :slowest_ramp | :steepest_ramp | :steepest_step =>
+      is_slope(times, samples, rail, figure.kind, reading)
     :lowest_dip => crossing is some(at) and is_dip(times, samples, at, reading)
     :highest => is_sample(times, samples, reading)
   }
@@ -135,11 +183,50 @@ fn measure_figure(
   claim is_worst(design, capture.times, capture.rails, figure, result)
 
   (times, samples) = (capture.times[..], capture.rails[figure.rail][..])
-  crossing = crossings[figure.rail]
+  (rail, crossing) = (design.rails[figure.rail], crossings[figure.rail])
   match figure.kind {
+    :slowest_ramp => {
+      whole = try whole_ramp(times, samples, rail, try crossing)
+      Reading { value: whole.slope_rounded_down(), time: whole.from.time }
+    }
+    :steepest_ramp => {
+      whole = try whole_ramp(times, samples, rail, try crossing)
+      Reading { value: whole.slope_rounded_up(), time: whole.from.time }
+    }
+    :steepest_step => {
+      at = try crossing
+      steepest_step(times, samples, try ramp.find_foot(samples, rail, at), at)
+    }
     :lowest_dip => lowest_dip(times, samples, try crossing)
     :highest => highest(times, samples)
   }
+}
+
+fn whole_ramp(times: [Microseconds], samples: [Millivolts], rail: Rail, crossing: Size) -> Span? {
+  require times.size == samples.size, crossing < samples.size
+  proved require is_increasing(times)
+
+  ramp.span(times, samples, try ramp.find_foot(samples, rail, crossing), crossing)
+}
+
+fn steepest_step(
+  times: [Microseconds],
+  samples: [Millivolts],
+  foot: Size,
+  crossing: Size,
+) -> Reading {
+  require times.size == samples.size, foot < crossing < samples.size
+  proved require is_increasing(times) and samples[foot] < samples[foot + 1]
+
+  // A step only shows as steeper if it's above the rounded slope, so few steps need a division.
+  var steepest = Int(ramp.span(times, samples, foot, foot + 1).slope_rounded_up())
+  var start: Size = foot
+  for i in foot + 1..crossing {
+    step = ramp.span(times, samples, i, i + 1)
+    if step.is_steeper_than(steepest) { (steepest, start) = (Int(step.slope_rounded_up()), i) }
+  }
+
+  Reading { value: steepest, time: times[start] }
 }
 
 fn lowest_dip(times: [Microseconds], samples: [Millivolts], crossing: Size) -> Reading? {
@@ -210,7 +297,7 @@ pub fn keep_worst(
 
 fn Kind.beats(self, value: i128, other: i128) -> Bool {
   match self {
-    :lowest_dip => value < other
-    :highest => value > other
+    :slowest_ramp | :lowest_dip => value < other
+    :steepest_ramp | :steepest_step | :highest => value > other
   }
 }

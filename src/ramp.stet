@@ -26,7 +26,7 @@ pub fn Fault.time(self) -> Microseconds {
   }
 }
 
-spec fn point_at(times: [Microseconds], samples: [Millivolts], i: Int) -> ExactPoint {
+pub spec fn point_at(times: [Microseconds], samples: [Millivolts], i: Int) -> ExactPoint {
   require 0 <= i < samples.size, times.size == samples.size
 
   ExactPoint { time: times[i], voltage: samples[i] }
@@ -103,7 +103,7 @@ pub simd fn check(
     result.count_of(fault) == Int(is_fault(times, samples, rail, crossing, fault))
   }
 
-  foot = samples[..crossing].find_last_where(sample => sample <= rail.ramp_from)
+  foot = find_foot(samples, rail, crossing)
     else return [:start_missed(Point { time: times[0], voltage: samples[0] })]
 
   var faults = List<Fault>()
@@ -123,6 +123,12 @@ pub simd fn check(
   }
 
   faults
+}
+
+pub inline fn find_foot(samples: [Millivolts], rail: Rail, crossing: Size) -> Size? {
+  require crossing < samples.size
+
+  samples[..crossing].find_last_where(sample => sample <= rail.ramp_from)
 }
 
 // A quick test that nearly every ramp passes: even its largest rise in its shortest time wouldn't

@@ -77,8 +77,11 @@ fn worst_line(design: Design, figure: Figure, record: Record?) -> Text {
 
 // A figure's title, its unit, and what its limit is called.
 table words_for(kind: figures.Kind) -> (Str, Str, Str) {
-  :lowest_dip => ("lowest dip", "mV", "level")
-  :highest    => ("highest", "mV", "max")
+  :slowest_ramp  => ("slowest ramp", "mV/ms", "min")
+  :steepest_ramp => ("steepest ramp", "mV/ms", "max")
+  :steepest_step => ("steepest step", "mV/ms", "max")
+  :lowest_dip    => ("lowest dip", "mV", "level")
+  :highest       => ("highest", "mV", "max")
 }
 
 // How many of a run's captures ended in each way.

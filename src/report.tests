@@ -221,6 +221,24 @@ fn sample_values(trace: Trace) -> Values {
   List.filled_by(trace.volts.size, i => (trace.volts[i], trace.times[i]))
 }
 
+// The ramp's mean slope, or else that of each of its steps.
+fn slope_values(
+  trace: Trace,
+  limits: Limits,
+  is_rounded_up: Bool,
+  by_step: Bool = false,
+) -> Values {
+  crossing = trace.volts.find_where(v => v >= limits.threshold()) else return []
+  var foot = crossing
+  while foot >= 0 and trace.volts[foot] > limits.ramp_from { foot -= 1 }
+  if foot < 0 { return [] }
+  List.filled_by(if by_step { crossing - foot } else { 1 }, n => {
+    (down, up, _) =
+      measure(trace.times, trace.volts, foot + n, if by_step { foot + n + 1 } else { crossing })
+    (if is_rounded_up { up } else { down }, trace.times[foot + n])
+  })
+}
+
 fn dip_values(trace: Trace, limits: Limits) -> Values {
   crossing = trace.volts.find_where(v => v >= limits.threshold()) else return []
   var dips: Values = []
@@ -249,7 +267,28 @@ fn figure_line(
 }
 
 fn rail_figures(name: Str, traces: [Trace], limits: Limits) -> Text {
-  var text = ""
+  (slowest, steepest) =
+    ("mV/ms, min {limits.slowest()} mV/ms", "mV/ms, max {limits.steepest()} mV/ms")
+  var text =
+    figure_line("{name}: slowest ramp", 1, slowest, traces, t => slope_values(t, limits, false))
+  text += figure_line(
+    "{name}: steepest ramp",
+    -1,
+    steepest,
+    traces,
+    t => slope_values(t, limits, true),
+  )
+  if limits.step_slope is some(n) {
+    words = "mV/ms, max {n * 500} mV/ms"
+    text += figure_line(
+      "{name}: steepest step",
+      -1,
+      words,
+      traces,
+      t => slope_values(t, limits, true, by_step: true),
+    )
+  }
+
   level = "mV, level {limits.brownout_level} mV"
   text += figure_line("{name}: lowest dip", 1, level, traces, t => dip_values(t, limits))
   text + figure_line("{name}: highest", -1, "mV", traces, sample_values)
