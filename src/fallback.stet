@@ -16,13 +16,26 @@ spec fn can_begin_rise(samples: [Millivolts], rail: Rail, at: Int) -> Bool {
     and (samples[at] <= rail.ramp_from or any i in 0..at { samples[at] - samples[i] > limit })
 }
 
-// Whether two samples are both in the rise, and the fall from one to the other is too deep.
-pub spec fn is_too_deep(samples: [Millivolts], rail: Rail, from: Int, to: Int) -> Bool {
+// Whether two samples are both in the rise, and it falls from one to the other, from high enough to
+// count.
+pub spec fn is_fall(samples: [Millivolts], rail: Rail, from: Int, to: Int) -> Bool {
   rail.max_fallback is some(limit)
     and 0 <= from < to < samples.size
     and (any i in 0..from + 1 { can_begin_rise(samples, rail, i) })
-    and samples[from] - samples[to] > limit
+    and samples[from] > samples[to]
     and samples[from] - rail.ramp_from > limit
+}
+
+pub spec fn is_too_deep(samples: [Millivolts], rail: Rail, from: Int, to: Int) -> Bool {
+  is_fall(samples, rail, from, to)
+    and rail.max_fallback is some(limit)
+    and samples[from] - samples[to] > limit
+}
+
+spec fn has_no_fall(samples: [Millivolts], rail: Rail) -> Bool {
+  every from in 0..samples.size {
+    every to in 0..samples.size { not is_fall(samples, rail, from, to) }
+  }
 }
 
 pub spec fn is_allowed(samples: [Millivolts], rail: Rail) -> Bool {
@@ -31,12 +44,12 @@ pub spec fn is_allowed(samples: [Millivolts], rail: Rail) -> Bool {
   }
 }
 
-// Whether it's the deepest of the falls that are too deep. Of equal ones, that's the one that
-// starts first, and then the one that ends first.
-spec fn is_worst(samples: [Millivolts], rail: Rail, from: Int, to: Int) -> Bool {
-  is_too_deep(samples, rail, from, to) and every i in 0..samples.size {
+// Whether it's the deepest of the falls. Of equal ones, that's the one that starts first, and then
+// the one that ends first.
+spec fn is_deepest(samples: [Millivolts], rail: Rail, from: Int, to: Int) -> Bool {
+  is_fall(samples, rail, from, to) and every i in 0..samples.size {
     every j in 0..samples.size {
-      if is_too_deep(samples, rail, i, j) {
+      if is_fall(samples, rail, i, j) {
         (drop, other) = (samples[from] - samples[to], samples[i] - samples[j])
         drop > other or (drop == other and (from < i or (from == i and to <= j)))
       }
@@ -48,7 +61,9 @@ spec fn is_worst(samples: [Millivolts], rail: Rail, from: Int, to: Int) -> Bool 
 pub spec fn is_fault(times: [Microseconds], samples: [Millivolts], rail: Rail, fall: Span) -> Bool {
   times.size == samples.size and any from in 0..samples.size {
     any to in 0..samples.size {
-      is_worst(samples, rail, from, to) and ramp.is_between(fall, times, samples, from, to)
+      is_deepest(samples, rail, from, to)
+        and is_too_deep(samples, rail, from, to)
+        and ramp.is_between(fall, times, samples, from, to)
     }
   }
 }
@@ -59,32 +74,34 @@ pub fn check(times: [Microseconds], samples: [Millivolts], rail: Rail) -> Span? 
   claim (result is none) == is_allowed(samples, rail)
   claim every fall: Span { (result == fall) == is_fault(times, samples, rail, fall) }
 
-  (from, to) = try find_worst(samples, rail)
+  (from, to) = try find_deepest(samples, rail)
+  if Int(samples[from]) - Int(samples[to]) <= try rail.max_fallback { return none }
   ramp.span(times, samples, from, to)
 }
 
-fn find_worst(samples: [Millivolts], rail: Rail) -> (Size, Size)? {
+// Returns the two ends of the deepest fall, whether or not it's too deep.
+pub fn find_deepest(samples: [Millivolts], rail: Rail) -> (Size, Size)? {
   claim if result is some((from, to)) {
-    is_worst(samples, rail, from, to)
+    is_deepest(samples, rail, from, to)
   } else {
-    is_allowed(samples, rail)
+    has_no_fall(samples, rail)
   }
 
   limit = Int(try rail.max_fallback)
   start = try find_rise(samples, rail)
 
   // The deepest fall to a sample is from the first of the highest ones before it.
-  var peak: Size = start, worst: (Size, Size)? = none, deepest = limit
+  var peak: Size = start, worst: (Size, Size)? = none, deepest = 0
   for at in start + 1..samples.size {
     invariant start <= peak < at
       and (every i in start..at { samples[i] <= samples[peak] })
       and every i in start..peak { samples[i] < samples[peak] }
     invariant if worst is some((from, to)) {
       from <= peak
-        and is_worst(samples[..at], rail, from, to)
+        and is_deepest(samples[..at], rail, from, to)
         and deepest == samples[from] - samples[to]
     } else {
-      deepest == limit and is_allowed(samples[..at], rail)
+      deepest == 0 and has_no_fall(samples[..at], rail)
     }
 
     drop = Int(samples[peak]) - Int(samples[at])

@@ -1,16 +1,25 @@
 // Measures a capture: for each figure, its worst value and when that was.
 must not panic
 
+import ./brownout { Limit }
 import ./capture { Capture, is_increasing }
 import ./design { Design, Rail }
+import ./fallback
 import ./format { Shape }
 import ./ramp { point_at }
 import ./search { Millivolts, is_first_reaching }
 import ./segments
 import ./slope { ExactPoint, Microseconds, Span, is_slower, is_steeper }
-import ./violations { crossing_of }
+import ./violations { Violation, crossing_of }
 
-pub type Kind = slowest_ramp | steepest_ramp | steepest_step | lowest_dip | highest
+pub type Kind =
+  | slowest_ramp
+  | steepest_ramp
+  | steepest_step
+  | deepest_fall
+  | longest_sag
+  | lowest_dip
+  | highest
 
 // The limit is only shown. It's `violations` that judges a capture.
 pub data Figure { rail: Size, kind: Kind, limit: Int? }
@@ -34,6 +43,11 @@ pub fn list(design: Design) -> List<Figure> {
       figures.push(Figure { rail: r, kind: :steepest_step, limit })
     }
 
+    if rail.max_fallback is some(limit) {
+      figures.push(Figure { rail: r, kind: :deepest_fall, limit: Int(limit) })
+    }
+
+    figures.push(Figure { rail: r, kind: :longest_sag, limit: rail.brownout.min_duration })
     figures.push(Figure { rail: r, kind: :lowest_dip, limit: Int(rail.brownout.level) })
     figures.push(Figure { rail: r, kind: :highest, limit: none })
   }
@@ -103,6 +117,34 @@ spec fn is_slope(
   }
 }
 
+spec fn is_fall(
+  times: [Microseconds],
+  samples: [Millivolts],
+  rail: Rail,
+  reading: Reading,
+) -> Bool {
+  end = violations.rise_end(samples, rail)
+  times.size == samples.size and any from in 0..end {
+    any to in 0..end {
+      fallback.is_fall(samples[..end], rail, from, to)
+        and reading.value == samples[from] - samples[to]
+        and reading.time == times[from]
+    }
+  }
+}
+
+// A sag is anything that would be a brownout if the rail's duration were 0.
+spec fn is_sag(times: [Microseconds], samples: [Millivolts], rail: Rail, reading: Reading) -> Bool {
+  strict = Rail { ..rail, brownout: Limit { ..rail.brownout, min_duration: 0 } }
+  any sag: Violation {
+    sag.rail == 0
+      and violations.is_any_brownout_of(times, samples, strict, sag)
+      and sag.kind is :brownout(_, duration, _, _)
+      and reading.value == duration
+      and reading.time == sag.time
+  }
+}
+
 // The rule: whether the capture has this value of the figure at this time, be it the worst or not.
 spec fn occurs(
   design: Design,
@@ -117,6 +159,8 @@ spec fn occurs(
   match figure.kind {
     :slowest_ramp | :steepest_ramp | :steepest_step =>
       is_slope(times, samples, rail, figure.kind, reading)
+    :deepest_fall => is_fall(times, samples, rail, reading)
+    :longest_sag => is_sag(times, samples, rail, reading)
     :lowest_dip => crossing is some(at) and is_dip(times, samples, at, reading)
     :highest => is_sample(times, samples, reading)
   }
@@ -197,6 +241,8 @@ fn measure_figure(
       at = try crossing
       steepest_step(times, samples, try ramp.find_foot(samples, rail, at), at)
     }
+    :deepest_fall => deepest_fall(times, samples, rail, crossing)
+    :longest_sag => longest_sag(times, samples, rail, crossing)
     :lowest_dip => lowest_dip(times, samples, try crossing)
     :highest => highest(times, samples)
   }
@@ -227,6 +273,48 @@ fn steepest_step(
   }
 
   Reading { value: steepest, time: times[start] }
+}
+
+fn deepest_fall(
+  times: [Microseconds],
+  samples: [Millivolts],
+  rail: Rail,
+  crossing: Size?,
+) -> Reading? {
+  require times.size == samples.size
+  proved require is_increasing(times) and is_first_reaching(samples, rail.threshold, crossing)
+  claim if result is some(reading) { is_fall(times, samples, rail, reading) }
+  claim every other: Reading {
+    if is_fall(times, samples, rail, other) { covers(:deepest_fall, result, other) }
+  }
+
+  end = if crossing is some(at) { at + 1 } else { samples.size }
+  (from, to) = try fallback.find_deepest(samples[..end], rail)
+  Reading { value: Int(samples[from]) - Int(samples[to]), time: times[from] }
+}
+
+fn longest_sag(
+  times: [Microseconds],
+  samples: [Millivolts],
+  rail: Rail,
+  crossing: Size?,
+) -> Reading? {
+  require times.size == samples.size
+  proved require is_increasing(times) and is_first_reaching(samples, rail.threshold, crossing)
+  claim if result is some(reading) { is_sag(times, samples, rail, reading) }
+  claim every other: Reading {
+    if is_sag(times, samples, rail, other) { covers(:longest_sag, result, other) }
+  }
+
+  strict = Rail { ..rail, brownout: Limit { ..rail.brownout, min_duration: 0 } }
+  var longest: Reading? = none
+  for sag in violations.find_brownouts(times, samples, strict, 0, crossing) {
+    :brownout(_, duration, _, _) = sag.kind else never
+    if longest is some(kept) and (duration, kept.time) <= (kept.value, sag.time) { continue }
+    longest = Reading { value: duration, time: sag.time }
+  }
+
+  longest
 }
 
 fn lowest_dip(times: [Microseconds], samples: [Millivolts], crossing: Size) -> Reading? {
@@ -298,6 +386,6 @@ pub fn keep_worst(
 fn Kind.beats(self, value: i128, other: i128) -> Bool {
   match self {
     :slowest_ramp | :lowest_dip => value < other
-    :steepest_ramp | :steepest_step | :highest => value > other
+    :steepest_ramp | :steepest_step | :deepest_fall | :longest_sag | :highest => value > other
   }
 }

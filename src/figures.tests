@@ -47,3 +47,24 @@ test "a dip is a step down after the crossing" {
   expect reading_of(:lowest_dip, "0,50 1,0 2,810 3,810 4,900") is none
   expect reading_of(:lowest_dip, "0,50 1,0 2,810 3,900 4,890 5,900 6,890") == (890, 4)
 }
+
+const guarded_core = core + "max_fallback 50 mV"
+
+test "a fall of 1 mV counts, if it's in the rise and starts high enough" {
+  expect reading_of(:deepest_fall, "0,0 1,141 2,140 3,810", guarded_core) == (1, 1)
+  expect reading_of(:deepest_fall, "0,0 1,140 2,0 3,400 4,400 5,810 6,0", guarded_core) is none
+  expect reading_of(:deepest_fall, "0,700 1,0 2,810", guarded_core) is none
+  expect reading_of(:deepest_fall, "0,100 1,800 2,0", guarded_core) == (800, 1)
+}
+
+test "a sag counts however short it is, unless a brownout there would be let off" {
+  expect reading_of(:longest_sag, "0,0 10,900 20,759") == (0, 20)
+  expect reading_of(:longest_sag, "0,0 10,765 20,750 30,900") == (10, 20)
+  expect reading_of(:longest_sag, "0,0 10,765 20,750 30,900", guarded_core) is none
+}
+
+test "a sag below the threshold counts on the way to a higher level" {
+  high_level = core.replace("760 mV", "855 mV")
+  expect reading_of(:longest_sag, "0,0 10,820 20,809 30,900 40,854 50,900", high_level) == (10, 20)
+  expect reading_of(:longest_sag, "0,0 10,820 20,809 30,900 40,854 51,900", high_level) == (11, 40)
+}

@@ -506,6 +506,32 @@ fn worst_lines(title: Str) -> List<Text> {
     .map(line => "{line}")
 }
 
+test "worst shows steps and falls for a rail that limits them, in captures that pass or fail"
+    with scenarios {
+  with_tool(() => {
+    write_file("rails", guarded_core + "max_step_slope 5000 mV/ms")
+    rise = "time_us,CORE\n0,0\n100,130\n150,20\n200,400\n300,765\n400,750\n500,755\n600,820\n"
+    settled = List.filled_by(53, i => "{700 + 100 * i},900\n").join("")
+    write_file(
+      "run/a.csv",
+      rise + settled.replace("2500,900", "2500,1800").replace("3700,900", "3700,840"),
+    )
+    write_file("run/b.csv", "time_us,CORE\n0,0\n100,400\n200,380\n300,820\n400,900\n500,900\n")
+    stdout = """
+      CORE: slowest ramp: 1777 mV/ms, min 200 mV/ms, in a.csv at 150 us
+      CORE: steepest ramp: 2734 mV/ms, max 20000 mV/ms, in b.csv at 0 us
+      CORE: steepest step: 7600 mV/ms, max 5000 mV/ms, in a.csv at 150 us
+      CORE: deepest fall: 20 mV, max 50 mV, in b.csv at 100 us
+      CORE: longest sag: none
+      CORE: lowest dip: 840 mV, level 760 mV, in a.csv at 3700 us
+      CORE: highest: 1800 mV, in a.csv at 2500 us
+
+      """
+    stderr = "2 captures: 1 passed, 1 failed, 0 unreadable\n"
+    expect run_command("worst rails run") == CommandResult { exit_code: 1, stdout, stderr }
+  })
+}
+
 test "worst has the errors, summary and exit code of check" with scenarios {
   with_tool(() => {
     write_file("run/hot/a.csv", csv(good_rows))

@@ -80,6 +80,8 @@ table words_for(kind: figures.Kind) -> (Str, Str, Str) {
   :slowest_ramp  => ("slowest ramp", "mV/ms", "min")
   :steepest_ramp => ("steepest ramp", "mV/ms", "max")
   :steepest_step => ("steepest step", "mV/ms", "max")
+  :deepest_fall  => ("deepest fall", "mV", "max")
+  :longest_sag   => ("longest sag", "us", "limit")
   :lowest_dip    => ("lowest dip", "mV", "level")
   :highest       => ("highest", "mV", "max")
 }

@@ -239,6 +239,30 @@ fn slope_values(
   })
 }
 
+fn fall_values(trace: Trace, limits: Limits, limit: Int) -> Values {
+  volts = trace.volts
+  first = rise_start(volts, limits.ramp_from, limit) else return []
+  last = volts.find_where(v => v >= limits.threshold()) else (volts.size - 1)
+  var falls: Values = []
+  for i in first..=last {
+    for j in i + 1..=last {
+      if volts[i] - volts[j] >= 1 and volts[i] > limits.ramp_from + limit {
+        falls.push((volts[i] - volts[j], trace.times[i]))
+      }
+    }
+  }
+
+  falls
+}
+
+// Reads each sag back from its line, such as "5 us: brownout: below 3 mV for 2 us, lowest...".
+fn sag_values(trace: Trace, limits: Limits) -> Values {
+  brownout_lines(trace.times, trace.volts, Limits { ..limits, brownout_duration: 0 }).map(text => {
+    numbers = text.words().filter_map(word => word.to_int())
+    (numbers[2], numbers[0])
+  })
+}
+
 fn dip_values(trace: Trace, limits: Limits) -> Values {
   crossing = trace.volts.find_where(v => v >= limits.threshold()) else return []
   var dips: Values = []
@@ -289,6 +313,18 @@ fn rail_figures(name: Str, traces: [Trace], limits: Limits) -> Text {
     )
   }
 
+  if limits.fallback is some(n) {
+    text += figure_line(
+      "{name}: deepest fall",
+      -1,
+      "mV, max {n} mV",
+      traces,
+      t => fall_values(t, limits, n),
+    )
+  }
+
+  duration = "us, limit {limits.brownout_duration} us"
+  text += figure_line("{name}: longest sag", -1, duration, traces, t => sag_values(t, limits))
   level = "mV, level {limits.brownout_level} mV"
   text += figure_line("{name}: lowest dip", 1, level, traces, t => dip_values(t, limits))
   text + figure_line("{name}: highest", -1, "mV", traces, sample_values)

@@ -29,7 +29,7 @@ pub spec fn crossing_of(samples: [Millivolts], rail: Rail) -> Int? {
 }
 
 // How many samples there are up to the end of the rail's rise.
-spec fn rise_end(samples: [Millivolts], rail: Rail) -> Int {
+pub spec fn rise_end(samples: [Millivolts], rail: Rail) -> Int {
   claim 0 <= result <= samples.size
 
   if crossing_of(samples, rail) is some(at) { at + 1 } else { samples.size }
@@ -67,14 +67,19 @@ spec fn has_no_brownout(
   }
 }
 
-spec fn rail_passes(times: [Microseconds], samples: [Millivolts], rail: Rail) -> Bool {
+spec fn stays_up(times: [Microseconds], samples: [Millivolts], rail: Rail) -> Bool {
   climb = climb_size(samples, rail)
+  times.size == samples.size
+    and has_no_brownout(times[..climb], samples[..climb], climb_limit(rail), 0)
+    and has_no_brownout(times, samples, rail.brownout, excused_until(samples, rail))
+}
+
+spec fn rail_passes(times: [Microseconds], samples: [Millivolts], rail: Rail) -> Bool {
   times.size == samples.size
     and crossing_of(samples, rail) is some(at)
     and ramp.is_allowed(times, samples, rail, at)
     and fallback.is_allowed(samples[..rise_end(samples, rail)], rail)
-    and has_no_brownout(times[..climb], samples[..climb], climb_limit(rail), 0)
-    and has_no_brownout(times, samples, rail.brownout, excused_until(samples, rail))
+    and stays_up(times, samples, rail)
 }
 
 // Whenever the later rail is up, the earlier one has already been up. This doesn't mention
@@ -256,6 +261,19 @@ spec fn is_fall_of(
     and fallback.is_fault(times[..end], samples[..end], rail, fall)
 }
 
+// Whether it's a brownout, below either the threshold on the climb or the level.
+pub spec fn is_any_brownout_of(
+  times: [Microseconds],
+  samples: [Millivolts],
+  rail: Rail,
+  violation: Violation,
+) -> Bool {
+  if times.size != samples.size { return false }
+  climb = climb_size(samples, rail)
+  is_brownout_of(times[..climb], samples[..climb], climb_limit(rail), 0, violation)
+    or is_brownout_of(times, samples, rail.brownout, excused_until(samples, rail), violation)
+}
+
 // Whether it's one that a rail has by itself.
 spec fn is_own(
   times: [Microseconds],
@@ -270,11 +288,9 @@ spec fn is_own(
   }
 
   if times.size != samples.size { return false }
-  climb = climb_size(samples, rail)
   is_bad_start_of(times, samples, rail, violation)
     or is_fall_of(times, samples, rail, violation)
-    or is_brownout_of(times[..climb], samples[..climb], climb_limit(rail), 0, violation)
-    or is_brownout_of(times, samples, rail.brownout, excused_until(samples, rail), violation)
+    or is_any_brownout_of(times, samples, rail, violation)
 }
 
 // Whether it's a brownout that the rail would have without a `max_fallback`, and starts after the
@@ -497,12 +513,30 @@ fn check_rail(
       == Int(violation.rail == position and is_own(times, samples, rail, violation))
   }
 
+  check_start(times, samples, rail, position, crossing)
+    + check_fall(times, samples, rail, position, crossing)
+    + find_brownouts(times, samples, rail, position, crossing)
+}
+
+pub fn find_brownouts(
+  times: [Microseconds],
+  samples: [Millivolts],
+  rail: Rail,
+  position: Size,
+  crossing: Size?,
+) -> List<Violation> {
+  require times.size == samples.size
+  proved require is_increasing(times) and is_first_reaching(samples, rail.threshold, crossing)
+  claim result.is_empty() == stays_up(times, samples, rail)
+  claim every violation: Violation {
+    result.count_of(violation)
+      == Int(violation.rail == position and is_any_brownout_of(times, samples, rail, violation))
+  }
+
   climb = find_climb_size(samples, rail)
   on_climb = Limit { ..rail.brownout, level: rail.threshold }
   excused = if rail.max_fallback is none { 0 } else { crossing else 0 }
-  check_start(times, samples, rail, position, crossing)
-    + check_fall(times, samples, rail, position, crossing)
-    + check_brownouts(times[..climb], samples[..climb], on_climb, 0, position)
+  check_brownouts(times[..climb], samples[..climb], on_climb, 0, position)
     + check_brownouts(times, samples, rail.brownout, excused, position)
 }
 
