@@ -3,7 +3,7 @@ must not panic
 
 import ./brownout { Limit }
 import ./capture { Capture, is_increasing }
-import ./design { Design, Rail }
+import ./design { Delay, Design, Rail }
 import ./fallback
 import ./format { Shape }
 import ./ramp { point_at }
@@ -20,15 +20,27 @@ pub type Kind =
   | longest_sag
   | lowest_dip
   | highest
+  | shortest_delay(first_rail: Size)
+  | longest_delay(first_rail: Size)
 
-// The limit is only shown. It's `violations` that judges a capture.
+// A delay's `rail` is the second of its two. The limit is only shown. It's `violations` that judges
+// a capture.
 pub data Figure { rail: Size, kind: Kind, limit: Int? }
 
 // A value as it's shown, so a slope has been rounded.
 pub data Reading { value: i128, time: Microseconds }
 
+spec fn is_for(design: Design, figure: Figure) -> Bool {
+  figure.rail < design.rails.size
+    and if figure.kind is :shortest_delay(first) | :longest_delay(first) {
+      first < design.rails.size
+    } else {
+      true
+    }
+}
+
 pub spec fn are_for(design: Design, figures: [Figure]) -> Bool {
-  every figure in figures { figure.rail < design.rails.size }
+  every figure in figures { is_for(design, figure) }
 }
 
 // Returns the design's figures, in the order that they're printed.
@@ -52,11 +64,26 @@ pub fn list(design: Design) -> List<Figure> {
     figures.push(Figure { rail: r, kind: :highest, limit: none })
   }
 
+  for delay in design.delays { figures.append(figures_of(delay)) }
+  for order in design.orders {
+    unlimited = Delay { first: order.earlier, second: order.later }
+    if not design.delays.any(delay => delay.has_rails_of(unlimited)) {
+      figures.append(figures_of(unlimited))
+    }
+  }
+
   figures
 }
 
+fn figures_of(delay: Delay) -> List<Figure> {
+  [
+    Figure { rail: delay.second, kind: :shortest_delay(delay.first), limit: delay.min },
+    Figure { rail: delay.second, kind: :longest_delay(delay.first), limit: delay.max },
+  ]
+}
+
 pub spec fn is_worse(kind: Kind, reading: Reading, other: Reading) -> Bool {
-  if kind is :slowest_ramp | :lowest_dip {
+  if kind is :slowest_ramp | :lowest_dip | :shortest_delay(_) {
     reading.value < other.value
   } else {
     reading.value > other.value
@@ -153,7 +180,8 @@ spec fn occurs(
   figure: Figure,
   reading: Reading,
 ) -> Bool {
-  if rails.size != design.rails.size or figure.rail >= rails.size { return false }
+  if any samples in rails { samples.size != times.size } { return false }
+  if rails.size != design.rails.size or not is_for(design, figure) { return false }
   (rail, samples) = (design.rails[figure.rail], rails[figure.rail])
   crossing = crossing_of(samples, rail)
   match figure.kind {
@@ -163,6 +191,10 @@ spec fn occurs(
     :longest_sag => is_sag(times, samples, rail, reading)
     :lowest_dip => crossing is some(at) and is_dip(times, samples, at, reading)
     :highest => is_sample(times, samples, reading)
+    :shortest_delay(first) | :longest_delay(first) => crossing is some(at)
+      and crossing_of(rails[first], design.rails[first]) is some(start)
+      and reading.value == times[at] - times[start]
+      and reading.time == times[at]
   }
 }
 
@@ -219,7 +251,7 @@ fn measure_figure(
   figure: Figure,
 ) -> Reading? {
   proved require capture.rails.size == design.rails.size and crossings.size == design.rails.size
-  proved require figure.rail < design.rails.size
+  proved require is_for(design, figure)
   proved require every r in 0..crossings.size {
     is_first_reaching(capture.rails[r], design.rails[r].threshold, crossings[r])
   }
@@ -245,6 +277,10 @@ fn measure_figure(
     :longest_sag => longest_sag(times, samples, rail, crossing)
     :lowest_dip => lowest_dip(times, samples, try crossing)
     :highest => highest(times, samples)
+    :shortest_delay(first) | :longest_delay(first) => {
+      time = times[try crossing]
+      Reading { value: i128(time) - i128(times[try crossings[first]]), time }
+    }
   }
 }
 
@@ -385,7 +421,8 @@ pub fn keep_worst(
 
 fn Kind.beats(self, value: i128, other: i128) -> Bool {
   match self {
-    :slowest_ramp | :lowest_dip => value < other
-    :steepest_ramp | :steepest_step | :deepest_fall | :longest_sag | :highest => value > other
+    :slowest_ramp | :lowest_dip | :shortest_delay(_) => value < other
+    :steepest_ramp | :steepest_step | :deepest_fall | :longest_sag | :highest | :longest_delay(_) =>
+      value > other
   }
 }

@@ -68,7 +68,11 @@ pub fn worst_lines(design: Design, listed: [Figure], records: [Record?]) -> Text
 
 fn worst_line(design: Design, figure: Figure, record: Record?) -> Text {
   (title, unit, limit_word) = words_for(figure.kind)
-  subject = escaped(design.rails[figure.rail].name)
+  var subject = escaped(design.rails[figure.rail].name)
+  if figure.kind is :shortest_delay(first) | :longest_delay(first) {
+    subject = "{escaped(design.rails[first].name)} to {subject}"
+  }
+
   Record { capture_name, reading } = record else return "{subject}: {title}: none\n"
   limit: Text = if figure.limit is some(n) { "{limit_word} {n} {unit}, " } else { "" }
   place = "in {escaped(capture_name)} at {reading.time} us"
@@ -77,13 +81,15 @@ fn worst_line(design: Design, figure: Figure, record: Record?) -> Text {
 
 // A figure's title, its unit, and what its limit is called.
 table words_for(kind: figures.Kind) -> (Str, Str, Str) {
-  :slowest_ramp  => ("slowest ramp", "mV/ms", "min")
-  :steepest_ramp => ("steepest ramp", "mV/ms", "max")
-  :steepest_step => ("steepest step", "mV/ms", "max")
-  :deepest_fall  => ("deepest fall", "mV", "max")
-  :longest_sag   => ("longest sag", "us", "limit")
-  :lowest_dip    => ("lowest dip", "mV", "level")
-  :highest       => ("highest", "mV", "max")
+  :slowest_ramp      => ("slowest ramp", "mV/ms", "min")
+  :steepest_ramp     => ("steepest ramp", "mV/ms", "max")
+  :steepest_step     => ("steepest step", "mV/ms", "max")
+  :deepest_fall      => ("deepest fall", "mV", "max")
+  :longest_sag       => ("longest sag", "us", "limit")
+  :lowest_dip        => ("lowest dip", "mV", "level")
+  :highest           => ("highest", "mV", "max")
+  :shortest_delay(_) => ("shortest delay", "us", "min")
+  :longest_delay(_)  => ("longest delay", "us", "max")
 }
 
 // How many of a run's captures ended in each way.

@@ -330,16 +330,40 @@ fn rail_figures(name: Str, traces: [Trace], limits: Limits) -> Text {
   text + figure_line("{name}: highest", -1, "mV", traces, sample_values)
 }
 
+// Takes the traces of the first rail and of the second.
+fn delay_figures(
+  pair: Str,
+  firsts: [Trace],
+  for_first: Limits,
+  seconds: [Trace],
+  for_second: Limits,
+  limits: DelayLimits,
+) -> Text {
+  var delays = Map<Text, Values>()
+  for n, second in seconds {
+    from = crossing_time(firsts[n].times, firsts[n].volts, for_first) else continue
+    to = crossing_time(second.times, second.volts, for_second) else continue
+    delays[second.file] = [(to - from, to)]
+  }
+
+  shortest: Text = if limits.min is some(n) { "us, min {n} us" } else { "us" }
+  longest: Text = if limits.longest() is some(n) { "us, max {n} us" } else { "us" }
+  figure_line("{pair}: shortest delay", 1, shortest, seconds, t => delays.get(t.file) else [])
+    + figure_line("{pair}: longest delay", -1, longest, seconds, t => delays.get(t.file) else [])
+}
+
 type Rows = List<Row> where it.size > 0
 
 test "the worst figures match the model" (
   for_a: Limits,
   for_b: Limits,
+  b_to_a: DelayLimits,
   first: Rows,
   second: Rows,
   third: Rows,
 ) {
-  board = design.parse(for_a.written("A") + for_b.written("B"))
+  board =
+    design.parse(for_a.written("A") + for_b.written("B") + "order A B\n" + b_to_a.written("B A"))
   listed = figures.list(board)
   var records: List<Record?> = List.filled(listed.size, none)
   var of_a = List<Trace>()
@@ -355,6 +379,12 @@ test "the worst figures match the model" (
     figures.keep_worst(edit records, listed, "f{n}", readings)
   }
 
-  expect worst_lines(board, listed, records)
-    == rail_figures("A", of_a, for_a) + rail_figures("B", of_b, for_b)
+  var expected = rail_figures("A", of_a, for_a) + rail_figures("B", of_b, for_b)
+  unlimited = DelayLimits { min: none, max: none }
+  if b_to_a != unlimited {
+    expected += delay_figures("B to A", of_b, for_b, of_a, for_a, b_to_a)
+  }
+
+  expected += delay_figures("A to B", of_a, for_a, of_b, for_b, unlimited)
+  expect worst_lines(board, listed, records) == expected
 }
