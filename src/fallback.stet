@@ -104,10 +104,11 @@ pub fn find_deepest(samples: [Millivolts], rail: Rail) -> (Size, Size)? {
       deepest == 0 and has_no_fall(samples[..at], rail)
     }
 
+    // The peak's height is tested first, since noise before the ramp makes the drop a toss-up.
     drop = Int(samples[peak]) - Int(samples[at])
     if drop < 0 {
       peak = at
-    } else if drop > deepest and Int(samples[peak]) - Int(rail.ramp_from) > limit {
+    } else if Int(samples[peak]) - Int(rail.ramp_from) > limit and drop > deepest {
       (worst, deepest) = ((peak, at), drop)
     }
   }
