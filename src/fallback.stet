@@ -124,6 +124,10 @@ fn find_rise(samples: [Millivolts], rail: Rail) -> Size? {
   limit = Int(try rail.max_fallback)
   var lowest = try samples.first()
   for at, sample in samples {
+    invariant (any i in 0..max(at, 1) { samples[i] == lowest }) and every i in 0..at {
+      samples[i] >= lowest and not can_begin_rise(samples, rail, i)
+    }
+
     if sample <= rail.ramp_from or Int(sample) - Int(lowest) > limit { return at }
     lowest = min(lowest, sample)
   }

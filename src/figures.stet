@@ -2,7 +2,7 @@
 must not panic
 
 import ./brownout { Limit }
-import ./capture { Capture, is_increasing }
+import ./capture { Capture, has_every_row, is_increasing }
 import ./design { Delay, Design, Rail }
 import ./fallback
 import ./format { Shape }
@@ -122,6 +122,20 @@ spec fn is_slope_rounded_up(from: ExactPoint, to: ExactPoint, reading: Reading) 
     and is_steeper(from, to, reading.value - 1)
 }
 
+spec fn is_step(
+  times: [Microseconds],
+  samples: [Millivolts],
+  foot: Int,
+  crossing: Int,
+  reading: Reading,
+) -> Bool {
+  require times.size == samples.size, 0 <= foot < crossing < samples.size
+
+  any i in foot..crossing {
+    is_slope_rounded_up(point_at(times, samples, i), point_at(times, samples, i + 1), reading)
+  }
+}
+
 // Whether it's this kind of slope, in a ramp that was captured.
 spec fn is_slope(
   times: [Microseconds],
@@ -137,9 +151,7 @@ spec fn is_slope(
   match kind {
     :slowest_ramp => is_slope_rounded_down(from, to, reading)
     :steepest_ramp => is_slope_rounded_up(from, to, reading)
-    :steepest_step => any i in foot..crossing {
-      is_slope_rounded_up(point_at(times, samples, i), point_at(times, samples, i + 1), reading)
-    }
+    :steepest_step => is_step(times, samples, foot, crossing, reading)
     else => false
   }
 }
@@ -237,6 +249,7 @@ pub fn measure(design: Design, figures: [Figure], capture: Capture) -> List<Read
   proved require are_for(design, figures) and capture.floors is none
   claim are_worst_in(design, capture.rows, capture.shape, figures, result)
 
+  proof has_every_row(capture)
   crossings = List.filled_by(design.rails.size, r => {
     segments.find_crossing(capture.rails[r], design.rails[r].threshold)
   })
@@ -299,11 +312,30 @@ fn steepest_step(
 ) -> Reading {
   require times.size == samples.size, foot < crossing < samples.size
   proved require is_increasing(times) and samples[foot] < samples[foot + 1]
+  claim is_step(times, samples, foot, crossing, result)
+  claim every other: Reading {
+    if is_step(times, samples, foot, crossing, other) { covers(:steepest_step, result, other) }
+  }
 
   // A step only shows as steeper if it's above the rounded slope, so few steps need a division.
   var steepest = Int(ramp.span(times, samples, foot, foot + 1).slope_rounded_up())
   var start: Size = foot
   for i in foot + 1..crossing {
+    invariant foot <= start < i
+      and steepest > 0
+      and is_steeper(
+        point_at(times, samples, start),
+        point_at(times, samples, start + 1),
+        steepest - 1,
+      )
+    invariant every j in foot..i {
+      not is_steeper(
+        point_at(times, samples, j),
+        point_at(times, samples, j + 1),
+        if j < start { steepest - 1 } else { steepest },
+      )
+    }
+
     step = ramp.span(times, samples, i, i + 1)
     if step.is_steeper_than(steepest) { (steepest, start) = (Int(step.slope_rounded_up()), i) }
   }
@@ -344,7 +376,14 @@ fn longest_sag(
 
   strict = Rail { ..rail, brownout: Limit { ..rail.brownout, min_duration: 0 } }
   var longest: Reading? = none
-  for sag in violations.find_brownouts(times, samples, strict, 0, crossing) {
+  sags = violations.find_brownouts(times, samples, strict, 0, crossing)
+  for done, sag in sags {
+    invariant if longest is some(reading) { is_sag(times, samples, rail, reading) }
+    invariant every seen in sags[..done] {
+      seen.kind is :brownout(_, value, _, _)
+        and covers(:longest_sag, longest, Reading { value, time: seen.time })
+    }
+
     :brownout(_, duration, _, _) = sag.kind else never
     if longest is some(kept) and (duration, kept.time) <= (kept.value, sag.time) { continue }
     longest = Reading { value: duration, time: sag.time }
@@ -364,6 +403,18 @@ fn lowest_dip(times: [Microseconds], samples: [Millivolts], crossing: Size) -> R
   // A dip is below another sample, so it's below this too.
   var lowest = i32.max_value(), found: Size? = none
   for i in crossing + 1..samples.size {
+    invariant if found is some(at) {
+      crossing < at < i and samples[at] == lowest and lowest < samples[at - 1]
+    } else {
+      lowest == i32.max_value()
+    }
+
+    invariant every j in crossing + 1..i {
+      if samples[j] < samples[j - 1] {
+        found is some(at) and (lowest < samples[j] or (lowest == samples[j] and at <= j))
+      }
+    }
+
     // One comparison, since noise makes it a toss-up whether a sample is below the one before.
     if samples[i] < min(lowest, samples[i - 1]) { (lowest, found) = (samples[i], i) }
   }
