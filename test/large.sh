@@ -1,5 +1,5 @@
 #!/bin/sh
-# Runs both commands on a run of 5,000 noisy captures and one of two million samples, and checks that
+# Runs each command on a run of 5,000 noisy captures and one of two million samples, and checks that
 # exactly the faults that were planted are reported, in order.
 set -eu
 
@@ -41,6 +41,17 @@ code=0
 diff expected out
 echo '5,001 captures: 4,286 passed, 715 failed, 0 unreadable' | diff - err
 
+# Only the figures that don't depend on the noise are compared. The rails cross about 680 us apart.
+{ cat "$rails"; echo 'delay CORE IO min 660 us max 700 us'; } > timed.rails
+code=0
+"$PROGRAM" worst timed.rails run > out 2> err || code=$?
+[ "$code" = 1 ]
+echo '5,001 captures: 4,286 passed, 715 failed, 0 unreadable' | diff - err
+[ "$(wc -l < out)" -eq 13 ]
+grep -qx 'CORE: longest sag: 50 us, limit 50 us, in 0007.csv at 1235 us' out
+grep -qx 'CORE: lowest dip: 700 mV, level 760 mV, in 0001.csv at 1205 us' out
+grep -qx 'IO: longest sag: none' out
+
 # The noise is 8 mV from peak to peak, so this limit changes nothing.
 awk '{ print } /^rail / { print "max_fallback 8 mV" }' "$rails" > guarded.rails
 code=0
@@ -59,6 +70,11 @@ code=0
 "$PROGRAM" check guarded.rails slow > out 2> err || code=$?
 [ "$code" = 1 ]
 echo 'a.csv: CORE at 0 us: ramp falls back: 700 mV (700 to 0 mV in 1998500 us), max 8 mV' | diff - out
+
+code=0
+"$PROGRAM" worst guarded.rails slow > out 2> err || code=$?
+[ "$code" = 1 ]
+grep -qx 'CORE: deepest fall: 700 mV, max 8 mV, in a.csv at 0 us' out
 
 "$PROGRAM" time "$rails" run > out
 grep -q '10,002 rail traces' out

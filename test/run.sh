@@ -24,6 +24,24 @@ diff - out <<'END'
 END
 echo '3 captures: 1 passed, 2 failed, 0 unreadable' | diff - err
 
+expect_exit 1 "$PROGRAM" worst "$example/board.rails" "$example/run"
+diff - out <<'END'
+CORE: slowest ramp: 2733 mV/ms, min 200 mV/ms, in 002.csv at 100 us
+CORE: steepest ramp: 8600 mV/ms, max 5000 mV/ms, in 003.csv at 100 us
+CORE: longest sag: 100 us, limit 50 us, in 002.csv at 600 us
+CORE: lowest dip: 720 mV, level 760 mV, in 002.csv at 600 us
+CORE: highest: 905 mV, in 001.csv at 800 us
+IO: slowest ramp: 13500 mV/ms, min 500 mV/ms, in 001.csv at 400 us
+IO: steepest ramp: 13500 mV/ms, max 20000 mV/ms, in 001.csv at 400 us
+IO: steepest step: 14000 mV/ms, max 30000 mV/ms, in 001.csv at 400 us
+IO: longest sag: none
+IO: lowest dip: none
+IO: highest: 3300 mV, in 001.csv at 700 us
+CORE to IO: shortest delay: -100 us, in 002.csv at 300 us
+CORE to IO: longest delay: 400 us, in 003.csv at 600 us
+END
+echo '3 captures: 1 passed, 2 failed, 0 unreadable' | diff - err
+
 mkdir good
 cp "$example/run/001.csv" good
 expect_exit 0 "$PROGRAM" check "$example/board.rails" good
