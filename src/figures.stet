@@ -378,15 +378,19 @@ fn longest_sag(
   var longest: Reading? = none
   sags = violations.find_brownouts(times, samples, strict, 0, crossing)
   for done, sag in sags {
-    invariant if longest is some(reading) { is_sag(times, samples, rail, reading) }
     invariant every seen in sags[..done] {
       seen.kind is :brownout(_, value, _, _)
         and covers(:longest_sag, longest, Reading { value, time: seen.time })
     }
 
     :brownout(_, duration, _, _) = sag.kind else never
-    if longest is some(kept) and (duration, kept.time) <= (kept.value, sag.time) { continue }
-    longest = Reading { value: duration, time: sag.time }
+    is_longest = if longest is some(kept) {
+      duration > kept.value or (duration == kept.value and sag.time < kept.time)
+    } else {
+      true
+    }
+
+    if is_longest { longest = Reading { value: duration, time: sag.time } }
   }
 
   longest

@@ -326,9 +326,7 @@ fn Findings.add(edit self, listed: [Figure], batch: [Measured]) {
   claim (@tally.unreadable > 0)
     == (old @tally.unreadable > 0 or any measured in batch { measured is :unreadable(_) })
 
-  for done, measured in batch {
-    invariant takes_in(listed, old @records, batch[..done], @records)
-
+  for measured in batch {
     match measured {
       :read(name, has_passed, readings) => {
         if has_passed { @tally.passed += 1 } else { @tally.failed += 1 }

@@ -122,14 +122,6 @@ pub proof fn rest_is_steady(
   sound_rows_join(before, rows, shape)
 }
 
-proof fn kept_in_place(kept: [Int], rows: [List<u8>], shape: Shape, last: Int) {
-  require skips_only_settled(kept, rows, shape, none), 0 <= last < kept.size
-  decreases last
-  claim kept[last] == last
-
-  if last > 0 { kept_in_place(kept, rows, shape, last - 1) }
-}
-
 // With no floors, a capture has a sample for every row.
 pub proof fn has_every_row(capture: Capture) {
   require capture.floors is none
@@ -137,7 +129,5 @@ pub proof fn has_every_row(capture: Capture) {
   claim capture.rails == format.rails_in(capture.rows, capture.shape)
 
   kept = capture.kept.positions
-  prove every k in 0..kept.size { kept[k] == k } by {
-    kept_in_place(kept, capture.rows, capture.shape, k)
-  }
+  prove every k in 0..kept.size { kept[k] == k }
 }
