@@ -1,6 +1,6 @@
 # railcheck
 
-Checks recorded supply rails for ramp slope, false starts, threshold crossing order, delays between rails and brownouts. It reads a rail specification and a folder with one capture for each power-on, and lists every violation.
+Checks recorded supply rails for ramp slope, false starts, threshold crossing order, delays between rails and brownouts. It reads a rail specification and a folder with one capture for each power-on, and lists every violation, or else the run's worst figures.
 
     stet build -o tmp/railcheck
     tmp/railcheck check example/board.rails example/run
@@ -51,6 +51,35 @@ time_us,CORE,IO
 
 The last row has to end in LF or CR LF, or else the capture is unreadable, since it may be cut short. A cut at a line's end can't be seen.
 
+## Worst figures
+    tmp/railcheck worst example/board.rails example/run
+
+`worst` has the errors, summary and exit code of `check`. In place of violations, it prints each figure's worst value over all readable captures, passing or not. Here are four of its lines:
+
+```
+CORE: slowest ramp: 2733 mV/ms, min 200 mV/ms, in 002.csv at 100 us
+CORE: lowest dip: 720 mV, level 760 mV, in 002.csv at 600 us
+IO: longest sag: none
+CORE to IO: longest delay: 400 us, in 003.csv at 600 us
+```
+
+Each rail gets these, in the specification's order:
+
+| Figure | What counts | Dated at | Limit shown |
+|-|-|-|-|
+| `slowest ramp`, `steepest ramp` | The ramp's mean slope, rounded down and up | The ramp's start | `min_slope`, `max_slope` |
+| `steepest step`, only with `max_step_slope` | Any step of the ramp, rounded up | The step's start | `max_step_slope` |
+| `deepest fall`, only with `max_fallback` | Any drop of 1 mV or more in the rise that starts more than that setting above `ramp_from` | The fall's start | `max_fallback` |
+| `longest sag` | Anything that would be a brownout if `brownout_duration` were 0 | Its first low sample | `brownout_duration` |
+| `lowest dip` | Any sample after the crossing that's below the one before it | That sample | `brownout_level` |
+| `highest` | Any sample | That sample | |
+
+Then each `delay` line gets `shortest delay` and `longest delay`, which are dated at the second rail's crossing. So does each pair of neighbors in the `order` lines, unless it has been listed already in that direction.
+
+Of values that are equal as shown, it takes the first capture by name, and then the earliest. A figure that no capture has is `none`.
+
+On the large run above, `worst` takes about 0.6 s and 6 MB. It takes 3 to 4 s if every rail sags in every other sample, or if every ramp fills its capture.
+
 ## Timing the searches
 `check` splits each rail into monotone segments, and bisects each in turn until it finds the crossing. To time that against a linear scan on your own captures:
 
@@ -61,7 +90,7 @@ One table has the two searches on segments that are already split, and the other
 A figure is what one core takes for the whole run. The run is timed in batches that fit in the processor's cache, on all cores at once, and the batches' times are added up. To time with the other cores idle, set `STET_CORES=1`. For 2,000 of those captures, `time` takes about 0.7 s and 14 MB, and most of that time is spent repeating the searches.
 
 ## What's proved
-These hold for every input. [src/format.stet](src/format.stet) says what a capture's text means, and the spec functions in [src/violations.stet](src/violations.stet) say what counts as a violation.
+These hold for every input. [src/format.stet](src/format.stet) says what a capture's text means, and the spec functions in [src/violations.stet](src/violations.stet) say what counts as a violation. Those in [src/figures.stet](src/figures.stet) say what counts for each figure.
 
 **Reading a capture**, if its file doesn't change meanwhile:
 - Each time and voltage is the number in the file, under the rail's own column. That covers the vector decoder, the rows that are skimmed, the path that reads eight digits at a time and the careful reader, wherever the file's pieces end.
@@ -69,8 +98,8 @@ These hold for every input. [src/format.stet](src/format.stet) says what a captu
 - Where every rail stays at or above both its threshold and its brownout level, `check` may keep only the first and the last row of a stretch. No other row is left out, and leaving those out changes no violation.
 
 **Checking it**, over all of the file's rows:
-- Each brownout, wrong order, bad ramp, fall and missing crossing is in the capture's list exactly once, with its own rail, time and measured values. Nothing else is, and the list is in order of time. Of a ramp's steep steps, only the first counts, and of a rail's falls that are too deep, only the deepest.
-- A capture passes exactly when every rail has a crossing, an allowed ramp, no fall that's too deep and no brownout, and no rail comes up before, with or without one that it has to follow.
+- Each brownout, wrong order, wrong delay, bad ramp, fall and missing crossing is in the capture's list exactly once, with its own rail, time and measured values. Nothing else is, and the list is in order of time. Of a ramp's steep steps, only the first counts, and of a rail's falls that are too deep, only the deepest.
+- A capture passes exactly when every rail has a crossing, an allowed ramp, no fall that's too deep and no brownout, no rail comes up before, with or without one that it has to follow, and no delay is outside its limits.
 - A capture never passes if a rail reaches its threshold or its brownout level, and then stays below both for the brownout duration. A rail with `max_fallback` has to have reached its threshold for this.
 - A capture never passes if a rail with `max_fallback` has a fall in its rise that's too deep.
 - Each brownout that starts after a rail's crossing is listed with `max_fallback` just as it would be without.
@@ -82,10 +111,15 @@ These hold for every input. [src/format.stet](src/format.stet) says what a captu
 - `check` only exits with 0 if the folder has `.csv` files, and every one of them was read and passed. If one couldn't be read, it exits with 2.
 - If every capture passes, it does exit with 0, unless its output couldn't be written.
 - If a file is seen to change while it's read, nothing from that attempt is used. The result is from reading it again, whole.
-- No specification or capture can crash the code that parses and checks it, short of running out of memory.
+- No specification or capture can crash the code that parses, checks and measures it, short of running out of memory.
+
+**The worst figures**, over all rows of files that don't change meanwhile:
+- Every capture in the folder is tried. Each value that's passed on to be printed is in the capture that it names, at that time, and no readable capture has a worse one. Within that capture, no equal one is earlier.
+- A figure is `none` only if no readable capture has it.
+- `worst` judges a capture by the same rule as `check`. It exits with 2 if one couldn't be read, or else with 1 if one failed, or else with 0, unless its output couldn't be written.
 
 ## Where the proofs stop
-- They start from the rails and orders that were parsed from the specification, and end at each capture's list of violations and at the exit code.
+- They start from the rails, orders and delays that were parsed from the specification, and end at each capture's list of violations, at each figure's worst value and at the exit code.
 - They're about runs that finish. That the reader always gets to the end of a file isn't proved.
 - They rely on Stet's compiler and library, including that captures which are checked on several cores give what a plain loop would.
 - Damage that keeps to the format can't be seen. A capture that was cut at a line's end, or is still being recorded, may be checked as far as it goes, and pass.
@@ -94,9 +128,11 @@ These hold for every input. [src/format.stet](src/format.stet) says what a captu
 ## What's only tested
 - That the specification is read as the right values.
 - The wording of the report, and its order from one capture to the next. A capture's whole report is compared with a plain model on generated captures.
+- That delays follow the other violations at their time, in the order of their lines.
+- Which figures `worst` lists, their order, wording and limits, and that a tie goes to the first capture by name. Its whole output is compared with a plain model on generated runs.
 - The line number and the reason that are given for a damaged file.
 - That subfolders are named.
 - That a change to a file is seen. A test rewrites a capture, and another finishes one, before each of the tool's file operations in turn.
 - That ordinary rows do take the fast paths, and that most settled rows are left out. Only the speed depends on those.
 - That each segment is as long as it can be, whether it's split alone or in a block of 64 samples.
-- The summary's text and the `time` command. A script runs both commands on 5,001 captures, one of which has two million rows.
+- The summary's text, that `worst` has the same errors and summary as `check`, and the `time` command. A script runs each command on 5,001 captures, one of which has two million rows.

@@ -317,7 +317,7 @@ test "a second delay line for the same rails is refused" with scenarios {
   })
 }
 
-test "both commands refuse a capture whose last row has no line ending" with scenarios {
+test "check and time refuse a capture whose last row has no line ending" with scenarios {
   with_tool(() => {
     write_file("rails", core)
     write_file("run/a.csv", "time_us,CORE\n0,0\n100,400\n200,820\n300,900\n400,90")
