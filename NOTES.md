@@ -1,14 +1,14 @@
 # Notes
 
 ## Open questions
-1. **Which level should a dip be shown against, if `brownout_level` is above `threshold`?** Today it's always `brownout_level`. But until the rail first reaches that level, `check` only holds it to its threshold. So a passing run can show a lowest dip that's below its level, and no sag.
+1. **Does an order still hold across a rail that's left out?** Today it does. With `--without AUX`, `order CORE AUX IO` means `order CORE IO`, and so do the two lines `order CORE AUX` and `order AUX IO`. The ticket only says that no rail waits for AUX. But the whole specification has CORE before IO, so dropping that would pass a board whose IO comes up first, against rule 5.
 
 ## Rules that must always hold
 1. A reported crossing is the first sample in its segment at or above the threshold, and no earlier segment has one.
 2. Bisection and the linear scan return the same index for every monotone segment.
 3. A brownout is reported exactly when the voltage stays below the level for at least the minimum duration. Two kinds of sag are let off: the one that a capture starts in, if the rail then reaches the level, and for a rail with `max_fallback`, any that has recovered by its crossing sample or in it.
 4. Slopes are computed in integers and never overflow, and rounding never moves one across a limit.
-5. A capture never passes if a rail came up before, or without, one that has to precede it.
+5. A capture never passes if a rail came up before, or without, one that has to precede it. Leaving out the rails between the two doesn't change that.
 6. A run never passes if one of its captures couldn't be read, or if it has none.
 7. Every row is checked for damage, and leaving out a settled row never changes a violation. A new kind of check that looks at settled rows, such as for overshoot, has to change `Rail.floor` or stop passing it to the reader. `worst` leaves out no row.
 8. Each violation is listed once, with its own rail, time and measured values.
@@ -19,6 +19,9 @@
 13. A capture whose last row has no line ending never passes.
 14. A capture never passes if a delay is outside its limits.
 15. Each value that `worst` shows is in the capture that it names, at that time, and no readable capture has a worse one.
+16. No violation or figure names a rail that's left out.
+17. A capture that passes with all of its rails still passes with some left out.
+18. Without `--without`, the specification applies just as it's written, at no cost in speed.
 
 ## Other rules that a user would notice
 - Violations are listed by file name, and then by time. A ramp's is dated at the start of the ramp, step or fall, a brownout at its first low sample, a wrong order at the early rail's crossing, a delay at the second rail's crossing, and a rail that never crosses at its first highest sample. Delays follow the other violations at their time, in the order of their lines.
@@ -29,7 +32,9 @@
 - A rail may stall for any time between its threshold and a higher brownout level.
 - A power-off at the end of a capture is a sag like any other, so it passes only if it's shorter than the duration.
 - A glitch that reaches the threshold is the rail's crossing.
-- `order A B C` compares only neighbors. A pair that several lines give is checked once. Order lines that contradict each other are accepted, and every capture then fails.
+- `order A B C` compares only neighbors. A pair that several lines give is checked once. Order lines that contradict each other are accepted, and every capture then fails. But no rail waits for itself, so `order A B` and `order B A` ask nothing once B is left out.
+- Two rails that have only left-out rails between them are neighbors, for `worst` too. Their pair takes the place of the first rail's pair with the left-out one. Delays aren't added up across a left-out rail.
+- `--without` takes the next argument as the name, even if it starts with a dash. A fault in the specification is reported first, then the first unknown name, and then that no rail is left. After such a refusal, no rail is named as left out. Otherwise they're named even if the folder can't be read.
 - A specification is refused if it has no rails, repeats a rail or a setting, or has `ramp_from` at or above `threshold`, `min_slope` above `max_slope`, or a negative slope, duration or `max_fallback`.
 - A `delay` line is refused if it has no limit, has `max` before `min` or `min` above `max`, names an unknown rail or one rail twice, or has the same first and second rails as an earlier one. `delay A B` and `delay B A` may both be given, and aren't compared with each other or with the orders.
 - A sag that starts in a capture's last sample lasts 0 us, and `worst` counts it.
