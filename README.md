@@ -74,6 +74,8 @@ Each rail gets these, in the specification's order:
 | `lowest dip` | Any sample after the crossing that's below the one before it | That sample | `brownout_level` |
 | `highest` | Any sample | That sample | |
 
+A dip below its level needn't be a brownout. It may be too short. Or `brownout_level` may be above `threshold`, and the rail is then only held to its threshold until it first reaches the level.
+
 Then each `delay` line gets `shortest delay` and `longest delay`, which are dated at the second rail's crossing. So does each pair of neighbors in the `order` lines, unless it has been listed already in that direction.
 
 Of values that are equal as shown, it takes the first capture by name, and then the earliest. A figure that no capture has is `none`.
