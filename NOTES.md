@@ -33,7 +33,7 @@
 - A power-off at the end of a capture is a sag like any other, so it passes only if it's shorter than the duration.
 - A glitch that reaches the threshold is the rail's crossing.
 - `order A B C` compares only neighbors. A pair that several lines give is checked once. Order lines that contradict each other are accepted, and every capture then fails. But no rail waits for itself, so `order A B` and `order B A` ask nothing once B is left out.
-- Two rails that have only left-out rails between them are neighbors, for `worst` too. Their pair takes the place of the first rail's pair with the left-out one. Delays aren't added up across a left-out rail.
+- Two rails that have only left-out rails between them are neighbors, for `worst` too. Their pair is listed at the point where the `order` lines first link them. Delays aren't added up across a left-out rail.
 - `--without` takes the next argument as the name, even if it starts with a dash. A fault in the specification is reported first, then the first unknown name, and then that no rail is left. After such a refusal, no rail is named as left out. Otherwise they're named even if the folder can't be read.
 - A specification is refused if it has no rails, repeats a rail or a setting, or has `ramp_from` at or above `threshold`, `min_slope` above `max_slope`, or a negative slope, duration or `max_fallback`.
 - A `delay` line is refused if it has no limit, has `max` before `min` or `min` above `max`, names an unknown rail or one rail twice, or has the same first and second rails as an earlier one. `delay A B` and `delay B A` may both be given, and aren't compared with each other or with the orders.

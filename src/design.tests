@@ -137,3 +137,95 @@ test "a delay that makes no sense is refused" {
     expect refusal(rail_text("A") + rail_text("B") + lines) == message
   }
 }
+
+fn five_rails() -> Text {
+  ["A", "B", "C", "X", "Y"].map(name => rail_text(name)).join("")
+}
+
+fn pairs_without_x_and_y(lines: Str) -> Text {
+  design = parse(five_rails() + lines).without(["Y", "X"])
+  design.orders
+    .map(order => "{design.rails[order.earlier].name}<{design.rails[order.later].name}")
+    .join(" ")
+}
+
+test "leaving a rail out drops its delays, and renumbers the others" {
+  whole = parse(five_rails() + "delay A B min 1 us\ndelay X A max 2 us\ndelay B C min 3 us")
+  design = whole.without(["B", "B"])
+  expect design.rails.map(rail => rail.name) == ["A", "C", "X", "Y"]
+  expect design.delays == [Delay { first: 2, second: 0, max: 2 }]
+}
+
+test "an order still holds across rails that are left out" {
+  cases = [
+    ("order X A B Y", "A<B"),
+    ("order A X B C", "A<B B<C"),
+    ("order C Y X A", "C<A"),
+    ("order X B\norder A X", "A<B"),
+    ("order A X\norder B X\norder Y C", ""),
+    ("order A X B\norder A B\norder A Y B", "A<B"),
+    ("order A X B\norder C B\norder A X C", "A<B C<B A<C"),
+    ("order A X C\norder A B\norder B X C", "A<C A<B B<C"),
+  ]
+
+  for (lines, pairs) in cases { expect pairs_without_x_and_y(lines) == pairs }
+}
+
+test "orders that contradict each other never leave a rail waiting for itself" {
+  expect pairs_without_x_and_y("order A X\norder X A") == ""
+  expect pairs_without_x_and_y("order A X Y B\norder Y X") == "A<B"
+  expect pairs_without_x_and_y("order A X B\norder B A") == "A<B B<A"
+}
+
+// The rails are named R0 to R5.
+type RailNumber = Int where 0 <= it <= 5
+
+// Whether the pairs lead from one rail to the other by way of left-out rails alone.
+fn is_linked(
+  pairs: [(RailNumber, RailNumber)],
+  left_out: [RailNumber],
+  from: Int,
+  to: Int,
+) -> Bool {
+  var reached: List<Int> = [from]
+  for _ in left_out {
+    for (a, b) in pairs {
+      if reached.has(a) and left_out.has(b) { reached.push_unique(b) }
+    }
+  }
+
+  pairs.any(((a, b)) => reached.has(a) and b == to)
+}
+
+test "leaving rails out matches a specification that's trimmed by hand" (
+  drawn: List<(RailNumber, RailNumber)>,
+  left_out: List<RailNumber>,
+  spared: (RailNumber, RailNumber),
+) {
+  pairs = Set.of(drawn.filter(((a, b)) => a != b)).keys()
+  gone = left_out.filter(n => n != spared.0 and n != spared.1)
+  var whole = "", trimmed = ""
+  for n in 0..6 {
+    rail = rail_text("R{n}") + "max_fallback {n} mV\n"
+    whole += rail
+    if not gone.has(n) { trimmed += rail }
+  }
+
+  for n, (a, b) in pairs {
+    whole += "order R{a} R{b}\ndelay R{b} R{a} max {n} us\n"
+    if not gone.has(a) and not gone.has(b) { trimmed += "delay R{b} R{a} max {n} us\n" }
+  }
+
+  for a in 0..6 {
+    for b in 0..6 {
+      if a != b and not gone.has(a) and not gone.has(b) and is_linked(pairs, gone, a, b) {
+        trimmed += "order R{a} R{b}\n"
+      }
+    }
+  }
+
+  (found, expected) = (parse(whole).without(gone.map(n => "R{n}")), parse(trimmed))
+  expect found.rails == expected.rails and found.delays == expected.delays
+  expect found.orders.sorted_by(order => (order.earlier, order.later)) == expected.orders
+  expect parse(whole).without([]) == parse(whole)
+}
