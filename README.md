@@ -51,6 +51,17 @@ time_us,CORE,IO
 
 The last row has to end in LF or CR LF, or else the capture is unreadable, since it may be cut short. A cut at a line's end can't be seen.
 
+## Leaving out a rail
+For a board that's built without some of its regulators, `check`, `worst` and `time` take `--without RAIL`, any number of times:
+
+    tmp/railcheck check example/board.rails example/run --without CORE
+
+That rail isn't checked, measured or timed. A capture needn't have its column, and one that's there is ignored. No rail has to wait for it, and `delay` lines that name it don't apply. The other rails keep their order: without B, `order A B C` means `order A C`, and so do `order A B` and `order B C` together.
+
+Each such rail is named once on standard error, in the specification's order and before any subfolder, as in `railcheck: CORE: rail left out`.
+
+The whole specification still has to be valid. A name that isn't exactly one of its rails is refused, and so is leaving out every rail. Both exit with 2 before any capture is read.
+
 ## Worst figures
     tmp/railcheck worst example/board.rails example/run
 

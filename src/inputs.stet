@@ -9,9 +9,28 @@ import ./reader { Reader }
 // The message names the file, and says what's wrong with it.
 pub data Unreadable { message: Text }
 
-pub fn read_design(path: Path, shown_as: Str) -> Design fails Unreadable {
+// Returns the design without the rails in `left_out`. Unless that's refused, `warn` gets a message
+// for each of them.
+pub fn read_design(path: Path, shown_as: Str, left_out: [Text], warn: fn(Str)) -> Design
+    fails Unreadable {
   text = io.read_text(path) catch e { fail Unreadable { message: "{e.unquoted()}" } }
-  design.parse(text) catch e { fail Unreadable { message: "{shown_as}: {e}" } }
+  whole = design.parse(text) catch e { fail Unreadable { message: "{shown_as}: {e}" } }
+  for name in left_out {
+    if not whole.rails.any(rail => rail.name == name) {
+      fail Unreadable { message: "{shown_as}: there's no rail named {name} to leave out" }
+    }
+  }
+
+  fitted = whole.without(left_out)
+  if fitted.rails.is_empty() {
+    fail Unreadable { message: "{shown_as}: every rail is left out" }
+  }
+
+  for rail in whole.rails {
+    if left_out.has(rail.name) { warn("{rail.name}: rail left out") }
+  }
+
+  fitted
 }
 
 // Returns the names of the folder's captures, in order. A folder with none is more likely a mistake

@@ -17,11 +17,21 @@ const largest_batch = 64
 
 // Checks recorded rail voltages for ramp slope, crossing order, delays and brownouts.
 type Command =
-  | check(rails: cli.File, folder: cli.File)  // list the violations in a folder of captures
-  | worst(rails: cli.File, folder: cli.File)  // show each figure's worst value in them
-  | time(rails: cli.File, folder: cli.File)   // time the linear scan against bisection on them
+  // list the violations in a folder of captures
+  | check(rails: cli.File, folder: cli.File, Options)
+  | worst(rails: cli.File, folder: cli.File, Options)  // show each figure's worst value in them
+  // time the linear scan against bisection on them
+  | time(rails: cli.File, folder: cli.File, Options)
+
+// A rail's name may start with a dash.
+data Options {
+  without: List<cli.AnyText>,  // leave out a rail that isn't fitted
+}
 
 Command is cli.Cli
+Options is cli.Cli { without as "--without RAIL" }
+
+fn Options.left_out(self) -> List<Text> { @without.map(name => name.text()) }
 
 type Outcome = passed | failed(report: Text) | unreadable(message: Text)
 
@@ -162,7 +172,7 @@ fn check_run(design: Design, folder: Path, names: [Text]) -> Tally {
   tally
 }
 
-fn check(rails: cli.File, folder: cli.File) -> u8 {
+fn check(rails: cli.File, folder: cli.File, left_out: [Text]) -> u8 {
   // A run has captures, and each of them is checked once.
   claim if succeeds {
     any inputs.list_captures(_, _, _) returned names {
@@ -181,7 +191,7 @@ fn check(rails: cli.File, folder: cli.File) -> u8 {
   claim if succeeds { (result == 0) == has_all_passed() }
   claim if succeeds { (result == 2) == (inputs.read_capture failed _) }
 
-  design = inputs.read_design(rails.path(), rails.text())
+  design = inputs.read_design(rails.path(), rails.text(), left_out, complain)
   names = inputs.list_captures(folder.path(), folder.text(), complain)
   tally = check_run(design, folder.path(), names)
   io.print_error(tally.summary())
@@ -364,7 +374,7 @@ fn measure_run(design: Design, listed: [Figure], folder: Path, names: [Text]) ->
   findings
 }
 
-fn worst(rails: cli.File, folder: cli.File) -> u8 {
+fn worst(rails: cli.File, folder: cli.File, left_out: [Text]) -> u8 {
   // What's shown is the worst of all of the run's captures.
   claim before report.worst_lines(_, shown, records) {
     are_worst_measured(shown, records)
@@ -386,7 +396,7 @@ fn worst(rails: cli.File, folder: cli.File) -> u8 {
     result == if inputs.read_capture failed _ { 2 } else if has_any_failed() { 1 } else { 0 }
   }
 
-  design = inputs.read_design(rails.path(), rails.text())
+  design = inputs.read_design(rails.path(), rails.text(), left_out, complain)
   names = inputs.list_captures(folder.path(), folder.text(), complain)
   listed = figures.list(design)
   findings = measure_run(design, listed, folder.path(), names)
@@ -419,8 +429,8 @@ fn time_part(design: Design, folder: Path, names: [Text], run_size: Size) -> Tim
   timing
 }
 
-fn time_searches(rails: cli.File, folder: cli.File) -> u8 {
-  design = inputs.read_design(rails.path(), rails.text())
+fn time_searches(rails: cli.File, folder: cli.File, left_out: [Text]) -> u8 {
+  design = inputs.read_design(rails.path(), rails.text(), left_out, complain)
   names = inputs.list_captures(folder.path(), folder.text(), complain)
   path = folder.path()
 
@@ -439,18 +449,18 @@ fn time_searches(rails: cli.File, folder: cli.File) -> u8 {
 fn complain(message: Str) { Log.line("railcheck: {system.unquoted_line(message)}") }
 
 fn main() -> u8 {
-  claim not (cli.read<Command> returned :check(_, _)) or check called
+  claim not (cli.read<Command> returned :check(_, _, _)) or check called
   claim every check returned code { result == code }
   claim if check failed _ { result == 2 }
-  claim not (cli.read<Command> returned :worst(_, _)) or worst called
+  claim not (cli.read<Command> returned :worst(_, _, _)) or worst called
   claim every worst returned code { result == code }
   claim if worst failed _ { result == 2 }
 
   command = cli.read<Command>("railcheck") catch e { return cli.report(e) }
   match command {
-    :check(rails, folder) => check(rails, folder)
-    :worst(rails, folder) => worst(rails, folder)
-    :time(rails, folder) => time_searches(rails, folder)
+    :check(rails, folder, options) => check(rails, folder, options.left_out())
+    :worst(rails, folder, options) => worst(rails, folder, options.left_out())
+    :time(rails, folder, options) => time_searches(rails, folder, options.left_out())
   } catch failure {
     match failure {
       Unreadable(e) => complain(e.message)
