@@ -2,6 +2,8 @@
 // format.
 must not panic
 
+part trimming
+
 import ./brownout
 import ./search { Millivolts }
 import ./slope { Microseconds, MillivoltsPerMs }
@@ -38,6 +40,7 @@ pub type Design {
   pub readonly delays: List<Delay>,
 }
   claim every order in @orders { order.earlier < @rails.size and order.later < @rails.size }
+  claim every order in @orders { order.earlier != order.later }
   claim every j in 0..@orders.size {
     every i in 0..j { @orders[i] != @orders[j] }
   }
@@ -46,51 +49,6 @@ pub type Design {
   claim every j in 0..@delays.size {
     every i in 0..j { not @delays[i].has_rails_of(@delays[j]) }
   }
-
-// Returns the design of a board that's built without the named rails. The others keep their order
-// among themselves, so A before B before C still has A before C once B is gone.
-pub fn Design.without(self, names: [Text]) -> Design {
-  var kept = List<Size>(), orders = @orders
-  for r, rail in @rails {
-    if names.has(rail.name) { orders = bypass(orders, r) } else { kept.push(r) }
-  }
-
-  Design {
-    rails: kept.map(r => @rails[r]),
-    orders: orders.filter_map(order => order.among(kept)),
-    delays: @delays.filter_map(delay => delay.among(kept)),
-  }
-}
-
-// Replaces a rail's orders with one from each rail that it waits for to each that waits for it. A
-// new order stands where the later of its two halves did.
-fn bypass(orders: [Order], r: Size) -> List<Order> {
-  var bypassed = Set<Order>(), before = List<Size>(), after = List<Size>()
-  for order in orders {
-    if order.earlier != r and order.later != r {
-      bypassed.add(order)
-    } else if order.earlier != r {
-      before.push(order.earlier)
-      bypassed.extend(after.map(later => Order { earlier: order.earlier, later }))
-    } else if order.later != r {
-      after.push(order.later)
-      bypassed.extend(before.map(earlier => Order { earlier, later: order.later }))
-    }
-  }
-
-  bypassed.into_list()
-}
-
-// Gives its rails their positions in `kept`. Bypassing orders that contradict each other can leave
-// a rail waiting for itself, which is dropped.
-fn Order.among(self, kept: [Size]) -> Order? {
-  if @earlier == @later { return none }
-  Order { earlier: try kept.find(@earlier), later: try kept.find(@later) }
-}
-
-fn Delay.among(self, kept: [Size]) -> Delay? {
-  Delay { ..self, first: try kept.find(@first), second: try kept.find(@second) }
-}
 
 pub table Setting   | unit: Str {
   ramp_from         | "mV"
@@ -250,16 +208,24 @@ fn Draft.finish(self) -> Rail fails Problem {
 // Turns `order A B C` into A before B, and B before C.
 fn parse_order(names: [Str], rails: [Rail]) -> List<Order> fails Problem {
   claim if succeeds {
-    every order in result { order.earlier < rails.size and order.later < rails.size }
+    every order in result {
+      order.earlier < rails.size and order.later < rails.size and order.earlier != order.later
+    }
   }
 
   if names.size < 2 { fail :short_order }
   for index, name in names {
+    invariant every i in 1..index { names[i - 1] != names[i] }
+
     if names[..index].has(name) { fail :repeated_rail(name) }
   }
 
   var orders = List<Order>()
   for i in 1..names.size {
+    invariant every order in orders {
+      order.earlier < rails.size and order.later < rails.size and order.earlier != order.later
+    }
+
     orders.push(Order { earlier: position(names[i - 1], rails), later: position(names[i], rails) })
   }
 

@@ -13,6 +13,17 @@ pub data Unreadable { message: Text }
 // for each of them.
 pub fn read_design(path: Path, shown_as: Str, left_out: [Text], warn: fn(Str)) -> Design
     fails Unreadable {
+  claim if succeeds { result.has_none_of(left_out) and result.rails.size > 0 }
+  claim if succeeds {
+    any design.parse returned whole {
+      result.is_trimmed(whole, left_out)
+        and (left_out.size > 0 or result == whole)
+        and every name in left_out {
+          any rail in whole.rails { rail.name == name }
+        }
+    }
+  }
+
   text = io.read_text(path) catch e { fail Unreadable { message: "{e.unquoted()}" } }
   whole = design.parse(text) catch e { fail Unreadable { message: "{shown_as}: {e}" } }
   for name in left_out {

@@ -19,7 +19,8 @@ const largest_batch = 64
 type Command =
   // list the violations in a folder of captures
   | check(rails: cli.File, folder: cli.File, Options)
-  | worst(rails: cli.File, folder: cli.File, Options)  // show each figure's worst value in them
+  // show each figure's worst value in them
+  | worst(rails: cli.File, folder: cli.File, Options)
   // time the linear scan against bisection on them
   | time(rails: cli.File, folder: cli.File, Options)
 
@@ -184,7 +185,10 @@ fn check(rails: cli.File, folder: cli.File, left_out: [Text]) -> u8 {
 
   claim before check_capture(rules, from, _, _) {
     inputs.list_captures(from) returned _
-      and any inputs.read_design returned given { identical(given, rules) }
+      and (any inputs.read_design(_, _, asked, _) returned given {
+        asked == left_out and identical(given, rules)
+      })
+      and rules.has_none_of(left_out)
   }
 
   // It passes exactly when they all do, and one that can't be read outweighs any violation.
@@ -384,11 +388,15 @@ fn worst(rails: cli.File, folder: cli.File, left_out: [Text]) -> u8 {
       })
   }
 
+  claim before report.worst_lines(rules, _, _) { rules.has_none_of(left_out) }
   claim figures.list.calls.size <= 1
   claim before measure_capture(rules, wanted, from, _, _) {
     inputs.list_captures(from) returned _
       and figures.list returned wanted
-      and any inputs.read_design returned given { identical(given, rules) }
+      and (any inputs.read_design(_, _, asked, _) returned given {
+        asked == left_out and identical(given, rules)
+      })
+      and rules.has_none_of(left_out)
   }
 
   // It has the exit code that `check` has.
