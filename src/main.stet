@@ -81,6 +81,13 @@ fn check_capture(design: Design, folder: Path, name: Str, edit reader: Reader) -
     }
   }
 
+  // This is the verdict that `violations.fewer_rails_pass` is about.
+  claim every file: List<u8> {
+    if inputs.holds(folder, name, file) and not inputs.has_failed_to_read() {
+      (result is :passed) == violations.file_passes(design, file)
+    }
+  }
+
   // A capture that may be cut short never passes.
   claim every file: List<u8> {
     if inputs.holds(folder, name, file) and not format.is_ended(file) { result is :unreadable(_) }

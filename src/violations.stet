@@ -1,11 +1,11 @@
 // Applies all of a design's rules to one capture.
 must not panic
 
-part proofs/collapse, proofs/settled
+part proofs/collapse, proofs/left_out, proofs/settled
 
 import ./brownout { Limit }
 import ./capture { Capture, is_increasing }
-import ./design { Delay, Design, Order, Rail }
+import ./design { Delay, Design, Order, Rail, has_pair }
 import ./fallback
 import ./format { Shape }
 import ./ramp
