@@ -52,6 +52,24 @@ grep -qx 'CORE: longest sag: 50 us, limit 50 us, in 0007.csv at 1235 us' out
 grep -qx 'CORE: lowest dip: 700 mV, level 760 mV, in 0001.csv at 1205 us' out
 grep -qx 'IO: longest sag: none' out
 
+# Leaving out a rail between the two gives the answers of a specification that never had it.
+cp out figures
+{
+  sed -n '/^rail CORE/,/^$/{s/CORE/AUX/;p;}' "$rails"
+  sed 's/^order CORE IO/order CORE AUX IO/' timed.rails
+  echo 'delay AUX IO max 0 us'
+} > variant.rails
+code=0
+"$PROGRAM" check variant.rails run --without AUX > out 2> err || code=$?
+[ "$code" = 1 ]
+diff expected out
+code=0
+"$PROGRAM" worst variant.rails run --without AUX > out 2> err || code=$?
+[ "$code" = 1 ]
+diff figures out
+"$PROGRAM" time variant.rails run --without AUX --without CORE > out 2> err
+grep -q '5,001 rail traces' out
+
 # The noise is 8 mV from peak to peak, so this limit changes nothing.
 awk '{ print } /^rail / { print "max_fallback 8 mV" }' "$rails" > guarded.rails
 code=0

@@ -42,6 +42,13 @@ CORE to IO: longest delay: 400 us, in 003.csv at 600 us
 END
 echo '3 captures: 1 passed, 2 failed, 0 unreadable' | diff - err
 
+expect_exit 0 "$PROGRAM" check "$example/board.rails" "$example/run" --without CORE
+[ ! -s out ]
+diff - err <<'END'
+railcheck: CORE: rail left out
+3 captures: 3 passed, 0 failed, 0 unreadable
+END
+
 mkdir good
 cp "$example/run/001.csv" good
 expect_exit 0 "$PROGRAM" check "$example/board.rails" good
