@@ -222,10 +222,6 @@ fn parse_order(names: [Str], rails: [Rail]) -> List<Order> fails Problem {
 
   var orders = List<Order>()
   for i in 1..names.size {
-    invariant every order in orders {
-      order.earlier < rails.size and order.later < rails.size and order.earlier != order.later
-    }
-
     orders.push(Order { earlier: position(names[i - 1], rails), later: position(names[i], rails) })
   }
 

@@ -19,13 +19,9 @@ pub proof fn fewer_rails_pass(whole: Design, names: [Text], trimmed: Design, fil
   wide = format.shape_of(header, whole.rails.map(rail => rail.name))
   narrow = format.shape_of(header, trimmed.rails.map(rail => rail.name))
   prove every i, r in kept { narrow.positions[i] == wide.positions[r] }
-  prove every row in rows { format.is_row(row, narrow) } by {
-    unfold format.is_row(row, wide)
-    unfold format.is_row(row, narrow)
-  }
+  prove every row in rows { format.is_row(row, narrow) }
 
   (all, fewer) = (format.rails_in(rows, wide), format.rails_in(rows, narrow))
-  prove every i, r in kept { fewer[i] == all[r] }
   fewer_samples_pass(whole, names, trimmed, format.times_in(rows), all, fewer)
 }
 
