@@ -103,7 +103,7 @@ One table has the two searches on segments that are already split, and the other
 A figure is what one core takes for the whole run. The run is timed in batches that fit in the processor's cache, on all cores at once, and the batches' times are added up. To time with the other cores idle, set `STET_CORES=1`. For 2,000 of those captures, `time` takes about 0.7 s and 14 MB, and most of that time is spent repeating the searches.
 
 ## What's proved
-These hold for every input. [src/format.stet](src/format.stet) says what a capture's text means, and the spec functions in [src/violations.stet](src/violations.stet) say what counts as a violation. Those in [src/figures.stet](src/figures.stet) say what counts for each figure.
+These hold for every input. [src/format.stet](src/format.stet) says what a capture's text means, and the spec functions in [src/violations.stet](src/violations.stet) say what counts as a violation. Those in [src/figures.stet](src/figures.stet) say what counts for each figure, and those in [src/trimming.stet](src/trimming.stet) what remains when rails are left out.
 
 **Reading a capture**, if its file doesn't change meanwhile:
 - Each time and voltage is the number in the file, under the rail's own column. That covers the vector decoder, the rows that are skimmed, the path that reads eight digits at a time and the careful reader, wherever the file's pieces end.
@@ -131,8 +131,15 @@ These hold for every input. [src/format.stet](src/format.stet) says what a captu
 - A figure is `none` only if no readable capture has it.
 - `worst` judges a capture by the same rule as `check`. It exits with 2 if one couldn't be read, or else with 1 if one failed, or else with 0, unless its output couldn't be written.
 
+**Leaving out rails**, for `check` and `worst`. All of the above then holds for the rails that remain.
+- No violation or figure belongs to a rail that's left out, or refers to one. Every other rail stays, with its own settings, and so do the delays among those.
+- A capture that passes with all of its rails is still readable, and still passes, with some left out.
+- If the orders lead from one rail to another by way of left-out rails alone, a capture never passes with the second up before, with or without the first. No other order is added.
+- No capture is checked if a name isn't one of the rails, or if no rail is left.
+- If none is left out, the rails, orders and delays are exactly those that were parsed.
+
 ## Where the proofs stop
-- They start from the rails, orders and delays that were parsed from the specification, and end at each capture's list of violations, at each figure's worst value and at the exit code.
+- They start from the rails, orders and delays that were parsed from the specification, and the names that were given to `--without`. They end at each capture's list of violations, at each figure's worst value and at the exit code.
 - They're about runs that finish. That the reader always gets to the end of a file isn't proved.
 - They rely on Stet's compiler and library, including that captures which are checked on several cores give what a plain loop would.
 - Damage that keeps to the format can't be seen. A capture that was cut at a line's end, or is still being recorded, may be checked as far as it goes, and pass.
@@ -144,7 +151,8 @@ These hold for every input. [src/format.stet](src/format.stet) says what a captu
 - That delays follow the other violations at their time, in the order of their lines.
 - Which figures `worst` lists, their order, wording and limits, and that a tie goes to the first capture by name. Its whole output is compared with a plain model on generated runs.
 - The line number and the reason that are given for a damaged file.
-- That subfolders are named.
+- That subfolders and left-out rails are named, and in which order.
+- That `--without` is read from the command line, that a valid use of it isn't refused, and where the pair across a left-out rail is listed.
 - That a change to a file is seen. A test rewrites a capture, and another finishes one, before each of the tool's file operations in turn.
 - That ordinary rows do take the fast paths, and that most settled rows are left out. Only the speed depends on those.
 - That each segment is as long as it can be, whether it's split alone or in a block of 64 samples.
