@@ -106,13 +106,13 @@ A figure is what one core takes for the whole run. The run is timed in batches t
 These hold for every input. [src/format.stet](src/format.stet) says what a capture's text means, and the spec functions in [src/violations.stet](src/violations.stet) say what counts as a violation. Those in [src/figures.stet](src/figures.stet) say what counts for each figure, and those in [src/trimming.stet](src/trimming.stet) what remains when rails are left out.
 
 **Reading a capture**, if its file doesn't change meanwhile:
-- Each time and voltage is the number in the file, under the rail's own column. That covers the vector decoder, the rows that are skimmed, the path that reads eight digits at a time and the careful reader, wherever the file's pieces end.
-- A file that breaks the format is always refused, even if the damage is among settled rows. That includes one whose last row has no line ending. Any other is only refused if opening or reading it fails.
-- Where every rail stays at or above both its threshold and its brownout level, `check` may keep only the first and the last row of a stretch. No other row is left out, and leaving those out changes no violation.
+- Each time and voltage is the number in the file, under the rail's own column. That covers all of the fast ways of reading too.
+- A row is *settled* if every rail in it is at or above both its threshold and its brownout level. Of a stretch of settled rows, `check` may keep only the first and the last. That changes no violation, and no other row is left out.
+- A file that breaks the format is always refused, even if the damage is among settled rows, or is only that the last row has no line ending. An undamaged file is only refused if opening or reading it fails.
 
 **Checking it**, over all of the file's rows:
 - Each brownout, wrong order, wrong delay, bad ramp, fall and missing crossing is in the capture's list exactly once, with its own rail, time and measured values. Nothing else is, and the list is in order of time. Of a ramp's steep steps, only the first counts, and of a rail's falls that are too deep, only the deepest.
-- A capture passes exactly when every rail has a crossing, an allowed ramp, no fall that's too deep and no brownout, no rail comes up before, with or without one that it has to follow, and no delay is outside its limits.
+- A capture passes exactly when its rails, orders and delays all do. A rail needs a crossing, an allowed ramp, no fall that's too deep and no brownout. An order needs its first rail to cross in an earlier sample than its second. A delay has to be within its limits.
 - A capture never passes if a rail reaches its threshold or its brownout level, and then stays below both for the brownout duration. A rail with `max_fallback` has to have reached its threshold for this.
 - A capture never passes if a rail with `max_fallback` has a fall in its rise that's too deep.
 - Each brownout that starts after a rail's crossing is listed with `max_fallback` just as it would be without.
@@ -122,19 +122,19 @@ These hold for every input. [src/format.stet](src/format.stet) says what a captu
 
 **The run:**
 - `check` only exits with 0 if the folder has `.csv` files, and every one of them was read and passed. If one couldn't be read, it exits with 2.
-- If every capture passes, it does exit with 0, unless its output couldn't be written.
+- Once the specification and the folder are accepted, it does exit with 0 if every capture passes, unless its output couldn't be written.
 - If a file is seen to change while it's read, nothing from that attempt is used. The result is from reading it again, whole.
-- No specification or capture can crash the code that parses, checks and measures it, short of running out of memory.
+- No specification or capture can crash the code that parses, checks and measures it, short of running out of memory. That doesn't cover opening the files, printing the report or `time`.
 
 **The worst figures**, over all rows of files that don't change meanwhile:
 - Every capture in the folder is tried. Each value that's passed on to be printed is in the capture that it names, at that time, and no readable capture has a worse one. Within that capture, no equal one is earlier.
 - A figure is `none` only if no readable capture has it.
-- `worst` judges a capture by the same rule as `check`. It exits with 2 if one couldn't be read, or else with 1 if one failed, or else with 0, unless its output couldn't be written.
+- `worst` judges a capture by the same rule as `check`. It exits with 2 if one couldn't be read, or else with 1 if one failed, or else with 0. It also exits with 2 if it refuses the specification or the folder, or can't write its output.
 
 **Leaving out rails**, for `check` and `worst`. All of the above then holds for the rails that remain.
 - No violation or figure belongs to a rail that's left out, or refers to one. Every other rail stays, with its own settings, and so do the delays among those.
 - A capture that passes with all of its rails is still readable, and still passes, with some left out.
-- If the orders lead from one rail to another by way of left-out rails alone, a capture never passes with the second up before, with or without the first. No other order is added.
+- If the orders put A before B, directly or with only left-out rails between them, a capture never passes unless A crosses in an earlier sample than B. No other order is added.
 - No capture is checked if a name isn't one of the rails, or if no rail is left.
 - If none is left out, the rails, orders and delays are exactly those that were parsed.
 
@@ -143,10 +143,11 @@ These hold for every input. [src/format.stet](src/format.stet) says what a captu
 - They're about runs that finish. That the reader always gets to the end of a file isn't proved.
 - They rely on Stet's compiler and library, including that captures which are checked on several cores give what a plain loop would.
 - Damage that keeps to the format can't be seen. A capture that was cut at a line's end, or is still being recorded, may be checked as far as it goes, and pass.
-- A change to a file is seen by its size and its modification time. A rewrite that keeps both, as one through a memory mapping can, is missed, and a mix of the two versions may pass.
+- A change to a file is seen by its size and its modification time. A rewrite that leaves both the same is missed. That can happen through a memory mapping, or when a file is overwritten several times in quick succession. Part of the file, or a mix of two versions, may then pass.
 
 ## What's only tested
-- That the specification is read as the right values.
+- That the specification is read as the right values, and that a valid specification or folder isn't refused.
+- That the files which are opened are the right ones: the specification that was given, and each capture under its own name in the given folder.
 - The wording of the report, and its order from one capture to the next. A capture's whole report is compared with a plain model on generated captures.
 - That delays follow the other violations at their time, in the order of their lines.
 - Which figures `worst` lists, their order, wording and limits, and that a tie goes to the first capture by name. Its whole output is compared with a plain model on generated runs.
