@@ -1,7 +1,7 @@
 # Notes
 
 ## Open questions
-1. **Does an order still hold across a rail that's left out?** Today it does. With `--without AUX`, `order CORE AUX IO` means `order CORE IO`, and so do the two lines `order CORE AUX` and `order AUX IO`. The ticket only says that no rail waits for AUX. But the whole specification has CORE before IO, so dropping that would pass a board whose IO comes up first, against rule 5.
+None.
 
 ## Rules that must always hold
 1. A reported crossing is the first sample in its segment at or above the threshold, and no earlier segment has one.
