@@ -1,4 +1,5 @@
 // These tests run the real main on a simulated machine.
+import file_details
 import sim
 import tasks
 import server/scenarios { CommandResult, main_host, run_command, start_command, write_file }
@@ -436,6 +437,47 @@ test "a capture that's finished while it's read isn't called damaged" with scena
   unfinished = whole[..whole.size - 500 * "100000,950,3300\n".size - ",3300\n".size]
 
   check_while_rewritten(unfinished, refusal, whole, long_report(4400))
+}
+
+fn rename(from: Path, to: Path) {
+  main_host().edit_disk(disk => {
+    with Fs = edit disk { expect Fs.rename(:path(from), :path(to)) is :done }
+  })
+}
+
+// Makes a link, or points one elsewhere in a single step.
+fn point(link: Path, target: Path) {
+  main_host().edit_disk(disk => {
+    with Fs, Disk, FileInfo, FileControl = edit disk {
+      file_details.make_symlink(target, "new_link") catch e { panic("the fake disk failed: {e}") }
+    }
+  })
+
+  rename("new_link", link)
+}
+
+const sagging_rows = good_rows + " 1100,700,3300 1200,900,3300"
+
+// A's first capture and B's last would make a run that passes.
+test "a run doesn't pass if its link is pointed to another halfway through" with scenarios {
+  with_tool(() => {
+    write_file("A/1.csv", csv(good_rows))
+    write_file("A/2.csv", csv(sagging_rows))
+    write_file("B/1.csv", csv(sagging_rows))
+    write_file("B/2.csv", csv(good_rows))
+    for operation in 1..100 {
+      point("latest", "A")
+      (result, change) = sim.pause_at_file_operation(
+        operation,
+        1m,
+        () => run_command("check rails latest"),
+        _ => point("latest", "B"),
+      )
+
+      expect result.exit_code == 1
+      if change is none { break }
+    }
+  })
 }
 
 test "a run with no captures or no usable specification is refused" with scenarios {
