@@ -480,6 +480,72 @@ test "a run doesn't pass if its link is pointed to another halfway through" with
   })
 }
 
+// Writes the runs A and B, in which each command can tell all four captures apart. If the captures
+// are links, each run also has good files under the names that the other's links lead to.
+fn write_two_runs(has_links: Bool) {
+  for mark, folder in ["A", "B"] {
+    write_file("{folder}/under {folder}/notes.txt", "")
+    for n in 1..=2 {
+      lead = List.filled_by(mark * n, i => "{i - 9},0,0 ").join("")
+      text = csv("{lead}{good_rows} {1100 + mark},{700 - n},3300 1200,{1100 - n},3300")
+      write_file(if has_links { "{folder}/{folder}{n}" } else { "{folder}/{n}.csv" }, text)
+      write_file("{folder}/{["B", "A"][mark]}{n}", csv(good_rows))
+    }
+  }
+
+  if has_links {
+    point("A/1.csv", "A1")
+    point("A/2.csv", "A2")
+    point("B/1.csv", "B1")
+    point("B/2.csv", "B2")
+  }
+}
+
+// Puts one run in the place of another, under the name `latest`.
+fn replace_run(shown: Path, next: Path, is_renamed: Bool) {
+  if is_renamed {
+    rename("latest", shown)
+    rename(next, "latest")
+  } else {
+    point("latest", next)
+  }
+}
+
+// This leaves out the tables of `time`.
+fn answer_to(command: Str) -> CommandResult {
+  result = run_command("{command} rails latest")
+  CommandResult { ..result, stdout: result.stdout.cut_text("\n\n").0 }
+}
+
+test "whenever a run is replaced, a command answers for one folder or says that it changed"
+    with scenarios {
+  with_tool(() => {
+    command = each("check", "worst", "time")
+    (has_links, is_renamed) = (each(false, true), each(false, true))
+    write_two_runs(has_links)
+    if is_renamed { rename("B", "latest") } else { point("latest", "B") }
+    of_b = answer_to(command)
+    replace_run("B", "A", is_renamed)
+    of_a = answer_to(command)
+    expect of_a.exit_code < 2 and of_b.exit_code < 2 and of_a.stdout != of_b.stdout
+
+    for operation in 1..1000 {
+      (answer, change) = sim.pause_at_file_operation(
+        operation,
+        1m,
+        () => answer_to(command),
+        _ => replace_run("A", "B", is_renamed),
+      )
+
+      expect answer == of_a
+        or answer == of_b
+        or (answer.exit_code == 2 and answer.stderr.contains("the run changed"))
+      if change is none { break }
+      replace_run("B", "A", is_renamed)
+    }
+  })
+}
+
 test "a run with no captures or no usable specification is refused" with scenarios {
   with_tool(() => {
     write_file("typo", "rial CORE")
