@@ -51,6 +51,8 @@ time_us,CORE,IO
 
 The last row has to end in LF or CR LF, or else the capture is unreadable, since it may be cut short. A cut at a line's end can't be seen.
 
+Every command answers for the one folder that it listed, even if that's renamed meanwhile, or a link to it is pointed elsewhere. A capture that it can then no longer reach, because it's a link or has been removed, is unreadable, and the error says that the run changed. Captures that are replaced one by one within the folder aren't noticed, so old and new ones may be checked together, and pass.
+
 ## Leaving out a rail
 For a board that's built without some of its regulators, `check`, `worst` and `time` take `--without RAIL`, any number of times:
 
@@ -123,6 +125,7 @@ These hold for every input. [src/format.stet](src/format.stet) says what a captu
 **The run:**
 - `check` only exits with 0 if the folder has `.csv` files, and every one of them was read and passed. If one couldn't be read, it exits with 2.
 - Once the specification and the folder are accepted, it does exit with 0 if every capture passes, unless its output couldn't be written.
+- `check` and `worst` take every capture from the open folder that they listed. One that's a link is opened by its path, and is then checked on every call to be a file in that folder.
 - If a file is seen to change while it's read, nothing from that attempt is used. The result is from reading it again, whole.
 - No specification or capture can crash the code that parses, checks and measures it, short of running out of memory. That doesn't cover opening the files, printing the report or `time`.
 
@@ -148,6 +151,7 @@ These hold for every input. [src/format.stet](src/format.stet) says what a captu
 ## What's only tested
 - That the specification is read as the right values, and that a valid specification or folder isn't refused.
 - That the files which are opened are the right ones: the specification that was given, and each capture under its own name in the given folder.
+- That a run which is replaced gives one folder's answer, or says that it changed. A test replaces it before each of every command's file operations in turn, and a script points its link back and forth during checks.
 - The wording of the report, and its order from one capture to the next. A capture's whole report is compared with a plain model on generated captures.
 - That delays follow the other violations at their time, in the order of their lines.
 - Which figures `worst` lists, their order, wording and limits, and that a tie goes to the first capture by name. Its whole output is compared with a plain model on generated runs.

@@ -1,10 +1,10 @@
 // Reads the rail specification and the captures from their files.
-import file_details
 import io
 import ./capture { Damaged }
 import ./design { Design }
 import ./format { is_capture }
 import ./reader { Reader }
+import ./run_folder { RunFolder }
 
 // The message names the file, and says what's wrong with it.
 pub data Unreadable { message: Text }
@@ -44,17 +44,23 @@ pub fn read_design(path: Path, shown_as: Str, left_out: [Text], warn: fn(Str)) -
   fitted
 }
 
+pub fn open_run(path: Path) -> RunFolder fails Unreadable {
+  RunFolder.open(path) catch e { fail Unreadable { message: "{e.unquoted()}" } }
+}
+
 // Returns the names of the folder's captures, in order. A folder with none is more likely a mistake
 // than a good run, so it's refused. Before that, `warn` gets a message for each subfolder.
-pub fn list_captures(folder: Path, shown_as: Str, warn: fn(Str)) -> List<Text> fails Unreadable {
+pub fn list_captures(folder: RunFolder, shown_as: Str, warn: fn(Str)) -> List<Text>
+    fails Unreadable {
   claim if succeeds { result.size > 0 }
   claim if succeeds {
-    any io.list_names(listed) returned all {
-      listed == folder and result == all.filter(name => name.bytes.ends_with_no_case_ascii(".csv"))
+    any RunFolder.list_names(listed) returned all {
+      identical(listed, folder)
+        and result == all.filter(name => name.bytes.ends_with_no_case_ascii(".csv"))
     }
   }
 
-  var names = io.list_names(folder) catch e { fail Unreadable { message: "{e.unquoted()}" } }
+  var names = folder.list_names() catch e { fail Unreadable { message: "{e.unquoted()}" } }
   for name in names {
     if not is_capture_name(name) { warn_if_subfolder(folder, name, warn) }
   }
@@ -70,26 +76,26 @@ pub fn list_captures(folder: Path, shown_as: Str, warn: fn(Str)) -> List<Text> f
 fn is_capture_name(name: Str) -> Bool { name.bytes.ends_with_no_case_ascii(".csv") }
 
 // A name that can't be looked up may be a subfolder's, so it gets a warning too.
-fn warn_if_subfolder(folder: Path, name: Str, warn: fn(Str)) {
-  details = file_details.metadata(path_of(folder, name), follow: false) catch e {
+fn warn_if_subfolder(folder: RunFolder, name: Str, warn: fn(Str)) {
+  is_subfolder = folder.has_subfolder(name) catch e {
     warn("{e.unquoted()}")
     return
   }
 
-  if details?.kind == :folder { warn("{name}: subfolder left out") }
+  if is_subfolder { warn("{name}: subfolder left out") }
 }
-
-fn path_of(folder: Path, name: Str) -> Path { "{folder}/{name}" }
 
 // Whether every read of this capture so far has agreed with `contents`.
-pub spec fn holds(folder: Path, name: Str, contents: [u8]) -> Bool {
-  io.holds(path_of(folder, name).display(), contents)
+pub spec fn holds(folder: RunFolder, name: Str, contents: [u8]) -> Bool {
+  io.holds(folder.name_of(name), contents)
 }
 
-pub spec fn has_failed_to_read() -> Bool { io.open failed _ or read_file failed io.Error(_) }
+pub spec fn has_failed_to_read() -> Bool {
+  RunFolder.open_file failed _ or read_file failed io.Error(_)
+}
 
 // Leaves the capture in `reader.capture`.
-pub fn read_capture(folder: Path, name: Str, edit reader: Reader) fails Unreadable {
+pub fn read_capture(folder: RunFolder, name: Str, edit reader: Reader) fails Unreadable {
   claim reader.capture.rails.size == old reader.capture.rails.size
   claim if succeeds { reader.capture.times.size > 0 }
   claim reader.names == old reader.names and reader.floors == old reader.floors
@@ -104,10 +110,13 @@ pub fn read_capture(folder: Path, name: Str, edit reader: Reader) fails Unreadab
     }
   }
 
-  read_file(io.open(path_of(folder, name)), edit reader) catch failure {
+  read_file(folder.open_file(name), edit reader) catch failure {
     match failure {
       io.Error(e) => fail Unreadable { message: "{e.unquoted()}" }
       Damaged(e) => fail Unreadable { message: "{name}: {e}" }
+      run_folder.Changed(_) => fail Unreadable {
+        message: "{name}: the run changed while it was read",
+      }
     }
   }
 }

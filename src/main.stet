@@ -10,6 +10,7 @@ import ./format
 import ./inputs { Unreadable }
 import ./reader { Reader }
 import ./report { Tally }
+import ./run_folder { RunFolder }
 import ./violations { Violation }
 
 // A core takes up to this many captures at a time, and reads them all into the same memory.
@@ -58,7 +59,7 @@ spec fn are_violations_of(design: Design, file: [u8], found: [Violation]) -> Boo
     and violations.are_violations_in(design, format.rows_of(file), shape, found)
 }
 
-fn check_capture(design: Design, folder: Path, name: Str, edit reader: Reader) -> Outcome {
+fn check_capture(design: Design, folder: RunFolder, name: Str, edit reader: Reader) -> Outcome {
   proved require is_for(design, reader)
   claim is_for(design, reader)
   claim (result is :unreadable(_)) == (inputs.read_capture failed _)
@@ -108,7 +109,7 @@ spec fn has_all_passed() -> Bool {
   every check_capture returned outcome { outcome is :passed }
 }
 
-fn check_batch(design: Design, folder: Path, names: [Text]) -> List<Outcome> {
+fn check_batch(design: Design, folder: RunFolder, names: [Text]) -> List<Outcome> {
   claim check_capture.calls.size == names.size
   claim every listed in names { check_capture(name: listed) called }
   claim (result.count(outcome => outcome is :unreadable(_)) > 0) == (inputs.read_capture failed _)
@@ -152,7 +153,7 @@ fn print_outcomes(edit tally: Tally, take outcomes: List<Outcome>) {
   })
 }
 
-fn check_run(design: Design, folder: Path, names: [Text]) -> Tally {
+fn check_run(design: Design, folder: RunFolder, names: [Text]) -> Tally {
   claim if succeeds { check_capture.calls.size == names.size }
   claim if succeeds {
     every listed in names { check_capture(name: listed) called }
@@ -203,8 +204,9 @@ fn check(rails: cli.File, folder: cli.File, left_out: [Text]) -> u8 {
   claim if succeeds { (result == 2) == (inputs.read_capture failed _) }
 
   design = inputs.read_design(rails.path(), rails.text(), left_out, complain)
-  names = inputs.list_captures(folder.path(), folder.text(), complain)
-  tally = check_run(design, folder.path(), names)
+  run = inputs.open_run(folder.path())
+  names = inputs.list_captures(run, folder.text(), complain)
+  tally = check_run(design, run, names)
   io.print_error(tally.summary())
   tally.exit_code()
 }
@@ -283,7 +285,7 @@ spec fn has_any_failed() -> Bool {
 fn measure_capture(
   design: Design,
   listed: [Figure],
-  folder: Path,
+  folder: RunFolder,
   name: Str,
   edit reader: Reader,
 ) -> Measured {
@@ -309,7 +311,12 @@ fn measure_capture(
   :read(name, has_passed, figures.measure(design, listed, reader.capture))
 }
 
-fn measure_batch(design: Design, listed: [Figure], folder: Path, names: [Text]) -> List<Measured> {
+fn measure_batch(
+  design: Design,
+  listed: [Figure],
+  folder: RunFolder,
+  names: [Text],
+) -> List<Measured> {
   proved require figures.are_for(design, listed)
   claim every name in names { measure_capture(name: name) called }
   claim every measure_capture returned measured { result.has(measured) }
@@ -361,7 +368,7 @@ fn Findings.add(edit self, listed: [Figure], batch: [Measured]) {
   }
 }
 
-fn measure_run(design: Design, listed: [Figure], folder: Path, names: [Text]) -> Findings {
+fn measure_run(design: Design, listed: [Figure], folder: RunFolder, names: [Text]) -> Findings {
   proved require figures.are_for(design, listed)
   claim every name in names { measure_capture(name: name) called }
   claim are_worst_measured(listed, result.records)
@@ -412,16 +419,17 @@ fn worst(rails: cli.File, folder: cli.File, left_out: [Text]) -> u8 {
   }
 
   design = inputs.read_design(rails.path(), rails.text(), left_out, complain)
-  names = inputs.list_captures(folder.path(), folder.text(), complain)
+  run = inputs.open_run(folder.path())
+  names = inputs.list_captures(run, folder.text(), complain)
   listed = figures.list(design)
-  findings = measure_run(design, listed, folder.path(), names)
+  findings = measure_run(design, listed, run, names)
   io.with_stdout(add => add(report.worst_lines(design, listed, findings.records)))
   io.print_error(findings.tally.summary())
   findings.tally.exit_code()
 }
 
 // Times one core's part of a run.
-fn time_part(design: Design, folder: Path, names: [Text], run_size: Size) -> Timing {
+fn time_part(design: Design, folder: RunFolder, names: [Text], run_size: Size) -> Timing {
   var reader = Reader.new(design.rails.map(rail => rail.name)), timing = Timing()
   var at = 0
   while at < names.size {
@@ -446,15 +454,15 @@ fn time_part(design: Design, folder: Path, names: [Text], run_size: Size) -> Tim
 
 fn time_searches(rails: cli.File, folder: cli.File, left_out: [Text]) -> u8 {
   design = inputs.read_design(rails.path(), rails.text(), left_out, complain)
-  names = inputs.list_captures(folder.path(), folder.text(), complain)
-  path = folder.path()
+  run = inputs.open_run(folder.path())
+  names = inputs.list_captures(run, folder.text(), complain)
 
   parts = names.chunks(names.size.ceil_div(cores.count())).list()
   timing = cores.fold(
     parts,
     :in_order,
     Timing(),
-    part => time_part(design, path, part, names.size),
+    part => time_part(design, run, part, names.size),
     Timing.add,
   )
   io.write_stdout(timing.text())

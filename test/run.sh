@@ -68,6 +68,28 @@ railcheck: hot: subfolder left out
 1 capture: 1 passed, 0 failed, 0 unreadable
 END
 
+# A run may be a link, and so may a capture, as long as it stays inside the run.
+mkdir -p linked/data/deeper
+cp "$example/run/001.csv" linked/data/first
+ln -s linked latest
+ln -s data/deeper linked/shortcut
+ln -s data/first linked/1.csv
+ln -s 1.csv linked/2.csv
+ln -s shortcut/../first linked/3.csv
+ln -s "$(pwd -P)/linked/data/first" linked/4.csv
+ln -s ../good/001.csv linked/5.csv
+ln -s nowhere linked/6.csv
+ln -s data linked/7.csv
+expect_exit 2 "$PROGRAM" check "$example/board.rails" latest
+grep -e '^railcheck' -e 'captures:' err > messages
+diff - messages <<'END'
+railcheck: data: subfolder left out
+railcheck: latest/5.csv: access is denied
+railcheck: latest/6.csv: no such file or folder
+railcheck: latest/7.csv: it's a folder
+7 captures: 4 passed, 0 failed, 3 unreadable
+END
+
 # A pipe is refused, and isn't waited for.
 mkdir piped
 mkfifo piped/001.csv
