@@ -982,3 +982,53 @@ test "an unknown name, leaving out every rail and a fault about a left-out rail 
     }
   })
 }
+
+// Rails that all have the settings of the example's CORE.
+fn rails_named(names: [Str]) -> Text {
+  names.map(name => core.replace("CORE", name).replace("20000", "5000")).join("")
+}
+
+test "a # within a name is part of it" with scenarios {
+  with_tool(() => {
+    rules = "order CORE RST# IO\t#order IO CORE\ndelay CORE RST# min 300 us\n"
+    write_file("rails", "#board\n" + rails_named(["CORE", "RST# # active low", "IO"]) + rules)
+    write_file(
+      "run/1.csv",
+      csv_of("CORE,RST#,IO", "0,0,0,0 200,0,0,900 400,900,0,900 600,900,900,900"),
+    )
+    early = "1.csv: IO at 200 us: out of order: crosses with 900 mV, but must follow"
+    result = run_command("check rails run")
+    expect result.exit_code == 1
+      and result.stdout.lines() == [
+        "{early} RST#, which crosses at 600 us",
+        "1.csv: RST# at 600 us: delay too short: 200 us after CORE, min 300 us",
+      ]
+
+    expect run_command("check rails run --without RST#") == CommandResult {
+      exit_code: 1,
+      stdout: "{early} CORE, which crosses at 400 us\n",
+      stderr: "railcheck: RST#: rail left out\n1 capture: 0 passed, 1 failed, 0 unreadable\n",
+    }
+  })
+}
+
+test "a rail with a # in its name is read from its own column" with scenarios {
+  with_tool(() => {
+    write_file("rails", rails_named(["CORE#2"]))
+    write_file("run/1.csv", csv_of("CORE,CORE#2", "0,0,0 200,900,0"))
+    result = run_command("check rails run")
+    expect result.exit_code == 1
+      and result.stdout.lines() == [
+        "1.csv: CORE#2 at 0 us: no crossing: peaks at 0 mV, threshold 810 mV",
+        "1.csv: CORE#2 at 0 us: brownout: below 760 mV for 200 us until the capture ends, lowest 0 mV, limit 50 us",
+      ]
+  })
+}
+
+test "a # that follows a unit directly is refused" with scenarios {
+  with_tool(() => {
+    stderr = "railcheck: rails: line 3: expected `threshold N mV`, with a whole number\n"
+    expect check_core(core.replace("810 mV", "810 mV#note"), [[0, 900]])
+      == CommandResult { exit_code: 2, stderr }
+  })
+}
