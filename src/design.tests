@@ -41,6 +41,45 @@ test "an order is a chain, and may come before its rails" {
   expect design.orders.map(order => "{order.earlier}<{order.later}").join(" ") == "2<0 0<1 2<1"
 }
 
+// Half of the characters are #, and the others are any that print, apart from a comma.
+fn any_characters(picks: [u8]) -> Text {
+  picks
+    .map(n => "{Char(if n % 2 == 0 { '#' } else { 33 + n / 2 % 94 })}")
+    .join("")
+    .replace(",", "é")
+}
+
+test "names are read whole, whatever is in them and whatever comment follows" (
+  tails: (List<u8>, List<u8>, List<u8>),
+  remark: List<u8>?,
+) {
+  (a, b, c) =
+    ("A" + any_characters(tails.0), "B" + any_characters(tails.1), "C" + any_characters(tails.2))
+
+  plain = rail_text(a) + rail_text(b) + rail_text(c) + "order {a} {b} {c}\ndelay {c} {a} max 5 us\n"
+  comment: Text = if remark is some(picks) {
+    "{each(" ", "\t")}#{any_characters(picks)} order {c} {a}"
+  } else {
+    ""
+  }
+
+  design = parse(plain.replace("\n", "{comment}\n"))
+  expect design.rails.map(rail => rail.name) == [a, b, c]
+  expect design.orders == [Order { earlier: 0, later: 1 }, Order { earlier: 1, later: 2 }]
+  expect design.delays == [Delay { first: 2, second: 0, max: 5 }]
+}
+
+test "nothing that's added to a word is ignored" {
+  text = (rail_text("A") + rail_text("B")).replace("# 90%", "") + "order A B\ndelay A B min 1 us\n"
+  expect refusal(text) == "accepted"
+  for end in 1..text.size {
+    if text[end - 1].is_space() or not text[end].is_space() { continue }
+    for byte in 33..127 {
+      expect refusal("{text[..end]}{Char(u8(byte))}x{text[end..]}") != "accepted"
+    }
+  }
+}
+
 test "a wrong line is refused with its number" {
   after_a = [
     ("rail A", "A is named twice"),
