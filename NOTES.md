@@ -23,6 +23,7 @@ None.
 17. A capture that passes with all of its rails still passes with some left out.
 18. Without `--without`, the specification applies just as it's written, at no cost in speed.
 19. A run never passes on a mix of captures from two folders. Every command answers for the one folder that it listed, or says that the run changed and exits with 2.
+20. Nothing in a specification is ignored but blank space and comments. A comment runs from a `#` that begins a word to the end of its line.
 
 ## Other rules that a user would notice
 - Violations are listed by file name, and then by time. A ramp's is dated at the start of the ramp, step or fall, a brownout at its first low sample, a wrong order at the early rail's crossing, a delay at the second rail's crossing, and a rail that never crosses at its first highest sample. Delays follow the other violations at their time, in the order of their lines.

@@ -113,7 +113,7 @@ pub fn parse(text: Str) -> Design fails Invalid {
   var drafts = List<Draft>(), pair_lines = List<(Int, Str, List<Str>)>()
   for index, content in text.trim_prefix("\u{feff}").lines() {
     line = index + 1
-    words = content.cut('#').0.words().list()
+    words = words_before_comment(content)
     keyword = words.first() else continue
     if keyword == "order" or keyword == "delay" {
       pair_lines.push((line, keyword, copy words[1..]))
@@ -155,6 +155,13 @@ pub fn parse(text: Str) -> Design fails Invalid {
   }
 
   Design { rails, orders, delays }
+}
+
+// A `#` only starts a comment if it begins a word, so `RST#` is a name.
+fn words_before_comment(line: Str) -> List<Str> {
+  var words = line.words().list()
+  if words.find_where(word => word.starts_with("#")) is some(at) { words.truncate(at) }
+  words
 }
 
 fn Draft.set(edit self, setting: Setting, words: [Str]) fails Problem {
