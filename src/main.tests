@@ -1032,3 +1032,23 @@ test "a # that follows a unit directly is refused" with scenarios {
       == CommandResult { exit_code: 2, stderr }
   })
 }
+
+test "a lone CR ends a comment in the specification" with scenarios {
+  with_tool(() => {
+    write_file("rails", rails_named(["CORE", "IO"]) + "# x\rorder CORE IO\n")
+    write_file("run/1.csv", csv("0,0,0 200,0,900 400,900,900"))
+    expect run_command("check rails run") == CommandResult {
+      exit_code: 1,
+      stdout: "1.csv: IO at 200 us: out of order: crosses with 900 mV, but must follow CORE, which crosses at 400 us\n",
+      stderr: "1 capture: 0 passed, 1 failed, 0 unreadable\n",
+    }
+  })
+}
+
+test "a lone CR counts in the specification's line numbers" with scenarios {
+  with_tool(() => {
+    rails = "# one\r# two\r\n# three\n" + core.replace("810 mV", "high").replace("\n", "\r")
+    stderr = "railcheck: rails: line 6: expected `threshold N mV`, with a whole number\n"
+    expect check_core(rails, [[0, 900]]) == CommandResult { exit_code: 2, stderr }
+  })
+}
