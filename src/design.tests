@@ -80,6 +80,35 @@ test "nothing that's added to a word is ignored" {
   }
 }
 
+table Ending | bytes: Str {
+  lf         | "\n"
+  cr_lf      | "\r\n"
+  cr         | "\r"
+}
+
+// What follows a line's words, with blank lines below it.
+data LineEnd { has_comment: Bool, ending: Ending, blanks: List<Ending> }
+
+test "any mix of line endings gives the same design, and the same line numbers" (
+  first: LineEnd,
+  others: List<LineEnd>,
+) {
+  (plain, ends) =
+    (rail_text("A") + rail_text("B") + "order A B\ndelay A B min 1 us", [first] + others)
+  var text = "", count = 0
+  for i, line in plain.lines() {
+    end = ends[i % ends.size]
+    text += "{line}{if end.has_comment { " # x" } else { "" }}{end.ending.bytes}"
+
+    // Without the space, a CR and then an LF would be one ending.
+    for ending in end.blanks { text += " {ending.bytes}" }
+    count += 1 + end.blanks.size
+  }
+
+  expect parse(text) == parse(plain)
+  expect refusal(text + "order A") == "line {count + 1}: an order needs at least two rails"
+}
+
 test "a wrong line is refused with its number" {
   after_a = [
     ("rail A", "A is named twice"),
