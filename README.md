@@ -17,7 +17,7 @@ The summary and any errors go to standard error. The exit code is 0 if every cap
 On four cores, 10,000 captures of 6 rails and 10,000 rows (3 GB, already cached) take about 0.3 s and 6 MB, or twice as long on a processor without AVX-512. That speed is for up to 14 rails, in rows of under 64 bytes. Other rows are read one number at a time, which is about eight times as slow. A `max_fallback` on every rail adds about a quarter to the time.
 
 ## The rail specification
-[example/board.rails](example/board.rails) is a whole one. `rail NAME` starts a rail, and its settings follow, one on each line, as whole numbers with these units. Only `max_step_slope` and `max_fallback` are optional. A `#` that begins a word starts a comment, which runs to the end of its line. Any other `#` is part of its word, so `RST#` is a name, and `810 mV#note` is refused.
+[example/board.rails](example/board.rails) is a whole one. `rail NAME` starts a rail, and its settings follow, one on each line, as whole numbers with these units. Only `max_step_slope` and `max_fallback` are optional. A `#` that begins a word starts a comment, which runs to the end of its line. Any other `#` is part of its word, so `RST#` is a name, and `810 mV#note` is refused. A line ends in LF, CR LF or a lone CR.
 
 | Setting | Meaning |
 |-|-|

@@ -110,8 +110,10 @@ pub Invalid is Shown {
 type Draft { line: Int, name: Text, values: Map<Setting, Int> }
 
 pub fn parse(text: Str) -> Design fails Invalid {
+  // A lone CR ends a line too, as it does in an editor.
+  with_line_feeds = text.replace("\r\n", "\n").replace("\r", "\n")
   var drafts = List<Draft>(), pair_lines = List<(Int, Str, List<Str>)>()
-  for index, content in text.trim_prefix("\u{feff}").lines() {
+  for index, content in with_line_feeds.trim_prefix("\u{feff}").lines() {
     line = index + 1
     words = words_before_comment(content)
     keyword = words.first() else continue
