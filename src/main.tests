@@ -1052,3 +1052,58 @@ test "a lone CR counts in the specification's line numbers" with scenarios {
     expect check_core(rails, [[0, 900]]) == CommandResult { exit_code: 2, stderr }
   })
 }
+
+const cannot_quote =
+  "cells can't be quoted, but one here has a comma or a line ending inside quotes"
+
+test "quoted commas can't put a rail in another's column" with scenarios {
+  with_tool(() => {
+    write_file("rails", rails_named(["CORE"]))
+    write_file("run/1.csv", csv_of(`"T, C",CORE,IO,V`, `0,25,0,0,"1,5" 200,25,0,900,"1,5"`))
+    write_file(
+      "run/2.csv",
+      """
+        time_us,CORE,"note"
+        0,0,"ok"
+        200,900,6" lead
+        300,700,""
+        400,900,"6"" lead"
+
+        """,
+    )
+    refusal = "railcheck: 1.csv: line 1: {cannot_quote}\n"
+    stderr = refusal + "2 captures: 0 passed, 1 failed, 1 unreadable\n"
+    stdout =
+      "2.csv: CORE at 300 us: brownout: below 760 mV for 100 us, lowest 700 mV, limit 50 us\n"
+    expect run_command("check rails run") == CommandResult { exit_code: 2, stdout, stderr }
+
+    measured = run_command("worst rails run")
+    expect measured.exit_code == 2 and measured.stderr == stderr
+    expect run_command("time rails run") == CommandResult { exit_code: 2, stderr: refusal }
+  })
+}
+
+test "a row's quoted cell can't hold a line ending or a comma" with scenarios {
+  with_tool(() => {
+    write_file("rails", rails_named(["CORE"]))
+    write_file("run/1.csv", csv_of("CORE,note", `0,0,"was 200,900,before"`))
+    write_file(
+      "run/2.csv",
+      """
+        time_us,CORE,a,b
+        0,0,x,y
+        200,900,x,y
+        300,900, "6"",7"
+        400,900,x,y
+
+        """,
+    )
+    stderr = """
+      railcheck: 1.csv: line 2: {cannot_quote}
+      railcheck: 2.csv: line 4: {cannot_quote}
+      2 captures: 0 passed, 0 failed, 2 unreadable
+
+      """
+    expect run_command("check rails run") == CommandResult { exit_code: 2, stderr }
+  })
+}
