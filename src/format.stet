@@ -24,11 +24,24 @@ pub spec fn voltage_in(row: [u8], position: Int) -> Millivolts {
 
 pub spec fn is_voltage(number: Int) -> Bool { i32.min_value() <= number <= i32.max_value() }
 
-// Whether a line has the right number of cells, a time, and a voltage for each rail.
+// Whether the cell begins with a quote that's still open at its end. Then the comma or the line
+// ending that follows is inside the quotes, and only seems to end the cell.
+pub spec fn is_left_open(cell: [u8]) -> Bool {
+  cell.first() == '"' and cell.count(byte => byte == '"') % 2 == 1
+}
+
+pub spec fn has_open_quote(line: [u8]) -> Bool {
+  opaque
+
+  any cell in line.parts(',') { is_left_open(cell.trim()) }
+}
+
+// Whether a line has the right number of cells, no open quote, a time, and a voltage for each rail.
 pub spec fn is_row(line: [u8], shape: Shape) -> Bool {
   opaque
 
   line.parts(',').size == shape.width
+    and not has_open_quote(line)
     and number_in(line, 0) is some(time)
     and Int.min_value() <= time <= Int.max_value()
     and every position in shape.positions {
@@ -79,8 +92,10 @@ pub spec fn rows_of(file: [u8]) -> List<List<u8>> {
   rows_in(file[min(header_of(file).size + 1, file.size)..])
 }
 
+pub spec fn without_mark(header: [u8]) -> [u8] { header.strip_prefix("\u{feff}") else header }
+
 pub spec fn headings_in(header: [u8]) -> List<List<u8>> {
-  (header.strip_prefix("\u{feff}") else header).parts(',').map(cell => cell.trim())
+  without_mark(header).parts(',').map(cell => cell.trim())
 }
 
 pub spec fn is_named_once(headings: [List<u8>], name: Str) -> Bool {
@@ -89,10 +104,13 @@ pub spec fn is_named_once(headings: [List<u8>], name: Str) -> Bool {
   }
 }
 
-// Whether the first column is the time's, and just one of the others is each rail's.
+// Whether no quote is open, the first column is the time's, and just one of the others is each
+// rail's.
 pub spec fn is_header(header: [u8], names: [Text]) -> Bool {
   headings = headings_in(header)
-  headings[0] == "time_us".bytes and every name in names { is_named_once(headings, name) }
+  not has_open_quote(without_mark(header))
+    and headings[0] == "time_us".bytes
+    and every name in names { is_named_once(headings, name) }
 }
 
 pub spec fn shape_of(header: [u8], names: [Text]) -> Shape {

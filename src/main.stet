@@ -94,6 +94,15 @@ fn check_capture(design: Design, folder: RunFolder, name: Str, edit reader: Read
     if inputs.holds(folder, name, file) and not format.is_ended(file) { result is :unreadable(_) }
   }
 
+  // Nor does one with a comma or a line ending inside a quoted cell, in any line or column.
+  claim every file: List<u8> {
+    if inputs.holds(folder, name, file)
+        and (format.has_open_quote(format.without_mark(format.header_of(file)))
+          or any row in format.rows_of(file) { format.has_open_quote(row) }) {
+      result is :unreadable(_)
+    }
+  }
+
   claim if result is :passed {
     inputs.read_capture(folder, name) returned _
       and any violations.find returned found { found.is_empty() }

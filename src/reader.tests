@@ -184,3 +184,50 @@ test "rails that rise and sag at random have the same violations" (seed: u32) {
 
   _ = check_thinned(rows, sim.one_of([700, usual_piece_size]))
 }
+
+// Reads a line a byte at a time, and says whether it meets a comma or the end inside a quoted cell.
+fn breaks_quoted_cell(line: Str) -> Bool {
+  var has_begun = false, is_quoted = false, is_inside = false
+  for byte in concat([line, ","]) {
+    if byte == ',' {
+      if is_inside { return true }
+      (has_begun, is_quoted) = (false, false)
+    } else if not byte.is_space() {
+      if not has_begun { (has_begun, is_quoted) = (true, byte == '"') }
+      if is_quoted and byte == '"' { is_inside = not is_inside }
+    }
+  }
+
+  false
+}
+
+test "a spare cell is refused exactly if its quote is left open, in any line and column" (
+  picks: List<u8>,
+  is_last_column: Bool,
+) {
+  cell = picks.first_items(6).map(n => ["\"", "\"", "\"", " ", "\t", "x", "7"][n % 7]).join("")
+
+  // The long one keeps its rows from the decoder.
+  (usual, ending) = (sim.one_of(["7", `"ok"`, "x".repeat(60)]), sim.one_of(["\n", "\r\n"]))
+  first_odd = sim.one_of([0, 1, 2, 700, 900])
+  lines = (["time_us,A,B\n"] + holding(900, 10_000)).map(line => line.trim_end())
+  text = List
+    .filled_by(lines.size, i => {
+      (start, rest) = lines[i].cut(',')
+      spare = if i >= first_odd { cell } else { usual }
+      if is_last_column {
+        "{lines[i]},{spare}{ending}"
+      } else {
+        "{start},{spare},{rest else ""}{ending}"
+      }
+    })
+    .join("")
+
+  var reader = Reader.new(two_rails, board().rails.map(rail => rail.floor()))
+  outcome = reader.outcome(text)
+  if breaks_quoted_cell(cell) {
+    expect outcome.starts_with("line {first_odd + 1}: cells can't be quoted")
+  } else {
+    expect outcome.starts_with("[10000, ")
+  }
+}
