@@ -24,6 +24,7 @@ None.
 18. Without `--without`, the specification applies just as it's written, at no cost in speed.
 19. A run never passes on a mix of captures from two folders. Every command answers for the one folder that it listed, or says that the run changed and exits with 2.
 20. Nothing in a specification is ignored but blank space and comments. A comment runs from a `#` that begins a word to the end of its line.
+21. A capture with a comma or a line ending inside a quoted cell never passes.
 
 ## Other rules that a user would notice
 - Violations are listed by file name, and then by time. A ramp's is dated at the start of the ramp, step or fall, a brownout at its first low sample, a wrong order at the early rail's crossing, a delay at the second rail's crossing, and a rail that never crosses at its first highest sample. Delays follow the other violations at their time, in the order of their lines.
@@ -43,6 +44,7 @@ None.
 - `worst` prints its figures once every capture has been tried. If none could be read, each figure is `none`.
 - Voltages have to fit in 32 bits, and times in 64, with their signs.
 - A capture may have a byte order mark, CR LF endings, blank lines below its header, and spaces around cells. One with no samples, or with a time that doesn't increase, is unreadable.
+- A quote that's left open is reported in preference to its line's other damage. Tabs before it count as spaces, as they do around any cell. A lone CR doesn't end a capture's line, so a quoted cell may hold one.
 - A last row that doesn't end in LF or CR LF makes a capture unreadable, for every command. Any other damage is reported in preference. Blank space may follow the last line ending.
 - `.csv` is matched in any case. A folder with such a name is an unreadable capture, and so is a link that leads out of the run's folder.
 - Every command names every other subfolder on standard error, in order of name, before any capture is read, and even if the run has no captures. Links aren't named, and a name that can't be looked up gets its error there. Subfolders aren't searched, and change neither the summary nor the exit code.

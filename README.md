@@ -49,6 +49,8 @@ time_us,CORE,IO
 100,80,0
 ```
 
+A comma or a line ending inside a quoted cell makes the capture unreadable, in any line or column. That's a cell that begins with `"`, spaces aside, and has an odd number of them before the next comma or line ending. Spare cells such as `"ok"` and `6" lead` are fine.
+
 The last row has to end in LF or CR LF, or else the capture is unreadable, since it may be cut short. A cut at a line's end can't be seen.
 
 Every command answers for the one folder that it listed, even if that's renamed meanwhile, or a link to it is pointed elsewhere. A capture that it can then no longer reach, because it's a link or has been removed, is unreadable, and the error says that the run changed. Captures that are replaced one by one within the folder aren't noticed, so old and new ones may be checked together, and pass.
@@ -110,7 +112,7 @@ These hold for every input. [src/format.stet](src/format.stet) says what a captu
 **Reading a capture**, if its file doesn't change meanwhile:
 - Each time and voltage is the number in the file, under the rail's own column. That covers all of the fast ways of reading too.
 - A row is *settled* if every rail in it is at or above both its threshold and its brownout level. Of a stretch of settled rows, `check` may keep only the first and the last. That changes no violation, and no other row is left out.
-- A file that breaks the format is always refused, even if the damage is among settled rows, or is only that the last row has no line ending. An undamaged file is only refused if opening or reading it fails.
+- A file that breaks the format is always refused, even if the damage is among settled rows, or is only a comma or a line ending inside a spare column's quotes, or that the last row has no line ending. An undamaged file is only refused if opening or reading it fails.
 
 **Checking it**, over all of the file's rows:
 - Each brownout, wrong order, wrong delay, bad ramp, fall and missing crossing is in the capture's list exactly once, with its own rail, time and measured values. Nothing else is, and the list is in order of time. Of a ramp's steep steps, only the first counts, and of a rail's falls that are too deep, only the deepest.

@@ -56,6 +56,7 @@ pub spec fn Capture.is_from(self, file: [u8], names: [Text]) -> Bool {
 }
 
 pub type Problem =
+  | open_quote
   | bad_header
   | missing_rail(Text)
   | repeated_rail(Text)
@@ -71,6 +72,8 @@ pub data Damaged { line: Int, problem: Problem }
 pub Damaged is Shown {
   fn text(self) -> Text {
     message: Text = match @problem {
+      :open_quote =>
+        "cells can't be quoted, but one here has a comma or a line ending inside quotes"
       :bad_header => "the first column has to be named time_us"
       :missing_rail(name) => "there's no column for {name}"
       :repeated_rail(name) => "there's more than one column for {name}"
@@ -105,12 +108,13 @@ pub fn Header.parse(line: [u8], names: [Text]) -> Header fails Damaged {
   claim if succeeds { result.shape() == format.shape_of(line, names) }
 
   cells = cells_of(line.strip_prefix(byte_order_mark) else line)
+  if cells.any(is_left_open) { fail Damaged { line: 1, problem: :open_quote } }
   columns = find_columns(cells, names) catch problem { fail Damaged { line: 1, problem } }
   Header { width: cells.size, columns }
 }
 
-// Reads the named rails. The cells of any other column may hold anything but a comma. This is the
-// plain version of the module `reader`, for a file that's held whole.
+// Reads the named rails. The cells of any other column may hold anything but a comma or a quote
+// that's left open. This is the plain version of the module `reader`, for a file that's held whole.
 pub fn parse(bytes: [u8], names: [Text]) -> Capture fails Damaged {
   claim if succeeds { result.rails.size == names.size and result.times.size > 0 }
   claim if succeeds {
@@ -228,6 +232,7 @@ pub fn Capture.add_lines(edit self, text: [u8], header: Header, lines_before: In
       if bare_row.read(text, at, edit numbers) is some(next) {
         prove line == text[at..next - 1]
         proof format.row_is_not_blank(line)
+        proof format.numbers_are_not_quoted(line)
         @add_numbers(numbers, header, proof_only(line))
         at = next
       } else {
@@ -250,6 +255,13 @@ fn cells_of(line: [u8]) -> List<[u8]> {
     and every c, cell in result { cell == line.parts(',')[c].trim() }
 
   line.split(',').map(cell => cell.trim())
+}
+
+// Takes a cell without the spaces around it.
+pub inline fn is_left_open(cell: [u8]) -> Bool {
+  claim result == format.is_left_open(cell)
+
+  cell.first() == '"' and cell.count(byte => byte == '"') % 2 == 1
 }
 
 fn find_columns(header: [[u8]], names: [Text]) -> List<Column> fails Problem {
@@ -291,9 +303,11 @@ fn Capture.add_line(edit self, line: [u8], header: Header) fails Problem {
   @add_numbers(numbers, header, proof_only(line))
 }
 
-// Whether the line has as many cells as the header, and these numbers in the ones that are used.
+// Whether the line has as many cells as the header, no open quote, and these numbers in the cells
+// that are used.
 spec fn are_numbers_of(line: [u8], header: Header, numbers: [Int]) -> Bool {
   line.parts(',').size == header.width
+    and not format.has_open_quote(line)
     and numbers.size == header.width
     and number_in(line, 0) == numbers[0]
     and every column in header.columns {
@@ -309,6 +323,7 @@ fn read_numbers(line: [u8], header: Header) -> List<Int> fails Problem {
   }
 
   cells = cells_of(line)
+  if cells.any(is_left_open) { fail :open_quote }
   if cells.size != header.width { fail :wrong_width(header.width, cells.size) }
 
   var numbers = List.filled(header.width, 0)

@@ -44,6 +44,15 @@ test "a wrong row is refused with its line number" {
   }
 }
 
+const open_quote = "cells can't be quoted, but one here has a comma or a line ending inside quotes"
+
+test "an open quote is named in place of the other damage that it causes" {
+  expect outcome("{each("", "\u{feff}")}\"time, us\",A,B\n5,0,0\n") == "line 1: {open_quote}"
+  expect outcome("time_us,A,\"B,C\"\n5,0,0\n") == "line 1: {open_quote}"
+  row = each(`"6,000",1,2`, `6,1,"2,5"`, `6,"1,2"`, `6,1,"2`, `"`)
+  expect outcome("time_us,A,B\n5,0,0\n{row}{each("\n", "")}") == "line 3: {open_quote}"
+}
+
 const cut_short = "the last row has no line ending, so it may be cut short"
 
 test "a last row needs its line ending" {
@@ -74,6 +83,11 @@ fn plain_outcome(rows: [u8]) -> Text {
     if line.trim().is_empty() { continue }
     cells = line.split(',').map(cell => cell.trim().to_int())
     refusal = "line {index + 2}"
+    if line.split(',')
+        .any(cell => cell.trim().starts_with(`"`) and cell.split('"').count() % 2 == 0) {
+      return refusal
+    }
+
     [some(time), some(of_b), _, some(of_a)] = cells else return refusal
     if times.any(earlier => earlier >= time) { return refusal }
     times.push(time)
@@ -98,7 +112,7 @@ test "damaged rows are read as the plain reader reads them" (
   }
 
   for (position, choice) in damage.first_items(2) {
-    rows[position % rows.size] = "09-+, \r\n./:".get(choice % 16) else choice
+    rows[position % rows.size] = "09-+, \r\n./:\"".get(choice % 16) else choice
   }
 
   text = concat(["time_us,B,unused,A\n", rows])

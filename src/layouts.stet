@@ -240,6 +240,9 @@ fn Layouts.learn(edit self, row: [u8], slot: Size) -> Search {
   spec line = layout.line()
   (cell_ends, commas) = find_cell_ends(row, proof_only(line))
   if commas + 1 != @width { return :unfit }
+
+  // Quotes and spaces are punctuation, so this settles it for every row that has the layout.
+  if has_open_quote(layout.low[..row.size - 1]) { return :unfit }
   for f, field in @fields {
     invariant layout.fixes_punctuation() and layout.weighs_digits()
     invariant every g in 0..f { layout.has_field(@fields[g]) }
@@ -264,6 +267,13 @@ fn Layouts.learn(edit self, row: [u8], slot: Size) -> Search {
   @slots[slot] = index
   @known.push(layout)
   :learned(index)
+}
+
+fn has_open_quote(line: [u8]) -> Bool {
+  claim result == format.has_open_quote(line)
+
+  // Most lines have no quote, and needn't be split.
+  line.has('"') and line.split(',').any(cell => capture.is_left_open(cell.trim()))
 }
 
 // Returns where each of a row's cells ends, and the number of commas.
@@ -295,8 +305,8 @@ inline fn find_cell_ends(row: [u8], line: ProofOnly<List<u8>>) -> (Window, Size)
   (ends, commas)
 }
 
-// Returns the layout of rows that have this one's bytes below '0', and no others. So their commas
-// and their line ending are in the same places, which is all that a column that isn't used needs.
+// Returns the layout of rows that have this one's bytes below '0', and no others. So their commas,
+// quotes, spaces and line ending are in the same places, which is all that an unused column needs.
 inline fn Layout.of_punctuation(row: [u8]) -> Layout {
   require row.size < window
   proved require is_line(row, 0, row.size)

@@ -31,6 +31,8 @@ test "a row's layout gathers its numbers" {
   rows = [
     ("5,-3,,12\n", [5, 12, -3]),
     (" -70 , +9999,n/a,\t0004\r\n", [-70, 4, 9999]),
+    ("6,7, \"ok\",8\n", [6, 8, 7]),
+    ("6,7,6\" lead,8\n", [6, 8, 7]),
     ("1700000000000001,12000,3.3,-99999999\n", [1_700_000_000_000_001, -99_999_999, 12_000]),
   ]
 

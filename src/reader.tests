@@ -50,7 +50,9 @@ test "a file reads the same wherever its pieces end" {
 // Writes a capture in one of many styles, with levels that hold for a while and then jump.
 fn any_capture(names: [Text], row_count: Int) -> List<u8> {
   (comma, ending) = (sim.one_of([",", ",", ", "]), sim.one_of(["\n", "\n", "\r\n"]))
-  notes = sim.one_of(["", ",ok", ",1.5|,|,-|,{"long".repeat(16)}"]).split('|').map(note => "{note}")
+  notes = sim.one_of(["", ",ok", ",\"ok\"|,6\" lead", ",1.5|,|,-|,{"long".repeat(16)}"])
+    .split('|')
+    .map(note => "{note}")
   heading = if notes[0] == "" { "" } else { ",note" }
   var text = "time_us,{names.reversed().join(",")}{heading}{ending}"
 
@@ -69,7 +71,7 @@ fn any_capture(names: [Text], row_count: Int) -> List<u8> {
 
   var bytes = text.into_bytes()
   for _ in 0..sim.one_of([0, 0, 1, 2]) {
-    bytes[rng.below(bytes.size)] = "09-+, \r\n./:\0".bytes[Sim.below(12)]
+    bytes[rng.below(bytes.size)] = "09-+, \r\n./:\0\"".bytes[Sim.below(13)]
   }
 
   bytes.truncate(bytes.size - sim.one_of([0, 0, 1, 2]))

@@ -64,6 +64,18 @@ proof fn cell_is_part(line: [u8], position: Int, start: Int, end: Int) {
   }
 }
 
+// An open quote is in the first cell, or in the rest of the line.
+pub proof fn first_cell_quote(line: [u8]) {
+  claim has_open_quote(line)
+    == (is_left_open(line[..line.find_or_end(',')].trim())
+      or (line.find_or_end(',') < line.size and has_open_quote(line[line.find_or_end(',') + 1..])))
+}
+
+pub proof fn numbers_are_not_quoted(line: [u8]) {
+  require every cell in 0..line.parts(',').size { number_in(line, cell) is not none }
+  claim not has_open_quote(line)
+}
+
 // Where a number is in its line: its cell, its sign if it has one, and its digits.
 pub spec data Spelling { cell_start: Int, sign: Int, start: Int, end: Int, cell_end: Int }
 

@@ -152,6 +152,7 @@ pub spec fn Layout.is_for(self, fields: [Field], width: Int, limb_count: Int) ->
   @fixes_punctuation()
     and @weighs_digits()
     and commas_before(@line(), @line().size) + 1 == width
+    and not format.has_open_quote(@line())
     and (every field in fields { @has_field(field) })
     and every limb in limb_count..limbs_per_row { @is_unused(limb) }
 }
@@ -162,6 +163,39 @@ proof fn same_commas(a: [u8], b: [u8], end: Int) {
   claim commas_before(a, end) == commas_before(b, end)
 
   if end > 0 { same_commas(a, b, end - 1) }
+}
+
+// Whether the two only differ in bytes from '0' up.
+spec fn have_same_punctuation(a: [u8], b: [u8]) -> Bool {
+  a.size == b.size and every i in 0..a.size { min(a[i], '0') == min(b[i], '0') }
+}
+
+proof fn same_quote_count(a: [u8], b: [u8]) {
+  require have_same_punctuation(a, b)
+  decreases a.size
+  claim a.count(byte => byte == '"') == b.count(byte => byte == '"')
+
+  if a.size > 0 { same_quote_count(a[..a.size - 1], b[..b.size - 1]) }
+}
+
+proof fn same_cell_quote(a: [u8], b: [u8]) {
+  require have_same_punctuation(a, b)
+  claim format.is_left_open(a.trim()) == format.is_left_open(b.trim())
+
+  same_quote_count(a.trim(), b.trim())
+}
+
+proof fn same_open_quotes(a: [u8], b: [u8]) {
+  require have_same_punctuation(a, b)
+  decreases a.size
+  claim format.has_open_quote(a) == format.has_open_quote(b)
+
+  first = a.find_or_end(',')
+  prove first == b.find_or_end(',')
+  same_cell_quote(a[..first], b[..first])
+  format.first_cell_quote(a)
+  format.first_cell_quote(b)
+  if first < a.size { same_open_quotes(a[first + 1..], b[first + 1..]) }
 }
 
 proof fn limb_is_read(
@@ -238,6 +272,7 @@ pub proof fn fitting_row_is_read(
   prove is_line(text, start, start + layout.row_size())
   prove line == text[start..start + layout.row_size() - 1]
   same_commas(line, layout.line(), line.size)
+  same_open_quotes(line, layout.line())
   format.cell_count(line)
   prove every f, field in fields { layout.reads_field(row, field) } by {
     prove f == 0 or fields[(f - 1) + 1].limbs.size is 1 | 2
