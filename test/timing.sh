@@ -46,4 +46,4 @@ check_scans() {
   return 1
 }
 
-check_scans 2000
+for ramp in 50 300 2000 4900; do check_scans $ramp; done
