@@ -14,7 +14,7 @@ Checks recorded supply rails for ramp slope, false starts, threshold crossing or
 
 The summary and any errors go to standard error. The exit code is 0 if every capture passed, 1 if there were violations, and 2 if anything couldn't be read, or the violations couldn't be written. A damaged capture doesn't stop the others from being checked.
 
-On four cores, 10,000 captures of 6 rails and 10,000 rows (3 GB, already cached) take about 0.3 s and 6 MB, or twice as long on a processor without AVX-512. That speed is for up to 14 rails, in rows of under 64 bytes. Other rows are read one number at a time, which is about eight times as slow. A `max_fallback` on every rail adds about a quarter to the time.
+On four cores, 10,000 captures of 6 rails and 10,000 rows (3 GB, already cached) take about 0.3 s and 5 MB, or twice as long on a processor without AVX-512. That speed is for up to 14 rails, in rows of under 64 bytes. Other rows are read one number at a time, which is about eight times as slow. A `max_fallback` on every rail adds about a quarter to the time.
 
 ## The rail specification
 [example/board.rails](example/board.rails) is a whole one. `rail NAME` starts a rail, and its settings follow, one on each line, as whole numbers with these units. Only `max_step_slope` and `max_fallback` are optional. A `#` that begins a word starts a comment, which runs to the end of its line. Any other `#` is part of its word, so `RST#` is a name, and `810 mV#note` is refused. A line ends in LF, CR LF or a lone CR.
@@ -95,16 +95,21 @@ Then each `delay` line gets `shortest delay` and `longest delay`, which are date
 
 Of values that are equal as shown, it takes the first capture by name, and then the earliest. A figure that no capture has is `none`.
 
-On the large run above, `worst` takes about 0.6 s and 6 MB. It takes 3 to 4 s if every rail sags in every other sample, or if every ramp fills its capture.
+On the large run above, `worst` takes about 0.5 s and 6 MB. It takes 3 to 4 s if every rail sags in every other sample, or if every ramp fills its capture.
 
 ## Timing the searches
 `check` splits each rail into monotone segments, and bisects each in turn until it finds the crossing. To time that against a linear scan on your own captures:
 
     tmp/railcheck time example/board.rails example/run
 
-One table has the two searches on segments that are already split, and the other includes the splitting. On the large run above, bisection was about 5 times as fast in the first, and about 2.5 times as slow in the second: splitting has to read every sample that a scan does. In the second, both searches use vector instructions.
+One table has the two searches on segments that are already split, and the other includes the splitting, which has to read every sample that a scan does. The splitting and both tables' scans use vector instructions. For 2,000 captures of 6 rails and 10,000 rows, whose crossings are about 1,700 samples in on average:
 
-A figure is what one core takes for the whole run. The run is timed in batches that fit in the processor's cache, on all cores at once, and the batches' times are added up. To time with the other cores idle, set `STET_CORES=1`. For 2,000 of those captures, `time` takes about 0.7 s and 14 MB, and most of that time is spent repeating the searches.
+| Captures | Scan of segments | Bisection | Scan of samples | Split, bisect |
+|-|-|-|-|-|
+| Noiseless, so each rail is one segment | 1.9 ms | 0.55 ms, 3.5 times as fast | 1.9 ms | 35 ms, 18 times as slow |
+| With 4 mV of noise, so a segment has about 3 samples | 64 ms | 10 ms, 6 times as fast | 1.8 ms | 4.4 ms, 2.5 times as slow |
+
+A figure is what one core takes for the whole run. The run is timed in batches that fit in the processor's cache, on all cores at once, and the batches' times are added up. To time with the other cores idle, set `STET_CORES=1`. For either of those runs, `time` takes about 0.6 s and up to 13 MB, and most of that time is spent repeating the searches.
 
 ## What's proved
 These hold for every input. [src/format.stet](src/format.stet) says what a capture's text means, and the spec functions in [src/violations.stet](src/violations.stet) say what counts as a violation. Those in [src/figures.stet](src/figures.stet) say what counts for each figure, and those in [src/trimming.stet](src/trimming.stet) what remains when rails are left out.
@@ -163,4 +168,4 @@ These hold for every input. [src/format.stet](src/format.stet) says what a captu
 - That a change to a file is seen. A test rewrites a capture, and another finishes one, before each of the tool's file operations in turn.
 - That ordinary rows do take the fast paths, and that most settled rows are left out. Only the speed depends on those.
 - That each segment is as long as it can be, whether it's split alone or in a block of 64 samples.
-- The summary's text, that `worst` has the same errors and summary as `check`, and the `time` command. A script runs each command on 5,001 captures, one of which has two million rows.
+- The summary's text, that `worst` has the same errors and summary as `check`, and the `time` command. A script runs each command on 5,001 captures, one of which has two million rows. Another checks that on noiseless captures, the two linear scans are within a factor of 1.5.

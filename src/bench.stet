@@ -10,8 +10,8 @@ import ./segments
 // Each round times every search in turn.
 const rounds = 20
 
-// About how long each search is timed for, over the whole run. Those on the samples use vector
-// instructions, and make as many calls in a fifth of the time.
+// About how long each search is timed for, over the whole run. On noisy captures, those on the
+// samples are much quicker, and make as many calls in a fifth of the time.
 const time_on_segments = 500ms
 const time_on_samples = 100ms
 
@@ -29,7 +29,9 @@ pub fn Trace.new(samples: [Millivolts], threshold: Millivolts) -> Trace {
   Trace { samples: copy samples[..ends.last() else 0], ends: copy ends[..], threshold }
 }
 
-fn Trace.scan_segments(self) -> Size? {
+// It gets vector instructions as `scan_samples` does, or bisection would seem further ahead than it
+// is on long segments.
+simd fn Trace.scan_segments(self) -> Size? {
   var start: Size = 0
   for end in @ends {
     if search.scan(@samples[start..end], @threshold) is some(at) { return start + at }
