@@ -103,6 +103,13 @@ pub fn read_capture(folder: RunFolder, name: Str, edit reader: Reader) fails Unr
     if succeeds and holds(folder, name, contents) { reader.capture.is_from(contents, reader.names) }
   }
 
+  // What's read is the file that this folder has, and not another that has the same path.
+  claim before read_file(file, _) {
+    any RunFolder.open_file(from, wanted) returned opened {
+      identical(from, folder) and wanted == name and identical(opened, file)
+    }
+  }
+
   // A good capture is only refused if its file couldn't be opened or read.
   claim every contents: List<u8> {
     if fails and holds(folder, name, contents) and is_capture(contents, reader.names) {

@@ -63,6 +63,7 @@ fn check_capture(design: Design, folder: RunFolder, name: Str, edit reader: Read
   proved require is_for(design, reader)
   claim is_for(design, reader)
   claim (result is :unreadable(_)) == (inputs.read_capture failed _)
+  claim before inputs.read_capture(from, _, _) { identical(from, folder) }
 
   // For a file that stays as it is, the outcome is the one that its bytes call for.
   claim never uses files except [files.read]
@@ -301,6 +302,7 @@ fn measure_capture(
   proved require reads_all_of(design, reader) and figures.are_for(design, listed)
   claim reads_all_of(design, reader)
   claim (result is :unreadable(_)) == (inputs.read_capture failed _)
+  claim before inputs.read_capture(from, _, _) { identical(from, folder) }
 
   // For a file that stays as it is, the result is the one that its bytes call for.
   claim never uses files except [files.read]

@@ -17,7 +17,15 @@ pub fn RunFolder.open(path: Path) -> RunFolder fails io.Error {
   RunFolder { held, path }
 }
 
-pub fn RunFolder.list_names(self) -> List<Text> fails io.Error { @held.list_names() }
+pub fn RunFolder.list_names(self) -> List<Text> fails io.Error {
+  claim if succeeds {
+    any io.Folder.list_names(from, below) returned names {
+      identical(from, @held) and below == "" and result == names
+    }
+  }
+
+  @held.list_names()
+}
 
 // A link to a folder doesn't count.
 pub fn RunFolder.has_subfolder(self, name: Str) -> Bool fails io.Error {
