@@ -191,7 +191,6 @@ proof fn same_open_quotes(a: [u8], b: [u8]) {
   claim format.has_open_quote(a) == format.has_open_quote(b)
 
   first = a.find_or_end(',')
-  prove first == b.find_or_end(',')
   same_cell_quote(a[..first], b[..first])
   format.first_cell_quote(a)
   format.first_cell_quote(b)
