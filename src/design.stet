@@ -50,6 +50,14 @@ pub type Design {
     every i in 0..j { not @delays[i].has_rails_of(@delays[j]) }
   }
 
+pub spec fn names_of(design: Design) -> List<Text> { design.rails.map(rail => rail.name) }
+
+pub fn Design.rail_names(self) -> List<Text> {
+  claim result == names_of(self)
+
+  @rails.map(rail => rail.name)
+}
+
 pub table Setting   | unit: Str {
   ramp_from         | "mV"
   threshold         | "mV"

@@ -4,7 +4,7 @@ import cores
 import io
 import system
 import ./bench { Timing, Trace }
-import ./design { Design }
+import ./design { Design, names_of }
 import ./figures { Figure, Reading, Record }
 import ./format
 import ./inputs { Unreadable }
@@ -47,13 +47,12 @@ fn batches(names: [Text]) -> List<[Text]> {
 
 // Whether the reader reads the design's rails, and only leaves out rows in which they have settled.
 spec fn is_for(design: Design, reader: Reader) -> Bool {
-  reader.names == design.rails.map(rail => rail.name)
-    and reader.floors == design.rails.map(rail => rail.floor())
+  reader.names == names_of(design) and reader.floors == design.rails.map(rail => rail.floor())
 }
 
 // Whether the file is undamaged, and these are the violations in all of its rows.
 spec fn are_violations_of(design: Design, file: [u8], found: [Violation]) -> Bool {
-  names = design.rails.map(rail => rail.name)
+  names = names_of(design)
   shape = format.shape_of(format.header_of(file), names)
   format.is_capture(file, names)
     and violations.are_violations_in(design, format.rows_of(file), shape, found)
@@ -77,8 +76,8 @@ fn check_capture(design: Design, folder: RunFolder, name: Str, edit reader: Read
             and found.size > 0
             and are_violations_of(design, file, found)
         }
-        :unreadable(_) => inputs.has_failed_to_read()
-          or not format.is_capture(file, design.rails.map(rail => rail.name))
+        :unreadable(_) =>
+          inputs.has_failed_to_read() or not format.is_capture(file, names_of(design))
       }
     }
   }
@@ -127,8 +126,7 @@ fn check_batch(design: Design, folder: RunFolder, names: [Text]) -> List<Outcome
     == (result.count(outcome => outcome is :failed(_)) == 0
       and result.count(outcome => outcome is :unreadable(_)) == 0)
 
-  var reader =
-    Reader.new(design.rails.map(rail => rail.name), design.rails.map(rail => rail.floor()))
+  var reader = Reader.new(design.rail_names(), design.rails.map(rail => rail.floor()))
   names.map(name => check_capture(design, folder, name, edit reader))
 }
 
@@ -231,7 +229,7 @@ data Findings { tally: Tally, records: List<Record?> }
 
 // Whether the reader reads the design's rails, and leaves out no row.
 spec fn reads_all_of(design: Design, reader: Reader) -> Bool {
-  reader.names == design.rails.map(rail => rail.name) and reader.floors is none
+  reader.names == names_of(design) and reader.floors is none
 }
 
 // Whether the file is undamaged, and these are the verdict and the worst readings in all of its
@@ -243,7 +241,7 @@ spec fn are_figures_of(
   has_passed: Bool,
   readings: [Reading?],
 ) -> Bool {
-  names = design.rails.map(rail => rail.name)
+  names = names_of(design)
   (rows, shape) = (format.rows_of(file), format.shape_of(format.header_of(file), names))
   format.is_capture(file, names)
     and has_passed == violations.passes(design, format.times_in(rows), format.rails_in(rows, shape))
@@ -311,8 +309,8 @@ fn measure_capture(
       match result {
         :read(shown_as, has_passed, readings) =>
           shown_as == name and are_figures_of(design, listed, file, has_passed, readings)
-        :unreadable(_) => inputs.has_failed_to_read()
-          or not format.is_capture(file, design.rails.map(rail => rail.name))
+        :unreadable(_) =>
+          inputs.has_failed_to_read() or not format.is_capture(file, names_of(design))
       }
     }
   }
@@ -338,7 +336,7 @@ fn measure_batch(
   claim (any measured in result { measured is :unreadable(_) }) == (inputs.read_capture failed _)
 
   // With no floors, it keeps the settled rows.
-  var reader = Reader.new(design.rails.map(rail => rail.name))
+  var reader = Reader.new(design.rail_names())
   names.map(name => measure_capture(design, listed, folder, name, edit reader))
 }
 
@@ -441,7 +439,7 @@ fn worst(rails: cli.File, folder: cli.File, left_out: [Text]) -> u8 {
 
 // Times one core's part of a run.
 fn time_part(design: Design, folder: RunFolder, names: [Text], run_size: Size) -> Timing {
-  var reader = Reader.new(design.rails.map(rail => rail.name)), timing = Timing()
+  var reader = Reader.new(design.rail_names()), timing = Timing()
   var at = 0
   while at < names.size {
     var traces = List<Trace>(), samples = 0

@@ -5,7 +5,7 @@ part proofs/collapse, proofs/left_out, proofs/settled
 
 import ./brownout { Limit }
 import ./capture { Capture, is_increasing }
-import ./design { Delay, Design, Order, Rail, has_pair }
+import ./design { Delay, Design, Order, Rail, has_pair, names_of }
 import ./fallback
 import ./format { Shape }
 import ./ramp

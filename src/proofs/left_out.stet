@@ -3,7 +3,7 @@ part of violations
 
 // Whether the file is an undamaged capture of the design's rails, and passes.
 pub spec fn file_passes(design: Design, file: [u8]) -> Bool {
-  names = design.rails.map(rail => rail.name)
+  names = names_of(design)
   (rows, shape) = (format.rows_of(file), format.shape_of(format.header_of(file), names))
   format.is_capture(file, names)
     and passes(design, format.times_in(rows), format.rails_in(rows, shape))
@@ -16,8 +16,8 @@ pub proof fn fewer_rails_pass(whole: Design, names: [Text], trimmed: Design, fil
 
   (header, rows) = (format.header_of(file), format.rows_of(file))
   kept = whole.fitted(names, whole.rails.size)
-  wide = format.shape_of(header, whole.rails.map(rail => rail.name))
-  narrow = format.shape_of(header, trimmed.rails.map(rail => rail.name))
+  wide = format.shape_of(header, names_of(whole))
+  narrow = format.shape_of(header, names_of(trimmed))
   prove every i, r in kept { narrow.positions[i] == wide.positions[r] }
   prove every row in rows { format.is_row(row, narrow) }
 
