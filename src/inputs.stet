@@ -44,7 +44,7 @@ pub fn read_design(path: Path, shown_as: Str, left_out: [Text], warn: fn(Str)) -
   fitted
 }
 
-pub fn open_run(path: Path) -> RunFolder fails Unreadable {
+pub fn open_folder(path: Path) -> RunFolder fails Unreadable {
   RunFolder.open(path) catch e { fail Unreadable { message: "{e.unquoted()}" } }
 }
 

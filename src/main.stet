@@ -2,19 +2,16 @@
 import cli
 import cores
 import io
-import system
 import ./bench { Timing, Trace }
 import ./design { Design, names_of }
 import ./figures { Figure, Reading, Record }
 import ./format
 import ./inputs { Unreadable }
 import ./reader { Reader }
-import ./report { Tally }
+import ./report { Tally, complain }
+import ./run { Run }
 import ./run_folder { RunFolder }
 import ./violations { Violation }
-
-// A core takes up to this many captures at a time, and reads them all into the same memory.
-const largest_batch = 64
 
 // Checks recorded rail voltages for ramp slope, crossing order, delays and brownouts.
 type Command =
@@ -36,14 +33,6 @@ Options is cli.Cli { without as "--without RAIL" }
 fn Options.left_out(self) -> List<Text> { @without.map(name => name.text()) }
 
 type Outcome = passed | failed(report: Text) | unreadable(message: Text)
-
-// A small run has smaller batches, so that it still keeps every core busy.
-fn batches(names: [Text]) -> List<[Text]> {
-  claim result.flat_map(batch => batch) == names
-  claim result.sum(batch => batch.size) == names.size
-
-  names.chunks((names.size / (4 * cores.count())).clamp(1, largest_batch)).list()
-}
 
 // Whether the reader reads the design's rails, and only leaves out rows in which they have settled.
 spec fn is_for(design: Design, reader: Reader) -> Bool {
@@ -118,7 +107,7 @@ spec fn has_all_passed() -> Bool {
   every check_capture returned outcome { outcome is :passed }
 }
 
-fn check_batch(design: Design, folder: RunFolder, names: [Text]) -> List<Outcome> {
+fn check_batch(run: Run, names: [Text]) -> List<Outcome> {
   claim check_capture.calls.size == names.size
   claim every listed in names { check_capture(name: listed) called }
   claim (result.count(outcome => outcome is :unreadable(_)) > 0) == (inputs.read_capture failed _)
@@ -126,8 +115,8 @@ fn check_batch(design: Design, folder: RunFolder, names: [Text]) -> List<Outcome
     == (result.count(outcome => outcome is :failed(_)) == 0
       and result.count(outcome => outcome is :unreadable(_)) == 0)
 
-  var reader = Reader.new(design.rail_names(), design.rails.map(rail => rail.floor()))
-  names.map(name => check_capture(design, folder, name, edit reader))
+  var reader = Reader.new(run.design.rail_names(), run.design.rails.map(rail => rail.floor()))
+  names.map(name => check_capture(run.design, run.folder, name, edit reader))
 }
 
 fn print_outcomes(edit tally: Tally, take outcomes: List<Outcome>) {
@@ -161,10 +150,10 @@ fn print_outcomes(edit tally: Tally, take outcomes: List<Outcome>) {
   })
 }
 
-fn check_run(design: Design, folder: RunFolder, names: [Text]) -> Tally {
-  claim if succeeds { check_capture.calls.size == names.size }
+fn check_run(run: Run) -> Tally {
+  claim if succeeds { check_capture.calls.size == run.names.size }
   claim if succeeds {
-    every listed in names { check_capture(name: listed) called }
+    every listed in run.names { check_capture(name: listed) called }
   }
 
   claim if succeeds { (result.unreadable > 0) == (inputs.read_capture failed _) }
@@ -172,15 +161,9 @@ fn check_run(design: Design, folder: RunFolder, names: [Text]) -> Tally {
     has_all_passed() == (result.failed == 0 and result.unreadable == 0)
   }
 
-  parts = batches(names)
+  parts = run.batches()
 
-  tally = cores.fold(
-    parts,
-    :in_order,
-    Tally {},
-    batch => check_batch(design, folder, batch),
-    print_outcomes,
-  )
+  tally = cores.fold(parts, :in_order, Tally {}, batch => check_batch(run, batch), print_outcomes)
 
   prove every batch in parts {
     every listed in batch { check_capture(name: listed) called }
@@ -211,10 +194,8 @@ fn check(rails: cli.File, folder: cli.File, left_out: [Text]) -> u8 {
   claim if succeeds { (result == 0) == has_all_passed() }
   claim if succeeds { (result == 2) == (inputs.read_capture failed _) }
 
-  design = inputs.read_design(rails.path(), rails.text(), left_out, complain)
-  run = inputs.open_run(folder.path())
-  names = inputs.list_captures(run, folder.text(), complain)
-  tally = check_run(design, run, names)
+  run = Run.open(rails, folder, left_out)
+  tally = check_run(run)
   io.print_error(tally.summary())
   tally.exit_code()
 }
@@ -320,13 +301,8 @@ fn measure_capture(
   :read(name, has_passed, figures.measure(design, listed, reader.capture))
 }
 
-fn measure_batch(
-  design: Design,
-  listed: [Figure],
-  folder: RunFolder,
-  names: [Text],
-) -> List<Measured> {
-  proved require figures.are_for(design, listed)
+fn measure_batch(run: Run, listed: [Figure], names: [Text]) -> List<Measured> {
+  proved require figures.are_for(run.design, listed)
   claim every name in names { measure_capture(name: name) called }
   claim every measure_capture returned measured { result.has(measured) }
   claim every item in result {
@@ -336,8 +312,8 @@ fn measure_batch(
   claim (any measured in result { measured is :unreadable(_) }) == (inputs.read_capture failed _)
 
   // With no floors, it keeps the settled rows.
-  var reader = Reader.new(design.rail_names())
-  names.map(name => measure_capture(design, listed, folder, name, edit reader))
+  var reader = Reader.new(run.design.rail_names())
+  names.map(name => measure_capture(run.design, listed, run.folder, name, edit reader))
 }
 
 // Whether `after` has the records that `before` and the batch call for.
@@ -377,20 +353,20 @@ fn Findings.add(edit self, listed: [Figure], batch: [Measured]) {
   }
 }
 
-fn measure_run(design: Design, listed: [Figure], folder: RunFolder, names: [Text]) -> Findings {
-  proved require figures.are_for(design, listed)
-  claim every name in names { measure_capture(name: name) called }
+fn measure_run(run: Run, listed: [Figure]) -> Findings {
+  proved require figures.are_for(run.design, listed)
+  claim every name in run.names { measure_capture(name: name) called }
   claim are_worst_measured(listed, result.records)
   claim (result.tally.failed > 0) == has_any_failed()
   claim (result.tally.unreadable > 0) == (inputs.read_capture failed _)
 
   // The batches are added in order, so that of equal values, the first capture's is kept.
-  parts = batches(names)
+  parts = run.batches()
   findings = cores.fold(
     parts,
     :in_order,
     Findings { tally: Tally {}, records: List.filled(listed.size, none) },
-    batch => measure_batch(design, listed, folder, batch),
+    batch => measure_batch(run, listed, batch),
     (edit so_far, take batch) => so_far.add(listed, batch),
   )
 
@@ -427,26 +403,24 @@ fn worst(rails: cli.File, folder: cli.File, left_out: [Text]) -> u8 {
     result == if inputs.read_capture failed _ { 2 } else if has_any_failed() { 1 } else { 0 }
   }
 
-  design = inputs.read_design(rails.path(), rails.text(), left_out, complain)
-  run = inputs.open_run(folder.path())
-  names = inputs.list_captures(run, folder.text(), complain)
-  listed = figures.list(design)
-  findings = measure_run(design, listed, run, names)
-  io.with_stdout(add => add(report.worst_lines(design, listed, findings.records)))
+  run = Run.open(rails, folder, left_out)
+  listed = figures.list(run.design)
+  findings = measure_run(run, listed)
+  io.with_stdout(add => add(report.worst_lines(run.design, listed, findings.records)))
   io.print_error(findings.tally.summary())
   findings.tally.exit_code()
 }
 
 // Times one core's part of a run.
-fn time_part(design: Design, folder: RunFolder, names: [Text], run_size: Size) -> Timing {
-  var reader = Reader.new(design.rail_names()), timing = Timing()
+fn time_part(run: Run, names: [Text]) -> Timing {
+  var reader = Reader.new(run.design.rail_names()), timing = Timing()
   var at = 0
   while at < names.size {
     var traces = List<Trace>(), samples = 0
     first = at
     while at < names.size and samples < bench.samples_per_batch {
-      inputs.read_capture(folder, names[at], edit reader)
-      for r, rail in design.rails {
+      inputs.read_capture(run.folder, names[at], edit reader)
+      for r, rail in run.design.rails {
         trace = Trace(reader.capture.rails[r], rail.threshold)
         samples += trace.sample_count()
         traces.push(trace)
@@ -455,30 +429,19 @@ fn time_part(design: Design, folder: RunFolder, names: [Text], run_size: Size) -
       at += 1
     }
 
-    timing.add(bench.measure(traces, at - first, run_size))
+    timing.add(bench.measure(traces, at - first, run.names.size))
   }
 
   timing
 }
 
 fn time_searches(rails: cli.File, folder: cli.File, left_out: [Text]) -> u8 {
-  design = inputs.read_design(rails.path(), rails.text(), left_out, complain)
-  run = inputs.open_run(folder.path())
-  names = inputs.list_captures(run, folder.text(), complain)
-
-  parts = names.chunks(names.size.ceil_div(cores.count())).list()
-  timing = cores.fold(
-    parts,
-    :in_order,
-    Timing(),
-    part => time_part(design, run, part, names.size),
-    Timing.add,
-  )
+  run = Run.open(rails, folder, left_out)
+  parts = run.names.chunks(run.names.size.ceil_div(cores.count())).list()
+  timing = cores.fold(parts, :in_order, Timing(), part => time_part(run, part), Timing.add)
   io.write_stdout(timing.text())
   0
 }
-
-fn complain(message: Str) { Log.line("railcheck: {system.unquoted_line(message)}") }
 
 fn main() -> u8 {
   claim not (cli.read<Command> returned :check(_, _, _)) or check called

@@ -1,6 +1,7 @@
 // These tests run the real main on a simulated machine.
 import file_details
 import sim
+import system
 import tasks
 import server/scenarios { CommandResult, main_host, run_command, start_command, write_file }
 

@@ -1,10 +1,12 @@
-// Words violations, worst figures and the summary of a run.
+// Words errors, violations, worst figures and the summary of a run.
 import system
 import ./design { Design, Rail }
 import ./figures { Figure, Record }
 import ./ramp
 import ./slope { Span }
 import ./violations { Violation }
+
+pub fn complain(message: Str) { Log.line("railcheck: {system.unquoted_line(message)}") }
 
 pub fn lines(design: Design, file_name: Str, found: [Violation]) -> Text {
   found.map(violation => line(design, file_name, violation)).join("")
