@@ -1,17 +1,11 @@
 // railcheck: checks captures of a board's supply rails against a rail specification.
 import cli
-import cores
 import io
-import ./bench { Timing, Trace }
-import ./design { Design, names_of }
-import ./figures { Figure, Reading, Record }
-import ./format
+import ./commands/check { check }
+import ./commands/time { time_searches }
+import ./commands/worst { worst }
 import ./inputs { Unreadable }
-import ./reader { Reader }
-import ./report { Tally, complain }
-import ./run { Run }
-import ./run_folder { RunFolder }
-import ./violations { Violation }
+import ./report { complain }
 
 // Checks recorded rail voltages for ramp slope, crossing order, delays and brownouts.
 type Command =
@@ -31,417 +25,6 @@ Command is cli.Cli
 Options is cli.Cli { without as "--without RAIL" }
 
 fn Options.left_out(self) -> List<Text> { @without.map(name => name.text()) }
-
-type Outcome = passed | failed(report: Text) | unreadable(message: Text)
-
-// Whether the reader reads the design's rails, and only leaves out rows in which they have settled.
-spec fn is_for(design: Design, reader: Reader) -> Bool {
-  reader.names == names_of(design) and reader.floors == design.rails.map(rail => rail.floor())
-}
-
-// Whether the file is undamaged, and these are the violations in all of its rows.
-spec fn are_violations_of(design: Design, file: [u8], found: [Violation]) -> Bool {
-  names = names_of(design)
-  shape = format.shape_of(format.header_of(file), names)
-  format.is_capture(file, names)
-    and violations.are_violations_in(design, format.rows_of(file), shape, found)
-}
-
-fn check_capture(design: Design, folder: RunFolder, name: Str, edit reader: Reader) -> Outcome {
-  proved require is_for(design, reader)
-  claim is_for(design, reader)
-  claim (result is :unreadable(_)) == (inputs.read_capture failed _)
-  claim before inputs.read_capture(from, _, _) { identical(from, folder) }
-
-  // For a file that stays as it is, the outcome is the one that its bytes call for.
-  claim never uses files except [files.read]
-  claim every file: List<u8> {
-    if inputs.holds(folder, name, file) {
-      match result {
-        :passed => are_violations_of(design, file, [])
-        :failed(text) => any report.lines(_, shown_as, found) returned lines {
-          text == lines
-            and shown_as == name
-            and found.size > 0
-            and are_violations_of(design, file, found)
-        }
-        :unreadable(_) =>
-          inputs.has_failed_to_read() or not format.is_capture(file, names_of(design))
-      }
-    }
-  }
-
-  // This is the verdict that `violations.fewer_rails_pass` is about.
-  claim every file: List<u8> {
-    if inputs.holds(folder, name, file) and not inputs.has_failed_to_read() {
-      (result is :passed) == violations.file_passes(design, file)
-    }
-  }
-
-  // A capture that may be cut short never passes.
-  claim every file: List<u8> {
-    if inputs.holds(folder, name, file) and not format.is_ended(file) { result is :unreadable(_) }
-  }
-
-  // Nor does one with a comma or a line ending inside a quoted cell, in any line or column.
-  claim every file: List<u8> {
-    if inputs.holds(folder, name, file)
-        and (format.has_open_quote(format.without_mark(format.header_of(file)))
-          or any row in format.rows_of(file) { format.has_open_quote(row) }) {
-      result is :unreadable(_)
-    }
-  }
-
-  claim if result is :passed {
-    inputs.read_capture(folder, name) returned _
-      and any violations.find returned found { found.is_empty() }
-  }
-
-  inputs.read_capture(folder, name, edit reader) catch e { return :unreadable(e.message) }
-  found = violations.find(design, reader.capture)
-  if found.is_empty() { return :passed }
-  :failed(report.lines(design, name, found))
-}
-
-spec fn has_all_passed() -> Bool {
-  every check_capture returned outcome { outcome is :passed }
-}
-
-fn check_batch(run: Run, names: [Text]) -> List<Outcome> {
-  claim check_capture.calls.size == names.size
-  claim every listed in names { check_capture(name: listed) called }
-  claim (result.count(outcome => outcome is :unreadable(_)) > 0) == (inputs.read_capture failed _)
-  claim has_all_passed()
-    == (result.count(outcome => outcome is :failed(_)) == 0
-      and result.count(outcome => outcome is :unreadable(_)) == 0)
-
-  var reader = Reader.new(run.design.rail_names(), run.design.rails.map(rail => rail.floor()))
-  names.map(name => check_capture(run.design, run.folder, name, edit reader))
-}
-
-fn print_outcomes(edit tally: Tally, take outcomes: List<Outcome>) {
-  claim if succeeds {
-    tally == Tally {
-      passed: old tally.passed + outcomes.count(outcome => outcome is :passed),
-      failed: old tally.failed + outcomes.count(outcome => outcome is :failed(_)),
-      unreadable: old tally.unreadable + outcomes.count(outcome => outcome is :unreadable(_)),
-    }
-  }
-
-  claim if succeeds {
-    io.printed()
-      == outcomes.flat_map(outcome => if outcome is :failed(lines) { lines.bytes } else { [] })
-  }
-
-  io.with_stdout(add => {
-    for outcome in outcomes {
-      match outcome {
-        :passed => tally.passed += 1
-        :failed(lines) => {
-          tally.failed += 1
-          add(lines)
-        }
-        :unreadable(message) => {
-          tally.unreadable += 1
-          complain(message)
-        }
-      }
-    }
-  })
-}
-
-fn check_run(run: Run) -> Tally {
-  claim if succeeds { check_capture.calls.size == run.names.size }
-  claim if succeeds {
-    every listed in run.names { check_capture(name: listed) called }
-  }
-
-  claim if succeeds { (result.unreadable > 0) == (inputs.read_capture failed _) }
-  claim if succeeds {
-    has_all_passed() == (result.failed == 0 and result.unreadable == 0)
-  }
-
-  parts = run.batches()
-
-  tally = cores.fold(parts, :in_order, Tally {}, batch => check_batch(run, batch), print_outcomes)
-
-  prove every batch in parts {
-    every listed in batch { check_capture(name: listed) called }
-  }
-
-  tally
-}
-
-fn check(rails: cli.File, folder: cli.File, left_out: [Text]) -> u8 {
-  // A run has captures, and each of them is checked once.
-  claim if succeeds {
-    any inputs.list_captures(_, _, _) returned names {
-      names.size > 0
-        and check_capture.calls.size == names.size
-        and every listed in names { check_capture(name: listed) called }
-    }
-  }
-
-  claim before check_capture(rules, from, _, _) {
-    inputs.list_captures(from) returned _
-      and (any inputs.read_design(_, _, asked, _) returned given {
-        asked == left_out and identical(given, rules)
-      })
-      and rules.has_none_of(left_out)
-  }
-
-  // It passes exactly when they all do, and one that can't be read outweighs any violation.
-  claim if succeeds { (result == 0) == has_all_passed() }
-  claim if succeeds { (result == 2) == (inputs.read_capture failed _) }
-
-  run = Run.open(rails, folder, left_out)
-  tally = check_run(run)
-  io.print_error(tally.summary())
-  tally.exit_code()
-}
-
-// What `worst` makes of a capture. It has a reading for each figure.
-type Measured =
-  | read(name: Text, has_passed: Bool, readings: List<Reading?>)
-  | unreadable(message: Text)
-
-// What it makes of a run, with a record for each figure.
-data Findings { tally: Tally, records: List<Record?> }
-
-// Whether the reader reads the design's rails, and leaves out no row.
-spec fn reads_all_of(design: Design, reader: Reader) -> Bool {
-  reader.names == names_of(design) and reader.floors is none
-}
-
-// Whether the file is undamaged, and these are the verdict and the worst readings in all of its
-// rows.
-spec fn are_figures_of(
-  design: Design,
-  listed: [Figure],
-  file: [u8],
-  has_passed: Bool,
-  readings: [Reading?],
-) -> Bool {
-  names = names_of(design)
-  (rows, shape) = (format.rows_of(file), format.shape_of(format.header_of(file), names))
-  format.is_capture(file, names)
-    and has_passed == violations.passes(design, format.times_in(rows), format.rails_in(rows, shape))
-    and figures.are_worst_in(design, rows, shape, listed, readings)
-}
-
-spec fn Measured.has_failed(self) -> Bool { self is :read(_, has_passed, _) and not has_passed }
-
-// Whether it's the capture that the record names, and has that reading of the figure at `f`.
-spec fn Measured.has_record(self, f: Int, record: Record) -> Bool {
-  self is :read(name, _, readings)
-    and name == record.capture_name
-    and 0 <= f < readings.size
-    and readings[f] == record.reading
-}
-
-// Whether it has a reading of the figure at `f` that's worse than the record, or where there's
-// none.
-spec fn Measured.breaks_record(self, f: Int, figure: Figure, record: Record?) -> Bool {
-  self is :read(_, _, readings)
-    and 0 <= f < readings.size
-    and readings[f] is some(reading)
-    and if record is some(kept) {
-      figures.is_worse(figure.kind, reading, kept.reading)
-    } else {
-      true
-    }
-}
-
-// Whether each record is from a capture that has been measured, and none of those has a worse
-// value.
-spec fn are_worst_measured(listed: [Figure], records: [Record?]) -> Bool {
-  records.size == listed.size and every f, figure in listed {
-    (if records[f] is some(record) {
-      any measure_capture returned measured { measured.has_record(f, record) }
-    } else {
-      true
-    })
-      and every measure_capture returned measured {
-        not measured.breaks_record(f, figure, records[f])
-      }
-  }
-}
-
-spec fn has_any_failed() -> Bool {
-  any measure_capture returned measured { measured.has_failed() }
-}
-
-fn measure_capture(
-  design: Design,
-  listed: [Figure],
-  folder: RunFolder,
-  name: Str,
-  edit reader: Reader,
-) -> Measured {
-  proved require reads_all_of(design, reader) and figures.are_for(design, listed)
-  claim reads_all_of(design, reader)
-  claim (result is :unreadable(_)) == (inputs.read_capture failed _)
-  claim before inputs.read_capture(from, _, _) { identical(from, folder) }
-
-  // For a file that stays as it is, the result is the one that its bytes call for.
-  claim never uses files except [files.read]
-  claim every file: List<u8> {
-    if inputs.holds(folder, name, file) {
-      match result {
-        :read(shown_as, has_passed, readings) =>
-          shown_as == name and are_figures_of(design, listed, file, has_passed, readings)
-        :unreadable(_) =>
-          inputs.has_failed_to_read() or not format.is_capture(file, names_of(design))
-      }
-    }
-  }
-
-  inputs.read_capture(folder, name, edit reader) catch e { return :unreadable(e.message) }
-  has_passed = violations.find(design, reader.capture).is_empty()
-  :read(name, has_passed, figures.measure(design, listed, reader.capture))
-}
-
-fn measure_batch(run: Run, listed: [Figure], names: [Text]) -> List<Measured> {
-  proved require figures.are_for(run.design, listed)
-  claim every name in names { measure_capture(name: name) called }
-  claim every measure_capture returned measured { result.has(measured) }
-  claim every item in result {
-    any measure_capture returned measured { measured == item }
-  }
-
-  claim (any measured in result { measured is :unreadable(_) }) == (inputs.read_capture failed _)
-
-  // With no floors, it keeps the settled rows.
-  var reader = Reader.new(run.design.rail_names())
-  names.map(name => measure_capture(run.design, listed, run.folder, name, edit reader))
-}
-
-// Whether `after` has the records that `before` and the batch call for.
-spec fn takes_in(listed: [Figure], before: [Record?], batch: [Measured], after: [Record?]) -> Bool {
-  before.size == listed.size and after.size == listed.size and every f, figure in listed {
-    (after[f] == before[f]
-        or (after[f] is some(record)
-          and (any measured in batch { measured.has_record(f, record) })
-          and if before[f] is some(kept) {
-            figures.is_worse(figure.kind, record.reading, kept.reading)
-          } else {
-            true
-          }))
-      and every measured in batch { not measured.breaks_record(f, figure, after[f]) }
-  }
-}
-
-fn Findings.add(edit self, listed: [Figure], batch: [Measured]) {
-  require @records.size == listed.size
-  claim takes_in(listed, old @records, batch, @records)
-  claim (@tally.failed > 0)
-    == (old @tally.failed > 0 or any measured in batch { measured.has_failed() })
-  claim (@tally.unreadable > 0)
-    == (old @tally.unreadable > 0 or any measured in batch { measured is :unreadable(_) })
-
-  for measured in batch {
-    match measured {
-      :read(name, has_passed, readings) => {
-        if has_passed { @tally.passed += 1 } else { @tally.failed += 1 }
-        figures.keep_worst(edit @records, listed, name, readings)
-      }
-      :unreadable(message) => {
-        @tally.unreadable += 1
-        complain(message)
-      }
-    }
-  }
-}
-
-fn measure_run(run: Run, listed: [Figure]) -> Findings {
-  proved require figures.are_for(run.design, listed)
-  claim every name in run.names { measure_capture(name: name) called }
-  claim are_worst_measured(listed, result.records)
-  claim (result.tally.failed > 0) == has_any_failed()
-  claim (result.tally.unreadable > 0) == (inputs.read_capture failed _)
-
-  // The batches are added in order, so that of equal values, the first capture's is kept.
-  parts = run.batches()
-  findings = cores.fold(
-    parts,
-    :in_order,
-    Findings { tally: Tally {}, records: List.filled(listed.size, none) },
-    batch => measure_batch(run, listed, batch),
-    (edit so_far, take batch) => so_far.add(listed, batch),
-  )
-
-  prove every batch in parts {
-    every name in batch { measure_capture(name: name) called }
-  }
-
-  findings
-}
-
-fn worst(rails: cli.File, folder: cli.File, left_out: [Text]) -> u8 {
-  // What's shown is the worst of all of the run's captures.
-  claim before report.worst_lines(_, shown, records) {
-    are_worst_measured(shown, records)
-      and figures.list returned shown
-      and (any inputs.list_captures(_, _, _) returned names {
-        every name in names { measure_capture(name: name) called }
-      })
-  }
-
-  claim before report.worst_lines(rules, _, _) { rules.has_none_of(left_out) }
-  claim figures.list.calls.size <= 1
-  claim before measure_capture(rules, wanted, from, _, _) {
-    inputs.list_captures(from) returned _
-      and figures.list returned wanted
-      and (any inputs.read_design(_, _, asked, _) returned given {
-        asked == left_out and identical(given, rules)
-      })
-      and rules.has_none_of(left_out)
-  }
-
-  // It has the exit code that `check` has.
-  claim if succeeds {
-    result == if inputs.read_capture failed _ { 2 } else if has_any_failed() { 1 } else { 0 }
-  }
-
-  run = Run.open(rails, folder, left_out)
-  listed = figures.list(run.design)
-  findings = measure_run(run, listed)
-  io.with_stdout(add => add(report.worst_lines(run.design, listed, findings.records)))
-  io.print_error(findings.tally.summary())
-  findings.tally.exit_code()
-}
-
-// Times one core's part of a run.
-fn time_part(run: Run, names: [Text]) -> Timing {
-  var reader = Reader.new(run.design.rail_names()), timing = Timing()
-  var at = 0
-  while at < names.size {
-    var traces = List<Trace>(), samples = 0
-    first = at
-    while at < names.size and samples < bench.samples_per_batch {
-      inputs.read_capture(run.folder, names[at], edit reader)
-      for r, rail in run.design.rails {
-        trace = Trace(reader.capture.rails[r], rail.threshold)
-        samples += trace.sample_count()
-        traces.push(trace)
-      }
-
-      at += 1
-    }
-
-    timing.add(bench.measure(traces, at - first, run.names.size))
-  }
-
-  timing
-}
-
-fn time_searches(rails: cli.File, folder: cli.File, left_out: [Text]) -> u8 {
-  run = Run.open(rails, folder, left_out)
-  parts = run.names.chunks(run.names.size.ceil_div(cores.count())).list()
-  timing = cores.fold(parts, :in_order, Timing(), part => time_part(run, part), Timing.add)
-  io.write_stdout(timing.text())
-  0
-}
 
 fn main() -> u8 {
   claim not (cli.read<Command> returned :check(_, _, _)) or check called
