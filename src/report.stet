@@ -1,4 +1,4 @@
-// Words errors, violations, worst figures and the summary of a run.
+// Words errors, violations and worst figures.
 import system
 import ./design { Design, Rail }
 import ./figures { Figure, Record }
@@ -92,17 +92,4 @@ table words_for(kind: figures.Kind) -> (Str, Str, Str) {
   :highest           => ("highest", "mV", "max")
   :shortest_delay(_) => ("shortest delay", "us", "min")
   :longest_delay(_)  => ("longest delay", "us", "max")
-}
-
-// How many of a run's captures ended in each way.
-pub data Tally { passed: Size = 0, failed: Size = 0, unreadable: Size = 0 }
-
-pub fn Tally.summary(self) -> Text {
-  total = (@passed + @failed + @unreadable).with_noun("capture", "captures")
-  checked = "{@passed.with_commas()} passed, {@failed.with_commas()} failed"
-  "{total}: {checked}, {@unreadable.with_commas()} unreadable"
-}
-
-pub fn Tally.exit_code(self) -> u8 {
-  if @unreadable > 0 { 2 } else if @failed > 0 { 1 } else { 0 }
 }

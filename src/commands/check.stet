@@ -5,13 +5,12 @@ import io
 import ../design { Design, names_of }
 import ../format
 import ../inputs
+import ../outcome { Outcome, Tally }
 import ../reader { Reader }
-import ../report { Tally, complain }
+import ../report
 import ../run { Run }
 import ../run_folder { RunFolder }
 import ../violations { Violation }
-
-type Outcome = passed | failed(report: Text) | unreadable(message: Text)
 
 // Whether the reader reads the design's rails, and only leaves out rows in which they have settled.
 spec fn is_for(design: Design, reader: Reader) -> Bool {
@@ -26,7 +25,13 @@ spec fn are_violations_of(design: Design, file: [u8], found: [Violation]) -> Boo
     and violations.are_violations_in(design, format.rows_of(file), shape, found)
 }
 
-fn check_capture(design: Design, folder: RunFolder, name: Str, edit reader: Reader) -> Outcome {
+// A capture that's read comes with its lines of the report.
+fn check_capture(
+  design: Design,
+  folder: RunFolder,
+  name: Str,
+  edit reader: Reader,
+) -> Outcome<Text> {
   proved require is_for(design, reader)
   claim is_for(design, reader)
   claim (result is :unreadable(_)) == (inputs.read_capture failed _)
@@ -37,11 +42,10 @@ fn check_capture(design: Design, folder: RunFolder, name: Str, edit reader: Read
   claim every file: List<u8> {
     if inputs.holds(folder, name, file) {
       match result {
-        :passed => are_violations_of(design, file, [])
-        :failed(text) => any report.lines(_, shown_as, found) returned lines {
+        :read(has_passed, text) => any report.lines(_, shown_as, found) returned lines {
           text == lines
             and shown_as == name
-            and found.size > 0
+            and has_passed == found.is_empty()
             and are_violations_of(design, file, found)
         }
         :unreadable(_) =>
@@ -53,7 +57,7 @@ fn check_capture(design: Design, folder: RunFolder, name: Str, edit reader: Read
   // This is the verdict that `violations.fewer_rails_pass` is about.
   claim every file: List<u8> {
     if inputs.holds(folder, name, file) and not inputs.has_failed_to_read() {
-      (result is :passed) == violations.file_passes(design, file)
+      result.has_passed() == violations.file_passes(design, file)
     }
   }
 
@@ -71,60 +75,50 @@ fn check_capture(design: Design, folder: RunFolder, name: Str, edit reader: Read
     }
   }
 
-  claim if result is :passed {
+  claim if result.has_passed() {
     inputs.read_capture(folder, name) returned _
       and any violations.find returned found { found.is_empty() }
   }
 
   inputs.read_capture(folder, name, edit reader) catch e { return :unreadable(e.message) }
   found = violations.find(design, reader.capture)
-  if found.is_empty() { return :passed }
-  :failed(report.lines(design, name, found))
+  :read(found.is_empty(), report.lines(design, name, found))
 }
 
 spec fn has_all_passed() -> Bool {
-  every check_capture returned outcome { outcome is :passed }
+  every check_capture returned outcome { outcome.has_passed() }
 }
 
-fn check_batch(run: Run, names: [Text]) -> List<Outcome> {
+fn check_batch(run: Run, names: [Text]) -> List<Outcome<Text>> {
   claim check_capture.calls.size == names.size
-  claim every listed in names { check_capture(name: listed) called }
+  claim every name in names { check_capture(name: name) called }
   claim (result.count(outcome => outcome is :unreadable(_)) > 0) == (inputs.read_capture failed _)
   claim has_all_passed()
-    == (result.count(outcome => outcome is :failed(_)) == 0
+    == (result.count(outcome => outcome.has_failed()) == 0
       and result.count(outcome => outcome is :unreadable(_)) == 0)
 
   var reader = Reader.new(run.design.rail_names(), run.design.rails.map(rail => rail.floor()))
   names.map(name => check_capture(run.design, run.folder, name, edit reader))
 }
 
-fn print_outcomes(edit tally: Tally, take outcomes: List<Outcome>) {
+fn print_outcomes(edit tally: Tally, take outcomes: List<Outcome<Text>>) {
   claim if succeeds {
     tally == Tally {
-      passed: old tally.passed + outcomes.count(outcome => outcome is :passed),
-      failed: old tally.failed + outcomes.count(outcome => outcome is :failed(_)),
+      passed: old tally.passed + outcomes.count(outcome => outcome.has_passed()),
+      failed: old tally.failed + outcomes.count(outcome => outcome.has_failed()),
       unreadable: old tally.unreadable + outcomes.count(outcome => outcome is :unreadable(_)),
     }
   }
 
   claim if succeeds {
     io.printed()
-      == outcomes.flat_map(outcome => if outcome is :failed(lines) { lines.bytes } else { [] })
+      == outcomes.flat_map(outcome => if outcome is :read(false, lines) { lines.bytes } else { [] })
   }
 
   io.with_stdout(add => {
     for outcome in outcomes {
-      match outcome {
-        :passed => tally.passed += 1
-        :failed(lines) => {
-          tally.failed += 1
-          add(lines)
-        }
-        :unreadable(message) => {
-          tally.unreadable += 1
-          complain(message)
-        }
-      }
+      tally.add(outcome)
+      if outcome is :read(false, lines) { add(lines) }
     }
   })
 }
@@ -132,7 +126,7 @@ fn print_outcomes(edit tally: Tally, take outcomes: List<Outcome>) {
 fn check_run(run: Run) -> Tally {
   claim if succeeds { check_capture.calls.size == run.names.size }
   claim if succeeds {
-    every listed in run.names { check_capture(name: listed) called }
+    every name in run.names { check_capture(name: name) called }
   }
 
   claim if succeeds { (result.unreadable > 0) == (inputs.read_capture failed _) }
@@ -145,7 +139,7 @@ fn check_run(run: Run) -> Tally {
   tally = cores.fold(parts, :in_order, Tally {}, batch => check_batch(run, batch), print_outcomes)
 
   prove every batch in parts {
-    every listed in batch { check_capture(name: listed) called }
+    every name in batch { check_capture(name: name) called }
   }
 
   tally
@@ -157,7 +151,7 @@ pub fn check(rails: cli.File, folder: cli.File, left_out: [Text]) -> u8 {
     any inputs.list_captures(_, _, _) returned names {
       names.size > 0
         and check_capture.calls.size == names.size
-        and every listed in names { check_capture(name: listed) called }
+        and every name in names { check_capture(name: name) called }
     }
   }
 

@@ -6,18 +6,17 @@ import ../design { Design, names_of }
 import ../figures { Figure, Reading, Record }
 import ../format
 import ../inputs
+import ../outcome { Outcome, Tally }
 import ../reader { Reader }
-import ../report { Tally, complain }
+import ../report
 import ../run { Run }
 import ../run_folder { RunFolder }
 import ../violations
 
-// What `worst` makes of a capture. It has a reading for each figure.
-type Measured =
-  | read(name: Text, has_passed: Bool, readings: List<Reading?>)
-  | unreadable(message: Text)
+// A capture's name, and its reading of each figure.
+data Measured { capture_name: Text, readings: List<Reading?> }
 
-// What it makes of a run, with a record for each figure.
+// What `worst` makes of a run, with a record for each figure.
 data Findings { tally: Tally, records: List<Record?> }
 
 // Whether the reader reads the design's rails, and leaves out no row.
@@ -41,20 +40,18 @@ spec fn are_figures_of(
     and figures.are_worst_in(design, rows, shape, listed, readings)
 }
 
-spec fn Measured.has_failed(self) -> Bool { self is :read(_, has_passed, _) and not has_passed }
-
 // Whether it's the capture that the record names, and has that reading of the figure at `f`.
-spec fn Measured.has_record(self, f: Int, record: Record) -> Bool {
-  self is :read(name, _, readings)
-    and name == record.capture_name
+spec fn has_record(outcome: Outcome<Measured>, f: Int, record: Record) -> Bool {
+  outcome is :read(_, Measured { capture_name, readings })
+    and capture_name == record.capture_name
     and 0 <= f < readings.size
     and readings[f] == record.reading
 }
 
 // Whether it has a reading of the figure at `f` that's worse than the record, or where there's
 // none.
-spec fn Measured.breaks_record(self, f: Int, figure: Figure, record: Record?) -> Bool {
-  self is :read(_, _, readings)
+spec fn breaks_record(outcome: Outcome<Measured>, f: Int, figure: Figure, record: Record?) -> Bool {
+  outcome is :read(_, Measured { readings, .. })
     and 0 <= f < readings.size
     and readings[f] is some(reading)
     and if record is some(kept) {
@@ -69,18 +66,18 @@ spec fn Measured.breaks_record(self, f: Int, figure: Figure, record: Record?) ->
 spec fn are_worst_measured(listed: [Figure], records: [Record?]) -> Bool {
   records.size == listed.size and every f, figure in listed {
     (if records[f] is some(record) {
-      any measure_capture returned measured { measured.has_record(f, record) }
+      any measure_capture returned outcome { has_record(outcome, f, record) }
     } else {
       true
     })
-      and every measure_capture returned measured {
-        not measured.breaks_record(f, figure, records[f])
+      and every measure_capture returned outcome {
+        not breaks_record(outcome, f, figure, records[f])
       }
   }
 }
 
 spec fn has_any_failed() -> Bool {
-  any measure_capture returned measured { measured.has_failed() }
+  any measure_capture returned outcome { outcome.has_failed() }
 }
 
 fn measure_capture(
@@ -89,7 +86,7 @@ fn measure_capture(
   folder: RunFolder,
   name: Str,
   edit reader: Reader,
-) -> Measured {
+) -> Outcome<Measured> {
   proved require reads_all_of(design, reader) and figures.are_for(design, listed)
   claim reads_all_of(design, reader)
   claim (result is :unreadable(_)) == (inputs.read_capture failed _)
@@ -100,8 +97,8 @@ fn measure_capture(
   claim every file: List<u8> {
     if inputs.holds(folder, name, file) {
       match result {
-        :read(shown_as, has_passed, readings) =>
-          shown_as == name and are_figures_of(design, listed, file, has_passed, readings)
+        :read(has_passed, Measured { capture_name, readings }) =>
+          capture_name == name and are_figures_of(design, listed, file, has_passed, readings)
         :unreadable(_) =>
           inputs.has_failed_to_read() or not format.is_capture(file, names_of(design))
       }
@@ -110,18 +107,19 @@ fn measure_capture(
 
   inputs.read_capture(folder, name, edit reader) catch e { return :unreadable(e.message) }
   has_passed = violations.find(design, reader.capture).is_empty()
-  :read(name, has_passed, figures.measure(design, listed, reader.capture))
+  readings = figures.measure(design, listed, reader.capture)
+  :read(has_passed, Measured { capture_name: name, readings })
 }
 
-fn measure_batch(run: Run, listed: [Figure], names: [Text]) -> List<Measured> {
+fn measure_batch(run: Run, listed: [Figure], names: [Text]) -> List<Outcome<Measured>> {
   proved require figures.are_for(run.design, listed)
   claim every name in names { measure_capture(name: name) called }
-  claim every measure_capture returned measured { result.has(measured) }
+  claim every measure_capture returned outcome { result.has(outcome) }
   claim every item in result {
-    any measure_capture returned measured { measured == item }
+    any measure_capture returned outcome { outcome == item }
   }
 
-  claim (any measured in result { measured is :unreadable(_) }) == (inputs.read_capture failed _)
+  claim (any outcome in result { outcome is :unreadable(_) }) == (inputs.read_capture failed _)
 
   // With no floors, it keeps the settled rows.
   var reader = Reader.new(run.design.rail_names())
@@ -129,38 +127,37 @@ fn measure_batch(run: Run, listed: [Figure], names: [Text]) -> List<Measured> {
 }
 
 // Whether `after` has the records that `before` and the batch call for.
-spec fn takes_in(listed: [Figure], before: [Record?], batch: [Measured], after: [Record?]) -> Bool {
+spec fn takes_in(
+  listed: [Figure],
+  before: [Record?],
+  batch: [Outcome<Measured>],
+  after: [Record?],
+) -> Bool {
   before.size == listed.size and after.size == listed.size and every f, figure in listed {
     (after[f] == before[f]
         or (after[f] is some(record)
-          and (any measured in batch { measured.has_record(f, record) })
+          and (any outcome in batch { has_record(outcome, f, record) })
           and if before[f] is some(kept) {
             figures.is_worse(figure.kind, record.reading, kept.reading)
           } else {
             true
           }))
-      and every measured in batch { not measured.breaks_record(f, figure, after[f]) }
+      and every outcome in batch { not breaks_record(outcome, f, figure, after[f]) }
   }
 }
 
-fn Findings.add(edit self, listed: [Figure], batch: [Measured]) {
+fn Findings.add(edit self, listed: [Figure], batch: [Outcome<Measured>]) {
   require @records.size == listed.size
   claim takes_in(listed, old @records, batch, @records)
   claim (@tally.failed > 0)
-    == (old @tally.failed > 0 or any measured in batch { measured.has_failed() })
+    == (old @tally.failed > 0 or any outcome in batch { outcome.has_failed() })
   claim (@tally.unreadable > 0)
-    == (old @tally.unreadable > 0 or any measured in batch { measured is :unreadable(_) })
+    == (old @tally.unreadable > 0 or any outcome in batch { outcome is :unreadable(_) })
 
-  for measured in batch {
-    match measured {
-      :read(name, has_passed, readings) => {
-        if has_passed { @tally.passed += 1 } else { @tally.failed += 1 }
-        figures.keep_worst(edit @records, listed, name, readings)
-      }
-      :unreadable(message) => {
-        @tally.unreadable += 1
-        complain(message)
-      }
+  for outcome in batch {
+    @tally.add(outcome)
+    if outcome is :read(_, measured) {
+      figures.keep_worst(edit @records, listed, measured.capture_name, measured.readings)
     }
   }
 }
