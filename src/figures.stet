@@ -437,47 +437,3 @@ fn highest(times: [Microseconds], samples: [Millivolts]) -> Reading? {
   peak = try samples.find_max_by(sample => sample)
   Reading { value: samples[peak], time: times[peak] }
 }
-
-// A figure's worst reading in a run so far, and the name of the capture that has it.
-pub data Record { capture_name: Text, reading: Reading }
-
-// Takes the readings of a run's next capture. A record only gives way to a worse value.
-pub fn keep_worst(
-  edit records: [Record?],
-  figures: [Figure],
-  capture_name: Str,
-  readings: [Reading?],
-) {
-  require records.size == figures.size, readings.size == figures.size
-  claim every f, figure in figures {
-    if readings[f] is some(reading)
-        and (if (old records)[f] is some(kept) {
-          is_worse(figure.kind, reading, kept.reading)
-        } else {
-          true
-        }) {
-      records[f] is some(record)
-        and record.capture_name == capture_name
-        and record.reading == reading
-    } else {
-      records[f] == (old records)[f]
-    }
-  }
-
-  for f, figure in figures {
-    reading = readings[f] else continue
-    if records[f] is some(kept) and not figure.kind.beats(reading.value, kept.reading.value) {
-      continue
-    }
-
-    records[f] = Record { capture_name, reading }
-  }
-}
-
-fn Kind.beats(self, value: i128, other: i128) -> Bool {
-  match self {
-    :slowest_ramp | :lowest_dip | :shortest_delay(_) => value < other
-    :steepest_ramp | :steepest_step | :deepest_fall | :longest_sag | :highest | :longest_delay(_) =>
-      value > other
-  }
-}

@@ -1,8 +1,9 @@
 // Words errors, violations and worst figures.
 import system
 import ./design { Design, Rail }
-import ./figures { Figure, Record }
+import ./figures { Figure }
 import ./ramp
+import ./records { Record }
 import ./slope { Span }
 import ./violations { Violation }
 
@@ -64,8 +65,8 @@ fn describe_span(span: Span) -> Text {
 }
 
 // Returns a line for each figure, given its record in the run.
-pub fn worst_lines(design: Design, listed: [Figure], records: [Record?]) -> Text {
-  List.filled_by(listed.size, f => worst_line(design, listed[f], records[f])).join("")
+pub fn worst_lines(design: Design, figure_list: [Figure], records: [Record?]) -> Text {
+  List.filled_by(figure_list.size, f => worst_line(design, figure_list[f], records[f])).join("")
 }
 
 fn worst_line(design: Design, figure: Figure, record: Record?) -> Text {

@@ -1,6 +1,7 @@
 // A slow, plain model of the whole report, written from README.md and NOTES.md. It calls none of
 // the program's code, and is compared with it from the input's text to the printed lines.
 import ./capture
+import ./records { Measured, keep_worst }
 
 // Small ranges make ties, turns and values at a limit common.
 type Level = Int where -1 <= it <= 6
@@ -364,8 +365,8 @@ test "the worst figures match the model" (
 ) {
   board =
     design.parse(for_a.written("A") + for_b.written("B") + "order A B\n" + b_to_a.written("B A"))
-  listed = figures.list(board)
-  var records: List<Record?> = List.filled(listed.size, none)
+  figure_list = figures.list(board)
+  var records: List<Record?> = List.filled(figure_list.size, none)
   var of_a = List<Trace>()
   var of_b = List<Trace>()
   for n, rows in [first, second, third] {
@@ -375,8 +376,8 @@ test "the worst figures match the model" (
 
     text = "time_us,B,A\n"
       + List.filled_by(rows.size, i => "{times[i]},{rows[i].b},{rows[i].a}\n").join("")
-    readings = figures.measure(board, listed, capture.parse(text, ["A", "B"]))
-    figures.keep_worst(edit records, listed, "f{n}", readings)
+    readings = figures.measure(board, figure_list, capture.parse(text, ["A", "B"]))
+    keep_worst(edit records, figure_list, Measured { capture_name: "f{n}", readings })
   }
 
   var expected = rail_figures("A", of_a, for_a) + rail_figures("B", of_b, for_b)
@@ -386,5 +387,5 @@ test "the worst figures match the model" (
   }
 
   expected += delay_figures("A to B", of_a, for_a, of_b, for_b, unlimited)
-  expect worst_lines(board, listed, records) == expected
+  expect worst_lines(board, figure_list, records) == expected
 }

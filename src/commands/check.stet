@@ -5,11 +5,12 @@ import io
 import ../design { Design, names_of }
 import ../format
 import ../inputs
-import ../outcome { Outcome, Tally }
+import ../outcome { Outcome }
 import ../reader { Reader }
 import ../report
 import ../run { Run }
 import ../run_folder { RunFolder }
+import ../tally { Tally }
 import ../violations { Violation }
 
 // Whether the reader reads the design's rails, and only leaves out rows in which they have settled.

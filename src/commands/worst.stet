@@ -3,18 +3,17 @@ import cli
 import cores
 import io
 import ../design { Design, names_of }
-import ../figures { Figure, Reading, Record }
+import ../figures { Figure, Reading }
 import ../format
 import ../inputs
-import ../outcome { Outcome, Tally }
+import ../outcome { Outcome }
 import ../reader { Reader }
+import ../records { Measured, Record, breaks_record, has_record, keep_worst, takes_in }
 import ../report
 import ../run { Run }
 import ../run_folder { RunFolder }
+import ../tally { Tally }
 import ../violations
-
-// A capture's name, and its reading of each figure.
-data Measured { capture_name: Text, readings: List<Reading?> }
 
 // What `worst` makes of a run, with a record for each figure.
 data Findings { tally: Tally, records: List<Record?> }
@@ -28,7 +27,7 @@ spec fn reads_all_of(design: Design, reader: Reader) -> Bool {
 // rows.
 spec fn are_figures_of(
   design: Design,
-  listed: [Figure],
+  figure_list: [Figure],
   file: [u8],
   has_passed: Bool,
   readings: [Reading?],
@@ -37,34 +36,13 @@ spec fn are_figures_of(
   (rows, shape) = (format.rows_of(file), format.shape_of(format.header_of(file), names))
   format.is_capture(file, names)
     and has_passed == violations.passes(design, format.times_in(rows), format.rails_in(rows, shape))
-    and figures.are_worst_in(design, rows, shape, listed, readings)
-}
-
-// Whether it's the capture that the record names, and has that reading of the figure at `f`.
-spec fn has_record(outcome: Outcome<Measured>, f: Int, record: Record) -> Bool {
-  outcome is :read(_, Measured { capture_name, readings })
-    and capture_name == record.capture_name
-    and 0 <= f < readings.size
-    and readings[f] == record.reading
-}
-
-// Whether it has a reading of the figure at `f` that's worse than the record, or where there's
-// none.
-spec fn breaks_record(outcome: Outcome<Measured>, f: Int, figure: Figure, record: Record?) -> Bool {
-  outcome is :read(_, Measured { readings, .. })
-    and 0 <= f < readings.size
-    and readings[f] is some(reading)
-    and if record is some(kept) {
-      figures.is_worse(figure.kind, reading, kept.reading)
-    } else {
-      true
-    }
+    and figures.are_worst_in(design, rows, shape, figure_list, readings)
 }
 
 // Whether each record is from a capture that has been measured, and none of those has a worse
 // value.
-spec fn are_worst_measured(listed: [Figure], records: [Record?]) -> Bool {
-  records.size == listed.size and every f, figure in listed {
+spec fn are_worst_measured(figure_list: [Figure], records: [Record?]) -> Bool {
+  records.size == figure_list.size and every f, figure in figure_list {
     (if records[f] is some(record) {
       any measure_capture returned outcome { has_record(outcome, f, record) }
     } else {
@@ -82,12 +60,12 @@ spec fn has_any_failed() -> Bool {
 
 fn measure_capture(
   design: Design,
-  listed: [Figure],
+  figure_list: [Figure],
   folder: RunFolder,
   name: Str,
   edit reader: Reader,
 ) -> Outcome<Measured> {
-  proved require reads_all_of(design, reader) and figures.are_for(design, listed)
+  proved require reads_all_of(design, reader) and figures.are_for(design, figure_list)
   claim reads_all_of(design, reader)
   claim (result is :unreadable(_)) == (inputs.read_capture failed _)
   claim before inputs.read_capture(from, _, _) { identical(from, folder) }
@@ -98,7 +76,7 @@ fn measure_capture(
     if inputs.holds(folder, name, file) {
       match result {
         :read(has_passed, Measured { capture_name, readings }) =>
-          capture_name == name and are_figures_of(design, listed, file, has_passed, readings)
+          capture_name == name and are_figures_of(design, figure_list, file, has_passed, readings)
         :unreadable(_) =>
           inputs.has_failed_to_read() or not format.is_capture(file, names_of(design))
       }
@@ -107,12 +85,12 @@ fn measure_capture(
 
   inputs.read_capture(folder, name, edit reader) catch e { return :unreadable(e.message) }
   has_passed = violations.find(design, reader.capture).is_empty()
-  readings = figures.measure(design, listed, reader.capture)
+  readings = figures.measure(design, figure_list, reader.capture)
   :read(has_passed, Measured { capture_name: name, readings })
 }
 
-fn measure_batch(run: Run, listed: [Figure], names: [Text]) -> List<Outcome<Measured>> {
-  proved require figures.are_for(run.design, listed)
+fn measure_batch(run: Run, figure_list: [Figure], names: [Text]) -> List<Outcome<Measured>> {
+  proved require figures.are_for(run.design, figure_list)
   claim every name in names { measure_capture(name: name) called }
   claim every measure_capture returned outcome { result.has(outcome) }
   claim every item in result {
@@ -123,32 +101,12 @@ fn measure_batch(run: Run, listed: [Figure], names: [Text]) -> List<Outcome<Meas
 
   // With no floors, it keeps the settled rows.
   var reader = Reader.new(run.design.rail_names())
-  names.map(name => measure_capture(run.design, listed, run.folder, name, edit reader))
+  names.map(name => measure_capture(run.design, figure_list, run.folder, name, edit reader))
 }
 
-// Whether `after` has the records that `before` and the batch call for.
-spec fn takes_in(
-  listed: [Figure],
-  before: [Record?],
-  batch: [Outcome<Measured>],
-  after: [Record?],
-) -> Bool {
-  before.size == listed.size and after.size == listed.size and every f, figure in listed {
-    (after[f] == before[f]
-        or (after[f] is some(record)
-          and (any outcome in batch { has_record(outcome, f, record) })
-          and if before[f] is some(kept) {
-            figures.is_worse(figure.kind, record.reading, kept.reading)
-          } else {
-            true
-          }))
-      and every outcome in batch { not breaks_record(outcome, f, figure, after[f]) }
-  }
-}
-
-fn Findings.add(edit self, listed: [Figure], batch: [Outcome<Measured>]) {
-  require @records.size == listed.size
-  claim takes_in(listed, old @records, batch, @records)
+fn Findings.add(edit self, figure_list: [Figure], batch: [Outcome<Measured>]) {
+  require @records.size == figure_list.size
+  claim takes_in(figure_list, old @records, batch, @records)
   claim (@tally.failed > 0)
     == (old @tally.failed > 0 or any outcome in batch { outcome.has_failed() })
   claim (@tally.unreadable > 0)
@@ -156,16 +114,14 @@ fn Findings.add(edit self, listed: [Figure], batch: [Outcome<Measured>]) {
 
   for outcome in batch {
     @tally.add(outcome)
-    if outcome is :read(_, measured) {
-      figures.keep_worst(edit @records, listed, measured.capture_name, measured.readings)
-    }
+    if outcome is :read(_, measured) { keep_worst(edit @records, figure_list, measured) }
   }
 }
 
-fn measure_run(run: Run, listed: [Figure]) -> Findings {
-  proved require figures.are_for(run.design, listed)
+fn measure_run(run: Run, figure_list: [Figure]) -> Findings {
+  proved require figures.are_for(run.design, figure_list)
   claim every name in run.names { measure_capture(name: name) called }
-  claim are_worst_measured(listed, result.records)
+  claim are_worst_measured(figure_list, result.records)
   claim (result.tally.failed > 0) == has_any_failed()
   claim (result.tally.unreadable > 0) == (inputs.read_capture failed _)
 
@@ -174,9 +130,9 @@ fn measure_run(run: Run, listed: [Figure]) -> Findings {
   findings = cores.fold(
     parts,
     :in_order,
-    Findings { tally: Tally {}, records: List.filled(listed.size, none) },
-    batch => measure_batch(run, listed, batch),
-    (edit so_far, take batch) => so_far.add(listed, batch),
+    Findings { tally: Tally {}, records: List.filled(figure_list.size, none) },
+    batch => measure_batch(run, figure_list, batch),
+    (edit so_far, take batch) => so_far.add(figure_list, batch),
   )
 
   prove every batch in parts {
@@ -213,9 +169,9 @@ pub fn worst(rails: cli.File, folder: cli.File, left_out: [Text]) -> u8 {
   }
 
   run = Run.open(rails, folder, left_out)
-  listed = figures.list(run.design)
-  findings = measure_run(run, listed)
-  io.with_stdout(add => add(report.worst_lines(run.design, listed, findings.records)))
+  figure_list = figures.list(run.design)
+  findings = measure_run(run, figure_list)
+  io.with_stdout(add => add(report.worst_lines(run.design, figure_list, findings.records)))
   io.print_error(findings.tally.summary())
   findings.tally.exit_code()
 }
