@@ -5,32 +5,85 @@ import system
 import tasks
 import server/scenarios { CommandResult, main_host, run_command, start_command, write_file }
 
-const board = """
-  rail CORE
-    ramp_from 100 mV
-    threshold 900 mV
-    min_slope 200 mV/ms
-    max_slope 4000 mV/ms
-    max_step_slope 7000 mV/ms
-    brownout_level 800 mV
-    brownout_duration 50 us
-  rail IO
-    ramp_from 300 mV
-    threshold 3000 mV
-    min_slope 1000 mV/ms
-    max_slope 30000 mV/ms
-    brownout_level 2800 mV
-    brownout_duration 1000 us
-  order CORE IO
-  """
+// A rail's settings, in the specification's units. A test that needs other limits changes a field.
+pub data Rail {
+  name: Text,
+  ramp_from: Int,
+  threshold: Int,
+  min_slope: Int,
+  max_slope: Int,
+  brownout_level: Int,
+  brownout_duration: Int,
+  max_step_slope: Int? = none,
+  max_fallback: Int? = none,
+}
+
+pub const core_rail = Rail {
+  name: "CORE",
+  ramp_from: 90,
+  threshold: 810,
+  min_slope: 200,
+  max_slope: 20_000,
+  brownout_level: 760,
+  brownout_duration: 50,
+}
+
+pub const io_rail = Rail {
+  name: "IO",
+  ramp_from: 330,
+  threshold: 2970,
+  min_slope: 500,
+  max_slope: 40_000,
+  brownout_level: 2800,
+  brownout_duration: 100,
+}
+
+pub const aux_rail = Rail {
+  name: "AUX",
+  ramp_from: 180,
+  threshold: 1620,
+  min_slope: 500,
+  max_slope: 40_000,
+  brownout_level: 1500,
+  brownout_duration: 100,
+}
+
+pub fn Rail.named(self, name: Str) -> Rail { Rail { ..self, name } }
+
+// Seven lines, and one more for each optional setting.
+pub fn Rail.text(self) -> Text {
+  var text = """
+    rail {@name}
+      ramp_from {@ramp_from} mV
+      threshold {@threshold} mV
+      min_slope {@min_slope} mV/ms
+      max_slope {@max_slope} mV/ms
+      brownout_level {@brownout_level} mV
+      brownout_duration {@brownout_duration} us
+
+    """
+  if @max_step_slope is some(limit) { text += "  max_step_slope {limit} mV/ms\n" }
+  if @max_fallback is some(limit) { text += "  max_fallback {limit} mV\n" }
+  text
+}
+
+pub fn specification(rails: [Rail], last_lines: Str = "") -> Text {
+  rails.map(rail => rail.text()).join("") + last_lines
+}
+
+pub fn write_rails(rails: [Rail], last_lines: Str = "") {
+  write_file("rails", specification(rails, last_lines))
+}
 
 // Takes rows with spaces between them.
 fn csv(rows: Str) -> Text { "time_us,CORE,IO\n" + rows.replace(" ", "\n") + "\n" }
 
-const good_rows = "0,0,0 500,900,0 1000,1000,3300"
+const good_rows = "0,0,0 500,810,0 1000,1000,3300"
 
-fn with_tool(scene: fn()) {
-  files = [("rails", board), ("run/notes.txt", "not a capture")]
+// The machine starts with the specification `rails`, and the folder `run`, which has no captures.
+pub fn with_tool(scene: fn()) {
+  rails = specification([core_rail, io_rail], "order CORE IO")
+  files: List<(Str, Str)> = [("rails", rails), ("run/notes.txt", "not a capture")]
   scenarios.run(main, autostart: false, files: files.map(x => (x.0, x.1.bytes)), scene)
 }
 
@@ -45,23 +98,28 @@ test "a good run prints only its summary" with scenarios {
 
 test "each kind of violation has its rail, its time and what was measured" with scenarios {
   with_tool(() => {
+    core = Rail { ..core_rail, max_slope: 4000, max_step_slope: 7000 }
+    write_rails(
+      [core, Rail { ..io_rail, min_slope: 1000, brownout_duration: 1000 }],
+      "order CORE IO",
+    )
     write_file("run/a.csv", csv("0,0,0 110,901,0 3110,1000,3001"))
-    write_file("run/b.csv", csv("0,200,0 500,850,3300 1000,900,3300"))
-    write_file("run/c.csv", csv("{good_rows} 1100,799,3300 1150,800,2000 2150,900,2100"))
-    write_file("run/d.csv", csv("0,0,0 500,850,3300"))
+    write_file("run/b.csv", csv("0,200,0 500,800,3300 1000,810,3300"))
+    write_file("run/c.csv", csv("{good_rows} 1100,759,3300 1150,760,2000 2150,900,2100"))
+    write_file("run/d.csv", csv("0,0,0 500,800,3300"))
+    write_file("run/e.csv", csv("0,0,0 500,900,0 3471,900,2970"))
     stdout = """
       a.csv: CORE at 0 us: ramp too steep: 8191 mV/ms (0 to 901 mV in 110 us), max 4000 mV/ms
       a.csv: CORE at 0 us: step too steep: 8191 mV/ms (0 to 901 mV in 110 us), max 7000 mV/ms
-      b.csv: CORE at 0 us: ramp not captured: starts at 200 mV, ramp_from 100 mV
+      b.csv: CORE at 0 us: ramp not captured: starts at 200 mV, ramp_from 90 mV
       b.csv: IO at 500 us: out of order: crosses with 3300 mV, but must follow CORE, which crosses at 1000 us
-      c.csv: CORE at 1100 us: brownout: below 800 mV for 50 us, lowest 799 mV, limit 50 us
+      c.csv: CORE at 1100 us: brownout: below 760 mV for 50 us, lowest 759 mV, limit 50 us
       c.csv: IO at 1150 us: brownout: below 2800 mV for 1000 us until the capture ends, lowest 2000 mV, limit 1000 us
-      d.csv: CORE at 500 us: no crossing: peaks at 850 mV, threshold 900 mV
+      d.csv: CORE at 500 us: no crossing: peaks at 800 mV, threshold 810 mV
       d.csv: IO at 500 us: out of order: crosses with 3300 mV, but must follow CORE, which never crosses
-      e.csv: IO at 500 us: ramp too slow: 999 mV/ms (0 to 3000 mV in 3001 us), min 1000 mV/ms
+      e.csv: IO at 500 us: ramp too slow: 999 mV/ms (0 to 2970 mV in 2971 us), min 1000 mV/ms
 
       """
-    write_file("run/e.csv", csv("0,0,0 500,900,0 3501,900,3000"))
     stderr = "5 captures: 0 passed, 5 failed, 0 unreadable\n"
     expect run_command("check rails run") == CommandResult { exit_code: 1, stdout, stderr }
   })
@@ -70,14 +128,14 @@ test "each kind of violation has its rail, its time and what was measured" with 
 test "a rail that collapses between its threshold and a higher brownout level fails"
     with scenarios {
   with_tool(() => {
-    write_file("rails", board.replace("brownout_level 800", "brownout_level 950"))
-    write_file("run/a.csv", csv("0,0,0 500,900,0 600,0,0 1100,0,3300 9000,1000,3300"))
+    write_rails([Rail { ..core_rail, brownout_level: 950 }, io_rail], "order CORE IO")
+    write_file("run/a.csv", csv("0,0,0 500,810,0 600,0,0 1100,0,3300 9000,1000,3300"))
 
     // This one is just slow to get from one level to the other.
     write_file("run/b.csv", csv(good_rows))
     expect run_command("check rails run") == CommandResult {
       exit_code: 1,
-      stdout: "a.csv: CORE at 600 us: brownout: below 900 mV for 8400 us, lowest 0 mV, limit 50 us\n",
+      stdout: "a.csv: CORE at 600 us: brownout: below 810 mV for 8400 us, lowest 0 mV, limit 50 us\n",
       stderr: "2 captures: 1 passed, 1 failed, 0 unreadable\n",
     }
   })
@@ -88,7 +146,7 @@ test "a capture that can't be read fails the run, and the rest are still checked
     write_file("run/a.csv", csv("0,0,0 500,9"))
     write_file("run/b.csv/inner", "")
     write_file("run/c.csv", csv("0,0,0 500,900,2900"))
-    stdout = "c.csv: IO at 500 us: no crossing: peaks at 2900 mV, threshold 3000 mV\n"
+    stdout = "c.csv: IO at 500 us: no crossing: peaks at 2900 mV, threshold 2970 mV\n"
     stderr = """
       railcheck: a.csv: line 3: expected 3 cells, but found 2
       railcheck: run/b.csv: it's a folder
@@ -99,23 +157,12 @@ test "a capture that can't be read fails the run, and the rest are still checked
   })
 }
 
-const core = """
-  rail CORE
-    ramp_from 90 mV
-    threshold 810 mV
-    min_slope 200 mV/ms
-    max_slope 20000 mV/ms
-    brownout_level 760 mV
-    brownout_duration 50 us
-
-  """
-
-const guarded_core = core + "max_fallback 50 mV\n"
+const guarded_core = Rail { ..core_rail, max_fallback: 50 }
 
 // Checks captures of CORE alone, whose samples are 100 us apart. They're named a.csv, b.csv and so
 // on.
-fn check_core(rails: Str, captures: [List<Int>]) -> CommandResult {
-  write_file("rails", rails)
+fn check_core(core: Rail, captures: [List<Int>]) -> CommandResult {
+  write_rails([core])
   for n, samples in captures {
     rows = List.filled_by(samples.size, i => "{100 * i},{samples[i]}\n")
     write_file("run/{"abcd"[n..n + 1]}.csv", "time_us,CORE\n" + rows.join(""))
@@ -178,7 +225,7 @@ test "a false start counts before the rail has been down to ramp_from" with scen
 
 test "without max_fallback, a ramp is only held to its brownout level" with scenarios {
   with_tool(() => {
-    result = check_core(core, [
+    result = check_core(core_rail, [
       [0, 400, 700, 640, 300, 0, 450, 820, 900],
       [0, 400, 765, 750, 790, 820, 900],
     ])
@@ -211,7 +258,7 @@ test "with max_fallback, a sag that's over by the crossing isn't a brownout" wit
 test "with max_fallback, a rail is still held to its threshold below a higher level"
     with scenarios {
   with_tool(() => {
-    result = check_core(guarded_core.replace("760 mV", "855 mV"), [
+    result = check_core(Rail { ..guarded_core, brownout_level: 855 }, [
       [0, 400, 820, 0, 0, 830, 900],
       [0, 400, 820, 830, 830, 830, 900],
     ])
@@ -225,38 +272,16 @@ test "with max_fallback, a rail is still held to its threshold below a higher le
 test "a negative max_fallback is refused" with scenarios {
   with_tool(() => {
     stderr = "railcheck: rails: line 1: max_fallback is out of range\n"
-    expect check_core(core + "max_fallback -1 mV", [[0, 400, 820, 900]])
+    expect check_core(Rail { ..core_rail, max_fallback: -1 }, [[0, 400, 820, 900]])
       == CommandResult { exit_code: 2, stderr }
   })
 }
-
-const core_and_io = core + """
-  rail IO
-    ramp_from 330 mV
-    threshold 2970 mV
-    min_slope 500 mV/ms
-    max_slope 40000 mV/ms
-    brownout_level 2800 mV
-    brownout_duration 100 us
-
-  """
-
-const three_rails = core_and_io + """
-  rail AUX
-    ramp_from 180 mV
-    threshold 1620 mV
-    min_slope 500 mV/ms
-    max_slope 40000 mV/ms
-    brownout_level 1500 mV
-    brownout_duration 100 us
-
-  """
 
 fn csv_with_aux(rows: Str) -> Text { csv(rows).replace("IO", "IO,AUX") }
 
 test "a delay fails outside its limits, and passes at them" with scenarios {
   with_tool(() => {
-    write_file("rails", core_and_io + "order CORE IO\ndelay CORE IO min 200 us max 5000 us\n")
+    write_rails([core_rail, io_rail], "order CORE IO\ndelay CORE IO min 200 us max 5000 us\n")
     start = "0,0,0 100,80,0 300,820,10"
     write_file("run/a.csv", csv("{start} 400,900,3000 500,900,3300"))
     write_file("run/b.csv", csv("{start} 6100,900,300 6300,900,3000"))
@@ -283,7 +308,7 @@ test "delays may be negative, and follow other violations in the order of their 
       delay CORE IO min 50 us
       delay AUX CORE max 0 us
       """
-    write_file("rails", three_rails + rules)
+    write_rails([core_rail, io_rail, aux_rail], rules)
     write_file(
       "run/a.csv",
       csv_with_aux("0,0,0,0 200,820,300,100 300,900,3000,1000 400,900,3300,1700"),
@@ -311,7 +336,7 @@ test "delays may be negative, and follow other violations in the order of their 
 
 test "a second delay line for the same rails is refused" with scenarios {
   with_tool(() => {
-    write_file("rails", core_and_io + "delay CORE IO min 200 us\ndelay CORE IO max 5000 us\n")
+    write_rails([core_rail, io_rail], "delay CORE IO min 200 us\ndelay CORE IO max 5000 us\n")
     write_file("run/a.csv", csv("0,0,0 300,820,10 600,900,3000"))
     stderr =
       "railcheck: rails: line 16: there's already a delay with the same first and second rails\n"
@@ -321,7 +346,7 @@ test "a second delay line for the same rails is refused" with scenarios {
 
 test "check and time refuse a capture whose last row has no line ending" with scenarios {
   with_tool(() => {
-    write_file("rails", core)
+    write_rails([core_rail])
     write_file("run/a.csv", "time_us,CORE\n0,0\n100,400\n200,820\n300,900\n400,90")
     write_file("run/b.csv", "time_us,CORE\r\n0,0\r\n100,400\r\n200,820\r\n300,700\r\n400,900\r\n  ")
     refusal = "railcheck: a.csv: line 6: the last row has no line ending, so it may be cut short\n"
@@ -338,7 +363,7 @@ test "check and time refuse a capture whose last row has no line ending" with sc
 test "subfolders are named in order, and change neither the summary nor the exit code"
     with scenarios {
   with_tool(() => {
-    write_file("rails", core)
+    write_rails([core_rail])
     write_file("run/a.csv", "time_us,CORE\n0,0\n100,400\n200,820\n300,900\n")
     write_file("run/hot/a.csv", "time_us,CORE\n0,0\n100,400\n200,820\n300,0\n400,900\n")
     write_file("run/cold\n/deeper/notes.txt", "")
@@ -386,7 +411,7 @@ fn long_capture(sag_at: Int) -> Text {
 }
 
 fn long_report(sag_at: Int) -> CommandResult {
-  sag = "brownout: below 800 mV for 100 us, lowest 700 mV, limit 50 us"
+  sag = "brownout: below 760 mV for 100 us, lowest 700 mV, limit 50 us"
   CommandResult {
     exit_code: 1,
     stdout: "a.csv: CORE at {100_000 + 100 * sag_at} us: {sag}\n",
@@ -574,7 +599,7 @@ test "a file's name can't forge a line of the report" with scenarios {
 
 test "a rail's name can't send commands to the terminal" with scenarios {
   with_tool(() => {
-    write_file("rails", board.replace("CORE", "C\u{1b}c").replace("IO", "I\u{8}"))
+    write_rails([core_rail.named("C\u{1b}c"), io_rail.named("I\u{8}")], "order C\u{1b}c I\u{8}")
     write_file("run/a.csv", "time_us,C\u{1b}c,I\u{8}\n0,0,0\n500,900,3300\n")
     order = `out of order: crosses with 3300 mV, but must follow C\x1bc, which crosses at 500 us`
     expect run_command("check rails run").stdout.lines() == [`a.csv: I\x08 at 500 us: ` + order]
@@ -617,7 +642,7 @@ fn worst_lines(title: Str) -> List<Text> {
 
 test "worst shows a passing run's figures, each with its limit, capture and time" with scenarios {
   with_tool(() => {
-    write_file("rails", core_and_io + "order CORE IO\ndelay CORE IO min 200 us max 5000 us\n")
+    write_rails([core_rail, io_rail], "order CORE IO\ndelay CORE IO min 200 us max 5000 us\n")
     write_file(
       "run/a.csv",
       csv(
@@ -653,10 +678,8 @@ test "worst shows a passing run's figures, each with its limit, capture and time
 test "worst lists each ordered pair once, after the delay lines, and says what's missing"
     with scenarios {
   with_tool(() => {
-    write_file(
-      "rails",
-      three_rails + "order CORE IO AUX\norder CORE IO\ndelay IO CORE max -100 us\n",
-    )
+    rules = "order CORE IO AUX\norder CORE IO\ndelay IO CORE max -100 us\n"
+    write_rails([core_rail, io_rail, aux_rail], rules)
     write_file("run/a.csv", csv_with_aux("0,0,0,0 100,5000,5000,5000 200,x,5000,5000"))
     write_file("run/b.csv", csv_with_aux("0,0,0,0 200,820,300,40 500,900,3000,40"))
     stdout = """
@@ -695,7 +718,7 @@ test "worst lists each ordered pair once, after the delay lines, and says what's
 test "worst shows steps and falls for a rail that limits them, in captures that pass or fail"
     with scenarios {
   with_tool(() => {
-    write_file("rails", guarded_core + "max_step_slope 5000 mV/ms")
+    write_rails([Rail { ..core_rail, max_fallback: 50, max_step_slope: 5000 }])
     rise = "time_us,CORE\n0,0\n100,130\n150,20\n200,400\n300,765\n400,750\n500,755\n600,820\n"
     settled = List.filled_by(53, i => "{700 + 100 * i},900\n").join("")
     write_file(
@@ -746,7 +769,7 @@ test "worst counts the settled rows that check leaves out" with scenarios {
   with_tool(() => {
     write_file("run/a.csv", long_capture(2000).replace(",700,3300", ",949,3301"))
     expect worst_lines("lowest dip") == [
-      "CORE: lowest dip: 949 mV, level 800 mV, in a.csv at 300000 us",
+      "CORE: lowest dip: 949 mV, level 760 mV, in a.csv at 300000 us",
       "IO: lowest dip: 3300 mV, level 2800 mV, in a.csv at 300100 us",
     ]
     expect worst_lines("highest")[1] == "IO: highest: 3301 mV, in a.csv at 300000 us"
@@ -766,7 +789,7 @@ test "of equal values, the first capture's is shown, whichever core finishes fir
 
 test "a name can't forge a line of the worst figures" with scenarios {
   with_tool(() => {
-    write_file("rails", board.replace("CORE", "C\u{1b}c"))
+    write_rails([core_rail.named("C\u{1b}c"), io_rail], "order C\u{1b}c IO")
     write_file("run/a\nb.csv", csv(good_rows).replace("CORE", "C\u{1b}c"))
     expect worst_lines("highest")[0] == `C\x1bc: highest: 1000 mV, in a\x0ab.csv at 1000 us`
   })
@@ -798,28 +821,6 @@ test "timing names the first damaged capture, whichever core reaches one first" 
   })
 }
 
-const aux = """
-  rail AUX
-    ramp_from 180 mV
-    threshold 1620 mV
-    min_slope 200 mV/ms
-    max_slope 20000 mV/ms
-    brownout_level 1530 mV
-    brownout_duration 50 us
-
-  """
-
-const vtt = """
-  rail VTT
-    ramp_from 60 mV
-    threshold 540 mV
-    min_slope 100 mV/ms
-    max_slope 20000 mV/ms
-    brownout_level 510 mV
-    brownout_duration 50 us
-
-  """
-
 const fitted_rows = "0,0,0 100,80,0 300,820,10 500,900,3000 600,895,3300"
 const aux_warning = "railcheck: AUX: rail left out\n"
 
@@ -828,7 +829,10 @@ fn csv_of(header: Str, rows: Str) -> Text { csv(rows).replace("CORE,IO", header)
 test "a rail that's left out needs no column, may have one of noise, and is named once"
     with scenarios {
   with_tool(() => {
-    write_file("rails", core_and_io + aux + "order CORE IO AUX\ndelay IO AUX min 100 us max 900 us")
+    write_rails(
+      [core_rail, io_rail, aux_rail],
+      "order CORE IO AUX\ndelay IO AUX min 100 us max 900 us",
+    )
     write_file("run/a.csv", csv(fitted_rows))
     write_file(
       "run/b.csv",
@@ -842,7 +846,7 @@ test "a rail that's left out needs no column, may have one of noise, and is name
 test "the rails that remain keep their own limits, orders and delays" with scenarios {
   with_tool(() => {
     rules = "order AUX CORE IO\ndelay AUX CORE max 50 us\ndelay CORE IO min 200 us max 5000 us"
-    write_file("rails", aux + core_and_io + rules)
+    write_rails([aux_rail, core_rail, io_rail], rules)
     write_file("run/a.csv", csv(fitted_rows))
     write_file(
       "run/b.csv",
@@ -863,10 +867,8 @@ test "the rails that remain keep their own limits, orders and delays" with scena
 
 test "a rail still waits for the one before a rail that's left out" with scenarios {
   with_tool(() => {
-    write_file(
-      "rails",
-      core_and_io + aux + each("order CORE AUX IO", "order AUX IO\norder CORE AUX"),
-    )
+    orders = each("order CORE AUX IO", "order AUX IO\norder CORE AUX")
+    write_rails([core_rail, io_rail, aux_rail], orders)
     write_file("run/a.csv", csv(fitted_rows))
     write_file("run/b.csv", csv("0,0,0 200,400,3000 300,820,3300"))
     expect run_command("check rails run --without AUX") == CommandResult {
@@ -884,7 +886,7 @@ test "a rail still waits for the one before a rail that's left out" with scenari
 
 test "the column of a rail that's left out is like any other spare one" with scenarios {
   with_tool(() => {
-    write_file("rails", core_and_io + aux + "order CORE IO")
+    write_rails([core_rail, io_rail, aux_rail], "order CORE IO")
     write_file(
       "run/a.csv",
       csv_of("CORE,AUX,IO", "0,0,n/a,0 100,80,,0 300,820,0.5,10 500,900,n/a,3000"),
@@ -911,7 +913,7 @@ test "worst has no figure for a rail that's left out" with scenarios {
       delay CORE IO min 200 us max 5000 us
       delay IO VTT max 300 us
       """
-    write_file("rails", aux + core_and_io.replace("rail IO", vtt + "rail IO") + rules)
+    write_rails([aux_rail, core_rail, aux_rail.named("VTT"), io_rail], rules)
     write_file("run/a.csv", csv(fitted_rows))
     stdout = """
       CORE: slowest ramp: 3700 mV/ms, min 200 mV/ms, in a.csv at 100 us
@@ -937,7 +939,7 @@ test "worst has no figure for a rail that's left out" with scenarios {
 
 test "a rail that's left out isn't timed" with scenarios {
   with_tool(() => {
-    write_file("rails", aux + core_and_io)
+    write_rails([aux_rail, core_rail, io_rail])
     write_file("run/a.csv", csv(good_rows))
     timed = run_command("time --without AUX rails run")
     expect timed.exit_code == 0 and timed.stderr == aux_warning
@@ -948,7 +950,7 @@ test "a rail that's left out isn't timed" with scenarios {
 test "rails that are left out are named safely, in the specification's order, before subfolders"
     with scenarios {
   with_tool(() => {
-    write_file("rails", vtt.replace("VTT", "V\u{8}") + core + aux.replace("AUX", "-VEE"))
+    write_rails([aux_rail.named("V\u{8}"), core_rail, aux_rail.named("-VEE")])
     write_file("run/hot/a.csv", "")
     stderr = `railcheck: V\x08: rail left out` + """
 
@@ -965,9 +967,10 @@ test "rails that are left out are named safely, in the specification's order, be
 test "an unknown name, leaving out every rail and a fault about a left-out rail are refused"
     with scenarios {
   with_tool(() => {
-    write_file("rails", core_and_io + aux + "order CORE IO\n")
-    write_file("two", core_and_io + "order CORE IO\n")
-    write_file("faulty", core_and_io + aux + "order CORE IO\ndelay IO AUX min 900 us max 100 us\n")
+    write_rails([core_rail, io_rail, aux_rail], "order CORE IO\n")
+    write_file("two", specification([core_rail, io_rail], "order CORE IO\n"))
+    faulty = "order CORE IO\ndelay IO AUX min 900 us max 100 us\n"
+    write_file("faulty", specification([core_rail, io_rail, aux_rail], faulty))
     write_file("run/a.csv", csv(fitted_rows))
     refusals = [
       ("rails run --without AUX --without aux", "rails: there's no rail named aux to leave out"),
@@ -984,15 +987,16 @@ test "an unknown name, leaving out every rail and a fault about a left-out rail 
   })
 }
 
-// Rails that all have the settings of the example's CORE.
-fn rails_named(names: [Str]) -> Text {
-  names.map(name => core.replace("CORE", name).replace("20000", "5000")).join("")
+// CORE's lines, with these words after `threshold`.
+fn core_with_threshold(words: Str) -> Text {
+  core_rail.text().replace("threshold {core_rail.threshold} mV", "threshold {words}")
 }
 
 test "a # within a name is part of it" with scenarios {
   with_tool(() => {
     rules = "order CORE RST# IO\t#order IO CORE\ndelay CORE RST# min 300 us\n"
-    write_file("rails", "#board\n" + rails_named(["CORE", "RST# # active low", "IO"]) + rules)
+    rails = specification([core_rail, core_rail.named("RST#"), core_rail.named("IO")])
+    write_file("rails", "#board\n" + rails.replace("RST#", "RST# # active low") + rules)
     write_file(
       "run/1.csv",
       csv_of("CORE,RST#,IO", "0,0,0,0 200,0,0,900 400,900,0,900 600,900,900,900"),
@@ -1015,7 +1019,7 @@ test "a # within a name is part of it" with scenarios {
 
 test "a rail with a # in its name is read from its own column" with scenarios {
   with_tool(() => {
-    write_file("rails", rails_named(["CORE#2"]))
+    write_rails([core_rail.named("CORE#2")])
     write_file("run/1.csv", csv_of("CORE,CORE#2", "0,0,0 200,900,0"))
     result = run_command("check rails run")
     expect result.exit_code == 1
@@ -1028,15 +1032,16 @@ test "a rail with a # in its name is read from its own column" with scenarios {
 
 test "a # that follows a unit directly is refused" with scenarios {
   with_tool(() => {
+    write_file("rails", core_with_threshold("810 mV#note"))
+    write_file("run/a.csv", csv(good_rows))
     stderr = "railcheck: rails: line 3: expected `threshold N mV`, with a whole number\n"
-    expect check_core(core.replace("810 mV", "810 mV#note"), [[0, 900]])
-      == CommandResult { exit_code: 2, stderr }
+    expect run_command("check rails run") == CommandResult { exit_code: 2, stderr }
   })
 }
 
 test "a lone CR ends a comment in the specification" with scenarios {
   with_tool(() => {
-    write_file("rails", rails_named(["CORE", "IO"]) + "# x\rorder CORE IO\n")
+    write_rails([core_rail, core_rail.named("IO")], "# x\rorder CORE IO\n")
     write_file("run/1.csv", csv("0,0,0 200,0,900 400,900,900"))
     expect run_command("check rails run") == CommandResult {
       exit_code: 1,
@@ -1048,9 +1053,11 @@ test "a lone CR ends a comment in the specification" with scenarios {
 
 test "a lone CR counts in the specification's line numbers" with scenarios {
   with_tool(() => {
-    rails = "# one\r# two\r\n# three\n" + core.replace("810 mV", "high").replace("\n", "\r")
+    rail = core_with_threshold("high").replace("\n", "\r")
+    write_file("rails", "# one\r# two\r\n# three\n" + rail)
+    write_file("run/a.csv", csv(good_rows))
     stderr = "railcheck: rails: line 6: expected `threshold N mV`, with a whole number\n"
-    expect check_core(rails, [[0, 900]]) == CommandResult { exit_code: 2, stderr }
+    expect run_command("check rails run") == CommandResult { exit_code: 2, stderr }
   })
 }
 
@@ -1059,7 +1066,7 @@ const cannot_quote =
 
 test "quoted commas can't put a rail in another's column" with scenarios {
   with_tool(() => {
-    write_file("rails", rails_named(["CORE"]))
+    write_rails([core_rail])
     write_file("run/1.csv", csv_of(`"T, C",CORE,IO,V`, `0,25,0,0,"1,5" 200,25,0,900,"1,5"`))
     write_file(
       "run/2.csv",
@@ -1086,7 +1093,7 @@ test "quoted commas can't put a rail in another's column" with scenarios {
 
 test "a row's quoted cell can't hold a line ending or a comma" with scenarios {
   with_tool(() => {
-    write_file("rails", rails_named(["CORE"]))
+    write_rails([core_rail])
     write_file("run/1.csv", csv_of("CORE,note", `0,0,"was 200,900,before"`))
     write_file(
       "run/2.csv",
