@@ -75,8 +75,10 @@ pub fn write_rails(rails: [Rail], last_lines: Str = "") {
   write_file("rails", specification(rails, last_lines))
 }
 
-// Takes rows with spaces between them.
-fn csv(rows: Str) -> Text { "time_us,CORE,IO\n" + rows.replace(" ", "\n") + "\n" }
+// Returns a capture's text. `rows` has spaces between the rows, and `columns` follow the time's.
+pub fn csv(rows: Str, columns: Str = "CORE,IO") -> Text {
+  "time_us,{columns}\n{rows.replace(" ", "\n")}\n"
+}
 
 const good_rows = "0,0,0 500,810,0 1000,1000,3300"
 
@@ -164,8 +166,8 @@ const guarded_core = Rail { ..core_rail, max_fallback: 50 }
 fn check_core(core: Rail, captures: [List<Int>]) -> CommandResult {
   write_rails([core])
   for n, samples in captures {
-    rows = List.filled_by(samples.size, i => "{100 * i},{samples[i]}\n")
-    write_file("run/{"abcd"[n..n + 1]}.csv", "time_us,CORE\n" + rows.join(""))
+    rows = List.filled_by(samples.size, i => "{100 * i},{samples[i]}")
+    write_file("run/{"abcd"[n..n + 1]}.csv", csv(rows.join(" "), "CORE"))
   }
 
   run_command("check rails run")
@@ -277,8 +279,6 @@ test "a negative max_fallback is refused" with scenarios {
   })
 }
 
-fn csv_with_aux(rows: Str) -> Text { csv(rows).replace("IO", "IO,AUX") }
-
 test "a delay fails outside its limits, and passes at them" with scenarios {
   with_tool(() => {
     write_rails([core_rail, io_rail], "order CORE IO\ndelay CORE IO min 200 us max 5000 us\n")
@@ -311,15 +311,15 @@ test "delays may be negative, and follow other violations in the order of their 
     write_rails([core_rail, io_rail, aux_rail], rules)
     write_file(
       "run/a.csv",
-      csv_with_aux("0,0,0,0 200,820,300,100 300,900,3000,1000 400,900,3300,1700"),
+      csv("0,0,0,0 200,820,300,100 300,900,3000,1000 400,900,3300,1700", "CORE,IO,AUX"),
     )
     write_file(
       "run/b.csv",
-      csv_with_aux("0,0,0,0 200,500,3000,100 300,820,3300,1000 400,900,3300,1700"),
+      csv("0,0,0,0 200,500,3000,100 300,820,3300,1000 400,900,3300,1700", "CORE,IO,AUX"),
     )
     write_file(
       "run/c.csv",
-      csv_with_aux("0,0,0,0 200,500,300,1700 250,820,2000,1800 301,900,3000,1800"),
+      csv("0,0,0,0 200,500,300,1700 250,820,2000,1800 301,900,3000,1800", "CORE,IO,AUX"),
     )
     stdout = """
       b.csv: IO at 200 us: out of order: crosses with 3000 mV, but must follow CORE, which crosses at 300 us
@@ -347,7 +347,7 @@ test "a second delay line for the same rails is refused" with scenarios {
 test "check and time refuse a capture whose last row has no line ending" with scenarios {
   with_tool(() => {
     write_rails([core_rail])
-    write_file("run/a.csv", "time_us,CORE\n0,0\n100,400\n200,820\n300,900\n400,90")
+    write_file("run/a.csv", csv("0,0 100,400 200,820 300,900 400,90", "CORE").trim_end())
     write_file("run/b.csv", "time_us,CORE\r\n0,0\r\n100,400\r\n200,820\r\n300,700\r\n400,900\r\n  ")
     refusal = "railcheck: a.csv: line 6: the last row has no line ending, so it may be cut short\n"
     expect run_command("check rails run") == CommandResult {
@@ -364,8 +364,8 @@ test "subfolders are named in order, and change neither the summary nor the exit
     with scenarios {
   with_tool(() => {
     write_rails([core_rail])
-    write_file("run/a.csv", "time_us,CORE\n0,0\n100,400\n200,820\n300,900\n")
-    write_file("run/hot/a.csv", "time_us,CORE\n0,0\n100,400\n200,820\n300,0\n400,900\n")
+    write_file("run/a.csv", csv("0,0 100,400 200,820 300,900", "CORE"))
+    write_file("run/hot/a.csv", csv("0,0 100,400 200,820 300,0 400,900", "CORE"))
     write_file("run/cold\n/deeper/notes.txt", "")
     warnings = `railcheck: cold\x0a: subfolder left out` + "\nrailcheck: hot: subfolder left out\n"
     expect run_command("check rails run")
@@ -600,7 +600,7 @@ test "a file's name can't forge a line of the report" with scenarios {
 test "a rail's name can't send commands to the terminal" with scenarios {
   with_tool(() => {
     write_rails([core_rail.named("C\u{1b}c"), io_rail.named("I\u{8}")], "order C\u{1b}c I\u{8}")
-    write_file("run/a.csv", "time_us,C\u{1b}c,I\u{8}\n0,0,0\n500,900,3300\n")
+    write_file("run/a.csv", csv("0,0,0 500,900,3300", "C\u{1b}c,I\u{8}"))
     order = `out of order: crosses with 3300 mV, but must follow C\x1bc, which crosses at 500 us`
     expect run_command("check rails run").stdout.lines() == [`a.csv: I\x08 at 500 us: ` + order]
   })
@@ -680,8 +680,8 @@ test "worst lists each ordered pair once, after the delay lines, and says what's
   with_tool(() => {
     rules = "order CORE IO AUX\norder CORE IO\ndelay IO CORE max -100 us\n"
     write_rails([core_rail, io_rail, aux_rail], rules)
-    write_file("run/a.csv", csv_with_aux("0,0,0,0 100,5000,5000,5000 200,x,5000,5000"))
-    write_file("run/b.csv", csv_with_aux("0,0,0,0 200,820,300,40 500,900,3000,40"))
+    write_file("run/a.csv", csv("0,0,0,0 100,5000,5000,5000 200,x,5000,5000", "CORE,IO,AUX"))
+    write_file("run/b.csv", csv("0,0,0,0 200,820,300,40 500,900,3000,40", "CORE,IO,AUX"))
     stdout = """
       CORE: slowest ramp: 4100 mV/ms, min 200 mV/ms, in b.csv at 0 us
       CORE: steepest ramp: 4100 mV/ms, max 20000 mV/ms, in b.csv at 0 us
@@ -719,13 +719,11 @@ test "worst shows steps and falls for a rail that limits them, in captures that 
     with scenarios {
   with_tool(() => {
     write_rails([Rail { ..core_rail, max_fallback: 50, max_step_slope: 5000 }])
-    rise = "time_us,CORE\n0,0\n100,130\n150,20\n200,400\n300,765\n400,750\n500,755\n600,820\n"
-    settled = List.filled_by(53, i => "{700 + 100 * i},900\n").join("")
-    write_file(
-      "run/a.csv",
-      rise + settled.replace("2500,900", "2500,1800").replace("3700,900", "3700,840"),
-    )
-    write_file("run/b.csv", "time_us,CORE\n0,0\n100,400\n200,380\n300,820\n400,900\n500,900\n")
+    rise = "0,0 100,130 150,20 200,400 300,765 400,750 500,755 600,820"
+    settled = List.filled_by(53, i => " {700 + 100 * i},900").join("")
+    with_spikes = settled.replace("2500,900", "2500,1800").replace("3700,900", "3700,840")
+    write_file("run/a.csv", csv(rise + with_spikes, "CORE"))
+    write_file("run/b.csv", csv("0,0 100,400 200,380 300,820 400,900 500,900", "CORE"))
     stdout = """
       CORE: slowest ramp: 1777 mV/ms, min 200 mV/ms, in a.csv at 150 us
       CORE: steepest ramp: 2734 mV/ms, max 20000 mV/ms, in b.csv at 0 us
@@ -790,7 +788,7 @@ test "of equal values, the first capture's is shown, whichever core finishes fir
 test "a name can't forge a line of the worst figures" with scenarios {
   with_tool(() => {
     write_rails([core_rail.named("C\u{1b}c"), io_rail], "order C\u{1b}c IO")
-    write_file("run/a\nb.csv", csv(good_rows).replace("CORE", "C\u{1b}c"))
+    write_file("run/a\nb.csv", csv(good_rows, "C\u{1b}c,IO"))
     expect worst_lines("highest")[0] == `C\x1bc: highest: 1000 mV, in a\x0ab.csv at 1000 us`
   })
 }
@@ -824,8 +822,6 @@ test "timing names the first damaged capture, whichever core reaches one first" 
 const fitted_rows = "0,0,0 100,80,0 300,820,10 500,900,3000 600,895,3300"
 const aux_warning = "railcheck: AUX: rail left out\n"
 
-fn csv_of(header: Str, rows: Str) -> Text { csv(rows).replace("CORE,IO", header) }
-
 test "a rail that's left out needs no column, may have one of noise, and is named once"
     with scenarios {
   with_tool(() => {
@@ -836,7 +832,7 @@ test "a rail that's left out needs no column, may have one of noise, and is name
     write_file("run/a.csv", csv(fitted_rows))
     write_file(
       "run/b.csv",
-      csv_of("AUX,CORE,IO", "0,3,0,0 100,1700,80,0 300,-4,820,10 500,2,900,3000"),
+      csv("0,3,0,0 100,1700,80,0 300,-4,820,10 500,2,900,3000", "AUX,CORE,IO"),
     )
     expect run_command("check rails run --without AUX --without AUX")
       == CommandResult { stderr: aux_warning + "2 captures: 2 passed, 0 failed, 0 unreadable\n" }
@@ -850,7 +846,7 @@ test "the rails that remain keep their own limits, orders and delays" with scena
     write_file("run/a.csv", csv(fitted_rows))
     write_file(
       "run/b.csv",
-      csv_of("CORE,AUX,IO", "0,0,0,0 100,80,1800,0 200,400,1800,3000 300,820,1800,3300"),
+      csv("0,0,0,0 100,80,1800,0 200,400,1800,3000 300,820,1800,3300", "CORE,AUX,IO"),
     )
     write_file("run/c.csv", csv("0,0,0 100,80,0 300,820,10 500,900,3000 600,720,3300 700,900,3300"))
     stdout = """
@@ -889,10 +885,10 @@ test "the column of a rail that's left out is like any other spare one" with sce
     write_rails([core_rail, io_rail, aux_rail], "order CORE IO")
     write_file(
       "run/a.csv",
-      csv_of("CORE,AUX,IO", "0,0,n/a,0 100,80,,0 300,820,0.5,10 500,900,n/a,3000"),
+      csv("0,0,n/a,0 100,80,,0 300,820,0.5,10 500,900,n/a,3000", "CORE,AUX,IO"),
     )
-    write_file("run/b.csv", csv_of("CORE,AUX,IO", "0,0,0,0 100,80,0 300,820,0,10 500,900,0,3000"))
-    write_file("run/c.csv", csv_of("CORE,AUX", "0,0,0 100,80,0 300,820,0"))
+    write_file("run/b.csv", csv("0,0,0,0 100,80,0 300,820,0,10 500,900,0,3000", "CORE,AUX,IO"))
+    write_file("run/c.csv", csv("0,0,0 100,80,0 300,820,0", "CORE,AUX"))
     stderr = """
       railcheck: AUX: rail left out
       railcheck: b.csv: line 3: expected 4 cells, but found 3
@@ -999,7 +995,7 @@ test "a # within a name is part of it" with scenarios {
     write_file("rails", "#board\n" + rails.replace("RST#", "RST# # active low") + rules)
     write_file(
       "run/1.csv",
-      csv_of("CORE,RST#,IO", "0,0,0,0 200,0,0,900 400,900,0,900 600,900,900,900"),
+      csv("0,0,0,0 200,0,0,900 400,900,0,900 600,900,900,900", "CORE,RST#,IO"),
     )
     early = "1.csv: IO at 200 us: out of order: crosses with 900 mV, but must follow"
     result = run_command("check rails run")
@@ -1020,7 +1016,7 @@ test "a # within a name is part of it" with scenarios {
 test "a rail with a # in its name is read from its own column" with scenarios {
   with_tool(() => {
     write_rails([core_rail.named("CORE#2")])
-    write_file("run/1.csv", csv_of("CORE,CORE#2", "0,0,0 200,900,0"))
+    write_file("run/1.csv", csv("0,0,0 200,900,0", "CORE,CORE#2"))
     result = run_command("check rails run")
     expect result.exit_code == 1
       and result.stdout.lines() == [
@@ -1067,7 +1063,7 @@ const cannot_quote =
 test "quoted commas can't put a rail in another's column" with scenarios {
   with_tool(() => {
     write_rails([core_rail])
-    write_file("run/1.csv", csv_of(`"T, C",CORE,IO,V`, `0,25,0,0,"1,5" 200,25,0,900,"1,5"`))
+    write_file("run/1.csv", csv(`0,25,0,0,"1,5" 200,25,0,900,"1,5"`, `"T, C",CORE,IO,V`))
     write_file(
       "run/2.csv",
       """
@@ -1094,7 +1090,7 @@ test "quoted commas can't put a rail in another's column" with scenarios {
 test "a row's quoted cell can't hold a line ending or a comma" with scenarios {
   with_tool(() => {
     write_rails([core_rail])
-    write_file("run/1.csv", csv_of("CORE,note", `0,0,"was 200,900,before"`))
+    write_file("run/1.csv", csv(`0,0,"was 200,900,before"`, "CORE,note"))
     write_file(
       "run/2.csv",
       """
