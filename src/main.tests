@@ -419,8 +419,25 @@ fn long_report(sag_at: Int) -> CommandResult {
   }
 }
 
-// Checks a capture that's rewritten just before one of the tool's file operations, for each of them
-// in turn. Each run has to report on the new file, until the change comes too late to be seen.
+// Runs a command once for each of its file operations, and makes the change just before that one.
+// The last result is from a run that ended before the change could be made.
+fn results_when_disturbed(
+  command: concurrent fn() -> CommandResult,
+  change: concurrent fn(),
+  undo: fn(),
+) -> List<CommandResult> {
+  var results = List<CommandResult>()
+  for operation in 1..1000 {
+    (result, changed) = sim.pause_at_file_operation(operation, 1m, command, _ => change())
+    results.push(result)
+    if changed is none { return results }
+    undo()
+  }
+
+  panic("a command has fewer than 1,000 file operations")
+}
+
+// Each run has to report on the second text, until the change comes too late to be seen.
 fn check_while_rewritten(
   first: Str,
   of_first: CommandResult,
@@ -428,22 +445,15 @@ fn check_while_rewritten(
   of_second: CommandResult,
 ) {
   with_tool(() => {
-    var results = List<CommandResult>()
-    for operation in 1..100 {
-      write_file("run/a.csv", first)
-      (result, rewrite) = sim.pause_at_file_operation(
-        operation,
-        1m,
-        () => run_command("check rails run"),
-        _ => {
-          _ = tasks.sleep(1s)  // The file's time has to show the change, if its size doesn't.
-          write_file("run/a.csv", second)
-        },
-      )
-
-      results.push(result)
-      if rewrite is none { break }
-    }
+    write_file("run/a.csv", first)
+    var results = results_when_disturbed(
+      () => run_command("check rails run"),
+      change: () => {
+        _ = tasks.sleep(1s)  // The file's time has to show the change, if its size doesn't.
+        write_file("run/a.csv", second)
+      },
+      undo: () => write_file("run/a.csv", first),
+    )
 
     results.dedup()
     expect results == [of_second, of_first]
@@ -491,18 +501,14 @@ test "a run doesn't pass if its link is pointed to another halfway through" with
     write_file("A/2.csv", csv(sagging_rows))
     write_file("B/1.csv", csv(sagging_rows))
     write_file("B/2.csv", csv(good_rows))
-    for operation in 1..100 {
-      point("latest", "A")
-      (result, change) = sim.pause_at_file_operation(
-        operation,
-        1m,
-        () => run_command("check rails latest"),
-        _ => point("latest", "B"),
-      )
+    point("latest", "A")
+    results = results_when_disturbed(
+      () => run_command("check rails latest"),
+      change: () => point("latest", "B"),
+      undo: () => point("latest", "A"),
+    )
 
-      expect result.exit_code == 1
-      if change is none { break }
-    }
+    for result in results { expect result.exit_code == 1 }
   })
 }
 
@@ -555,19 +561,16 @@ test "whenever a run is replaced, a command answers for one folder or says that 
     of_a = answer_to(command)
     expect of_a.exit_code < 2 and of_b.exit_code < 2 and of_a.stdout != of_b.stdout
 
-    for operation in 1..1000 {
-      (answer, change) = sim.pause_at_file_operation(
-        operation,
-        1m,
-        () => answer_to(command),
-        _ => replace_run("A", "B", is_renamed),
-      )
+    answers = results_when_disturbed(
+      () => answer_to(command),
+      change: () => replace_run("A", "B", is_renamed),
+      undo: () => replace_run("B", "A", is_renamed),
+    )
 
+    for answer in answers {
       expect answer == of_a
         or answer == of_b
         or (answer.exit_code == 2 and answer.stderr.contains("the run changed"))
-      if change is none { break }
-      replace_run("B", "A", is_renamed)
     }
   })
 }
