@@ -80,67 +80,13 @@ pub fn csv(rows: Str, columns: Str = "CORE,IO") -> Text {
   "time_us,{columns}\n{rows.replace(" ", "\n")}\n"
 }
 
-const good_rows = "0,0,0 500,810,0 1000,1000,3300"
+pub const good_rows = "0,0,0 500,810,0 1000,1000,3300"
 
 // The machine starts with the specification `rails`, and the folder `run`, which has no captures.
 pub fn with_tool(scene: fn()) {
   rails = specification([core_rail, io_rail], "order CORE IO")
   files: List<(Str, Str)> = [("rails", rails), ("run/notes.txt", "not a capture")]
   scenarios.run(main, autostart: false, files: files.map(x => (x.0, x.1.bytes)), scene)
-}
-
-test "a good run prints only its summary" with scenarios {
-  with_tool(() => {
-    write_file("run/a.csv", csv(good_rows))
-    write_file("run/B.CSV", csv(good_rows))
-    expect run_command("check rails run")
-      == CommandResult { stderr: "2 captures: 2 passed, 0 failed, 0 unreadable\n" }
-  })
-}
-
-test "each kind of violation has its rail, its time and what was measured" with scenarios {
-  with_tool(() => {
-    core = Rail { ..core_rail, max_slope: 4000, max_step_slope: 7000 }
-    write_rails(
-      [core, Rail { ..io_rail, min_slope: 1000, brownout_duration: 1000 }],
-      "order CORE IO",
-    )
-    write_file("run/a.csv", csv("0,0,0 110,901,0 3110,1000,3001"))
-    write_file("run/b.csv", csv("0,200,0 500,800,3300 1000,810,3300"))
-    write_file("run/c.csv", csv("{good_rows} 1100,759,3300 1150,760,2000 2150,900,2100"))
-    write_file("run/d.csv", csv("0,0,0 500,800,3300"))
-    write_file("run/e.csv", csv("0,0,0 500,900,0 3471,900,2970"))
-    stdout = """
-      a.csv: CORE at 0 us: ramp too steep: 8191 mV/ms (0 to 901 mV in 110 us), max 4000 mV/ms
-      a.csv: CORE at 0 us: step too steep: 8191 mV/ms (0 to 901 mV in 110 us), max 7000 mV/ms
-      b.csv: CORE at 0 us: ramp not captured: starts at 200 mV, ramp_from 90 mV
-      b.csv: IO at 500 us: out of order: crosses with 3300 mV, but must follow CORE, which crosses at 1000 us
-      c.csv: CORE at 1100 us: brownout: below 760 mV for 50 us, lowest 759 mV, limit 50 us
-      c.csv: IO at 1150 us: brownout: below 2800 mV for 1000 us until the capture ends, lowest 2000 mV, limit 1000 us
-      d.csv: CORE at 500 us: no crossing: peaks at 800 mV, threshold 810 mV
-      d.csv: IO at 500 us: out of order: crosses with 3300 mV, but must follow CORE, which never crosses
-      e.csv: IO at 500 us: ramp too slow: 999 mV/ms (0 to 2970 mV in 2971 us), min 1000 mV/ms
-
-      """
-    stderr = "5 captures: 0 passed, 5 failed, 0 unreadable\n"
-    expect run_command("check rails run") == CommandResult { exit_code: 1, stdout, stderr }
-  })
-}
-
-test "a rail that collapses between its threshold and a higher brownout level fails"
-    with scenarios {
-  with_tool(() => {
-    write_rails([Rail { ..core_rail, brownout_level: 950 }, io_rail], "order CORE IO")
-    write_file("run/a.csv", csv("0,0,0 500,810,0 600,0,0 1100,0,3300 9000,1000,3300"))
-
-    // This one is just slow to get from one level to the other.
-    write_file("run/b.csv", csv(good_rows))
-    expect run_command("check rails run") == CommandResult {
-      exit_code: 1,
-      stdout: "a.csv: CORE at 600 us: brownout: below 810 mV for 8400 us, lowest 0 mV, limit 50 us\n",
-      stderr: "2 captures: 1 passed, 1 failed, 0 unreadable\n",
-    }
-  })
 }
 
 test "a capture that can't be read fails the run, and the rest are still checked" with scenarios {
@@ -156,191 +102,6 @@ test "a capture that can't be read fails the run, and the rest are still checked
 
       """
     expect run_command("check rails run") == CommandResult { exit_code: 2, stdout, stderr }
-  })
-}
-
-const guarded_core = Rail { ..core_rail, max_fallback: 50 }
-
-// Checks captures of CORE alone, whose samples are 100 us apart. They're named a.csv, b.csv and so
-// on.
-fn check_core(core: Rail, captures: [List<Int>]) -> CommandResult {
-  write_rails([core])
-  for n, samples in captures {
-    rows = List.filled_by(samples.size, i => "{100 * i},{samples[i]}")
-    write_file("run/{"abcd"[n..n + 1]}.csv", csv(rows.join(" "), "CORE"))
-  }
-
-  run_command("check rails run")
-}
-
-test "a ramp that falls back by more than max_fallback fails" with scenarios {
-  with_tool(() => {
-    result = check_core(guarded_core, [
-      [0, 400, 700, 640, 300, 0, 450, 820, 900],
-      [0, 400, 350, 600, 820, 900],
-      [0, 400, 349, 600, 820, 900],
-    ])
-
-    expect result.exit_code == 1
-      and result.stdout.lines() == [
-        "a.csv: CORE at 200 us: ramp falls back: 700 mV (700 to 0 mV in 300 us), max 50 mV",
-        "c.csv: CORE at 100 us: ramp falls back: 51 mV (400 to 349 mV in 100 us), max 50 mV",
-      ]
-  })
-}
-
-test "a fall is judged with leftover charge, with ties and with no crossing" with scenarios {
-  with_tool(() => {
-    result = check_core(guarded_core, [
-      [300, 200, 90, 140, -10, 450, 820, 900],
-      [300, 200, 90, 141, -10, 450, 820, 900],
-      [0, 400, 400, 300, 300, 600, 500, 820, 900],
-      [0, 500, 100, 700, 650],
-    ])
-
-    expect result.exit_code == 1
-      and result.stdout.lines() == [
-        "b.csv: CORE at 300 us: ramp falls back: 151 mV (141 to -10 mV in 100 us), max 50 mV",
-        "c.csv: CORE at 100 us: ramp falls back: 100 mV (400 to 300 mV in 200 us), max 50 mV",
-        "d.csv: CORE at 0 us: brownout: below 760 mV for 400 us until the capture ends, lowest 0 mV, limit 50 us",
-        "d.csv: CORE at 100 us: ramp falls back: 400 mV (500 to 100 mV in 100 us), max 50 mV",
-        "d.csv: CORE at 300 us: no crossing: peaks at 700 mV, threshold 810 mV",
-      ]
-  })
-}
-
-test "a false start counts before the rail has been down to ramp_from" with scenarios {
-  with_tool(() => {
-    result = check_core(guarded_core, [
-      [100, 800, 0, 450, 820, 900],
-      [400, 300, 350, 200, 80, 450, 820],
-      [400, 300, 351, 200, 80, 450, 820],
-    ])
-
-    expect result.exit_code == 1
-      and result.stdout.lines() == [
-        "a.csv: CORE at 100 us: ramp falls back: 800 mV (800 to 0 mV in 100 us), max 50 mV",
-        "c.csv: CORE at 200 us: ramp falls back: 271 mV (351 to 80 mV in 200 us), max 50 mV",
-      ]
-  })
-}
-
-test "without max_fallback, a ramp is only held to its brownout level" with scenarios {
-  with_tool(() => {
-    result = check_core(core_rail, [
-      [0, 400, 700, 640, 300, 0, 450, 820, 900],
-      [0, 400, 765, 750, 790, 820, 900],
-    ])
-
-    expect result.exit_code == 1
-      and result.stdout.lines()
-        == ["b.csv: CORE at 300 us: brownout: below 760 mV for 100 us, lowest 750 mV, limit 50 us"]
-  })
-}
-
-test "with max_fallback, a sag that's over by the crossing isn't a brownout" with scenarios {
-  with_tool(() => {
-    result = check_core(guarded_core, [
-      [0, 400, 765, 750, 790, 820, 900],
-      [0, 400, 800, 200, 820, 900],
-      [0, 400, 765, 750, 810, 700, 900],
-      [0, 400, 765, 750, 790],
-    ])
-
-    expect result.exit_code == 1
-      and result.stdout.lines() == [
-        "b.csv: CORE at 200 us: ramp falls back: 600 mV (800 to 200 mV in 100 us), max 50 mV",
-        "c.csv: CORE at 500 us: brownout: below 760 mV for 100 us, lowest 700 mV, limit 50 us",
-        "d.csv: CORE at 300 us: brownout: below 760 mV for 100 us, lowest 750 mV, limit 50 us",
-        "d.csv: CORE at 400 us: no crossing: peaks at 790 mV, threshold 810 mV",
-      ]
-  })
-}
-
-test "with max_fallback, a rail is still held to its threshold below a higher level"
-    with scenarios {
-  with_tool(() => {
-    result = check_core(Rail { ..guarded_core, brownout_level: 855 }, [
-      [0, 400, 820, 0, 0, 830, 900],
-      [0, 400, 820, 830, 830, 830, 900],
-    ])
-
-    expect result.exit_code == 1
-      and result.stdout.lines()
-        == ["a.csv: CORE at 300 us: brownout: below 810 mV for 200 us, lowest 0 mV, limit 50 us"]
-  })
-}
-
-test "a negative max_fallback is refused" with scenarios {
-  with_tool(() => {
-    stderr = "railcheck: rails: line 1: max_fallback is out of range\n"
-    expect check_core(Rail { ..core_rail, max_fallback: -1 }, [[0, 400, 820, 900]])
-      == CommandResult { exit_code: 2, stderr }
-  })
-}
-
-test "a delay fails outside its limits, and passes at them" with scenarios {
-  with_tool(() => {
-    write_rails([core_rail, io_rail], "order CORE IO\ndelay CORE IO min 200 us max 5000 us\n")
-    start = "0,0,0 100,80,0 300,820,10"
-    write_file("run/a.csv", csv("{start} 400,900,3000 500,900,3300"))
-    write_file("run/b.csv", csv("{start} 6100,900,300 6300,900,3000"))
-    write_file("run/c.csv", csv("{start} 500,900,3000"))
-    write_file("run/d.csv", csv("{start} 5100,900,300 5300,900,3000"))
-    write_file("run/e.csv", csv("{start} 9000,900,2900"))
-    stdout = """
-      a.csv: IO at 400 us: delay too short: 100 us after CORE, min 200 us
-      b.csv: IO at 6300 us: delay too long: 6000 us after CORE, max 5000 us
-      e.csv: IO at 9000 us: no crossing: peaks at 2900 mV, threshold 2970 mV
-
-      """
-    stderr = "5 captures: 2 passed, 3 failed, 0 unreadable\n"
-    expect run_command("check rails run") == CommandResult { exit_code: 1, stdout, stderr }
-  })
-}
-
-test "delays may be negative, and follow other violations in the order of their lines"
-    with scenarios {
-  with_tool(() => {
-    rules = """
-      order CORE IO
-      delay AUX IO min -100 us max 100 us
-      delay CORE IO min 50 us
-      delay AUX CORE max 0 us
-      """
-    write_rails([core_rail, io_rail, aux_rail], rules)
-    write_file(
-      "run/a.csv",
-      csv("0,0,0,0 200,820,300,100 300,900,3000,1000 400,900,3300,1700", "CORE,IO,AUX"),
-    )
-    write_file(
-      "run/b.csv",
-      csv("0,0,0,0 200,500,3000,100 300,820,3300,1000 400,900,3300,1700", "CORE,IO,AUX"),
-    )
-    write_file(
-      "run/c.csv",
-      csv("0,0,0,0 200,500,300,1700 250,820,2000,1800 301,900,3000,1800", "CORE,IO,AUX"),
-    )
-    stdout = """
-      b.csv: IO at 200 us: out of order: crosses with 3000 mV, but must follow CORE, which crosses at 300 us
-      b.csv: IO at 200 us: delay too short: -200 us after AUX, min -100 us
-      b.csv: IO at 200 us: delay too short: -100 us after CORE, min 50 us
-      c.csv: CORE at 250 us: delay too long: 50 us after AUX, max 0 us
-      c.csv: IO at 301 us: delay too long: 101 us after AUX, max 100 us
-
-      """
-    stderr = "3 captures: 1 passed, 2 failed, 0 unreadable\n"
-    expect run_command("check rails run") == CommandResult { exit_code: 1, stdout, stderr }
-  })
-}
-
-test "a second delay line for the same rails is refused" with scenarios {
-  with_tool(() => {
-    write_rails([core_rail, io_rail], "delay CORE IO min 200 us\ndelay CORE IO max 5000 us\n")
-    write_file("run/a.csv", csv("0,0,0 300,820,10 600,900,3000"))
-    stderr =
-      "railcheck: rails: line 16: there's already a delay with the same first and second rails\n"
-    expect run_command("check rails run") == CommandResult { exit_code: 2, stderr }
   })
 }
 
@@ -404,7 +165,7 @@ test "a name that can't be looked up is reported, and doesn't fail the run" with
 }
 
 // A capture that takes two pieces to read, with a brownout from one row to the next.
-fn long_capture(sag_at: Int) -> Text {
+pub fn long_capture(sag_at: Int) -> Text {
   rows =
     List.filled_by(4500, i => " {100_000 + 100 * i},{if i == sag_at { 700 } else { 950 }},3300")
   csv(good_rows + rows.join(""))
@@ -636,7 +397,7 @@ test "a reader that goes away ends the tool with 141" with scenarios {
 }
 
 // The lines that `worst` prints for one kind of figure.
-fn worst_lines(title: Str) -> List<Text> {
+pub fn worst_lines(title: Str) -> List<Text> {
   run_command("worst rails run").stdout
     .lines()
     .filter(line => line.contains(": {title}: "))
@@ -983,80 +744,6 @@ test "an unknown name, leaving out every rail and a fault about a left-out rail 
       expect run_command("{command} {arguments}")
         == CommandResult { exit_code: 2, stderr: "railcheck: {message}\n" }
     }
-  })
-}
-
-// CORE's lines, with these words after `threshold`.
-fn core_with_threshold(words: Str) -> Text {
-  core_rail.text().replace("threshold {core_rail.threshold} mV", "threshold {words}")
-}
-
-test "a # within a name is part of it" with scenarios {
-  with_tool(() => {
-    rules = "order CORE RST# IO\t#order IO CORE\ndelay CORE RST# min 300 us\n"
-    rails = specification([core_rail, core_rail.named("RST#"), core_rail.named("IO")])
-    write_file("rails", "#board\n" + rails.replace("RST#", "RST# # active low") + rules)
-    write_file(
-      "run/1.csv",
-      csv("0,0,0,0 200,0,0,900 400,900,0,900 600,900,900,900", "CORE,RST#,IO"),
-    )
-    early = "1.csv: IO at 200 us: out of order: crosses with 900 mV, but must follow"
-    result = run_command("check rails run")
-    expect result.exit_code == 1
-      and result.stdout.lines() == [
-        "{early} RST#, which crosses at 600 us",
-        "1.csv: RST# at 600 us: delay too short: 200 us after CORE, min 300 us",
-      ]
-
-    expect run_command("check rails run --without RST#") == CommandResult {
-      exit_code: 1,
-      stdout: "{early} CORE, which crosses at 400 us\n",
-      stderr: "railcheck: RST#: rail left out\n1 capture: 0 passed, 1 failed, 0 unreadable\n",
-    }
-  })
-}
-
-test "a rail with a # in its name is read from its own column" with scenarios {
-  with_tool(() => {
-    write_rails([core_rail.named("CORE#2")])
-    write_file("run/1.csv", csv("0,0,0 200,900,0", "CORE,CORE#2"))
-    result = run_command("check rails run")
-    expect result.exit_code == 1
-      and result.stdout.lines() == [
-        "1.csv: CORE#2 at 0 us: no crossing: peaks at 0 mV, threshold 810 mV",
-        "1.csv: CORE#2 at 0 us: brownout: below 760 mV for 200 us until the capture ends, lowest 0 mV, limit 50 us",
-      ]
-  })
-}
-
-test "a # that follows a unit directly is refused" with scenarios {
-  with_tool(() => {
-    write_file("rails", core_with_threshold("810 mV#note"))
-    write_file("run/a.csv", csv(good_rows))
-    stderr = "railcheck: rails: line 3: expected `threshold N mV`, with a whole number\n"
-    expect run_command("check rails run") == CommandResult { exit_code: 2, stderr }
-  })
-}
-
-test "a lone CR ends a comment in the specification" with scenarios {
-  with_tool(() => {
-    write_rails([core_rail, core_rail.named("IO")], "# x\rorder CORE IO\n")
-    write_file("run/1.csv", csv("0,0,0 200,0,900 400,900,900"))
-    expect run_command("check rails run") == CommandResult {
-      exit_code: 1,
-      stdout: "1.csv: IO at 200 us: out of order: crosses with 900 mV, but must follow CORE, which crosses at 400 us\n",
-      stderr: "1 capture: 0 passed, 1 failed, 0 unreadable\n",
-    }
-  })
-}
-
-test "a lone CR counts in the specification's line numbers" with scenarios {
-  with_tool(() => {
-    rail = core_with_threshold("high").replace("\n", "\r")
-    write_file("rails", "# one\r# two\r\n# three\n" + rail)
-    write_file("run/a.csv", csv(good_rows))
-    stderr = "railcheck: rails: line 6: expected `threshold N mV`, with a whole number\n"
-    expect run_command("check rails run") == CommandResult { exit_code: 2, stderr }
   })
 }
 
