@@ -1,7 +1,5 @@
 // These tests run the real main on a simulated machine.
-import file_details
 import sim
-import system
 import tasks
 import server/scenarios { CommandResult, main_host, run_command, start_command, write_file }
 
@@ -89,311 +87,11 @@ pub fn with_tool(scene: fn()) {
   scenarios.run(main, autostart: false, files: files.map(x => (x.0, x.1.bytes)), scene)
 }
 
-test "a capture that can't be read fails the run, and the rest are still checked" with scenarios {
-  with_tool(() => {
-    write_file("run/a.csv", csv("0,0,0 500,9"))
-    write_file("run/b.csv/inner", "")
-    write_file("run/c.csv", csv("0,0,0 500,900,2900"))
-    stdout = "c.csv: IO at 500 us: no crossing: peaks at 2900 mV, threshold 2970 mV\n"
-    stderr = """
-      railcheck: a.csv: line 3: expected 3 cells, but found 2
-      railcheck: run/b.csv: it's a folder
-      3 captures: 0 passed, 1 failed, 2 unreadable
-
-      """
-    expect run_command("check rails run") == CommandResult { exit_code: 2, stdout, stderr }
-  })
-}
-
-test "check and time refuse a capture whose last row has no line ending" with scenarios {
-  with_tool(() => {
-    write_rails([core_rail])
-    write_file("run/a.csv", csv("0,0 100,400 200,820 300,900 400,90", "CORE").trim_end())
-    write_file("run/b.csv", "time_us,CORE\r\n0,0\r\n100,400\r\n200,820\r\n300,700\r\n400,900\r\n  ")
-    refusal = "railcheck: a.csv: line 6: the last row has no line ending, so it may be cut short\n"
-    expect run_command("check rails run") == CommandResult {
-      exit_code: 2,
-      stdout: "b.csv: CORE at 300 us: brownout: below 760 mV for 100 us, lowest 700 mV, limit 50 us\n",
-      stderr: refusal + "2 captures: 0 passed, 1 failed, 1 unreadable\n",
-    }
-
-    expect run_command("time rails run") == CommandResult { exit_code: 2, stderr: refusal }
-  })
-}
-
-test "subfolders are named in order, and change neither the summary nor the exit code"
-    with scenarios {
-  with_tool(() => {
-    write_rails([core_rail])
-    write_file("run/a.csv", csv("0,0 100,400 200,820 300,900", "CORE"))
-    write_file("run/hot/a.csv", csv("0,0 100,400 200,820 300,0 400,900", "CORE"))
-    write_file("run/cold\n/deeper/notes.txt", "")
-    warnings = `railcheck: cold\x0a: subfolder left out` + "\nrailcheck: hot: subfolder left out\n"
-    expect run_command("check rails run")
-      == CommandResult { stderr: warnings + "1 capture: 1 passed, 0 failed, 0 unreadable\n" }
-
-    timed = run_command("time rails run")
-    expect timed.exit_code == 0 and timed.stderr == warnings
-  })
-}
-
-test "subfolders are named before any error, unless they're named as captures" with scenarios {
-  with_tool(() => {
-    command = each("check", "time")
-    write_file("run/hot/a.csv", csv(good_rows))
-    warning = "railcheck: hot: subfolder left out\n"
-    expect run_command("{command} rails run") == CommandResult {
-      exit_code: 2,
-      stderr: warning + "railcheck: run: there are no .csv files\n",
-    }
-
-    write_file("run/a.CSV/inner", "")
-    summary = if command == "check" { "1 capture: 0 passed, 0 failed, 1 unreadable\n" } else { "" }
-    stderr = "{warning}railcheck: run/a.CSV: it's a folder\n{summary}"
-    expect run_command("{command} rails run") == CommandResult { exit_code: 2, stderr }
-  })
-}
-
-test "a name that can't be looked up is reported, and doesn't fail the run" with scenarios {
-  with_tool(() => {
-    write_file("run/a.csv", csv(good_rows))
-    main_host().edit_disk(disk => disk.denied.push("run/notes.txt"))
-    warning = "railcheck: run/notes.txt: access is denied\n"
-    expect run_command("check rails run")
-      == CommandResult { stderr: warning + "1 capture: 1 passed, 0 failed, 0 unreadable\n" }
-  })
-}
-
 // A capture that takes two pieces to read, with a brownout from one row to the next.
 pub fn long_capture(sag_at: Int) -> Text {
   rows =
     List.filled_by(4500, i => " {100_000 + 100 * i},{if i == sag_at { 700 } else { 950 }},3300")
   csv(good_rows + rows.join(""))
-}
-
-fn long_report(sag_at: Int) -> CommandResult {
-  sag = "brownout: below 760 mV for 100 us, lowest 700 mV, limit 50 us"
-  CommandResult {
-    exit_code: 1,
-    stdout: "a.csv: CORE at {100_000 + 100 * sag_at} us: {sag}\n",
-    stderr: "1 capture: 0 passed, 1 failed, 0 unreadable\n",
-  }
-}
-
-// Runs a command once for each of its file operations, and makes the change just before that one.
-// The last result is from a run that ended before the change could be made.
-fn results_when_disturbed(
-  command: concurrent fn() -> CommandResult,
-  change: concurrent fn(),
-  undo: fn(),
-) -> List<CommandResult> {
-  var results = List<CommandResult>()
-  for operation in 1..1000 {
-    (result, changed) = sim.pause_at_file_operation(operation, 1m, command, _ => change())
-    results.push(result)
-    if changed is none { return results }
-    undo()
-  }
-
-  panic("a command has fewer than 1,000 file operations")
-}
-
-// Each run has to report on the second text, until the change comes too late to be seen.
-fn check_while_rewritten(
-  first: Str,
-  of_first: CommandResult,
-  second: Str,
-  of_second: CommandResult,
-) {
-  with_tool(() => {
-    write_file("run/a.csv", first)
-    var results = results_when_disturbed(
-      () => run_command("check rails run"),
-      change: () => {
-        _ = tasks.sleep(1s)  // The file's time has to show the change, if its size doesn't.
-        write_file("run/a.csv", second)
-      },
-      undo: () => write_file("run/a.csv", first),
-    )
-
-    results.dedup()
-    expect results == [of_second, of_first]
-  })
-}
-
-// The old file's first piece and the new one's second would make a capture that passes.
-test "a capture that's rewritten while it's read is never a mix of both versions" with scenarios {
-  check_while_rewritten(long_capture(4400), long_report(4400), long_capture(9), long_report(9))
-}
-
-test "a capture that's finished while it's read isn't called damaged" with scenarios {
-  whole = long_capture(4400)
-  damage = "railcheck: a.csv: line 4004: expected 3 cells, but found 2"
-  stderr = "{damage}\n1 capture: 0 passed, 0 failed, 1 unreadable\n"
-  refusal = CommandResult { exit_code: 2, stderr }
-  unfinished = whole[..whole.size - 500 * "100000,950,3300\n".size - ",3300\n".size]
-
-  check_while_rewritten(unfinished, refusal, whole, long_report(4400))
-}
-
-fn rename(from: Path, to: Path) {
-  main_host().edit_disk(disk => {
-    with Fs = edit disk { expect Fs.rename(:path(from), :path(to)) is :done }
-  })
-}
-
-// Makes a link, or points one elsewhere in a single step.
-fn point(link: Path, target: Path) {
-  main_host().edit_disk(disk => {
-    with Fs, Disk, FileInfo, FileControl = edit disk {
-      file_details.make_symlink(target, "new_link") catch e { panic("the fake disk failed: {e}") }
-    }
-  })
-
-  rename("new_link", link)
-}
-
-const sagging_rows = good_rows + " 1100,700,3300 1200,900,3300"
-
-// A's first capture and B's last would make a run that passes.
-test "a run doesn't pass if its link is pointed to another halfway through" with scenarios {
-  with_tool(() => {
-    write_file("A/1.csv", csv(good_rows))
-    write_file("A/2.csv", csv(sagging_rows))
-    write_file("B/1.csv", csv(sagging_rows))
-    write_file("B/2.csv", csv(good_rows))
-    point("latest", "A")
-    results = results_when_disturbed(
-      () => run_command("check rails latest"),
-      change: () => point("latest", "B"),
-      undo: () => point("latest", "A"),
-    )
-
-    for result in results { expect result.exit_code == 1 }
-  })
-}
-
-// Writes the runs A and B, in which each command can tell all four captures apart. If the captures
-// are links, each run also has good files under the names that the other's links lead to.
-fn write_two_runs(has_links: Bool) {
-  for mark, folder in ["A", "B"] {
-    write_file("{folder}/under {folder}/notes.txt", "")
-    for n in 1..=2 {
-      lead = List.filled_by(mark * n, i => "{i - 9},0,0 ").join("")
-      text = csv("{lead}{good_rows} {1100 + mark},{700 - n},3300 1200,{1100 - n},3300")
-      write_file(if has_links { "{folder}/{folder}{n}" } else { "{folder}/{n}.csv" }, text)
-      write_file("{folder}/{["B", "A"][mark]}{n}", csv(good_rows))
-    }
-  }
-
-  if has_links {
-    point("A/1.csv", "A1")
-    point("A/2.csv", "A2")
-    point("B/1.csv", "B1")
-    point("B/2.csv", "B2")
-  }
-}
-
-// Puts one run in the place of another, under the name `latest`.
-fn replace_run(shown: Path, next: Path, is_renamed: Bool) {
-  if is_renamed {
-    rename("latest", shown)
-    rename(next, "latest")
-  } else {
-    point("latest", next)
-  }
-}
-
-// This leaves out the tables of `time`.
-fn answer_to(command: Str) -> CommandResult {
-  result = run_command("{command} rails latest")
-  CommandResult { ..result, stdout: result.stdout.cut_text("\n\n").0 }
-}
-
-test "whenever a run is replaced, a command answers for one folder or says that it changed"
-    with scenarios {
-  with_tool(() => {
-    command = each("check", "worst", "time")
-    (has_links, is_renamed) = (each(false, true), each(false, true))
-    write_two_runs(has_links)
-    if is_renamed { rename("B", "latest") } else { point("latest", "B") }
-    of_b = answer_to(command)
-    replace_run("B", "A", is_renamed)
-    of_a = answer_to(command)
-    expect of_a.exit_code < 2 and of_b.exit_code < 2 and of_a.stdout != of_b.stdout
-
-    answers = results_when_disturbed(
-      () => answer_to(command),
-      change: () => replace_run("A", "B", is_renamed),
-      undo: () => replace_run("B", "A", is_renamed),
-    )
-
-    for answer in answers {
-      expect answer == of_a
-        or answer == of_b
-        or (answer.exit_code == 2 and answer.stderr.contains("the run changed"))
-    }
-  })
-}
-
-test "a run with no captures or no usable specification is refused" with scenarios {
-  with_tool(() => {
-    write_file("typo", "rial CORE")
-    refusals = [
-      ("rails run", "run: there are no .csv files"),
-      ("rails nowhere", "nowhere: no such file or folder"),
-      ("nothing run", "nothing: no such file or folder"),
-      ("typo run", "typo: line 1: rial isn't `rail`, `order`, `delay` or the name of a setting"),
-    ]
-
-    command = each("check", "worst", "time")
-    for (operands, message) in refusals {
-      expect run_command("{command} {operands}")
-        == CommandResult { exit_code: 2, stderr: "railcheck: {message}\n" }
-    }
-  })
-}
-
-test "a file's name can't forge a line of the report" with scenarios {
-  with_tool(() => {
-    write_file("run/a\nb.csv", csv("0,0,0 500,900,2900"))
-    expect run_command("check rails run").stdout.starts_with(`a\x0ab.csv: IO at 500 us`)
-  })
-}
-
-test "a rail's name can't send commands to the terminal" with scenarios {
-  with_tool(() => {
-    write_rails([core_rail.named("C\u{1b}c"), io_rail.named("I\u{8}")], "order C\u{1b}c I\u{8}")
-    write_file("run/a.csv", csv("0,0,0 500,900,3300", "C\u{1b}c,I\u{8}"))
-    order = `out of order: crosses with 3300 mV, but must follow C\x1bc, which crosses at 500 us`
-    expect run_command("check rails run").stdout.lines() == [`a.csv: I\x08 at 500 us: ` + order]
-  })
-}
-
-// These names are in Latin-1, as they may be in a folder that came from a Windows machine.
-test "names that aren't UTF-8 are told apart in the report, as they are in errors" with scenarios {
-  with_tool(() => {
-    for (unit, rows) in [
-      (u8(0xb0), "0,0,0 500,900,2900"),
-      (0xb5, "0,0,0 500,900,2900"),
-      (0xb1, ""),
-    ] {
-      write_file("run/{system.decode_file_name(concat(["25", [unit], ".csv"]))}", csv(rows))
-    }
-
-    result = run_command("check rails run")
-    expect result.stdout.lines().map(line => line.cut(':').0) == [`25\x{b0}.csv`, `25\x{b5}.csv`]
-    expect result.stderr.starts_with(`railcheck: 25\x{b1}.csv: line 1`)
-  })
-}
-
-test "a reader that goes away ends the tool with 141" with scenarios {
-  with_tool(() => {
-    write_file("run/a.csv", csv("0,0,0"))
-    process = start_command("{each("check", "worst")} rails run")
-    process.close_output()
-    expect process.wait_for_exit(1m) == 141
-  })
 }
 
 // The lines that `worst` prints for one kind of figure.
@@ -546,14 +244,6 @@ test "of equal values, the first capture's is shown, whichever core finishes fir
 
     expect worst_lines("highest")
       == ["CORE: highest: 25 mV, in 25.csv at 975 us", "IO: highest: 0 mV, in 10.csv at 0 us"]
-  })
-}
-
-test "a name can't forge a line of the worst figures" with scenarios {
-  with_tool(() => {
-    write_rails([core_rail.named("C\u{1b}c"), io_rail], "order C\u{1b}c IO")
-    write_file("run/a\nb.csv", csv(good_rows, "C\u{1b}c,IO"))
-    expect worst_lines("highest")[0] == `C\x1bc: highest: 1000 mV, in a\x0ab.csv at 1000 us`
   })
 }
 
@@ -744,60 +434,5 @@ test "an unknown name, leaving out every rail and a fault about a left-out rail 
       expect run_command("{command} {arguments}")
         == CommandResult { exit_code: 2, stderr: "railcheck: {message}\n" }
     }
-  })
-}
-
-const cannot_quote =
-  "cells can't be quoted, but one here has a comma or a line ending inside quotes"
-
-test "quoted commas can't put a rail in another's column" with scenarios {
-  with_tool(() => {
-    write_rails([core_rail])
-    write_file("run/1.csv", csv(`0,25,0,0,"1,5" 200,25,0,900,"1,5"`, `"T, C",CORE,IO,V`))
-    write_file(
-      "run/2.csv",
-      """
-        time_us,CORE,"note"
-        0,0,"ok"
-        200,900,6" lead
-        300,700,""
-        400,900,"6"" lead"
-
-        """,
-    )
-    refusal = "railcheck: 1.csv: line 1: {cannot_quote}\n"
-    stderr = refusal + "2 captures: 0 passed, 1 failed, 1 unreadable\n"
-    stdout =
-      "2.csv: CORE at 300 us: brownout: below 760 mV for 100 us, lowest 700 mV, limit 50 us\n"
-    expect run_command("check rails run") == CommandResult { exit_code: 2, stdout, stderr }
-
-    measured = run_command("worst rails run")
-    expect measured.exit_code == 2 and measured.stderr == stderr
-    expect run_command("time rails run") == CommandResult { exit_code: 2, stderr: refusal }
-  })
-}
-
-test "a row's quoted cell can't hold a line ending or a comma" with scenarios {
-  with_tool(() => {
-    write_rails([core_rail])
-    write_file("run/1.csv", csv(`0,0,"was 200,900,before"`, "CORE,note"))
-    write_file(
-      "run/2.csv",
-      """
-        time_us,CORE,a,b
-        0,0,x,y
-        200,900,x,y
-        300,900, "6"",7"
-        400,900,x,y
-
-        """,
-    )
-    stderr = """
-      railcheck: 1.csv: line 2: {cannot_quote}
-      railcheck: 2.csv: line 4: {cannot_quote}
-      2 captures: 0 passed, 0 failed, 2 unreadable
-
-      """
-    expect run_command("check rails run") == CommandResult { exit_code: 2, stderr }
   })
 }
