@@ -1,6 +1,6 @@
 // The command `time`.
 import server/scenarios { CommandResult, run_command, write_file }
-import ../main { csv, good_rows, with_tool }
+import ../main { core_rail, csv, good_rows, with_tool, write_rails }
 
 test "timing covers every rail of every capture, and stops at a damaged one" with scenarios {
   with_tool(() => {
@@ -25,5 +25,17 @@ test "timing names the first damaged capture, whichever core reaches one first" 
 
     expect run_command("time rails run")
       == CommandResult { exit_code: 2, stderr: "railcheck: 14.csv: line 1: there are no samples\n" }
+  })
+}
+
+test "timing prints no table if a capture is damaged, and names no later one" with scenarios {
+  with_tool(() => {
+    write_rails([core_rail])
+    write_file("run/1.csv", csv("0,0 200,900", "CORE"))
+    write_file("run/2.csv", csv("0,0 200,0.9", "CORE"))
+    write_file("run/3.csv", csv("0,0", "IO"))
+    stderr =
+      "railcheck: 2.csv: line 3: CORE has to be a whole number of millivolts that fits in 32 bits\n"
+    expect run_command("time rails run") == CommandResult { exit_code: 2, stderr }
   })
 }

@@ -110,3 +110,77 @@ test "delays may be negative, and follow other violations in the order of their 
     expect run_command("check rails run") == CommandResult { exit_code: 1, stdout, stderr }
   })
 }
+
+test "a slope passes at its limit, and is never shown as equal to one that it missed"
+    with scenarios {
+  with_tool(() => {
+    write_rails([Rail { ..core_rail, max_slope: 5000, max_step_slope: 6000 }])
+    captures = [
+      "0,90 3600,810",
+      "0,90 3601,810",
+      "0,90 144,810",
+      "0,90 50,391 100,700 143,810",
+      "0,91 300,900",
+    ]
+
+    for n, rows in captures { write_file("run/{n + 1}.csv", csv(rows, "CORE")) }
+    stdout = """
+      2.csv: CORE at 0 us: ramp too slow: 199 mV/ms (90 to 810 mV in 3601 us), min 200 mV/ms
+      4.csv: CORE at 0 us: ramp too steep: 5035 mV/ms (90 to 810 mV in 143 us), max 5000 mV/ms
+      4.csv: CORE at 0 us: step too steep: 6020 mV/ms (90 to 391 mV in 50 us), max 6000 mV/ms
+      5.csv: CORE at 0 us: ramp not captured: starts at 91 mV, ramp_from 90 mV
+
+      """
+    stderr = "5 captures: 2 passed, 3 failed, 0 unreadable\n"
+    expect run_command("check rails run") == CommandResult { exit_code: 1, stdout, stderr }
+  })
+}
+
+test "a tie is out of order, and an order that's given twice is reported once" with scenarios {
+  with_tool(() => {
+    write_rails([core_rail, core_rail.named("IO")], "order CORE IO\norder CORE IO\n")
+    write_file("run/1.csv", csv("0,0,0 200,900,850"))
+    write_file("run/2.csv", csv("0,0,0 200,800,0 400,790,900"))
+    stdout = """
+      1.csv: IO at 200 us: out of order: crosses with 850 mV, but must follow CORE, which crosses at 200 us
+      2.csv: CORE at 200 us: no crossing: peaks at 800 mV, threshold 810 mV
+      2.csv: IO at 400 us: out of order: crosses with 900 mV, but must follow CORE, which never crosses
+
+      """
+    stderr = "2 captures: 0 passed, 2 failed, 0 unreadable\n"
+    expect run_command("check rails run") == CommandResult { exit_code: 1, stdout, stderr }
+  })
+}
+
+test "times may span 64 bits and voltages 32, but no more" with scenarios {
+  with_tool(() => {
+    write_rails([Rail { ..core_rail, max_slope: 5000 }])
+    (first, last) = (Int.min_value(), Int.max_value())
+    rows = "{first},-2147483648 {first + 1},2147483647 {first + 2},0 {last},900"
+    write_file("run/1.csv", csv(rows, "CORE"))
+    write_file("run/2.csv", csv("0,0 200,2147483648", "CORE"))
+    stdout = """
+      1.csv: CORE at -9223372036854775808 us: ramp too steep: 4294967295000 mV/ms (-2147483648 to 2147483647 mV in 1 us), max 5000 mV/ms
+      1.csv: CORE at -9223372036854775806 us: brownout: below 760 mV for 18446744073709551613 us, lowest 0 mV, limit 50 us
+
+      """
+    stderr = """
+      railcheck: 2.csv: line 3: CORE has to be a whole number of millivolts that fits in 32 bits
+      2 captures: 0 passed, 1 failed, 1 unreadable
+
+      """
+    expect run_command("check rails run") == CommandResult { exit_code: 2, stdout, stderr }
+  })
+}
+
+test "a gap, an overshoot and short sags break no rule, and a .csv.gz isn't read" with scenarios {
+  with_tool(() => {
+    write_rails([Rail { ..core_rail, max_slope: 5000 }])
+    write_file("run/1.CSV", "\u{feff}time_us, CORE\r\n-200, 0\r\n\r\n 0 ,+900\r\n")
+    write_file("run/2.csv", csv("0,0 200,900 5000000,900", "CORE"))
+    write_file("run/3.csv", csv("0,0 200,900 300,5000 400,0 449,900 450,0 499,900", "CORE"))
+    write_file("run/4.csv.gz", csv("0,0 200,0", "CORE"))
+    expect run_command("check rails run")
+      == CommandResult { stderr: "3 captures: 3 passed, 0 failed, 0 unreadable\n" }
+  })
+}

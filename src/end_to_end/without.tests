@@ -1,7 +1,7 @@
 // The option `--without`, for each command.
 import server/scenarios { CommandResult, run_command, write_file }
 import ../main {
-  aux_rail, core_rail, csv, good_rows, io_rail, specification, with_tool, write_rails,
+  Rail, aux_rail, core_rail, csv, good_rows, io_rail, specification, with_tool, write_rails,
 }
 
 const rows_without_aux = "0,0,0 100,80,0 300,820,10 500,900,3000 600,895,3300"
@@ -165,5 +165,32 @@ test "an unknown name, leaving out every rail and a fault about a left-out rail 
       expect run_command("{command} {arguments}")
         == CommandResult { exit_code: 2, stderr: "railcheck: {message}\n" }
     }
+  })
+}
+
+test "worst shows the delay across a rail that's left out, after every rail's figures"
+    with scenarios {
+  with_tool(() => {
+    rail = Rail { ..core_rail, max_slope: 5000 }
+    write_rails([rail, rail.named("AUX"), rail.named("IO")], "order CORE AUX IO\n")
+    write_file("run/1.csv", csv("100,0,0 300,900,0 500,900,900 600,900,700"))
+    write_file("run/2.csv", csv("0,0,0 200,900,0 400,900,900"))
+    stdout = """
+      CORE: slowest ramp: 4500 mV/ms, min 200 mV/ms, in 1.csv at 100 us
+      CORE: steepest ramp: 4500 mV/ms, max 5000 mV/ms, in 1.csv at 100 us
+      CORE: longest sag: none
+      CORE: lowest dip: none
+      CORE: highest: 900 mV, in 1.csv at 300 us
+      IO: slowest ramp: 4500 mV/ms, min 200 mV/ms, in 1.csv at 300 us
+      IO: steepest ramp: 4500 mV/ms, max 5000 mV/ms, in 1.csv at 300 us
+      IO: longest sag: 0 us, limit 50 us, in 1.csv at 600 us
+      IO: lowest dip: 700 mV, level 760 mV, in 1.csv at 600 us
+      IO: highest: 900 mV, in 1.csv at 500 us
+      CORE to IO: shortest delay: 200 us, in 1.csv at 500 us
+      CORE to IO: longest delay: 200 us, in 1.csv at 500 us
+
+      """
+    stderr = aux_warning + "2 captures: 2 passed, 0 failed, 0 unreadable\n"
+    expect run_command("worst rails run --without AUX") == CommandResult { stdout, stderr }
   })
 }

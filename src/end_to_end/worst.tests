@@ -149,3 +149,26 @@ test "of equal values, the first capture's is shown, whichever core finishes fir
       == ["CORE: highest: 25 mV, in 25.csv at 975 us", "IO: highest: 0 mV, in 10.csv at 0 us"]
   })
 }
+
+test "if no capture can be read, every figure is none" with scenarios {
+  with_tool(() => {
+    write_rails([core_rail])
+    write_file("run/1.csv", csv("0,0 200,900 200,900", "CORE"))
+    write_file("run/2.csv", "time_us,CORE\n")
+    stdout = """
+      CORE: slowest ramp: none
+      CORE: steepest ramp: none
+      CORE: longest sag: none
+      CORE: lowest dip: none
+      CORE: highest: none
+
+      """
+    stderr = """
+      railcheck: 1.csv: line 4: the time isn't later than the one before
+      railcheck: 2.csv: line 1: there are no samples
+      2 captures: 0 passed, 0 failed, 2 unreadable
+
+      """
+    expect run_command("worst rails run") == CommandResult { exit_code: 2, stdout, stderr }
+  })
+}
