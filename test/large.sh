@@ -2,6 +2,7 @@
 # Runs each command on a run of 5,000 noisy captures and one of two million samples, and checks that
 # exactly the faults that were planted are reported, in order.
 set -eu
+. "$(dirname "$0")/helpers.sh"
 
 rails=$(dirname "$0")/../example/board.rails
 
@@ -35,17 +36,13 @@ awk '
   }
 ' > expected
 
-code=0
-"$PROGRAM" check "$rails" run > out 2> err || code=$?
-[ "$code" = 1 ]
+expect_exit 1 "$PROGRAM" check "$rails" run
 diff expected out
 echo '5,001 captures: 4,286 passed, 715 failed, 0 unreadable' | diff - err
 
 # Only the figures that don't depend on the noise are compared. The rails cross about 680 us apart.
 { cat "$rails"; echo 'delay CORE IO min 660 us max 700 us'; } > timed.rails
-code=0
-"$PROGRAM" worst timed.rails run > out 2> err || code=$?
-[ "$code" = 1 ]
+expect_exit 1 "$PROGRAM" worst timed.rails run
 echo '5,001 captures: 4,286 passed, 715 failed, 0 unreadable' | diff - err
 [ "$(wc -l < out)" -eq 13 ]
 grep -qx 'CORE: longest sag: 50 us, limit 50 us, in 0007.csv at 1235 us' out
@@ -59,22 +56,16 @@ cp out figures
   sed 's/^order CORE IO/order CORE AUX IO/' timed.rails
   echo 'delay AUX IO max 0 us'
 } > variant.rails
-code=0
-"$PROGRAM" check variant.rails run --without AUX > out 2> err || code=$?
-[ "$code" = 1 ]
+expect_exit 1 "$PROGRAM" check variant.rails run --without AUX
 diff expected out
-code=0
-"$PROGRAM" worst variant.rails run --without AUX > out 2> err || code=$?
-[ "$code" = 1 ]
+expect_exit 1 "$PROGRAM" worst variant.rails run --without AUX
 diff figures out
-"$PROGRAM" time variant.rails run --without AUX --without CORE > out 2> err
+expect_exit 0 "$PROGRAM" time variant.rails run --without AUX --without CORE
 grep -q '5,001 rail traces' out
 
 # The noise is 8 mV from peak to peak, so this limit changes nothing.
 awk '{ print } /^rail / { print "max_fallback 8 mV" }' "$rails" > guarded.rails
-code=0
-"$PROGRAM" check guarded.rails run > out 2> err || code=$?
-[ "$code" = 1 ]
+expect_exit 1 "$PROGRAM" check guarded.rails run
 diff expected out
 
 # A rise of two million samples, which drains from 700 to 0 mV before it starts again.
@@ -84,16 +75,12 @@ awk 'BEGIN {
   for (i = 0; i < 2000000; i++) printf "%d,%d,0\n", i, 700 - int(i / 2855)
   print "2000400,900,0\n2001000,900,3300"
 }' > slow/a.csv
-code=0
-"$PROGRAM" check guarded.rails slow > out 2> err || code=$?
-[ "$code" = 1 ]
+expect_exit 1 "$PROGRAM" check guarded.rails slow
 echo 'a.csv: CORE at 0 us: ramp falls back: 700 mV (700 to 0 mV in 1998500 us), max 8 mV' | diff - out
 
-code=0
-"$PROGRAM" worst guarded.rails slow > out 2> err || code=$?
-[ "$code" = 1 ]
+expect_exit 1 "$PROGRAM" worst guarded.rails slow
 grep -qx 'CORE: deepest fall: 700 mV, max 8 mV, in a.csv at 0 us' out
 
-"$PROGRAM" time "$rails" run > out
+expect_exit 0 "$PROGRAM" time "$rails" run
 grep -q '10,002 rail traces' out
 grep -q '^bisection ' out

@@ -2,6 +2,7 @@
 # Checks a run whose link is pointed back and forth between two folders all the while. Each report
 # has to be one folder's, or else part of one folder's, with an error that says the run changed.
 set -eu
+. "$(dirname "$0")/helpers.sh"
 
 rails=$(dirname "$0")/../example/board.rails
 
@@ -19,9 +20,8 @@ awk 'BEGIN {
 
 check_while_replaced() {
   for run in A B; do
-    code=0
-    "$PROGRAM" check "$rails" $run > $run.out 2> err || code=$?
-    [ "$code" = 1 ]
+    expect_exit 1 "$PROGRAM" check "$rails" $run
+    mv out $run.out
   done
 
   ln -sfn A latest

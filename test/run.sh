@@ -1,20 +1,9 @@
 #!/bin/sh
 # Runs the built program on README.md's example, and checks its output and exit codes.
 set -eu
+. "$(dirname "$0")/helpers.sh"
 
 example=$(dirname "$0")/../example
-
-# Runs a command, saves what it prints in the files out and err, and checks its exit code.
-expect_exit() {
-  expected_code=$1
-  shift
-  code=0
-  "$@" > out 2> err || code=$?
-  if [ "$code" != "$expected_code" ]; then
-    echo "$*: expected exit code $expected_code, but got $code: $(cat err)"
-    exit 1
-  fi
-}
 
 expect_exit 1 "$PROGRAM" check "$example/board.rails" "$example/run"
 diff - out <<'END'
