@@ -189,7 +189,7 @@ pub spec fn passes(design: Design, times: [Microseconds], rails: [List<Millivolt
 
 // Whether the violation gives the level, and a window's first time, its duration and its lowest
 // sample.
-spec fn describes_sag(
+spec fn reports_window(
   times: [Microseconds],
   samples: [Millivolts],
   level: Millivolts,
@@ -218,14 +218,14 @@ spec fn is_brownout_of(
   any start in 0..samples.size {
     any end in 0..samples.size + 1 {
       brownout.is_brownout(times, samples, limit, excused, start, end)
-        and describes_sag(times, samples, limit.level, start, end, violation)
+        and reports_window(times, samples, limit.level, start, end, violation)
     }
   }
 }
 
 // Whether it's a fault of the rail's ramp, or else gives the first peak of a rail that never
 // crosses.
-spec fn is_bad_start_of(
+spec fn is_ramp_violation_of(
   times: [Microseconds],
   samples: [Millivolts],
   rail: Rail,
@@ -288,7 +288,7 @@ spec fn is_own(
   }
 
   if times.size != samples.size { return false }
-  is_bad_start_of(times, samples, rail, violation)
+  is_ramp_violation_of(times, samples, rail, violation)
     or is_fall_of(times, samples, rail, violation)
     or is_any_brownout_of(times, samples, rail, violation)
 }
@@ -513,7 +513,7 @@ fn check_rail(
       == Int(violation.rail == position and is_own(times, samples, rail, violation))
   }
 
-  check_start(times, samples, rail, position, crossing)
+  check_ramp(times, samples, rail, position, crossing)
     + check_fall(times, samples, rail, position, crossing)
     + find_brownouts(times, samples, rail, position, crossing)
 }
@@ -547,7 +547,8 @@ simd fn find_climb_size(samples: [Millivolts], rail: Rail) -> Size {
   if search.scan(samples, rail.brownout.level) is some(at) { at + 1 } else { 0 }
 }
 
-fn check_start(
+// A rail that never crosses has no ramp, which is a violation too.
+fn check_ramp(
   times: [Microseconds],
   samples: [Millivolts],
   rail: Rail,
@@ -560,7 +561,7 @@ fn check_start(
     == (crossing_of(samples, rail) is some(at) and ramp.is_allowed(times, samples, rail, at))
   claim every violation: Violation {
     result.count_of(violation)
-      == Int(violation.rail == position and is_bad_start_of(times, samples, rail, violation))
+      == Int(violation.rail == position and is_ramp_violation_of(times, samples, rail, violation))
   }
 
   at = crossing else {
@@ -635,18 +636,18 @@ fn check_brownouts(
     invariant found.size == done and every violation: Violation {
       found.count_of(violation) == Int(
         violation.rail == position and any k in 0..done {
-          describes_sag(times, samples, limit.level, windows[k].start, windows[k].end, violation)
+          reports_window(times, samples, limit.level, windows[k].start, windows[k].end, violation)
         }
       )
     }
 
-    found.push(describe_sag(times, samples, limit.level, position, window))
+    found.push(brownout_violation(times, samples, limit.level, position, window))
   }
 
   found
 }
 
-fn describe_sag(
+fn brownout_violation(
   times: [Microseconds],
   samples: [Millivolts],
   level: Millivolts,
@@ -657,7 +658,7 @@ fn describe_sag(
   claim every violation: Violation {
     (violation == result)
       == (violation.rail == position
-        and describes_sag(times, samples, level, window.start, window.end, violation))
+        and reports_window(times, samples, level, window.start, window.end, violation))
   }
 
   lowest = samples[window.start..window.end].min() else never

@@ -85,8 +85,8 @@ proof fn same_window(rail: Thinned, floor: Int, limit: Limit, excused: Int, star
       rail.kept[start] + size,
     )
   claim every violation: Violation {
-    describes_sag(rail.times, rail.samples, limit.level, start, start + size, violation)
-      == describes_sag(
+    reports_window(rail.times, rail.samples, limit.level, start, start + size, violation)
+      == reports_window(
         rail.all_times,
         rail.all_samples,
         limit.level,
@@ -117,7 +117,7 @@ proof fn same_brownouts(rail: Thinned, limit: Limit, excused: Int, floor: Int) {
       if brownout.is_brownout(rail.times, rail.samples, limit, excused, start, end) {
         not has_no_brownout(rail.all_times, rail.all_samples, limit, excused)
           and every violation: Violation {
-            if describes_sag(rail.times, rail.samples, limit.level, start, end, violation) {
+            if reports_window(rail.times, rail.samples, limit.level, start, end, violation) {
               is_brownout_of(rail.all_times, rail.all_samples, limit, excused, violation)
             }
           }
@@ -133,7 +133,9 @@ proof fn same_brownouts(rail: Thinned, limit: Limit, excused: Int, floor: Int) {
       if brownout.is_brownout(rail.all_times, rail.all_samples, limit, excused, start, end) {
         not has_no_brownout(rail.times, rail.samples, limit, excused)
           and every violation: Violation {
-            if describes_sag(rail.all_times, rail.all_samples, limit.level, start, end, violation) {
+            if reports_window(
+              rail.all_times, rail.all_samples, limit.level, start, end, violation,
+            ) {
               is_brownout_of(rail.times, rail.samples, limit, excused, violation)
             }
           }
@@ -147,7 +149,7 @@ proof fn same_brownouts(rail: Thinned, limit: Limit, excused: Int, floor: Int) {
 }
 
 // Whether the crossing is the same, and so is every sample up to it.
-spec fn Thinned.starts_alike(self, limits: Rail) -> Bool {
+spec fn Thinned.rises_alike(self, limits: Rail) -> Bool {
   @times.size == @samples.size
     and @all_times.size == @all_samples.size
     and crossing_of(@samples, limits) == crossing_of(@all_samples, limits)
@@ -160,7 +162,7 @@ spec fn Thinned.starts_alike(self, limits: Rail) -> Bool {
 
 proof fn same_crossing(rail: Thinned, limits: Rail, floor: Int) {
   require rail.is_valid(floor), floor >= limits.threshold
-  claim rail.starts_alike(limits)
+  claim rail.rises_alike(limits)
 
   size = crossing_of(rail.samples, limits) else rail.samples.size
   if size > 0 { low_stretch_is_whole(rail, floor, 0, size) }
@@ -169,16 +171,16 @@ proof fn same_crossing(rail: Thinned, limits: Rail, floor: Int) {
   }
 }
 
-proof fn same_start(rail: Thinned, limits: Rail) {
-  require rail.starts_alike(limits)
+proof fn same_ramp(rail: Thinned, limits: Rail) {
+  require rail.rises_alike(limits)
   claim if crossing_of(rail.samples, limits) is some(at) {
     ramp.is_allowed(rail.times, rail.samples, limits, at)
       == ramp.is_allowed(rail.all_times, rail.all_samples, limits, at)
   }
 
   claim every violation: Violation {
-    is_bad_start_of(rail.times, rail.samples, limits, violation)
-      == is_bad_start_of(rail.all_times, rail.all_samples, limits, violation)
+    is_ramp_violation_of(rail.times, rail.samples, limits, violation)
+      == is_ramp_violation_of(rail.all_times, rail.all_samples, limits, violation)
   }
 
   if crossing_of(rail.samples, limits) is some(at) {
@@ -224,7 +226,7 @@ spec fn thinned(capture: Capture, r: Int) -> Thinned {
 
 proof fn same_rail(design: Design, capture: Capture, r: Int) {
   require 0 <= r < design.rails.size, has_safe_floors(design, capture), capture.times.size > 0
-  claim thinned(capture, r).starts_alike(design.rails[r])
+  claim thinned(capture, r).rises_alike(design.rails[r])
   claim rail_passes(capture.times, capture.rails[r], design.rails[r]) == rail_passes(
     format.times_in(capture.rows),
     format.rails_in(capture.rows, capture.shape)[r],
@@ -242,7 +244,7 @@ proof fn same_rail(design: Design, capture: Capture, r: Int) {
   (rail, limits) = (thinned(capture, r), design.rails[r])
   floor = max(limits.threshold, limits.brownout.level)
   same_crossing(rail, limits, floor)
-  same_start(rail, limits)
+  same_ramp(rail, limits)
   same_climb(rail, limits, floor)
   same_brownouts(rail, limits.brownout, excused_until(rail.samples, limits), floor)
 }
