@@ -7,10 +7,11 @@ import ./design { Delay, Design, Rail }
 import ./fallback
 import ./format { Shape }
 import ./ramp { point_at }
+import ./rules { Violation, crossing_of }
 import ./search { Millivolts, is_first_reaching }
 import ./segments
 import ./slope { ExactPoint, Microseconds, Span, is_slower, is_steeper }
-import ./violations { Violation, crossing_of }
+import ./violations
 
 pub type Kind =
   | slowest_ramp
@@ -162,7 +163,7 @@ spec fn is_fall(
   rail: Rail,
   reading: Reading,
 ) -> Bool {
-  end = violations.rise_end(samples, rail)
+  end = rules.rise_end(samples, rail)
   times.size == samples.size and any from in 0..end {
     any to in 0..end {
       fallback.is_fall(samples[..end], rail, from, to)
@@ -177,7 +178,7 @@ spec fn is_sag(times: [Microseconds], samples: [Millivolts], rail: Rail, reading
   strict = Rail { ..rail, brownout: Limit { ..rail.brownout, min_duration: 0 } }
   any sag: Violation {
     sag.rail == 0
-      and violations.is_any_brownout_of(times, samples, strict, sag)
+      and rules.is_any_brownout_of(times, samples, strict, sag)
       and sag.kind is :brownout(_, duration, _, _)
       and reading.value == duration
       and reading.time == sag.time

@@ -4,8 +4,8 @@ import ./design { Design, Rail }
 import ./figures { Figure }
 import ./ramp
 import ./records { Record }
+import ./rules { Violation }
 import ./slope { Span }
-import ./violations { Violation }
 
 pub fn complain(message: Str) { Log.line("railcheck: {system.unquoted_line(message)}") }
 

@@ -2,6 +2,7 @@
 // the program's code, and is compared with it from the input's text to the printed lines.
 import ./capture
 import ./records { Measured, keep_worst }
+import ./violations
 
 // Small ranges make ties, turns and values at a limit common.
 type Level = Int where -1 <= it <= 6

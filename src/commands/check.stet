@@ -8,10 +8,11 @@ import ../inputs
 import ../outcome { Outcome }
 import ../reader { Reader }
 import ../report
+import ../rules { Violation }
 import ../run { Run }
 import ../run_folder { RunFolder }
 import ../tally { Tally }
-import ../violations { Violation }
+import ../violations
 
 // Whether the reader reads the design's rails, and only leaves out rows in which they have settled.
 spec fn is_for(design: Design, reader: Reader) -> Bool {
@@ -23,7 +24,7 @@ spec fn are_violations_of(design: Design, file: [u8], found: [Violation]) -> Boo
   names = names_of(design)
   shape = format.shape_of(format.header_of(file), names)
   format.is_capture(file, names)
-    and violations.are_violations_in(design, format.rows_of(file), shape, found)
+    and rules.are_violations_in(design, format.rows_of(file), shape, found)
 }
 
 // A capture that's read comes with its lines of the report.
@@ -55,10 +56,10 @@ fn check_capture(
     }
   }
 
-  // This is the verdict that `violations.fewer_rails_pass` is about.
+  // This is the verdict that `rules.fewer_rails_pass` is about.
   claim every file: List<u8> {
     if inputs.holds(folder, name, file) and not inputs.has_failed_to_read() {
-      result.has_passed() == violations.file_passes(design, file)
+      result.has_passed() == rules.file_passes(design, file)
     }
   }
 
@@ -156,12 +157,12 @@ pub fn check(rails: cli.File, folder: cli.File, left_out: [Text]) -> u8 {
     }
   }
 
-  claim before check_capture(rules, from, _, _) {
+  claim before check_capture(used, from, _, _) {
     inputs.list_captures(from) returned _
       and (any inputs.read_design(_, _, asked, _) returned given {
-        asked == left_out and identical(given, rules)
+        asked == left_out and identical(given, used)
       })
-      and rules.has_none_of(left_out)
+      and used.has_none_of(left_out)
   }
 
   // It passes exactly when they all do, and one that can't be read outweighs any violation.

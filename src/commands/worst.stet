@@ -10,6 +10,7 @@ import ../outcome { Outcome }
 import ../reader { Reader }
 import ../records { Measured, Record, breaks_record, has_record, keep_worst, takes_in }
 import ../report
+import ../rules
 import ../run { Run }
 import ../run_folder { RunFolder }
 import ../tally { Tally }
@@ -35,7 +36,7 @@ spec fn are_figures_of(
   names = names_of(design)
   (rows, shape) = (format.rows_of(file), format.shape_of(format.header_of(file), names))
   format.is_capture(file, names)
-    and has_passed == violations.passes(design, format.times_in(rows), format.rails_in(rows, shape))
+    and has_passed == rules.passes(design, format.times_in(rows), format.rails_in(rows, shape))
     and figures.are_worst_in(design, rows, shape, figure_list, readings)
 }
 
@@ -152,15 +153,15 @@ pub fn worst(rails: cli.File, folder: cli.File, left_out: [Text]) -> u8 {
       })
   }
 
-  claim before report.worst_lines(rules, _, _) { rules.has_none_of(left_out) }
+  claim before report.worst_lines(used, _, _) { used.has_none_of(left_out) }
   claim figures.list.calls.size <= 1
-  claim before measure_capture(rules, wanted, from, _, _) {
+  claim before measure_capture(used, wanted, from, _, _) {
     inputs.list_captures(from) returned _
       and figures.list returned wanted
       and (any inputs.read_design(_, _, asked, _) returned given {
-        asked == left_out and identical(given, rules)
+        asked == left_out and identical(given, used)
       })
-      and rules.has_none_of(left_out)
+      and used.has_none_of(left_out)
   }
 
   // It has the exit code that `check` has.

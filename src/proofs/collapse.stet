@@ -1,5 +1,5 @@
 // Why a rail that passes hasn't collapsed.
-part of violations
+part of safeguards
 
 // A low stretch that's long enough grows into a brownout, unless it's part of the power-on.
 proof fn grows_into_brownout(
@@ -26,7 +26,7 @@ proof fn grows_into_brownout(
   }
 }
 
-proof fn collapse_fails(times: [Microseconds], samples: [Millivolts], rail: Rail) {
+pub proof fn collapse_fails(times: [Microseconds], samples: [Millivolts], rail: Rail) {
   require times.size == samples.size, is_increasing(times)
   claim if rail_passes(times, samples, rail) { not collapses(times, samples, rail) }
 

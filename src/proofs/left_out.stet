@@ -1,13 +1,5 @@
 // What leaving rails out does to a capture's verdict.
-part of violations
-
-// Whether the file is an undamaged capture of the design's rails, and passes.
-pub spec fn file_passes(design: Design, file: [u8]) -> Bool {
-  names = names_of(design)
-  (rows, shape) = (format.rows_of(file), format.shape_of(format.header_of(file), names))
-  format.is_capture(file, names)
-    and passes(design, format.times_in(rows), format.rails_in(rows, shape))
-}
+part of rules
 
 // A capture that passes with all of its rails still passes with some left out.
 pub proof fn fewer_rails_pass(whole: Design, names: [Text], trimmed: Design, file: [u8]) {
