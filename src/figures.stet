@@ -6,10 +6,10 @@ import ./capture { Capture, has_every_row, is_increasing }
 import ./design { Delay, Design, Rail }
 import ./fallback
 import ./format { Shape }
+import ./landmarks { are_crossings_of }
 import ./ramp { point_at }
 import ./rules { Violation, crossing_of }
 import ./search { Millivolts, is_first_reaching }
-import ./segments
 import ./slope { ExactPoint, Microseconds, Span, is_slower, is_steeper }
 import ./violations
 
@@ -251,10 +251,7 @@ pub fn measure(design: Design, figures: [Figure], capture: Capture) -> List<Read
   claim are_worst_in(design, capture.rows, capture.shape, figures, result)
 
   proof has_every_row(capture)
-  crossings = List.filled_by(design.rails.size, r => {
-    segments.find_crossing(capture.rails[r], design.rails[r].threshold)
-  })
-
+  crossings = landmarks.find_crossings(design, capture)
   figures.map(figure => measure_figure(design, capture, crossings, figure))
 }
 
@@ -264,12 +261,8 @@ fn measure_figure(
   crossings: [Size?],
   figure: Figure,
 ) -> Reading? {
-  proved require capture.rails.size == design.rails.size and crossings.size == design.rails.size
+  proved require are_crossings_of(design, capture, crossings)
   proved require is_for(design, figure)
-  proved require every r in 0..crossings.size {
-    is_first_reaching(capture.rails[r], design.rails[r].threshold, crossings[r])
-  }
-
   claim is_worst(design, capture.times, capture.rails, figure, result)
 
   (times, samples) = (capture.times[..], capture.rails[figure.rail][..])
@@ -357,7 +350,7 @@ fn deepest_fall(
     if is_fall(times, samples, rail, other) { covers(:deepest_fall, result, other) }
   }
 
-  end = if crossing is some(at) { at + 1 } else { samples.size }
+  end = landmarks.find_rise_end(samples, crossing)
   (from, to) = try fallback.find_deepest(samples[..end], rail)
   Reading { value: Int(samples[from]) - Int(samples[to]), time: times[from] }
 }

@@ -8,6 +8,7 @@ import ./capture { Capture, is_increasing }
 import ./design { Delay, Design, Order, Rail }
 import ./fallback
 import ./format
+import ./landmarks { are_crossings_of }
 import ./ramp
 import ./rules {
   Kind, Violation, are_violations_in, climb_size, crossing_of, delay_passes, excused_until,
@@ -17,7 +18,6 @@ import ./rules {
 }
 import ./safeguards { collapse_fails, collapses, is_late_brownout, is_mistimed, starts_falsely }
 import ./search { Millivolts, is_first_reaching }
-import ./segments
 import ./slope { Microseconds }
 
 // Whether a row was only left out if every rail in it is past its threshold and isn't sagging.
@@ -80,9 +80,7 @@ fn find_in_samples(design: Design, capture: Capture) -> List<Violation> {
 
   claim every i in 1..result.size { result[i - 1].time <= result[i].time }
 
-  crossings = List.filled_by(design.rails.size, r => {
-    segments.find_crossing(capture.rails[r], design.rails[r].threshold)
-  })
+  crossings = landmarks.find_crossings(design, capture)
 
   var found = List<Violation>()
   for r, rail in design.rails {
@@ -237,7 +235,7 @@ fn check_fall(
   }
 
   limit = rail.max_fallback else return []
-  end = if crossing is some(at) { at + 1 } else { samples.size }
+  end = landmarks.find_rise_end(samples, crossing)
   fall = fallback.check(times[..end], samples[..end], rail) else return []
   [Violation { rail: position, time: fall.from.time, kind: :falls_back(fall, limit) }]
 }
@@ -299,12 +297,8 @@ fn brownout_violation(
 }
 
 fn check_order(design: Design, capture: Capture, order: Order, crossings: [Size?]) -> Violation? {
-  proved require capture.rails.size == design.rails.size and crossings.size == design.rails.size
+  proved require are_crossings_of(design, capture, crossings)
   proved require order.earlier < design.rails.size and order.later < design.rails.size
-  proved require every r in 0..crossings.size {
-    is_first_reaching(capture.rails[r], design.rails[r].threshold, crossings[r])
-  }
-
   claim (result is none) == order_passes(design, capture.rails, order)
   claim every violation: Violation {
     (result == violation) == is_wrong_order(design, capture.times, capture.rails, order, violation)
@@ -321,12 +315,8 @@ fn check_order(design: Design, capture: Capture, order: Order, crossings: [Size?
 }
 
 fn check_delay(design: Design, capture: Capture, delay: Delay, crossings: [Size?]) -> Violation? {
-  proved require capture.rails.size == design.rails.size and crossings.size == design.rails.size
+  proved require are_crossings_of(design, capture, crossings)
   proved require delay.first < design.rails.size and delay.second < design.rails.size
-  proved require every r in 0..crossings.size {
-    is_first_reaching(capture.rails[r], design.rails[r].threshold, crossings[r])
-  }
-
   claim (result is none) == delay_passes(design, capture.times, capture.rails, delay)
   claim every violation: Violation {
     (result == violation) == is_wrong_delay(design, capture.times, capture.rails, delay, violation)
