@@ -1,17 +1,18 @@
 // Measures a capture: for each figure, its worst value and when that was.
 must not panic
 
+part proofs/sags
+
 import ./brownout { Limit }
 import ./capture { Capture, has_every_row, is_increasing }
 import ./design { Delay, Design, Rail }
 import ./fallback
 import ./format { Shape }
-import ./landmarks { are_crossings_of }
+import ./landmarks { Watch, are_crossings_of }
 import ./ramp { point_at }
 import ./rules { Violation, crossing_of }
 import ./search { Millivolts, is_first_reaching }
 import ./slope { ExactPoint, Microseconds, Span, is_slower, is_steeper }
-import ./violations
 
 pub type Kind =
   | slowest_ramp
@@ -173,16 +174,35 @@ spec fn is_fall(
   }
 }
 
-// A sag is anything that would be a brownout if the rail's duration were 0.
-spec fn is_sag(times: [Microseconds], samples: [Millivolts], rail: Rail, reading: Reading) -> Bool {
-  strict = Rail { ..rail, brownout: Limit { ..rail.brownout, min_duration: 0 } }
-  any sag: Violation {
-    sag.rail == 0
-      and rules.is_any_brownout_of(times, samples, strict, sag)
-      and sag.kind is :brownout(_, duration, _, _)
-      and reading.value == duration
-      and reading.time == sag.time
+// Whether it's the duration of what would be a brownout below this level if any were long enough,
+// and is dated at its start.
+spec fn is_duration_below(
+  times: [Microseconds],
+  samples: [Millivolts],
+  level: Millivolts,
+  excused: Int,
+  reading: Reading,
+) -> Bool {
+  any start in 0..samples.size {
+    any end in 0..samples.size + 1 {
+      brownout.is_brownout(times, samples, Limit { level, min_duration: 0 }, excused, start, end)
+        and reading.value == times[min(end, times.size - 1)] - times[start]
+        and reading.time == times[start]
+    }
   }
+}
+
+// Whether it's the duration of a sag, below either the threshold on the climb or the level.
+spec fn is_sag_duration(
+  times: [Microseconds],
+  samples: [Millivolts],
+  rail: Rail,
+  reading: Reading,
+) -> Bool {
+  if times.size != samples.size { return false }
+  (climb, excused) = (rules.climb_size(samples, rail), rules.excused_until(samples, rail))
+  is_duration_below(times[..climb], samples[..climb], rail.threshold, 0, reading)
+    or is_duration_below(times, samples, rail.brownout.level, excused, reading)
 }
 
 // The rule: whether the capture has this value of the figure at this time, be it the worst or not.
@@ -201,7 +221,7 @@ spec fn occurs(
     :slowest_ramp | :steepest_ramp | :steepest_step =>
       is_slope(times, samples, rail, figure.kind, reading)
     :deepest_fall => is_fall(times, samples, rail, reading)
-    :longest_sag => is_sag(times, samples, rail, reading)
+    :longest_sag => is_sag_duration(times, samples, rail, reading)
     :lowest_dip => crossing is some(at) and is_dip(times, samples, at, reading)
     :highest => is_sample(times, samples, reading)
     :shortest_delay(first) | :longest_delay(first) => crossing is some(at)
@@ -363,31 +383,40 @@ fn longest_sag(
 ) -> Reading? {
   require times.size == samples.size
   proved require is_increasing(times) and is_first_reaching(samples, rail.threshold, crossing)
-  claim if result is some(reading) { is_sag(times, samples, rail, reading) }
+  claim if result is some(reading) { is_sag_duration(times, samples, rail, reading) }
   claim every other: Reading {
-    if is_sag(times, samples, rail, other) { covers(:longest_sag, result, other) }
+    if is_sag_duration(times, samples, rail, other) { covers(:longest_sag, result, other) }
   }
 
-  strict = Rail { ..rail, brownout: Limit { ..rail.brownout, min_duration: 0 } }
-  var longest: Reading? = none
-  sags = violations.find_brownouts(times, samples, strict, 0, crossing)
-  for done, sag in sags {
-    invariant every seen in sags[..done] {
-      seen.kind is :brownout(_, value, _, _)
-        and covers(:longest_sag, longest, Reading { value, time: seen.time })
-    }
+  (climb, whole) = landmarks.find_watches(times, samples, rail, crossing)
+  (on_climb, overall) = (longest_sag_in(climb), longest_sag_in(whole))
+  (some(a), some(b)) = (on_climb, overall) else return on_climb else overall
+  if a.value > b.value or (a.value == b.value and a.time <= b.time) { a } else { b }
+}
 
-    :brownout(_, duration, _, _) = sag.kind else never
-    is_longest = if longest is some(kept) {
-      duration > kept.value or (duration == kept.value and sag.time < kept.time)
-    } else {
-      true
-    }
-
-    if is_longest { longest = Reading { value: duration, time: sag.time } }
+fn longest_sag_in(watch: Watch) -> Reading? {
+  require watch.times.size == watch.samples.size
+  proved require is_increasing(watch.times)
+  claim if result is some(reading) {
+    is_duration_below(watch.times, watch.samples, watch.limit.level, watch.excused_until, reading)
   }
 
-  longest
+  claim every other: Reading {
+    if is_duration_below(
+      watch.times, watch.samples, watch.limit.level, watch.excused_until, other,
+    ) {
+      covers(:longest_sag, result, other)
+    }
+  }
+
+  (times, any_length) = (watch.times, Limit { ..watch.limit, min_duration: 0 })
+  sags = brownout.find(times, watch.samples, any_length, watch.excused_until)
+  prove every j in 0..sags.size {
+    every i in 0..j { sags[i].start < sags[j].start }
+  }
+
+  longest = sags[try sags.find_max_by(sag => sag.duration(times))]
+  Reading { value: longest.duration(times), time: times[longest.start] }
 }
 
 fn lowest_dip(times: [Microseconds], samples: [Millivolts], crossing: Size) -> Reading? {

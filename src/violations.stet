@@ -8,7 +8,7 @@ import ./capture { Capture, is_increasing }
 import ./design { Delay, Design, Order, Rail }
 import ./fallback
 import ./format
-import ./landmarks { are_crossings_of }
+import ./landmarks { Watch, are_crossings_of }
 import ./ramp
 import ./rules {
   Kind, Violation, are_violations_in, climb_size, crossing_of, delay_passes, excused_until,
@@ -145,10 +145,10 @@ fn check_rail(
 
   check_ramp(times, samples, rail, position, crossing)
     + check_fall(times, samples, rail, position, crossing)
-    + find_brownouts(times, samples, rail, position, crossing)
+    + check_brownouts(times, samples, rail, position, crossing)
 }
 
-pub fn find_brownouts(
+fn check_brownouts(
   times: [Microseconds],
   samples: [Millivolts],
   rail: Rail,
@@ -163,18 +163,8 @@ pub fn find_brownouts(
       == Int(violation.rail == position and is_any_brownout_of(times, samples, rail, violation))
   }
 
-  climb = find_climb_size(samples, rail)
-  on_climb = Limit { ..rail.brownout, level: rail.threshold }
-  excused = if rail.max_fallback is none { 0 } else { crossing else 0 }
-  check_brownouts(times[..climb], samples[..climb], on_climb, 0, position)
-    + check_brownouts(times, samples, rail.brownout, excused, position)
-}
-
-simd fn find_climb_size(samples: [Millivolts], rail: Rail) -> Size {
-  claim result == climb_size(samples, rail)
-
-  if rail.threshold >= rail.brownout.level { return 0 }
-  if search.scan(samples, rail.brownout.level) is some(at) { at + 1 } else { 0 }
+  (climb, whole) = landmarks.find_watches(times, samples, rail, crossing)
+  check_watch(climb, position) + check_watch(whole, position)
 }
 
 // A rail that never crosses has no ramp, which is a violation too.
@@ -240,24 +230,21 @@ fn check_fall(
   [Violation { rail: position, time: fall.from.time, kind: :falls_back(fall, limit) }]
 }
 
-fn check_brownouts(
-  times: [Microseconds],
-  samples: [Millivolts],
-  limit: Limit,
-  excused: Size,
-  position: Size,
-) -> List<Violation> {
-  require times.size == samples.size
-  proved require is_increasing(times)
-  claim result.is_empty() == has_no_brownout(times, samples, limit, excused)
+fn check_watch(watch: Watch, position: Size) -> List<Violation> {
+  require watch.times.size == watch.samples.size
+  proved require is_increasing(watch.times)
+  claim result.is_empty()
+    == has_no_brownout(watch.times, watch.samples, watch.limit, watch.excused_until)
   claim every violation: Violation {
     result.count_of(violation) == Int(
-      violation.rail == position and is_brownout_of(times, samples, limit, excused, violation)
+      violation.rail == position
+        and is_brownout_of(watch.times, watch.samples, watch.limit, watch.excused_until, violation)
     )
   }
 
+  (times, samples, limit) = (watch.times, watch.samples, watch.limit)
   var found = List<Violation>()
-  windows = brownout.find(times, samples, limit, excused)
+  windows = brownout.find(times, samples, limit, watch.excused_until)
   prove every j in 0..windows.size {
     every i in 0..j { windows[i].start < windows[j].start }
   }
