@@ -1,5 +1,6 @@
-// The careful reader's fast path, for rows that the decoder can't take, such as long ones. Nearly
-// every row is bare: just integers and commas, and then a line ending.
+// The quick way to read a single line, for rows that the decoder can't take, such as long ones.
+// Nearly every row is bare: just integers and commas, and then a line ending. reader.stet says
+// where this fits among the ways of reading.
 must not panic
 
 import ./format { Spelling, are_digits, commas_before, digit_at, is_line, number_in }
@@ -11,7 +12,7 @@ const longest_cell = 1 + 16 + 2
 
 // Fills `numbers` from the row at `start`, and returns where the next row starts. Returns none if
 // the row isn't bare, has another number of cells or is near the end of the bytes. The caller then
-// has to read it the careful way.
+// has to read it cell by cell.
 pub inline fn read(bytes: [u8], start: Size, edit numbers: [Int]) -> Size? {
   proved require start <= bytes.size
   claim if result is some(next) { start < next <= bytes.size }

@@ -12,7 +12,7 @@ test "numbers of up to 16 digits take the fast path" {
   expect read_pair("{digits},-{digits}{each("\n", "\r\n")}") == [number, -number]
 }
 
-test "anything unusual is left to the careful reader" {
+test "anything unusual is left to be read cell by cell" {
   rows = [
     "1\n", "1,2,3\n", "1,\n", ",2\n", "1,-\n", "1, 2\n", "+1,2\n", "1,2\r3\n", "1,--2\n", "\n",
   ]

@@ -1,4 +1,5 @@
 // Reads the capture of one power-on: a CSV file with a column of times, and one for each rail.
+// This module holds the samples, and reads line by line. reader.stet has the faster ways.
 must not panic
 
 part proofs/capture

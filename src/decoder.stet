@@ -2,12 +2,13 @@
 //
 // It finds where the block's lines end, gathers each row's digits by its layout, and turns the rows
 // into columns. It stops at a row that it can't vouch for, and never decides that one is damaged.
+// reader.stet says where this fits among the ways of reading.
 must not panic
 
 part proofs/decoder
 
 import masks
-import ./capture { Capture, Header, is_steady }
+import ./capture { Capture, Header, are_settled }
 import ./format {
   Shape, are_sound, is_break, is_line, is_row, is_settled, number_in, rows_in, time_in, voltage_in,
 }
@@ -30,8 +31,8 @@ type Offset = u16 where it <= block_bytes + 2 * window
 // The search for lines may run a window past the last row.
 const most_starts = block_rows + window + 8
 
-// Working out a layout takes longer than reading its row the careful way. So a block ends early if
-// its rows keep needing new ones.
+// Working out a layout takes longer than `Capture.add_lines` does to read its row. So a block ends
+// early if its rows keep needing new ones.
 const most_new_layouts = 48
 
 // A row's limbs are turned into columns a group at a time, and most captures only have one group.
@@ -39,13 +40,14 @@ const limbs_per_group = limbs_per_row / 2
 type Group = [Pair; 2 * limbs_per_group]
 type Limb = i32 where -30_300 <= it <= 30_300
 
-// The layout that a settled block ended with, if its rows seemed to be alike.
-data Steady { layout: Layout, row_size: Size } where 0 < row_size < window
+// The layout that a settled block ended with, if its rows seemed to be alike. The rows that follow
+// probably have it too, and can then be skimmed.
+data SkimLayout { layout: Layout, row_size: Size } where 0 < row_size < window
 
 pub type Decoder {
   layouts: Layouts,
   floors: List<Millivolts>?,
-  steady: Steady? = none,
+  to_skim: SkimLayout? = none,
   starts: List<Offset>,
   groups: List<Group>,  // Each row's first group, and then each row's second.
   limbs: List<[Limb; block_rows]>,
@@ -57,7 +59,7 @@ pub type Decoder {
   claim every method {
     @layouts.shape == old @layouts.shape and @floors == old @floors
   }
-  claim if @steady is some(last) {
+  claim if @to_skim is some(last) {
     @layouts.can_use(last.layout) and last.layout.row_size() == last.row_size
   }
   claim @limbs.size == limbs_per_row and @joined.size == limbs_per_row and @times.size == block_rows
@@ -87,7 +89,7 @@ pub fn Decoder.new(header: Header, take floors: List<Millivolts>? = none) -> Dec
   }
 }
 
-// If the decoder is stuck, what comes next has to be read the careful way.
+// If the decoder is stuck, what comes next has to be read line by line.
 pub data Progress { lines: Size = 0, bytes: Size = 0, is_stuck: Bool }
 
 // Adds some of the lines that `text[..size]` starts with.
@@ -118,15 +120,15 @@ pub fn Decoder.add_block(edit self, text: [u8], size: Size, edit to: Capture) ->
   match @add_columns(rows, proof_only(block), edit to) {
     :nothing => return Progress { is_stuck: true }
     :every_row => {}
-    :first_and_last => @note_if_steady(text, rows)
+    :first_and_last => @note_layout_to_skim(text, rows)
   }
 
   Progress { lines: rows, bytes, is_stuck: rows < found }
 }
 
-fn Decoder.note_if_steady(edit self, text: [u8], rows: Size) {
+fn Decoder.note_layout_to_skim(edit self, text: [u8], rows: Size) {
   require padding <= text.size, 0 < rows <= block_rows
-  proved require are_lines(text, @starts, rows) and @steady is none
+  proved require are_lines(text, @starts, rows) and @to_skim is none
   claim @rail_count() == old @rail_count()
 
   (start, end) = (Int(@starts[rows - 1]), Int(@starts[rows]))
@@ -134,11 +136,12 @@ fn Decoder.note_if_steady(edit self, text: [u8], rows: Size) {
   if end == rows * row_size
       and 0 < row_size < window
       and @layouts.search(window_at(text, start), row_size) is :found(index) {
-    @steady = Steady { layout: @layouts.known[index], row_size }
+    @to_skim = SkimLayout { layout: @layouts.known[index], row_size }
   }
 }
 
-// Adds just the first and the last of the steady rows that come next, if there are any.
+// Adds just the first and the last of the settled rows that come next, if they have the layout that
+// was noted.
 fn Decoder.skim(edit self, text: [u8], size: Size, edit to: Capture) -> Progress? {
   require size + padding <= text.size, to.rails.size == @rail_count()
   proved require @is_for(to.shape, to.floors)
@@ -150,9 +153,9 @@ fn Decoder.skim(edit self, text: [u8], size: Size, edit to: Capture) -> Progress
   }
 
   claim if result is some(progress) { progress.lines <= progress.bytes <= size }
-  claim result is not none or @steady is none
+  claim result is not none or @to_skim is none
 
-  Steady { layout, row_size } = try @steady.take()
+  SkimLayout { layout, row_size } = try @to_skim.take()
   lines = skim.count_settled(text, size, layout, row_size, @layouts, try @floors)
   spec floors = @floors else []
   if lines < 2 { return none }
@@ -168,7 +171,7 @@ fn Decoder.skim(edit self, text: [u8], size: Size, edit to: Capture) -> Progress
   if not @add_ends(1, proof_only(rows), edit to) { return none }
 
   // If they filled the text, they probably go on in the next piece.
-  if (lines + 1) * row_size > size { @steady = Steady { layout, row_size } }
+  if (lines + 1) * row_size > size { @to_skim = SkimLayout { layout, row_size } }
   Progress { lines, bytes: lines * row_size, is_stuck: false }
 }
 
@@ -220,8 +223,8 @@ simd fn find_lines(text: [u8], size: Size, edit starts: [Offset]) -> Size {
 // Gathers as many of the block's rows as it can, and returns how many that is.
 simd fn Decoder.gather_block(edit self, text: [u8], count: Size) -> Size {
   require padding <= text.size, count <= block_rows
-  proved require are_lines(text, @starts, count) and @steady is none
-  claim @steady is none
+  proved require are_lines(text, @starts, count) and @to_skim is none
+  claim @to_skim is none
   claim result <= count
   claim every row in 0..result {
     is_gathered(@groups, row, @layouts, line_at(text, @starts, row))
@@ -474,7 +477,7 @@ inline fn Decoder.add_ends(
 ) -> Bool {
   require last < block_rows, to.rails.size == @rail_count()
   proved require @is_for(to.shape, to.floors) and rows.size >= 2 and are_sound(rows, to.shape)
-  proved require is_steady(rows, 0, rows.size - 1, to.shape, to.floors)
+  proved require are_settled(rows, 0, rows.size - 1, to.shape, to.floors)
   proved require @has_row(0, rows[0]) and @has_row(last, rows[rows.size - 1])
   claim to.rails.size == old to.rails.size
   claim has_grown(old to, to, if result { rows } else { [] })
@@ -482,7 +485,7 @@ inline fn Decoder.add_ends(
   if not @add_rows(0, 1, proof_only(rows[..1]), edit to) { return false }
 
   // The last row is later than the first, so this can't be refused.
-  proof capture.rest_is_steady(old to.rows, rows, to.shape, to.floors)
+  proof capture.rest_are_settled(old to.rows, rows, to.shape, to.floors)
   _ = @add_rows(last, last + 1, proof_only(rows[1..]), edit to)
   true
 }

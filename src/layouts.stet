@@ -1,7 +1,8 @@
 // Remembers how a capture's rows are laid out: where their digits, signs and commas are.
 //
 // A run has millions of rows, but only hundreds of layouts. Each is worked out once, and then a few
-// vector instructions can check a row against it and gather the row's digits.
+// vector instructions can check a row against it and gather the row's digits. reader.stet
+// says where this fits among the ways of reading.
 must not panic
 
 part proofs/layouts, proofs/pinning
@@ -202,7 +203,7 @@ pub type Search =
   | found(u16)
   | learned(u16)
   | widened  // A field has more limbs now, so search again.
-  | unfit    // The row is damaged or unusual, and has to be read the careful way.
+  | unfit    // The row is damaged or unusual, and has to be read line by line.
 
 // Finds or works out the layout of the row that `bytes` starts with.
 pub simd fn Layouts.search(edit self, bytes: Window, size: Int) -> Search {

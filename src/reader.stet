@@ -1,4 +1,24 @@
 // Reads one capture after another into the same memory, a piece of the file at a time.
+//
+// There are four ways to read a row, and each is proved to agree with format.stet. The first of
+// these that can take a row reads it:
+//
+// 1. Skimming (skim.stet) passes over settled rows that all have one layout, and keeps only the
+//    first and the last. `Decoder.add_block` tries it after a block of such rows. It needs floors,
+//    so only `check` uses it.
+// 2. Decoding (decoder.stet) reads a block of rows with vector instructions, by the layouts that
+//    layouts.stet remembers. It's for up to 14 rails, in rows of under 64 bytes. With floors, it
+//    too keeps only the ends of a block that's settled.
+// 3. A bare row (bare_row.stet), which has nothing but integers and commas, is read eight digits at
+//    a time.
+// 4. Any other line is read cell by cell, by `Capture.add_line` in capture.stet.
+//
+// The last two are the ways of reading "line by line", and `Capture.add_lines` chooses between
+// them. When the decoder is stuck, `Reader.add_lines` reads a stretch like that, and then tries it
+// again. Skimming and decoding only ever give up, so all damage is reported line by line.
+//
+// If a file is seen to change meanwhile, `inputs.read_file` starts again with `Reader.read_whole`,
+// which reads all of it line by line.
 must not panic
 
 import io
@@ -14,8 +34,8 @@ const usual_piece_size = 64 * 1024
 const reserved_cells = 128 * 1024
 
 // A row that the decoder can't read is likely to be followed by more. So this many bytes are read
-// the careful way before it's asked again, and more if it read nothing at all.
-const careful_stretch = 4096
+// line by line before it's asked again, and more if it read nothing at all.
+const line_by_line_stretch = 4096
 
 // `io.File.read_at` reads nothing past this.
 const largest_offset = 1 << 62
@@ -192,7 +212,7 @@ fn Reader.add_lines(edit self, header: Header, start: Size, end: Size, lines_bef
     at += progress.bytes
     lines += progress.lines
     if progress.is_stuck {
-      middle = min(at + careful_stretch * (if progress.lines == 0 { 8 } else { 1 }), end)
+      middle = min(at + line_by_line_stretch * (if progress.lines == 0 { 8 } else { 1 }), end)
       stop = min(middle + @piece[middle..end].find_or_end('\n') + 1, end)
       prove is_break(text, stop - start) and @piece[at..stop] == text[at - start..stop - start]
       proof format.rows_extend(text, at - start, stop - start)

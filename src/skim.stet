@@ -2,6 +2,7 @@
 //
 // Once the rails hold their levels, row after row has the same layout. Each is still checked in
 // full, but there's no line ending to find, no layout to look up and no sample to store.
+// reader.stet says where this fits among the ways of reading.
 must not panic
 
 part proofs/skim

@@ -13,12 +13,12 @@ fn skim(rows: [Text]) -> Size {
   }
 }
 
-fn steady_rows(first_time: Int) -> List<Text> {
+fn settled_rows(first_time: Int) -> List<Text> {
   List.filled_by(2 * run_size + 5, i => "{first_time + i},{900 + i % 7}\n")
 }
 
-test "steady rows are all passed over" {
-  rows = steady_rows(each(19_900, -9000, 1_700_000_000_000_000))
+test "settled rows are all passed over" {
+  rows = settled_rows(each(19_900, -9000, 1_700_000_000_000_000))
   expect skim(rows) == rows.size
 }
 
@@ -34,7 +34,7 @@ test "it stops before a row that sags, is damaged or isn't later, wherever that 
       "{time - 100_000_000},900\n",
     ]
     for odd in odd_rows {
-      var rows = steady_rows(first_time)
+      var rows = settled_rows(first_time)
       rows[at] = odd
       expect skim(rows) == at.round_down(run_size)
     }

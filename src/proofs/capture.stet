@@ -5,7 +5,7 @@ part of capture
 pub spec data Kept { positions: List<Int> }
 
 // Whether the rows from `first` to `last` may be cut down to those two.
-pub spec fn is_steady(
+pub spec fn are_settled(
   rows: [List<u8>],
   first: Int,
   last: Int,
@@ -35,7 +35,7 @@ pub spec fn skips_only_settled(
     and (every at in kept { 0 <= at < rows.size })
     and every k in 1..kept.size {
       kept[k] == kept[k - 1] + 1
-        or (kept[k] > kept[k - 1] and is_steady(rows, kept[k - 1], kept[k], shape, floors))
+        or (kept[k] > kept[k - 1] and are_settled(rows, kept[k - 1], kept[k], shape, floors))
     }
 }
 
@@ -74,7 +74,7 @@ pub spec fn Capture.may_skip_to(self, rows: [List<u8>], count: Int) -> Bool {
 
   0 < count < rows.size
     and are_sound(@rows + rows, @shape)
-    and is_steady(@rows + rows, @rows.size - 1, @rows.size + rows.size - count, @shape, @floors)
+    and are_settled(@rows + rows, @rows.size - 1, @rows.size + rows.size - count, @shape, @floors)
 }
 
 // The positions that are kept, once the last `count` of `size` rows are too.
@@ -92,7 +92,7 @@ proof fn skips_grow(
 ) {
   require skips_only_settled(kept, rows, shape, floors), 0 < count <= more.size
   require count == more.size
-    or is_steady(rows + more, rows.size - 1, rows.size + more.size - count, shape, floors)
+    or are_settled(rows + more, rows.size - 1, rows.size + more.size - count, shape, floors)
   claim skips_only_settled(
     kept_with(kept, rows.size + more.size, count),
     rows + more,
@@ -108,16 +108,16 @@ proof fn sound_rows_join(rows: [List<u8>], more: [List<u8>], shape: Shape) {
 }
 
 // Once the first of some settled rows has been added, only the last has to be.
-pub proof fn rest_is_steady(
+pub proof fn rest_are_settled(
   before: [List<u8>],
   rows: [List<u8>],
   shape: Shape,
   floors: List<Millivolts>?,
 ) {
-  require rows.size >= 2, are_sound(rows, shape), is_steady(rows, 0, rows.size - 1, shape, floors)
+  require rows.size >= 2, are_sound(rows, shape), are_settled(rows, 0, rows.size - 1, shape, floors)
   require are_sound(before + rows[..1], shape)
   claim before + rows[..1] + rows[1..] == before + rows and are_sound(before + rows, shape)
-  claim is_steady(before + rows, before.size, before.size + rows.size - 1, shape, floors)
+  claim are_settled(before + rows, before.size, before.size + rows.size - 1, shape, floors)
 
   sound_rows_join(before, rows, shape)
 }

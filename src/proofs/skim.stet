@@ -110,7 +110,7 @@ pub proof fn skimmed_rows(
   claim 0 < count * row_size <= text.size and text[count * row_size - 1] == '\n'
   claim format.rows_in(text[..count * row_size]) == lines_of(text, row_size, count)
   claim format.are_sound(lines_of(text, row_size, count), shape)
-  claim capture.is_steady(lines_of(text, row_size, count), 0, count - 1, shape, floors)
+  claim capture.are_settled(lines_of(text, row_size, count), 0, count - 1, shape, floors)
 
   rows = lines_of(text, row_size, count)
   format.lines_are_rows(
