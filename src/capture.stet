@@ -109,7 +109,7 @@ pub fn Header.parse(line: [u8], names: [Text]) -> Header fails Damaged {
   claim if succeeds { result.shape() == format.shape_of(line, names) }
 
   cells = cells_of(line.strip_prefix(byte_order_mark) else line)
-  if cells.any(is_left_open) { fail Damaged { line: 1, problem: :open_quote } }
+    else fail Damaged { line: 1, problem: :open_quote }
   columns = find_columns(cells, names) catch problem { fail Damaged { line: 1, problem } }
   Header { width: cells.size, columns }
 }
@@ -251,15 +251,30 @@ pub fn Capture.add_lines(edit self, text: [u8], header: Header, lines_before: In
   count
 }
 
-fn cells_of(line: [u8]) -> List<[u8]> {
-  claim result.size == line.parts(',').size
-    and every c, cell in result { cell == line.parts(',')[c].trim() }
+// Returns a line's cells, without the spaces around them. Returns none if a quote is left open,
+// since its commas may then not be where its cells end.
+fn cells_of(line: [u8]) -> List<[u8]>? {
+  claim (result is none) == format.has_open_quote(line)
+  claim if result is some(cells) {
+    cells.size == line.parts(',').size
+      and every c, cell in cells { cell == line.parts(',')[c].trim() }
+  }
 
-  line.split(',').map(cell => cell.trim())
+  cells = line.split(',').map(cell => cell.trim())
+  prove every c, part in line.parts(',') { cells[c] == part.trim() }
+  if cells.any(is_left_open) { return none }
+  cells
+}
+
+// For a caller that doesn't need the cells. Most lines have no quote, and needn't be split.
+pub fn has_open_quote(line: [u8]) -> Bool {
+  claim result == format.has_open_quote(line)
+
+  line.has('"') and cells_of(line) is none
 }
 
 // Takes a cell without the spaces around it.
-pub inline fn is_left_open(cell: [u8]) -> Bool {
+inline fn is_left_open(cell: [u8]) -> Bool {
   claim result == format.is_left_open(cell)
 
   cell.first() == '"' and cell.count(byte => byte == '"') % 2 == 1
@@ -323,8 +338,7 @@ fn read_numbers(line: [u8], header: Header) -> List<Int> fails Problem {
     not is_row(line, header.shape())
   }
 
-  cells = cells_of(line)
-  if cells.any(is_left_open) { fail :open_quote }
+  cells = cells_of(line) else fail :open_quote
   if cells.size != header.width { fail :wrong_width(header.width, cells.size) }
 
   var numbers = List.filled(header.width, 0)

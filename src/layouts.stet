@@ -243,7 +243,7 @@ fn Layouts.learn(edit self, row: [u8], slot: Size) -> Search {
   if commas + 1 != @width { return :unfit }
 
   // Quotes and spaces are punctuation, so this settles it for every row that has the layout.
-  if has_open_quote(layout.low[..row.size - 1]) { return :unfit }
+  if capture.has_open_quote(layout.low[..row.size - 1]) { return :unfit }
   for f, field in @fields {
     invariant layout.fixes_punctuation() and layout.weighs_digits()
     invariant every g in 0..f { layout.has_field(@fields[g]) }
@@ -268,13 +268,6 @@ fn Layouts.learn(edit self, row: [u8], slot: Size) -> Search {
   @slots[slot] = index
   @known.push(layout)
   :learned(index)
-}
-
-fn has_open_quote(line: [u8]) -> Bool {
-  claim result == format.has_open_quote(line)
-
-  // Most lines have no quote, and needn't be split.
-  line.has('"') and line.split(',').any(cell => capture.is_left_open(cell.trim()))
 }
 
 // Returns where each of a row's cells ends, and the number of commas.
