@@ -117,54 +117,42 @@ pub Invalid is Shown {
 // A rail whose settings are still being read.
 type Draft { line: Int, name: Text, values: Map<Setting, Int> }
 
+// A line about several rails, with the words after its keyword. It isn't parsed until the rails are
+// known, so that it may name one that's further down.
+type Relation = order(List<Str>) | delay(List<Str>)
+
+// A specification's lines, sorted by what they're about. Each relation has its line's number.
+data Outline { drafts: List<Draft>, relations: List<(Int, Relation)> }
+
 pub fn parse(text: Str) -> Design fails Invalid {
-  // A lone CR ends a line too, as it does in an editor.
-  with_line_feeds = text.replace("\r\n", "\n").replace("\r", "\n")
-  var drafts = List<Draft>(), pair_lines = List<(Int, Str, List<Str>)>()
-  for index, content in with_line_feeds.trim_prefix("\u{feff}").lines() {
+  plain = with_plain_lines(text)
+  outline = read_outline(plain)
+  relate(finish_rails(outline.drafts), outline.relations)
+}
+
+// Drops a byte order mark, and ends each line in LF. A lone CR ends one too, as it does in an
+// editor.
+fn with_plain_lines(text: Str) -> Text {
+  text.trim_prefix("\u{feff}").replace("\r\n", "\n").replace("\r", "\n")
+}
+
+fn read_outline(text: Str) -> Outline fails Invalid {
+  var drafts = List<Draft>(), relations = List<(Int, Relation)>()
+  for index, content in text.lines() {
     line = index + 1
     words = words_before_comment(content)
     keyword = words.first() else continue
-    if keyword == "order" or keyword == "delay" {
-      pair_lines.push((line, keyword, copy words[1..]))
-    } else if keyword == "rail" {
-      [_, name] = words else fail Invalid { line, problem: :bad_rail_line }
-      if name.has(',') { fail Invalid { line, problem: :bad_rail_line } }
-      if drafts.any(draft => draft.name == name) {
-        fail Invalid { line, problem: :repeated_rail(name) }
-      }
-
-      drafts.push(Draft { line, name, values: Map() })
-    } else {
-      setting = Setting.from_name(keyword)
-        else fail Invalid { line, problem: :unknown_line(keyword) }
-      edit draft = drafts.last() else fail Invalid { line, problem: :outside_rail(setting) }
-      draft.set(setting, words[1..]) catch problem { fail Invalid { line, problem } }
+    match keyword {
+      "order" => relations.push((line, :order(copy words[1..])))
+      "delay" => relations.push((line, :delay(copy words[1..])))
+      "rail" => start_rail(edit drafts, line, words[1..])
+      else => add_setting(edit drafts, keyword, words[1..])
+    } catch problem {
+      fail Invalid { line, problem }
     }
   }
 
-  if drafts.is_empty() { fail Invalid { line: 1, problem: :no_rails } }
-  rails =
-    drafts.map(draft => draft.finish() catch problem { fail Invalid { line: draft.line, problem } })
-
-  // Orders and delays come last, so that one may name a rail that's further down. Order lines may
-  // overlap, and a pair that they repeat is still one rule.
-  var orders = List<Order>(), delays = List<Delay>()
-  for (line, keyword, words) in pair_lines {
-    if keyword == "order" {
-      pairs = parse_order(words, rails) catch problem { fail Invalid { line, problem } }
-      for pair in pairs { orders.push_unique(pair) }
-    } else {
-      delay = parse_delay(words, rails) catch problem { fail Invalid { line, problem } }
-      if delays.any(other => other.has_rails_of(delay)) {
-        fail Invalid { line, problem: :repeated_delay }
-      }
-
-      delays.push(delay)
-    }
-  }
-
-  Design { rails, orders, delays }
+  Outline { drafts, relations }
 }
 
 // A `#` only starts a comment if it begins a word, so `RST#` is a name.
@@ -174,12 +162,27 @@ fn words_before_comment(line: Str) -> List<Str> {
   words
 }
 
-fn Draft.set(edit self, setting: Setting, words: [Str]) fails Problem {
+fn start_rail(edit drafts: List<Draft>, line: Int, words: [Str]) fails Problem {
+  [name] = words else fail :bad_rail_line
+  if name.has(',') { fail :bad_rail_line }
+  if drafts.any(draft => draft.name == name) { fail :repeated_rail(name) }
+  drafts.push(Draft { line, name, values: Map() })
+}
+
+// A setting belongs to the last rail that was started.
+fn add_setting(edit drafts: [Draft], keyword: Str, words: [Str]) fails Problem {
+  setting = Setting.from_name(keyword) else fail :unknown_line(keyword)
+  edit draft = drafts.last() else fail :outside_rail(setting)
   [digits, unit] = words else fail :bad_value(setting)
   value = digits.to_int() else fail :bad_value(setting)
   if unit != setting.unit { fail :bad_value(setting) }
-  if @values.has(setting) { fail :repeated_setting(setting) }
-  @values[setting] = value
+  if draft.values.has(setting) { fail :repeated_setting(setting) }
+  draft.values[setting] = value
+}
+
+fn finish_rails(drafts: [Draft]) -> List<Rail> fails Invalid {
+  if drafts.is_empty() { fail Invalid { line: 1, problem: :no_rails } }
+  drafts.map(draft => draft.finish() catch problem { fail Invalid { line: draft.line, problem } })
 }
 
 fn Draft.voltage(self, setting: Setting) -> Millivolts fails Problem {
@@ -220,6 +223,25 @@ fn Draft.finish(self) -> Rail fails Problem {
       min_duration: @amount(:brownout_duration),
     },
   }
+}
+
+// Order lines may overlap, and a pair that they repeat is still one rule.
+fn relate(take rails: List<Rail>, relations: [(Int, Relation)]) -> Design fails Invalid {
+  var orders = List<Order>(), delays = List<Delay>()
+  for (line, relation) in relations {
+    match relation {
+      :order(names) => for order in parse_order(names, rails) { orders.push_unique(order) }
+      :delay(words) => {
+        delay = parse_delay(words, rails)
+        if delays.any(other => other.has_rails_of(delay)) { fail Problem.repeated_delay }
+        delays.push(delay)
+      }
+    } catch problem {
+      fail Invalid { line, problem }
+    }
+  }
+
+  Design { rails, orders, delays }
 }
 
 // Turns `order A B C` into A before B, and B before C.
