@@ -112,7 +112,7 @@ One table has the two searches on segments that are already split, and the other
 A figure is what one core takes for the whole run. The run is timed in batches that fit in the processor's cache, on all cores at once, and the batches' times are added up. To time with the other cores idle, set `STET_CORES=1`. For either of those runs, `time` takes about 0.6 s and up to 13 MB, and most of that time is spent repeating the searches.
 
 ## What's proved
-These hold for every input. [src/format.stet](src/format.stet) says what a capture's text means, and the spec functions in [src/violations.stet](src/violations.stet) say what counts as a violation. Those in [src/figures.stet](src/figures.stet) say what counts for each figure, and those in [src/trimming.stet](src/trimming.stet) what remains when rails are left out.
+These hold for every input. [src/format.stet](src/format.stet) says what a capture's text means, and the spec functions in [src/violations.stet](src/violations.stet) say what counts as a violation. Those in [src/figures.stet](src/figures.stet) say what counts for each figure, and those in [src/without.stet](src/without.stet) what remains when rails are left out.
 
 **Reading a capture**, if its file doesn't change meanwhile:
 - Each time and voltage is the number in the file, under the rail's own column. That covers all of the fast ways of reading too.

@@ -2,7 +2,7 @@
 // format.
 must not panic
 
-part trimming
+part without
 
 import ./brownout
 import ./search { Millivolts }

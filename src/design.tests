@@ -265,34 +265,34 @@ fn is_linked(
   pairs.any(((a, b)) => reached.has(a) and b == to)
 }
 
-test "leaving rails out matches a specification that's trimmed by hand" (
+test "leaving rails out matches a specification that never had them" (
   drawn: List<(RailNumber, RailNumber)>,
   left_out: List<RailNumber>,
   spared: (RailNumber, RailNumber),
 ) {
   pairs = Set.of(drawn.filter(((a, b)) => a != b)).keys()
   gone = left_out.filter(n => n != spared.0 and n != spared.1)
-  var whole = "", trimmed = ""
+  var whole = "", remainder = ""
   for n in 0..6 {
     rail = rail_text("R{n}") + "max_fallback {n} mV\n"
     whole += rail
-    if not gone.has(n) { trimmed += rail }
+    if not gone.has(n) { remainder += rail }
   }
 
   for n, (a, b) in pairs {
     whole += "order R{a} R{b}\ndelay R{b} R{a} max {n} us\n"
-    if not gone.has(a) and not gone.has(b) { trimmed += "delay R{b} R{a} max {n} us\n" }
+    if not gone.has(a) and not gone.has(b) { remainder += "delay R{b} R{a} max {n} us\n" }
   }
 
   for a in 0..6 {
     for b in 0..6 {
       if a != b and not gone.has(a) and not gone.has(b) and is_linked(pairs, gone, a, b) {
-        trimmed += "order R{a} R{b}\n"
+        remainder += "order R{a} R{b}\n"
       }
     }
   }
 
-  (found, expected) = (parse(whole).without(gone.map(n => "R{n}")), parse(trimmed))
+  (found, expected) = (parse(whole).without(gone.map(n => "R{n}")), parse(remainder))
   expect found.rails == expected.rails and found.delays == expected.delays
   expect found.orders.sorted_by(order => (order.earlier, order.later)) == expected.orders
   expect parse(whole).without([]) == parse(whole)

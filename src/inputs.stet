@@ -16,7 +16,7 @@ pub fn read_design(path: Path, shown_as: Str, left_out: [Text], warn: fn(Str)) -
   claim if succeeds { result.has_none_of(left_out) and result.rails.size > 0 }
   claim if succeeds {
     any design.parse returned whole {
-      result.is_trimmed(whole, left_out)
+      result.is_remainder_of(whole, left_out)
         and (left_out.size > 0 or result == whole)
         and every name in left_out {
           any rail in whole.rails { rail.name == name }
@@ -32,8 +32,8 @@ pub fn read_design(path: Path, shown_as: Str, left_out: [Text], warn: fn(Str)) -
     }
   }
 
-  fitted = whole.without(left_out)
-  if fitted.rails.is_empty() {
+  remainder = whole.without(left_out)
+  if remainder.rails.is_empty() {
     fail Unreadable { message: "{shown_as}: every rail is left out" }
   }
 
@@ -41,7 +41,7 @@ pub fn read_design(path: Path, shown_as: Str, left_out: [Text], warn: fn(Str)) -
     if left_out.has(rail.name) { warn("{rail.name}: rail left out") }
   }
 
-  fitted
+  remainder
 }
 
 pub fn open_folder(path: Path) -> RunFolder fails Unreadable {

@@ -3,7 +3,7 @@
 //
 // The verdict comes first, and then each kind of violation. The rules for a single ramp, fall or
 // brownout are the spec functions in ramp.stet, fallback.stet and brownout.stet.
-part proofs/left_out
+part proofs/fewer_rails
 
 import ./brownout { Limit }
 import ./design { Delay, Design, Order, Rail, has_pair, names_of }
