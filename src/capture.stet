@@ -42,7 +42,7 @@ pub type Capture {
   claim is_increasing(@times)
   claim every samples in @rails { samples.size == @times.size }
 
-  // No row is damaged, each sample is the number in its row, and only settled rows are left out.
+  // No row is damaged, each sample is the number in its row, and only settled rows are skipped.
   claim are_sound(@rows, @shape)
   claim are_samples_of(@kept.positions, @rows, @shape, @times, @rails)
   claim skips_only_settled(@kept.positions, @rows, @shape, @floors)
@@ -174,7 +174,7 @@ pub fn Capture.start(edit self, header: Header, floors: ProofOnly<List<Millivolt
 }
 
 // Adds several rows, given the times and each rail's samples in the last of them. Any rows before
-// those are left out, so they have to be settled. Returns false, and adds nothing, unless the times
+// those are skipped, so they have to be settled. Returns false, and adds nothing, unless the times
 // increase.
 pub inline fn Capture.add_columns(
   edit self,

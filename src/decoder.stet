@@ -67,7 +67,7 @@ pub type Decoder {
 
 pub fn Decoder.rail_count(self) -> Size { @layouts.fields.size - 1 }
 
-// Whether it decodes rows of this shape, and leaves out those that are settled by these floors.
+// Whether it decodes rows of this shape, and skips those that are settled by these floors.
 pub spec fn Decoder.is_for(self, shape: Shape, floors: List<Millivolts>?) -> Bool {
   @layouts.shape == shape and @floors == floors
 }

@@ -264,7 +264,7 @@ pub spec fn are_worst_in(
   }
 }
 
-// Returns a reading for each figure. Settled rows count, so none may have been left out.
+// Returns a reading for each figure. Settled rows count, so none may have been skipped.
 pub fn measure(design: Design, figures: [Figure], capture: Capture) -> List<Reading?> {
   require capture.rails.size == design.rails.size
   proved require are_for(design, figures) and capture.floors is none

@@ -57,7 +57,7 @@ pub type Reader {
   claim @capture.floors is none or @capture.floors == @floors
   claim every method { @names == old @names and @floors == old @floors }
 
-// Given a floor for each rail, it may leave out a row if that row and both of its neighbors have
+// Given a floor for each rail, it may skip a row if that row and both of its neighbors have
 // every rail at or above its floor. Such rows are still checked for damage.
 pub fn Reader.new(
   take names: List<Text>,
@@ -74,7 +74,7 @@ pub fn Reader.new(
   Reader { capture: empty, names, floors, piece: List.filled(piece_size + padding, u8(0)) }
 }
 
-// Apart from the rows that it leaves out, it gives the answer that `capture.parse` would.
+// Apart from the rows that it skips, it gives the answer that `capture.parse` would.
 pub fn Reader.read(edit self, file: io.File) fails Damaged | io.Error {
   claim @capture.rails.size == old @capture.rails.size
   claim if succeeds { @capture.times.size > 0 }

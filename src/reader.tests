@@ -107,7 +107,7 @@ fn board(extra: Str = "") -> design.Design {
   }
 }
 
-// Checks that leaving rows out changes nothing that's reported, and returns how many were kept.
+// Checks that skipping rows changes nothing that's reported, and returns how many were kept.
 fn check_thinned(rows: [Text], piece_size: Size = usual_piece_size) -> Size {
   (rules, text) = (board(), "time_us,A,B\n" + rows.join(""))
   var reader = Reader.new(two_rails, rules.rails.map(rail => rail.floor()), piece_size)
@@ -134,7 +134,7 @@ fn holding(count: Size, first_time: Int, a: Int = 950) -> List<Text> {
 
 const first_times = [10_000, 9000, -1500, 99_998_000, 1_700_000_099_998_000]
 
-test "most of a settled board's rows are left out" {
+test "most of a settled board's rows are skipped" {
   expect check_thinned(holding(3000, each(first_times), each(950, 998))) < 300
 }
 

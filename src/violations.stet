@@ -1,7 +1,7 @@
 // Finds a capture's violations. The module `rules` says what counts as one.
 must not panic
 
-part proofs/settled
+part proofs/skipped_rows
 
 import ./brownout { Limit }
 import ./capture { Capture, is_increasing }
@@ -20,7 +20,7 @@ import ./safeguards { collapse_fails, collapses, is_late_brownout, is_mistimed, 
 import ./search { Millivolts, is_first_reaching }
 import ./slope { Microseconds }
 
-// Whether a row was only left out if every rail in it is past its threshold and isn't sagging.
+// Whether a row was only skipped if every rail in it is past its threshold and isn't sagging.
 pub spec fn has_safe_floors(design: Design, capture: Capture) -> Bool {
   capture.rails.size == design.rails.size
     and if capture.floors is some(floors) {
@@ -32,7 +32,7 @@ pub spec fn has_safe_floors(design: Design, capture: Capture) -> Bool {
     }
 }
 
-// Returns the violations in all of the capture's rows, including those that the reader left out.
+// Returns the violations in all of the capture's rows, including those that the reader skipped.
 pub fn find(design: Design, capture: Capture) -> List<Violation> {
   require capture.rails.size == design.rails.size, capture.times.size > 0
   proved require has_safe_floors(design, capture)

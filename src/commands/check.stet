@@ -14,7 +14,7 @@ import ../run_folder { RunFolder }
 import ../tally { Tally }
 import ../violations
 
-// Whether the reader reads the design's rails, and only leaves out rows in which they have settled.
+// Whether the reader reads the design's rails, and only skips rows in which they have settled.
 spec fn is_for(design: Design, reader: Reader) -> Bool {
   reader.names == names_of(design) and reader.floors == design.rails.map(rail => rail.floor())
 }

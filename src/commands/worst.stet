@@ -19,7 +19,7 @@ import ../violations
 // What `worst` makes of a run, with a record for each figure.
 data Findings { tally: Tally, records: List<Record?> }
 
-// Whether the reader reads the design's rails, and leaves out no row.
+// Whether the reader reads the design's rails, and skips no row.
 spec fn reads_all_of(design: Design, reader: Reader) -> Bool {
   reader.names == names_of(design) and reader.floors is none
 }

@@ -128,7 +128,7 @@ test "no figure comes from a capture that's damaged, however late" with scenario
   })
 }
 
-test "worst counts the settled rows that check leaves out" with scenarios {
+test "worst counts the settled rows that check skips" with scenarios {
   with_tool(() => {
     write_file("run/a.csv", long_capture(2000).replace(",700,3300", ",949,3301"))
     expect worst_lines("lowest dip") == [

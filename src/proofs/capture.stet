@@ -17,7 +17,7 @@ pub spec fn are_settled(
     and every i in first..last + 1 { is_settled(rows[i], shape, levels) }
 }
 
-// Whether `kept` lists the rows in order, and only leaves out those between settled neighbors.
+// Whether `kept` lists the rows in order, and only skips those between settled neighbors.
 pub spec fn skips_only_settled(
   kept: [Int],
   rows: [List<u8>],

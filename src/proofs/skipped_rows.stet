@@ -1,4 +1,4 @@
-// Why leaving out settled rows changes no violation.
+// Why skipping settled rows changes no violation.
 part of violations
 
 // One rail of a capture: the samples that are kept, all of them, and where the first are among
@@ -11,7 +11,7 @@ spec data Thinned {
   kept: List<Int>,
 }
 
-// Whether a sample is only left out if it and both of its neighbors are at or above the floor.
+// Whether a sample is only skipped if it and both of its neighbors are at or above the floor.
 spec fn Thinned.is_valid(self, floor: Int) -> Bool {
   size = @kept.size
   size > 0
@@ -32,7 +32,7 @@ spec fn Thinned.is_valid(self, floor: Int) -> Bool {
     }
 }
 
-// Whether nothing is left out of this many samples from `start`, nor on either side of them.
+// Whether none of this many samples from `start` is skipped, nor one on either side of them.
 spec fn Thinned.is_whole(self, start: Int, size: Int) -> Bool {
   0 <= start < start + size <= @kept.size
     and (every k in max(start - 1, 0)..min(start + size + 1, @kept.size) {
@@ -42,7 +42,7 @@ spec fn Thinned.is_whole(self, start: Int, size: Int) -> Bool {
     and (start + size == @kept.size) == (@kept[start] + size == @all_samples.size)
 }
 
-// Whether nothing is left out before this sample.
+// Whether nothing is skipped before this sample.
 spec fn Thinned.is_whole_until(self, last: Int) -> Bool {
   0 <= last < @kept.size and every k, at in @kept {
     if k <= last { at == k } else { at > last }
@@ -196,7 +196,7 @@ proof fn same_ramp(rail: Thinned, limits: Rail) {
   }
 }
 
-// Nothing is left out before a rail reaches its brownout level.
+// Nothing is skipped before a rail reaches its brownout level.
 proof fn same_climb(rail: Thinned, limits: Rail, floor: Int) {
   require rail.is_valid(floor), floor >= limits.brownout.level
 
