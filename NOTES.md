@@ -17,16 +17,12 @@ None.
 11. **The specification.** Nothing in it is ignored but blank space and comments.
 
 ## Other rules that a user would notice
-- Violations are listed by file name, and then by time. A ramp's is dated at the start of the ramp, step or fall, a brownout at its first low sample, a wrong order at the early rail's crossing, a delay at the second rail's crossing, and a rail that never crosses at its first highest sample. Delays follow the other violations at their time, in the order of their lines.
-- Nothing after the crossing is checked for slope.
+- Violations are listed by file name, and then by time. A ramp's is dated at the start of the ramp, step or fall, a brownout at its first low sample, a wrong order at the early rail's crossing, a delay at the second rail's crossing, and a rail that never crosses at its first highest sample.
 - A slope that's too steep is shown rounded up, and one that's too slow rounded down, so neither looks like its limit.
 - Of a rail's deepest falls, the one that's reported is the one that starts first, and then the one that ends first.
 - A crossing is always upward, so a negative rail has to be recorded as its magnitude.
-- A rail may stall for any time between its threshold and a higher brownout level.
-- A power-off at the end of a capture is a sag like any other, so it passes only if it's shorter than the duration.
-- A glitch that reaches the threshold is the rail's crossing.
 - `order A B C` compares only neighbors. A pair that several lines give is checked once. Order lines that contradict each other are accepted, and every capture then fails. But no rail waits for itself, so `order A B` and `order B A` ask nothing once B is left out.
-- Two rails that have only left-out rails between them are neighbors, for `worst` too. Their pair is listed at the point where the `order` lines first link them. Delays aren't added up across a left-out rail.
+- Two rails that have only left-out rails between them are neighbors, for `worst` too. Their pair is listed at the point where the `order` lines first link them.
 - `--without` takes the next argument as the name, even if it starts with a dash. A fault in the specification is reported first, then the first unknown name, and then that no rail is left. After such a refusal, no rail is named as left out. Otherwise they're named even if the folder can't be read.
 - A specification is refused if it has no rails, repeats a rail or a setting, or has `ramp_from` at or above `threshold`, `min_slope` above `max_slope`, or a negative slope, duration or `max_fallback`.
 - A `delay` line is refused if it has no limit, has `max` before `min` or `min` above `max`, names an unknown rail or one rail twice, or has the same first and second rails as an earlier one. `delay A B` and `delay B A` may both be given, and aren't compared with each other or with the orders.
