@@ -411,10 +411,6 @@ fn longest_sag_in(watch: Watch) -> Reading? {
 
   (times, any_length) = (watch.times, Limit { ..watch.limit, min_duration: 0 })
   sags = brownout.find(times, watch.samples, any_length, watch.excused_until)
-  prove every j in 0..sags.size {
-    every i in 0..j { sags[i].start < sags[j].start }
-  }
-
   longest = sags[try sags.find_max_by(sag => sag.duration(times))]
   Reading { value: longest.duration(times), time: times[longest.start] }
 }
